@@ -1,0 +1,102 @@
+// Bingo cards, and the set of them that's handed out. The two types keep the rules about repeats,
+// so no way of choosing cards can break those.
+import random { Rng }
+
+pub const side = 5
+
+// Squares are numbered row by row from the top left.
+pub const square_count = side * side
+pub const free_square = square_count / 2
+
+// A slot is a square that holds a gift, which is any but the free one.
+pub const slot_count = square_count - 1
+pub type Slot = Int where 0 <= it < slot_count
+
+// A gift is known by its position in the host's list. Gifts, turns and tied cards are counted in
+// 16-bit vector lanes, which sets these limits. One number is kept back to mean "never".
+pub type Gift = u16
+pub const max_gifts = 65_534
+pub type GiftCount = Int where slot_count <= it <= max_gifts
+pub type GuestCount = Int where 1 <= it <= 65_535
+
+pub inline fn square_of(slot: Slot) -> Int {
+  if slot < free_square { slot } else { slot + 1 }
+}
+
+pub type Card { pub readonly gifts: [Gift; slot_count] }
+  // No card repeats a gift.
+  claim every a in 0..slot_count {
+    every b in 0..a { @gifts[a] != @gifts[b] }
+  }
+
+// Returns the card that has the list's first gifts, in order.
+pub fn Card.in_order() -> Card {
+  var gifts = [Gift(0); slot_count]
+  for slot in 0..slot_count { gifts[slot] = Gift(slot) }
+  Card { gifts }
+}
+
+pub fn Card.random(gift_count: GiftCount, edit rng: Rng) -> Card {
+  var card = Card.in_order(), gifts = List.filled_by(gift_count, gift => Gift(gift))
+  rng.shuffle(edit gifts)
+  for slot in 0..slot_count { card.place(slot, gifts[slot]) }
+  card
+}
+
+// Puts the gift in the slot. If it's on the card already, the two squares trade places.
+pub fn Card.place(edit self, slot: Slot, gift: Gift) {
+  claim @gifts[slot] == gift
+  claim every other in 0..slot_count {
+    if other != slot {
+      @gifts[other]
+        == if (old @gifts)[other] == gift { (old @gifts)[slot] } else { (old @gifts)[other] }
+    }
+  }
+
+  if @gifts.find(gift) is some(other) { @gifts.swap(slot, other) } else { @gifts[slot] = gift }
+}
+
+// Returns the gift on a square, or none for the free one.
+pub fn Card.gift_at(self, square: Int) -> Gift? {
+  require 0 <= square < square_count
+  claim (result is none) == (square == free_square)
+  claim every slot in 0..slot_count {
+    if square_of(slot) == square { result == @gifts[slot] }
+  }
+
+  if square == free_square { return none }
+  @gifts[if square < free_square { square } else { square - 1 }]
+}
+
+// Guest number i gets cards[i].
+pub type CardSet { pub readonly cards: List<Card> }
+  // No two guests get the same card.
+  claim every a in 0..@cards.size {
+    every b in 0..a { @cards[a] != @cards[b] }
+  }
+
+pub fn CardSet.random(gift_count: GiftCount, guests: GuestCount, edit rng: Rng) -> CardSet {
+  claim result.cards.size == guests
+
+  var set = CardSet { cards: [] }
+  while set.cards.size < guests {
+    card = Card.random(gift_count, edit rng)
+    if not set.cards.has(card) { set.cards.push(card) }
+  }
+
+  set
+}
+
+// Gives the guest this card in place of their own, unless someone already has it.
+pub fn CardSet.replace(edit self, guest: Size, card: Card) -> Bool {
+  require guest < @cards.size
+  claim result == not (old @cards).has(card)
+  claim @cards.size == (old @cards).size
+  claim every other in 0..@cards.size {
+    @cards[other] == if result and other == guest { card } else { (old @cards)[other] }
+  }
+
+  if @cards.has(card) { return false }
+  @cards[guest] = card
+  true
+}
