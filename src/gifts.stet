@@ -1,0 +1,82 @@
+// Reads the host's list, which has a line such as `Diapers, 95%` for each gift.
+import unicode
+import ./cards { max_gifts, slot_count }
+
+// The chance that a gift is among the presents, in hundredths of a percent.
+pub const certain = 10_000
+pub type Chance = Int where 0 <= it <= certain
+
+// Both lists are indexed by Gift.
+pub data GiftList { names: List<Text>, chances: List<Chance> }
+  where names.size == chances.size and slot_count <= names.size <= max_gifts
+
+pub table Problem | message: Str {
+  not_utf8        | "the line isn't UTF-8"
+  no_comma        | "expected a gift, a comma and its chance, as in: Diapers, 95%"
+  no_name         | "the gift has no name"
+  unprintable     | "the gift's name has a character that can't be printed"
+  bad_chance      | "expected a chance from 0% to 100%, with its % sign and at most two decimals"
+}
+
+pub type ListError =
+  | bad_line(line: Int, Problem)
+  | repeated(line: Int, first_line: Int)
+  | too_few(Int)
+  | too_many
+
+pub fn ListError.message(self) -> Text {
+  match self {
+    :bad_line(line, problem) => "line {line}: {problem.message}"
+    :repeated(line, first_line) => "line {line}: this gift is already on line {first_line}"
+    :too_few(count) => "a card needs {slot_count} different gifts, and the list has {count}"
+    :too_many => "the list can have at most {max_gifts.with_commas()} gifts"
+  }
+}
+
+type Percent = Decimal(2)
+
+const byte_order_mark = "\u{feff}"
+
+// Blank lines, and lines that start with #, are skipped.
+pub fn parse(input: [u8]) -> GiftList {
+  var names = List<Text>(), chances = List<Chance>(), first_lines = Map<Text, Int>(), line = 0
+  for bytes in (input.strip_prefix(byte_order_mark) else input).split('\n') {
+    line += 1
+    text = unicode.trim(bytes.utf8() else fail ListError.bad_line(line, :not_utf8))
+    if text.is_empty() or text.starts_with("#") { continue }
+
+    (name, chance) = parse_line(text) catch problem { fail ListError.bad_line(line, problem) }
+    first_line = first_lines.get_or_insert(name_key(name), line)
+    if first_line != line { fail ListError.repeated(line, first_line) }
+    names.push(name)
+    chances.push(chance)
+  }
+
+  if names.size < slot_count { fail ListError.too_few(names.size) }
+  if names.size > max_gifts { fail ListError.too_many }
+  GiftList { names, chances }
+}
+
+fn parse_line(line: Str) -> (Text, Chance) {
+  (before, some(after)) = line.cut_last(',') else fail Problem.no_comma
+  name = unicode.words(before).join(" ")
+  if name.chars.any(c => c.is_unsafe_to_print()) { fail Problem.unprintable }
+  if name_key(name).is_empty() { fail Problem.no_name }
+  (name, parse_chance(unicode.trim(after)) else fail Problem.bad_chance)
+}
+
+// The % sign is required, so that 0.9 can't be mistaken for 90%.
+fn parse_chance(text: Str) -> Chance? {
+  percent = try Percent.read(unicode.trim(try text.strip_suffix("%")))
+  Chance.of(percent.units)
+}
+
+// Names that a guest would read as the same gift have the same key.
+fn name_key(name: Str) -> Text {
+  var visible = ""
+  for c in name.chars {
+    if not unicode.is_default_ignorable(c) { visible.push_char(c) }
+  }
+
+  unicode.name_key(unicode.words(visible).join(" "))
+}

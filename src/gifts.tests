@@ -1,0 +1,45 @@
+fn numbered(count: Size) -> Text { List.filled_by(count, i => "Gift {i}, 50%\n").join("") }
+
+// Reads these lines, followed by enough others to fill a card.
+fn parse_with(lines: Str) -> GiftList { parse("{lines}\n{numbered(24)}") }
+
+test "a list may have comments, blank lines, loose spacing and commas in its names" {
+  list = parse_with("\u{feff}# Ours\r\n\r\n  Baby \t wipes ,95%\r\nSocks, tiny, 0.25 %\nCrib,0%")
+  expect list.names[..4] == ["Baby wipes", "Socks, tiny", "Crib", "Gift 0"]
+  expect list.chances[..4] == [9500, 25, 0, 5000]
+}
+
+test "every chance reads back as it was written" (chance: Chance) {
+  expect parse_chance("{chance / 100}.{(chance % 100).zero_pad(2)}%") == chance
+}
+
+test "a bad chance is refused" {
+  chance = each("", "%", "0.9", "90", "100.01%", "-1%", "1.234%", "lots%", "99999999999999999999%")
+  expect parse_with("# Ours\nBibs, {chance}") fails :bad_line(2, :bad_chance)
+}
+
+test "a bad name is refused" {
+  expect parse_with("Bibs 50%") fails :bad_line(1, :no_comma)
+  expect parse_with(" , 50%") fails :bad_line(1, :no_name)
+  expect parse_with("\u{200b}, 50%") fails :bad_line(1, :no_name)
+  expect parse_with("Bibs\u{1b}[2J, 50%") fails :bad_line(1, :unprintable)
+  expect parse([0xff]) fails :bad_line(1, :not_utf8)
+}
+
+test "a gift can't be listed twice, however it's typed" {
+  again = each("Bébé socks", "BÉBÉ  SOCKS", "Be\u{301}be\u{301} socks", "Bébé \u{200b} socks")
+  expect parse_with("Bébé socks, 5%\n\n{again}, 9%") fails :repeated(3, 1)
+}
+
+test "a list has to fill a card" {
+  expect parse("") fails :too_few(0)
+  expect parse(numbered(23)) fails :too_few(23)
+  expect parse(numbered(24)).names.size == 24
+}
+
+test "a damaged list is read or refused, and never panics" (position: u16, byte: u8) {
+  var input = numbered(24).into_bytes()
+  input[position % input.size] = byte
+  list = parse(input) catch _ { return }
+  expect list.names.size == 24
+}
