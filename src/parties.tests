@@ -1,0 +1,39 @@
+fn many(chances: [Chance], purpose: Purpose, batches: Size) -> List<Party> {
+  List.filled_by(batches, number => batch(chances, 1, purpose, number)).flat_map(parties => parties)
+}
+
+test "a party has every certain gift, no impossible one, and none twice" (
+  chances: List<Chance>,
+  seed: Int,
+) {
+  for party in batch(chances, seed, :fresh, 0) {
+    for gift, chance in chances {
+      times = party.count(present => present == gift)
+      expect times <= 1
+      if chance == 0 { expect times == 0 }
+      if chance == certain { expect times == 1 }
+    }
+  }
+}
+
+// The margins here and below are four standard deviations.
+test "gifts come as often as the host said, and independently" {
+  parties = many([9000, 5000, 100], :fresh, 200)
+  expect (parties.count(party => party.has(0)) - 5760).abs() < 96
+  expect (parties.count(party => party.has(1)) - 3200).abs() < 160
+  expect (parties.count(party => party.has(2)) - 64).abs() < 32
+  expect (parties.count(party => party.has(0) and party.has(1)) - 2880).abs() < 160
+}
+
+test "every opening order is as likely as any other" {
+  var counts = Map<Party, Int>()
+  for party in many([certain; 3], :fresh, 150) { counts.increment(party) }
+  expect counts.size == 6
+  expect counts.all((_, count) => (count - 800).abs() < 104)
+}
+
+test "no fresh party is a practice party, or another fresh one" {
+  chances = List<Chance>.filled(30, certain)
+  parties = many(chances, :practice, 20) + many(chances, :fresh, 20)
+  expect Set.of(parties).size == 40 * lanes
+}
