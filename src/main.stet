@@ -1,31 +1,30 @@
 // gift-bingo [FILE] --guests N
 //
-// Reads a list of likely gifts, and prints a bingo card for each guest.
+// Reads a list of likely gifts, and prints a bingo card for each guest and the odds for the set.
 import cli
 import io
-import random
 import system
 import ./cards { CardSet, GuestCount }
-import ./drawing
 import ./gifts { GiftList }
+import ./odds { GameCount }
+import ./parties
+import ./report
 
 // Chooses baby shower bingo cards. FILE, or standard input, has a line such as "Diapers, 95%" for
 // each of at least 24 gifts, with the chance that it's among the presents.
 data Options {
   file: cli.File?,
-  guests: GuestCount,  // how many cards to make
-  seed: Int = 1,       // another number gives other cards
+  guests: GuestCount,            // how many cards to make
+  seed: Int = 1,                 // another number gives other cards
+  games: GameCount = 1_000_000,  // how many fresh games the odds come from
 }
 
 Options is cli.Cli { file as "FILE", guests as "-g --guests" }
 
 fn make_cards(list: GiftList, options: Options) -> Text {
-  var rng = random.new(options.seed), output = ""
-  for guest, card in CardSet.random(list.names.size, options.guests, edit rng).cards {
-    output.add("Card {guest + 1}\n{drawing.draw(card, list.names)}\n")
-  }
-
-  output
+  var rng = parties.generator(options.seed, :arranging, 0)
+  set = CardSet.random(list.names.size, options.guests, edit rng)
+  report.write(set, list, options.seed, options.games)
 }
 
 fn report_error(exit_code: u8, message: Str) -> u8 {

@@ -2,6 +2,7 @@
 import server/scenarios { CommandResult, run_command, start_command }
 
 const sample: Str = embed "../samples/gifts.txt"
+const quick = "--games 100"
 
 fn with_tool(scene: fn()) {
   scenarios.run(main, autostart: false, files: [("gifts.txt", sample)], scene)
@@ -9,11 +10,12 @@ fn with_tool(scene: fn()) {
 
 test "each guest gets a card, and only the seed changes them" with scenarios {
   with_tool(() => {
-    first = run_command("gifts.txt -g 3")
+    first = run_command("gifts.txt -g 3 {quick}")
     expect first.exit_code == 0 and first.stderr == ""
     expect first.stdout.count("FREE") == 3
-    expect run_command("-g 3", input: sample) == first
-    expect run_command("gifts.txt -g 3 --seed 2").stdout != first.stdout
+    expect first.stdout.contains("Odds from 100 fresh games")
+    expect run_command("-g 3 {quick}", input: sample) == first
+    expect run_command("gifts.txt -g 3 --seed 2 {quick}").stdout != first.stdout
   })
 }
 
@@ -33,7 +35,7 @@ test "a wrong option or a missing file exits with 2" with scenarios {
   with_tool(() => {
     expect run_command("x -g 3")
       == CommandResult { exit_code: 2, stderr: "gift-bingo: \"x\": no such file or folder\n" }
-    for options in ["", "-g 0", "-g 65536", "-g few"] {
+    for options in ["", "-g 0", "-g 65536", "-g few", "-g 1 --games 0"] {
       refusal = run_command("gifts.txt {options}")
       expect refusal.exit_code == 2 and refusal.stdout == ""
     }
@@ -42,7 +44,7 @@ test "a wrong option or a missing file exits with 2" with scenarios {
 
 test "a reader that goes away ends the tool with 141" with scenarios {
   with_tool(() => {
-    process = start_command("gifts.txt -g 1")
+    process = start_command("gifts.txt -g 1 {quick}")
     process.close_output()
     expect process.wait_for_exit(1m) == 141
   })
