@@ -9,21 +9,26 @@ import ./gifts { GiftList }
 import ./odds { GameCount }
 import ./parties
 import ./report
+import ./search { Effort }
 
 // Chooses baby shower bingo cards. FILE, or standard input, has a line such as "Diapers, 95%" for
 // each of at least 24 gifts, with the chance that it's among the presents.
 data Options {
   file: cli.File?,
-  guests: GuestCount,            // how many cards to make
-  seed: Int = 1,                 // another number gives other cards
-  games: GameCount = 1_000_000,  // how many fresh games the odds come from
+  guests: GuestCount,             // how many cards to make
+  seed: Int = 1,                  // another number gives other cards
+  rounds: Size = 150,             // how many times to go through the cards, swapping squares
+  practice: GameCount = 131_072,  // how many practice games the last round has
+  games: GameCount = 1_000_000,   // how many fresh games the odds come from
 }
 
 Options is cli.Cli { file as "FILE", guests as "-g --guests" }
 
 fn make_cards(list: GiftList, options: Options) -> Text {
   var rng = parties.generator(options.seed, :arranging, 0)
-  set = CardSet.random(list.names.size, options.guests, edit rng)
+  dealt = CardSet.random(list.names.size, options.guests, edit rng)
+  effort = Effort { rounds: options.rounds, games: options.practice }
+  set = search.improve(dealt, list.chances, options.seed, effort)
   report.write(set, list, options.seed, options.games)
 }
 

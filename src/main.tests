@@ -2,7 +2,7 @@
 import server/scenarios { CommandResult, run_command, start_command }
 
 const sample: Str = embed "../samples/gifts.txt"
-const quick = "--games 100"
+const quick = "--rounds 1 --practice 32 --games 100"
 
 fn with_tool(scene: fn()) {
   scenarios.run(main, autostart: false, files: [("gifts.txt", sample)], scene)
@@ -35,7 +35,7 @@ test "a wrong option or a missing file exits with 2" with scenarios {
   with_tool(() => {
     expect run_command("x -g 3")
       == CommandResult { exit_code: 2, stderr: "gift-bingo: \"x\": no such file or folder\n" }
-    for options in ["", "-g 0", "-g 65536", "-g few", "-g 1 --games 0"] {
+    for options in ["", "-g 0", "-g 65536", "-g few", "-g 1 --games 0", "-g 1 --practice 0"] {
       refusal = run_command("gifts.txt {options}")
       expect refusal.exit_code == 2 and refusal.stdout == ""
     }

@@ -57,6 +57,11 @@ pub fn Batch.new(parties: [Party], gift_count: GiftCount, cards: [Card]) -> Batc
   batch
 }
 
+// Returns about how much memory a batch takes.
+pub fn Batch.bytes(gift_count: GiftCount, guests: Size) -> Int {
+  2 * lanes * (gift_count + 2 * guests)
+}
+
 // Gives the current guest this card, and goes on to the next guest, who has to exist.
 pub fn Batch.settle(edit self, card: Card) {
   @earlier = with_card(@earlier, @opened_on, card)

@@ -1,0 +1,107 @@
+// Improves a set of cards by swapping squares.
+//
+// Each round draws new practice parties, so that the cards can't fit the luck of one sample. Each
+// guest's card is then given some random swaps, and keeps those that lower the cost. A swap trades
+// two of the card's squares, or trades one for a gift that the card doesn't have.
+import parallel
+import random { Rng }
+import ./cards { Card, CardSet, Gift, GiftCount, slot_count }
+import ./gifts { Chance }
+import ./odds { GameCount }
+import ./parties { lanes }
+import ./trials { Batch, Score }
+
+pub data Effort { rounds: Size, games: GameCount }  // The last round has this many games.
+
+const steps_per_card = 3
+const trials_per_step = 32
+
+// A game that nobody wins is as bad as this many ties or early wins.
+const no_winner_cost = 3.0
+
+// Uneven chances cost little at first, so that cards are free to change, and a lot by the end. If
+// they start much cheaper, a few cards take over, and the others never catch up.
+const first_uneven_cost = 0.3
+const last_uneven_cost = 20.0
+
+// The first round has this share of the last one's games, since its gains are easy to see.
+const first_share_of_games = 0.125
+
+// With very many gifts or guests, a round has fewer games, so that they fit in this many bytes.
+const practice_memory = 1 << 29
+
+pub fn improve(take set: CardSet, chances: [Chance], seed: Int, effort: Effort) -> CardSet {
+  claim result.cards.size == (old set).cards.size
+
+  var rng = parties.generator(seed, :arranging, 1), batches_used = 0
+  for round in 0..effort.rounds {
+    progress = F64(round + 1) / F64(effort.rounds)
+    count = batch_count(effort.games, progress, Batch.bytes(chances.size, set.cards.size))
+    var batches = parallel.filled_by(count, i => {
+      Batch.new(parties.batch(chances, seed, :practice, batches_used + i), chances.size, set.cards)
+    })
+
+    batches_used += count
+
+    uneven_cost = between(first_uneven_cost, last_uneven_cost, progress)
+    judge = Judge { games: count * lanes, guests: set.cards.size, uneven_cost }
+    for guest in 0..set.cards.size {
+      if guest > 0 {
+        batches.parallel_each((_, edit batch) => batch.settle(set.cards[guest - 1]))
+      }
+
+      for _ in 0..steps_per_card {
+        _ = set.replace(guest, best_swap(set.cards[guest], chances.size, batches, judge, edit rng))
+      }
+    }
+  }
+
+  set
+}
+
+// Most of the growth comes in the last few rounds, where the chances are evened out.
+fn batch_count(last_games: GameCount, progress: F64, batch_bytes: Int) -> Int {
+  wanted = F64(last_games) * between(first_share_of_games, 1.0, progress.powi(3)) / F64(lanes)
+  wanted.ceil().to_int_clamped(1, practice_memory / batch_bytes)
+}
+
+// Goes from `first` to `last` by equal factors, as progress goes from 0 to 1.
+fn between(first: F64, last: F64, progress: F64) -> F64 { first * (last / first).pow(progress) }
+
+// Returns the best of some cards that are a swap or two from this one, or this one if none is
+// better.
+fn best_swap(
+  card: Card,
+  gift_count: GiftCount,
+  batches: [Batch],
+  judge: Judge,
+  edit rng: Rng,
+) -> Card {
+  var tried = List.filled(1 + trials_per_step, card)
+  for edit other in tried[1..] {
+    // A second swap can make up for what the first does to the card's chance.
+    for _ in 0..rng.between(1, 2) {
+      other.place(rng.below(slot_count), Gift(rng.below(gift_count)))
+    }
+  }
+
+  best = trials.scores(batches, tried).find_min_by(score => judge.cost(score))
+    else panic("cards were tried")
+  tried[best]
+}
+
+data Judge { games: Int, guests: Int, uneven_cost: F64 }
+
+// The whole set's cost for each game, apart from how uneven the other guests' chances are. Those
+// are evened out in their own turns.
+fn Judge.cost(self, score: Score) -> F64 {
+  spoiled = no_winner_cost * F64(score.no_winner) + F64(score.early + score.ties)
+  spoiled / F64(@games) + @uneven_cost * @excess(score).powi(2) / F64(@guests)
+}
+
+// Returns 0 for a card that gets its fair share of the prizes, and 1 for one that gets double.
+fn Judge.excess(self, score: Score) -> F64 {
+  won = @games - score.no_winner
+  if won == 0 { return 0.0 }
+  F64(score.prize) / F64(trials.whole_prize) * F64(@guests) / F64(won) - 1.0
+}
