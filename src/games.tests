@@ -24,7 +24,7 @@ test "every game's winners and finishing turn match the plain version" (
   var rng = random.new(seed), chances = List<Chance>()
   for _ in 0..gift_count { chances.push(rng.between(least_chance, 10_000)) }
   set = CardSet.random(gift_count, guests, edit rng)
-  _ = play_both(set.cards, gift_count, parties.batch(chances, seed, :fresh, 0)[..used])
+  _ = play_both(set.cards, gift_count, parties.fresh(seed).batch(chances, 0)[..used])
 }
 
 test "lanes end in different ways side by side" {

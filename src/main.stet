@@ -25,7 +25,7 @@ data Options {
 Options is cli.Cli { file as "FILE", guests as "-g --guests" }
 
 fn make_cards(list: GiftList, options: Options) -> Text {
-  var rng = parties.generator(options.seed, :arranging, 0)
+  var rng = parties.arranging(options.seed, 0)
   dealt = CardSet.random(list.names.size, options.guests, edit rng)
   effort = Effort { rounds: options.rounds, games: options.practice }
   set = search.improve(dealt, list.chances, options.seed, effort)

@@ -3,7 +3,7 @@ import parallel
 import ./cards { Card }
 import ./games { Game, Players }
 import ./gifts { Chance }
-import ./parties { Purpose, lanes }
+import ./parties { Source, lanes }
 
 pub type GameCount = Size where it >= 1
 
@@ -66,21 +66,15 @@ fn Tally.merge(edit self, other: Tally) {
 // A fixed number, so that the prizes are added in the same order on any number of cores.
 const parts = 64
 
-// Plays the first `count` parties that the seed has for this purpose.
-pub fn tally(
-  cards: [Card],
-  chances: [Chance],
-  seed: Int,
-  purpose: Purpose,
-  count: GameCount,
-) -> Tally {
+// Plays the source's first `count` parties.
+pub fn tally(cards: [Card], chances: [Chance], source: Source, count: GameCount) -> Tally {
   players = Players.new(cards, chances.size)
   parallel.fold(
     count.ceil_div(lanes),
     parts,
     Tally.new(cards.size),
     (edit total, number) => {
-      batch = parties.batch(chances, seed, purpose, number)
+      batch = source.batch(chances, number)
       for game in players.play(batch.first_items(count - number * lanes)) { total.add(game) }
     },
     (edit total, take part) => total.merge(part),

@@ -33,18 +33,18 @@ test "a tally counts just the games that were asked for, as the plain version pl
   var rng = random.new(1), expected = Tally.new(2)
   set = CardSet.random(30, 2, edit rng)
   for number in 0..count.ceil_div(lanes) {
-    for party in parties.batch(chances, 7, :fresh, number) {
+    for party in parties.fresh(7).batch(chances, number) {
       if expected.games() < count { expected.add(plain.play(set.cards, party)) }
     }
   }
 
-  expect tally(set.cards, chances, 7, :fresh, count) == expected
+  expect tally(set.cards, chances, parties.fresh(7), count) == expected
 }
 
 // Only the top row's gifts ever come. The margin is four standard deviations.
 test "the odds agree with ones worked out by hand" {
   chances = List<Chance>.filled_by(24, gift => if gift < 5 { 9000 } else { 0 })
-  total = tally([Card.in_order()], chances, 1, :fresh, 4000)
+  total = tally([Card.in_order()], chances, parties.fresh(1), 4000)
   expect (F64(total.won()) - 4000.0 * 0.9.powi(5)).abs() < 125.0
   expect total.count(:last_quarter) == total.won() and total.winning_turns == 5 * total.won()
 }

@@ -9,32 +9,48 @@ pub const lanes = 32
 // The presents, in the order that they're opened. The first is opened on turn 1.
 pub type Party = List<Gift>
 
-// What some random numbers are for. Each purpose has its own streams of them, which is what keeps
-// the games behind the printed odds apart from those that chose the cards.
-pub type Purpose =
-  | arranging  // dealing cards, and picking squares to swap
-  | practice   // the games that cards are chosen by
-  | fresh      // the games that the printed odds come from
+// What some random numbers are for. Each purpose has its own streams of them.
+pub type Purpose = arranging | practice | fresh
 
-pub fn generator(seed: Int, purpose: Purpose, number: Size) -> Rng {
-  claim random.stream(seed: seed, index: stream_index(purpose, number)) returned _
+// An endless supply of parties, in numbered batches.
+pub type Source { seed: Int, purpose: Purpose }
 
-  random.stream(seed, stream_index(purpose, number))
+// The parties that cards are chosen by.
+pub fn practice(seed: Int) -> Source {
+  claim result.purpose is :practice
+
+  Source { seed, purpose: :practice }
+}
+
+// The parties that the printed odds come from. package.stet lets only the report call this, so the
+// search can't see them.
+pub fn fresh(seed: Int) -> Source {
+  claim result.purpose is :fresh
+
+  Source { seed, purpose: :fresh }
+}
+
+// Returns a generator for dealing cards or picking squares to swap.
+pub fn arranging(seed: Int, number: Size) -> Rng {
+  random.stream(seed, stream_index(:arranging, number))
+}
+
+// Returns a party for each lane. A batch depends only on the arguments, so any core can make it.
+pub fn Source.batch(self, chances: [Chance], number: Size) -> List<Party> {
+  claim before random.stream(_, index) { index == stream_index(@purpose, number) }
+
+  var rng = random.stream(@seed, stream_index(@purpose, number)), parties = List<Party>()
+  for _ in 0..lanes { parties.push(random_party(chances, edit rng)) }
+  parties
 }
 
 fn stream_index(purpose: Purpose, number: Size) -> Int { number * Purpose.all.size + Int(purpose) }
 
+// No two purposes, and no two batches, draw on the same stream.
 pub proof fn no_stream_is_shared(a: Purpose, a_number: Size, b: Purpose, b_number: Size) {
   claim if stream_index(a, a_number) == stream_index(b, b_number) {
     a == b and a_number == b_number
   }
-}
-
-// Returns a party for each lane. A batch depends only on the arguments, so any core can make it.
-pub fn batch(chances: [Chance], seed: Int, purpose: Purpose, number: Size) -> List<Party> {
-  var rng = generator(seed, purpose, number), parties = List<Party>()
-  for _ in 0..lanes { parties.push(random_party(chances, edit rng)) }
-  parties
 }
 
 fn random_party(chances: [Chance], edit rng: Rng) -> Party {

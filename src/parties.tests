@@ -1,12 +1,12 @@
-fn many(chances: [Chance], purpose: Purpose, batches: Size) -> List<Party> {
-  List.filled_by(batches, number => batch(chances, 1, purpose, number)).flat_map(parties => parties)
+fn many(chances: [Chance], source: Source, batches: Size) -> List<Party> {
+  List.filled_by(batches, number => source.batch(chances, number)).flat_map(parties => parties)
 }
 
 test "a party has every certain gift, no impossible one, and none twice" (
   chances: List<Chance>,
   seed: Int,
 ) {
-  for party in batch(chances, seed, :fresh, 0) {
+  for party in fresh(seed).batch(chances, 0) {
     for gift, chance in chances {
       times = party.count(present => present == gift)
       expect times <= 1
@@ -18,7 +18,7 @@ test "a party has every certain gift, no impossible one, and none twice" (
 
 // The margins here and below are four standard deviations.
 test "gifts come as often as the host said, and independently" {
-  parties = many([9000, 5000, 100], :fresh, 200)
+  parties = many([9000, 5000, 100], fresh(1), 200)
   expect (parties.count(party => party.has(0)) - 5760).abs() < 96
   expect (parties.count(party => party.has(1)) - 3200).abs() < 160
   expect (parties.count(party => party.has(2)) - 64).abs() < 32
@@ -27,13 +27,13 @@ test "gifts come as often as the host said, and independently" {
 
 test "every opening order is as likely as any other" {
   var counts = Map<Party, Int>()
-  for party in many([certain; 3], :fresh, 150) { counts.increment(party) }
+  for party in many([certain; 3], fresh(1), 150) { counts.increment(party) }
   expect counts.size == 6
   expect counts.all((_, count) => (count - 800).abs() < 104)
 }
 
 test "no fresh party is a practice party, or another fresh one" {
   chances = List<Chance>.filled(30, certain)
-  parties = many(chances, :practice, 20) + many(chances, :fresh, 20)
+  parties = many(chances, practice(1), 20) + many(chances, fresh(1), 20)
   expect Set.of(parties).size == 40 * lanes
 }

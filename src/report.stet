@@ -4,11 +4,12 @@ import ./cards { CardSet }
 import ./drawing
 import ./gifts { GiftList }
 import ./odds { GameCount, Tally }
+import ./parties
 
 // It plays the games itself, so that the odds can only be those of the cards that it draws.
 pub fn write(set: CardSet, list: GiftList, seed: Int, games: GameCount) -> Text {
   // The printed odds come from fresh games.
-  claim before odds.tally(_, _, _, purpose, _) { purpose is :fresh }
+  claim before odds.tally(_, _, source, _) { source == parties.fresh(seed) }
   claim odds.tally(cards: set.cards, count: games) returned _
 
   var output = ""
@@ -16,7 +17,7 @@ pub fn write(set: CardSet, list: GiftList, seed: Int, games: GameCount) -> Text 
     output.add("Card {guest + 1}\n{drawing.draw(card, list.names)}\n")
   }
 
-  output + odds_text(odds.tally(set.cards, list.chances, seed, :fresh, games))
+  output + odds_text(odds.tally(set.cards, list.chances, parties.fresh(seed), games))
 }
 
 fn odds_text(total: Tally) -> Text {

@@ -33,12 +33,12 @@ const practice_memory = 1 << 29
 pub fn improve(take set: CardSet, chances: [Chance], seed: Int, effort: Effort) -> CardSet {
   claim result.cards.size == (old set).cards.size
 
-  var rng = parties.generator(seed, :arranging, 1), batches_used = 0
+  var rng = parties.arranging(seed, 1), batches_used = 0
   for round in 0..effort.rounds {
     progress = F64(round + 1) / F64(effort.rounds)
     count = batch_count(effort.games, progress, Batch.bytes(chances.size, set.cards.size))
     var batches = parallel.filled_by(count, i => {
-      Batch.new(parties.batch(chances, seed, :practice, batches_used + i), chances.size, set.cards)
+      Batch.new(parties.practice(seed).batch(chances, batches_used + i), chances.size, set.cards)
     })
 
     batches_used += count

@@ -21,8 +21,8 @@ test "even a short search gives fairer cards and better endings, on fresh games"
   chances = falling_chances()
   start = dealt(chances.size, 4)
   chosen = improve(start, chances, 1, Effort { rounds: 4, games: 2048 })
-  before = odds.tally(start.cards, chances, 1, :fresh, 4000)
-  after = odds.tally(chosen.cards, chances, 1, :fresh, 4000)
+  before = odds.tally(start.cards, chances, parties.fresh(1), 4000)
+  after = odds.tally(chosen.cards, chances, parties.fresh(1), 4000)
   expect spread(after) < spread(before) / 2.0
   expect spoiled(after) < spoiled(before)
 }

@@ -30,7 +30,7 @@ test "every trial matches the plain version, as each guest's card is changed in 
   var rng = random.new(seed), chances = List<Chance>()
   for _ in 0..gift_count { chances.push(rng.between(least_chance, 10_000)) }
   var set = CardSet.random(gift_count, guests, edit rng).cards
-  games = parties.batch(chances, seed, :practice, 0)
+  games = parties.practice(seed).batch(chances, 0)
   var batch = Batch.new(games, gift_count, set)
   for guest in 0..guests {
     // A copy of another guest's card makes for ties.
@@ -50,7 +50,7 @@ test "a card's own finishing turn matches the plain version in every lane" (
 ) {
   var rng = random.new(seed)
   card = Card.random(gift_count, edit rng)
-  games = parties.batch(List<Chance>.filled(gift_count, 7000), seed, :practice, 0)
+  games = parties.practice(seed).batch(List<Chance>.filled(gift_count, 7000), 0)
   turns = finishing_turns(Batch.new(games, gift_count, [card]).opened_on, card)
   for lane, party in games {
     expect turns[lane] == (plain.play([card], party).win?.turn else Int(no_turn))
