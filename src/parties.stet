@@ -10,16 +10,23 @@ pub const lanes = 32
 pub type Party = List<Gift>
 
 // What some random numbers are for. Each purpose has its own streams of them.
-pub type Purpose = arranging | practice | fresh
+pub type Purpose = arranging | practice | finals | fresh
 
 // An endless supply of parties, in numbered batches.
 pub type Source { seed: Int, purpose: Purpose }
 
-// The parties that cards are chosen by.
+// The parties that swaps are tried on.
 pub fn practice(seed: Int) -> Source {
   claim result.purpose is :practice
 
   Source { seed, purpose: :practice }
+}
+
+// The parties that decide among the search's last few sets of cards.
+pub fn finals(seed: Int) -> Source {
+  claim result.purpose is :finals
+
+  Source { seed, purpose: :finals }
 }
 
 // The parties that the printed odds come from. package.stet lets only the report call this, so the

@@ -32,8 +32,9 @@ test "every opening order is as likely as any other" {
   expect counts.all((_, count) => (count - 800).abs() < 104)
 }
 
-test "no fresh party is a practice party, or another fresh one" {
+test "no fresh party is one that cards are chosen by, or another fresh one" {
   chances = List<Chance>.filled(30, certain)
-  parties = many(chances, practice(1), 20) + many(chances, fresh(1), 20)
-  expect Set.of(parties).size == 40 * lanes
+  parties =
+    many(chances, practice(1), 20) + many(chances, finals(1), 20) + many(chances, fresh(1), 20)
+  expect Set.of(parties).size == 60 * lanes
 }

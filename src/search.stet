@@ -7,8 +7,8 @@ import parallel
 import random { Rng }
 import ./cards { Card, CardSet, Gift, GiftCount, slot_count }
 import ./gifts { Chance }
-import ./odds { GameCount }
-import ./parties { lanes }
+import ./odds { GameCount, Tally }
+import ./parties { Source, lanes }
 import ./trials { Batch, Score }
 
 pub data Effort { rounds: Size, games: GameCount }  // The last round has this many games.
@@ -30,33 +30,70 @@ const first_share_of_games = 0.125
 // With very many gifts or guests, a round has fewer games, so that they fit in this many bytes.
 const practice_memory = 1 << 29
 
-pub fn improve(take set: CardSet, chances: [Chance], seed: Int, effort: Effort) -> CardSet {
-  claim result.cards.size == (old set).cards.size
+// The sets from this many of the last rounds are finalists.
+const final_rounds = 12
 
+// The finalists each play this many times the last round's games.
+const final_games_factor = 4
+
+pub fn improve(dealt: CardSet, chances: [Chance], seed: Int, effort: Effort) -> CardSet {
+  claim result.cards.size == dealt.cards.size
+
+  // The cards as they were dealt are a finalist too, in case the search had too few games to go by.
+  var set = dealt, finalists: List<CardSet> = [dealt]
   var rng = parties.arranging(seed, 1), batches_used = 0
   for round in 0..effort.rounds {
     progress = F64(round + 1) / F64(effort.rounds)
     count = batch_count(effort.games, progress, Batch.bytes(chances.size, set.cards.size))
-    var batches = parallel.filled_by(count, i => {
+    batches = parallel.filled_by(count, i => {
       Batch.new(parties.practice(seed).batch(chances, batches_used + i), chances.size, set.cards)
     })
 
     batches_used += count
 
     uneven_cost = between(first_uneven_cost, last_uneven_cost, progress)
-    judge = Judge { games: count * lanes, guests: set.cards.size, uneven_cost }
-    for guest in 0..set.cards.size {
-      if guest > 0 {
-        batches.parallel_each((_, edit batch) => batch.settle(set.cards[guest - 1]))
-      }
-
-      for _ in 0..steps_per_card {
-        _ = set.replace(guest, best_swap(set.cards[guest], chances.size, batches, judge, edit rng))
-      }
-    }
+    swap_squares(edit set, chances.size, batches, uneven_cost, edit rng)
+    if effort.rounds - round <= final_rounds { finalists.push(set) }
   }
 
-  set
+  best_finalist(finalists, chances, parties.finals(seed), final_games_factor * effort.games)
+}
+
+// Gives each guest's card its turn.
+fn swap_squares(
+  edit set: CardSet,
+  gift_count: GiftCount,
+  take batches: List<Batch>,
+  uneven_cost: F64,
+  edit rng: Rng,
+) {
+  claim set.cards.size == (old set).cards.size
+
+  judge = Judge { games: batches.size * lanes, guests: set.cards.size, uneven_cost }
+  for guest in 0..set.cards.size {
+    if guest > 0 {
+      batches.parallel_each((_, edit batch) => batch.settle(set.cards[guest - 1]))
+    }
+
+    for _ in 0..steps_per_card {
+      // The set refuses a card that's already in it, and the guest then keeps their own.
+      _ = set.replace(guest, best_swap(set.cards[guest], gift_count, batches, judge, edit rng))
+    }
+  }
+}
+
+// A swap is judged by one card's chance, but it shifts the others' a little too. So the last
+// round's set isn't always the best, and whole games decide.
+fn best_finalist(
+  finalists: [CardSet],
+  chances: [Chance],
+  source: Source,
+  games: GameCount,
+) -> CardSet {
+  claim finalists.has(result)
+
+  costs = finalists.map(set => set_cost(odds.tally(set.cards, chances, source, games)))
+  finalists[costs.find_min_by(cost => cost) else panic("there's a finalist")]
 }
 
 // Most of the growth comes in the last few rounds, where the chances are evened out.
@@ -92,16 +129,27 @@ fn best_swap(
 
 data Judge { games: Int, guests: Int, uneven_cost: F64 }
 
-// The whole set's cost for each game, apart from how uneven the other guests' chances are. Those
-// are evened out in their own turns.
+// The set's cost, apart from how uneven the other guests' chances are. Those are evened out in
+// their own turns.
 fn Judge.cost(self, score: Score) -> F64 {
-  spoiled = no_winner_cost * F64(score.no_winner) + F64(score.early + score.ties)
-  spoiled / F64(@games) + @uneven_cost * @excess(score).powi(2) / F64(@guests)
+  prizes = F64(score.prize) / F64(trials.whole_prize)
+  @endings_cost(score.no_winner, score.early, score.ties)
+    + @chance_cost(prizes, @games - score.no_winner)
 }
 
-// Returns 0 for a card that gets its fair share of the prizes, and 1 for one that gets double.
-fn Judge.excess(self, score: Score) -> F64 {
-  won = @games - score.no_winner
+fn set_cost(total: Tally) -> F64 {
+  judge = Judge { games: total.games(), guests: total.prizes.size, uneven_cost: last_uneven_cost }
+  judge.endings_cost(total.count(:no_winner), total.count(:early), total.ties)
+    + total.prizes.sum(prizes => judge.chance_cost(prizes, total.won()))
+}
+
+fn Judge.endings_cost(self, no_winner: Int, early: Int, ties: Int) -> F64 {
+  (no_winner_cost * F64(no_winner) + F64(early + ties)) / F64(@games)
+}
+
+// The cost of one card's getting this many of the prizes that were won.
+fn Judge.chance_cost(self, prizes: F64, won: Int) -> F64 {
   if won == 0 { return 0.0 }
-  F64(score.prize) / F64(trials.whole_prize) * F64(@guests) / F64(won) - 1.0
+  fair_share = F64(won) / F64(@guests)
+  @uneven_cost * (prizes / fair_share - 1.0).powi(2) / F64(@guests)
 }

@@ -1,5 +1,4 @@
 import random
-import ./odds { Tally }
 
 fn falling_chances() -> List<Chance> { List.filled_by(40, gift => 9800 - 240 * gift) }
 
@@ -50,4 +49,18 @@ test "rounds grow to the games that were asked for, unless those wouldn't fit in
   expect batch_count(8192, 1.0, Batch.bytes(48, 20)) == 256
   expect batch_count(1, 0.0, Batch.bytes(48, 20)) == 1
   expect batch_count(8192, 1.0, Batch.bytes(65_534, 65_535)) == 42
+}
+
+test "the best finalist is kept, wherever it comes" {
+  // Only the top row's gifts come, so the card that has one of them elsewhere can't win.
+  chances = List<Chance>.filled_by(24, gift => if gift < 5 { 10_000 } else { 0 })
+  var good = dealt(24, 1), bad = dealt(24, 1), spoiled_card = Card.in_order()
+  spoiled_card.place(23, 0)
+  expect good.replace(0, Card.in_order()) and bad.replace(0, spoiled_card)
+  expect best_finalist(each([good, bad], [bad, good]), chances, parties.finals(1), 32) == good
+}
+
+test "with no rounds, the cards stay as they were dealt" {
+  start = dealt(40, 3)
+  expect improve(start, falling_chances(), 1, Effort { rounds: 0, games: 1 }) == start
 }
