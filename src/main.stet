@@ -28,8 +28,8 @@ fn make_cards(list: GiftList, options: Options) -> Text {
   var rng = parties.arranging(options.seed, 0)
   dealt = CardSet.random(list.names.size, options.guests, edit rng)
   effort = Effort { rounds: options.rounds, games: options.practice }
-  set = search.improve(dealt, list.chances, options.seed, effort)
-  report.write(set, list, options.seed, options.games)
+  chosen = search.improve(dealt, list.chances, options.seed, effort)
+  report.write(chosen, dealt, list, options.seed, options.games)
 }
 
 fn report_error(exit_code: u8, message: Str) -> u8 {

@@ -6,52 +6,70 @@ import ./gifts { GiftList }
 import ./odds { GameCount, Tally }
 import ./parties
 
-// It plays the games itself, so that the odds can only be those of the cards that it draws.
-pub fn write(set: CardSet, list: GiftList, seed: Int, games: GameCount) -> Text {
+// It plays the games itself, so that the odds can only be those of the cards that it draws. The
+// random cards that the search began with play the same parties, to show what it gained.
+pub fn write(chosen: CardSet, dealt: CardSet, list: GiftList, seed: Int, games: GameCount) -> Text {
   // The printed odds come from fresh games.
   claim before odds.tally(_, _, source, _) { source == parties.fresh(seed) }
-  claim odds.tally(cards: set.cards, count: games) returned _
+  claim odds.tally(cards: chosen.cards, count: games) returned _
 
   var output = ""
-  for guest, card in set.cards {
+  for guest, card in chosen.cards {
     output.add("Card {guest + 1}\n{drawing.draw(card, list.names)}\n")
   }
 
-  output + odds_text(odds.tally(set.cards, list.chances, parties.fresh(seed), games))
+  total = odds.tally(chosen.cards, list.chances, parties.fresh(seed), games)
+  baseline = odds.tally(dealt.cards, list.chances, parties.fresh(seed), games)
+  output + odds_text(total, baseline)
 }
 
-fn odds_text(total: Tally) -> Text {
-  games = total.games()
+fn odds_text(total: Tally, baseline: Tally) -> Text {
+  games = total.games().with_commas()
+  noun = if total.games() == 1 { "game" } else { "games" }
 
   // Two standard errors of a proportion are never more than this.
-  margin = 100.0 / F64(games).sqrt()
+  margin = 100.0 / F64(total.games()).sqrt()
   """
-    Odds from {games.with_commas()} fresh {if games == 1 { "game" } else { "games" }}, give or take {margin.to_fixed(2)} percentage points
+    Odds from {games} fresh {noun}, give or take {margin.to_fixed(2)} percentage points
 
-    {summary(total)}
+    {summary(total, baseline)}
     Each card's chance of the prize, if a tie is settled by a draw
 
     {card_chances(total)}
     """
 }
 
-fn summary(total: Tally) -> Text {
-  var rows = List<List<Text>>()
-  for (name, value) in figures(total) { rows.push([name, value]) }
-  unicode.format_table(rows, [:left, :right])
+table Figure    | label: Str {
+  early         | "Won early, in the first half"
+  third_quarter | "Won in the third quarter"
+  last_quarter  | "Won in the last quarter"
+  no_winner     | "No winner"
+  tie           | "A tie"
+  average_win   | "Winning present, on average"
+  best_card     | "Best card's chance"
+  worst_card    | "Worst card's chance"
 }
 
-fn figures(total: Tally) -> List<(Text, Text)> {
-  [
-    ("Won early, in the first half", percent(total, F64(total.count(:early)))),
-    ("Won in the third quarter", percent(total, F64(total.count(:third_quarter)))),
-    ("Won in the last quarter", percent(total, F64(total.count(:last_quarter)))),
-    ("No winner", percent(total, F64(total.count(:no_winner)))),
-    ("A tie", percent(total, F64(total.ties))),
-    ("Winning present, on average", average_win(total)),
-    ("Best card's chance", percent(total, total.prizes.max() else panic("there's a card"))),
-    ("Worst card's chance", percent(total, total.prizes.min() else panic("there's a card"))),
-  ]
+fn summary(total: Tally, baseline: Tally) -> Text {
+  var rows: List<List<Text>> = [["", "These cards", "Random cards"]]
+  for figure in Figure.all {
+    rows.push([figure.label, figure.value(total), figure.value(baseline)])
+  }
+
+  unicode.format_table(rows, [:left, :right, :right])
+}
+
+fn Figure.value(self, total: Tally) -> Text {
+  match self {
+    :early => percent(total, F64(total.count(:early)))
+    :third_quarter => percent(total, F64(total.count(:third_quarter)))
+    :last_quarter => percent(total, F64(total.count(:last_quarter)))
+    :no_winner => percent(total, F64(total.count(:no_winner)))
+    :tie => percent(total, F64(total.ties))
+    :average_win => average_win(total)
+    :best_card => percent(total, total.prizes.max() else panic("there's a card"))
+    :worst_card => percent(total, total.prizes.min() else panic("there's a card"))
+  }
 }
 
 fn average_win(total: Tally) -> Text {

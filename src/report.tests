@@ -1,3 +1,5 @@
+import random
+
 test "the odds are shown as shares of all the games" {
   total = Tally {
     endings: [1000, 5000, 3800, 200],
@@ -7,17 +9,26 @@ test "the odds are shown as shares of all the games" {
     prizes: [4851.0, 4949.0],
   }
 
-  expect odds_text(total) == """
+  baseline = Tally {
+    endings: [3000, 6000, 1000, 0],
+    ties: 1234,
+    winning_turns: 140_000,
+    presents: 249_000,
+    prizes: [8000.0, 2000.0],
+  }
+
+  expect odds_text(total, baseline) == """
     Odds from 10,000 fresh games, give or take 1.00 percentage points
 
-    Won early, in the first half        10.00%
-    Won in the third quarter            50.00%
-    Won in the last quarter             38.00%
-    No winner                            2.00%
-    A tie                                7.50%
-    Winning present, on average   17.5 of 25.0
-    Best card's chance                  49.49%
-    Worst card's chance                 48.51%
+                                   These cards  Random cards
+    Won early, in the first half        10.00%        30.00%
+    Won in the third quarter            50.00%        60.00%
+    Won in the last quarter             38.00%        10.00%
+    No winner                            2.00%         0.00%
+    A tie                                7.50%        12.34%
+    Winning present, on average   17.5 of 25.0  14.0 of 24.9
+    Best card's chance                  49.49%        80.00%
+    Worst card's chance                 48.51%        20.00%
 
     Each card's chance of the prize, if a tie is settled by a draw
 
@@ -29,4 +40,19 @@ test "the odds are shown as shares of all the games" {
 
 test "there's no average if no game was won" {
   expect average_win(Tally { ..Tally.new(1), endings: [0, 0, 0, 9] }) == "none"
+}
+
+test "the odds that are printed are those of the printed cards, on fresh parties" {
+  list = GiftList {
+    names: List.filled_by(30, gift => "Gift {gift}"),
+    chances: List.filled(30, 6000),
+  }
+
+  var rng = random.new(1)
+  chosen = CardSet.random(30, 2, edit rng)
+  dealt = CardSet.random(30, 2, edit rng)
+  drawings = chosen.cards.map(card => drawing.draw(card, list.names))
+  tallies = [chosen, dealt].map(set => odds.tally(set.cards, list.chances, parties.fresh(5), 100))
+  expect write(chosen, dealt, list, 5, 100)
+    == "Card 1\n{drawings[0]}\nCard 2\n{drawings[1]}\n{odds_text(tallies[0], tallies[1])}"
 }
