@@ -5,7 +5,7 @@
 // two of the card's squares, or trades one for a gift that the card doesn't have.
 import parallel
 import random { Rng }
-import ./cards { Card, CardSet, Gift, GiftCount, slot_count }
+import ./cards { Card, CardSet, Gift, side, slot_count, square_of }
 import ./gifts { Chance }
 import ./odds { GameCount, Tally }
 import ./parties { Source, lanes }
@@ -23,6 +23,10 @@ const no_winner_cost = 3.0
 // they start much cheaper, a few cards take over, and the others never catch up.
 const first_uneven_cost = 0.3
 const last_uneven_cost = 20.0
+
+// The cost of a card's uneven chance grows as a square up to this error, and then in a straight
+// line. Otherwise, when all the cards are weak, none could afford to be the first to get stronger.
+const large_error = 0.3
 
 // The first round has this share of the last one's games, since its gains are easy to see.
 const first_share_of_games = 0.125
@@ -42,6 +46,10 @@ pub fn improve(dealt: CardSet, chances: [Chance], seed: Int, effort: Effort) -> 
   // The cards as they were dealt are a finalist too, in case the search had too few games to go by.
   var set = dealt, finalists: List<CardSet> = [dealt]
   var rng = parties.arranging(seed, 1), batches_used = 0
+  for guest, card in dealt.cards {
+    _ = set.replace(guest, with_likely_row(card, chances, edit rng))
+  }
+
   for round in 0..effort.rounds {
     progress = F64(round + 1) / F64(effort.rounds)
     count = batch_count(effort.games, progress, Batch.bytes(chances.size, set.cards.size))
@@ -52,7 +60,7 @@ pub fn improve(dealt: CardSet, chances: [Chance], seed: Int, effort: Effort) -> 
     batches_used += count
 
     uneven_cost = between(first_uneven_cost, last_uneven_cost, progress)
-    swap_squares(edit set, chances.size, batches, uneven_cost, edit rng)
+    swap_squares(edit set, chances, batches, uneven_cost, edit rng)
     if effort.rounds - round <= final_rounds { finalists.push(set) }
   }
 
@@ -62,7 +70,7 @@ pub fn improve(dealt: CardSet, chances: [Chance], seed: Int, effort: Effort) -> 
 // Gives each guest's card its turn.
 fn swap_squares(
   edit set: CardSet,
-  gift_count: GiftCount,
+  chances: [Chance],
   take batches: List<Batch>,
   uneven_cost: F64,
   edit rng: Rng,
@@ -77,7 +85,7 @@ fn swap_squares(
 
     for _ in 0..steps_per_card {
       // The set refuses a card that's already in it, and the guest then keeps their own.
-      _ = set.replace(guest, best_swap(set.cards[guest], gift_count, batches, judge, edit rng))
+      _ = set.replace(guest, best_swap(set.cards[guest], chances, batches, judge, edit rng))
     }
   }
 }
@@ -105,26 +113,36 @@ fn batch_count(last_games: GameCount, progress: F64, batch_bytes: Int) -> Int {
 // Goes from `first` to `last` by equal factors, as progress goes from 0 to 1.
 fn between(first: F64, last: F64, progress: F64) -> F64 { first * (last / first).pow(progress) }
 
-// Returns the best of some cards that are a swap or two from this one, or this one if none is
+// Returns the best of some cards that are a few swaps from this one, or this one if none is
 // better.
-fn best_swap(
-  card: Card,
-  gift_count: GiftCount,
-  batches: [Batch],
-  judge: Judge,
-  edit rng: Rng,
-) -> Card {
+fn best_swap(card: Card, chances: [Chance], batches: [Batch], judge: Judge, edit rng: Rng) -> Card {
   var tried = List.filled(1 + trials_per_step, card)
   for edit other in tried[1..] {
     // A second swap can make up for what the first does to the card's chance.
     for _ in 0..rng.between(1, 2) {
-      other.place(rng.below(slot_count), Gift(rng.below(gift_count)))
+      other.place(rng.below(slot_count), Gift(rng.below(chances.size)))
     }
   }
 
+  tried.push(with_likely_row(card, chances, edit rng))
   best = trials.scores(batches, tried).find_min_by(score => judge.cost(score))
     else panic("cards were tried")
   tried[best]
+}
+
+// Fills a row with gifts that are picked by their chances. If few gifts are likely, a random card
+// is so far from any line that no single swap shows a gain.
+fn with_likely_row(take card: Card, chances: [Chance], edit rng: Rng) -> Card {
+  var weights = chances.map(chance => F64(chance))
+  row = rng.below(side)
+  for slot in 0..slot_count {
+    if square_of(slot) / side == row and rng.weighted(weights) is some(gift) {
+      card.place(slot, Gift(gift))
+      weights[gift] = 0.0
+    }
+  }
+
+  card
 }
 
 data Judge { games: Int, guests: Int, uneven_cost: F64 }
@@ -149,7 +167,8 @@ fn Judge.endings_cost(self, no_winner: Int, early: Int, ties: Int) -> F64 {
 
 // The cost of one card's getting this many of the prizes that were won.
 fn Judge.chance_cost(self, prizes: F64, won: Int) -> F64 {
-  if won == 0 { return 0.0 }
-  fair_share = F64(won) / F64(@guests)
-  @uneven_cost * (prizes / fair_share - 1.0).powi(2) / F64(@guests)
+  // The error is 1 for a card whose chance is off by one guest's share of all the games.
+  error = (prizes * F64(@guests) - F64(won)).abs() / F64(@games)
+  near = min(error, large_error)
+  @uneven_cost * near * (2.0 * error - near) / F64(@guests)
 }

@@ -2,7 +2,7 @@ import random
 
 fn falling_chances() -> List<Chance> { List.filled_by(40, gift => 9800 - 240 * gift) }
 
-fn dealt(gift_count: GiftCount, guests: cards.GuestCount) -> CardSet {
+fn dealt(gift_count: cards.GiftCount, guests: cards.GuestCount) -> CardSet {
   var rng = random.new(1)
   CardSet.random(gift_count, guests, edit rng)
 }
@@ -40,8 +40,10 @@ test "the cost rises with each kind of bad ending, and with a chance that's too 
   expect judge.cost(Score { ..fair, early: 10 }) == 0.1
   expect judge.cost(Score { ..fair, ties: 10 }) == 0.1
   expect judge.cost(Score { no_winner: 20, prize: 20 * 840 }) == 0.6
-  expect judge.cost(Score { prize: 50 * 840 }) == 0.25
-  expect judge.cost(Score { prize: 0 }) == 0.25
+  expect judge.cost(Score { prize: 30 * 840 }).to_fixed(6) == "0.010000"
+  expect judge.cost(Score { prize: 20 * 840 }).to_fixed(6) == "0.010000"
+  expect judge.cost(Score { prize: 50 * 840 }).to_fixed(6) == "0.127500"
+  expect judge.cost(Score { prize: 0 }).to_fixed(6) == "0.127500"
 }
 
 test "rounds grow to the games that were asked for, unless those wouldn't fit in memory" {
@@ -63,4 +65,11 @@ test "the best finalist is kept, wherever it comes" {
 test "with no rounds, the cards stay as they were dealt" {
   start = dealt(40, 3)
   expect improve(start, falling_chances(), 1, Effort { rounds: 0, games: 1 }) == start
+}
+
+test "every card gets a chance, even if only five gifts can come" {
+  chances = List<Chance>.filled_by(29, gift => if gift < 5 { 10_000 } else { 0 })
+  chosen = improve(dealt(29, 3), chances, 1, Effort { rounds: 10, games: 256 })
+  total = odds.tally(chosen.cards, chances, parties.fresh(1), 100)
+  expect total.count(:no_winner) == 0 and total.prizes.all(prizes => prizes > 0.0)
 }
