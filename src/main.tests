@@ -35,7 +35,15 @@ test "a wrong option or a missing file exits with 2" with scenarios {
   with_tool(() => {
     expect run_command("x -g 3")
       == CommandResult { exit_code: 2, stderr: "gift-bingo: \"x\": no such file or folder\n" }
-    for options in ["", "-g 0", "-g 65536", "-g few", "-g 1 --games 0", "-g 1 --practice 0"] {
+    for options in [
+      "",
+      "-g 0",
+      "-g 65536",
+      "-g few",
+      "-g 1 --games 0",
+      "-g 1 --practice 0",
+      "-g 1 --games 1000000000001",
+    ] {
       refusal = run_command("gifts.txt {options}")
       expect refusal.exit_code == 2 and refusal.stdout == ""
     }

@@ -5,7 +5,8 @@ import ./games { Game, Players }
 import ./gifts { Chance }
 import ./parties { Source, lanes }
 
-pub type GameCount = Size where it >= 1
+// The limit keeps a tally's sums of turns from overflowing.
+pub type GameCount = Int where 1 <= it <= 1_000_000_000_000
 
 // When a game is won, by how many of that party's presents have been opened.
 pub type Ending = early | third_quarter | last_quarter | no_winner

@@ -46,13 +46,14 @@ pub fn improve(dealt: CardSet, chances: [Chance], seed: Int, effort: Effort) -> 
   // The cards as they were dealt are a finalist too, in case the search had too few games to go by.
   var set = dealt, finalists: List<CardSet> = [dealt]
   var rng = parties.arranging(seed, 1), batches_used = 0
+  batch_bytes = Batch.bytes(chances.size, dealt.cards.size)
   for guest, card in dealt.cards {
     _ = set.replace(guest, with_likely_row(card, chances, edit rng))
   }
 
   for round in 0..effort.rounds {
     progress = F64(round + 1) / F64(effort.rounds)
-    count = batch_count(effort.games, progress, Batch.bytes(chances.size, set.cards.size))
+    count = batch_count(effort.games, progress, batch_bytes)
     batches = parallel.filled_by(count, i => {
       Batch.new(parties.practice(seed).batch(chances, batches_used + i), chances.size, set.cards)
     })
@@ -64,7 +65,8 @@ pub fn improve(dealt: CardSet, chances: [Chance], seed: Int, effort: Effort) -> 
     if effort.rounds - round <= final_rounds { finalists.push(set) }
   }
 
-  best_finalist(finalists, chances, parties.finals(seed), final_games_factor * effort.games)
+  last_games = lanes * batch_count(effort.games, 1.0, batch_bytes)
+  best_finalist(finalists, chances, parties.finals(seed), final_games_factor * last_games)
 }
 
 // Gives each guest's card its turn.
