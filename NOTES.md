@@ -9,6 +9,10 @@
 - **What's early?** A win within the first half of that party's presents.
 - **What are even chances when guests tie?** A tie is taken to be settled by a draw, so each of the
   tied cards gets an equal part of that game's prize.
+- **Does every trial swap have to be marked turn by turn?** The games that pick the final set, and
+  those behind the printed odds, mark bitmasks as the spec says. A trial swap also has one party in
+  each lane, but works out the same finishing turn from when each gift is opened, which is far
+  quicker.
 
 ## Rules that must always hold
 1. No card repeats a gift.
@@ -18,3 +22,15 @@
 5. The printed odds are those of the printed cards, and come from fresh games that weren't used to
    choose them.
 6. The same list, options and seed always give the same cards, so a host can print them again.
+
+## Other rules
+- When the aims conflict, a game with no winner counts as three ties, or three early wins.
+- A chance is from 0% to 100%, with at most two decimals, and needs its % sign.
+- A name may have commas in it, but no control characters. Two names that differ only in case,
+  spacing, invisible characters or how an accent was typed are the same gift, and the list is refused.
+- A name is wrapped but never cut short. A card gets wider if one of its words needs the room.
+- There can be up to 65,534 gifts and 65,535 guests, since lanes are 16 bits wide, and up to a
+  trillion games.
+- `--practice` is rounded up to a multiple of 32, and is cut if a round would take over 512 MB.
+- With `--rounds 0`, or if the search does no better, the cards are the random ones.
+- "Winning present, on average" leaves out the games that nobody wins.
