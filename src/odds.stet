@@ -56,7 +56,7 @@ pub fn Tally.add(edit self, game: Game) {
   for guest in win.winners { @prizes[guest] += 1.0 / F64(win.winners.size) }
 }
 
-fn Tally.merge(edit self, other: Tally) {
+pub fn Tally.merge(edit self, other: Tally) {
   for ending, count in other.endings { @endings[ending] += count }
   @ties += other.ties
   @winning_turns += other.winning_turns

@@ -1,8 +1,12 @@
 // The plain version: bingo as guests play it, one party and one square at a time. It shares no
 // logic with the vector code, so don't merge the two.
+import parallel
 import ./cards { Card }
 import ./games { Game, Win }
-import ./parties { Party }
+import ./gifts { Chance }
+import ./odds { Tally }
+import ./parties { Party, Source }
+import ./trials { Score }
 
 type Grid = [[Bool; 5]; 5]
 
@@ -35,4 +39,36 @@ fn is_bingo(grid: Grid) -> Bool {
     or five.any(column => five.all(row => grid[row][column]))
     or five.all(i => grid[i][i])
     or five.all(i => grid[i][4 - i])
+}
+
+// Returns how the games go for one guest.
+pub fn score(set: [Card], guest: Int, games: [Party]) -> Score {
+  var expected = Score {}
+  for party in games {
+    if play(set, party).win is some(win) {
+      if 2 * win.turn <= party.size { expected.early += 1 }
+      if win.winners.size > 1 { expected.ties += 1 }
+      if win.winners.has(guest) { expected.prize += 840 / win.winners.size }
+    } else {
+      expected.no_winner += 1
+    }
+  }
+
+  expected
+}
+
+// Plays the source's first `count` parties. The prizes are floats, so the last bits of their sums
+// depend on these 64 parts.
+pub fn tally(cards: [Card], chances: [Chance], source: Source, count: Int) -> Tally {
+  parallel.fold(
+    count.ceil_div(32),
+    64,
+    Tally.new(cards.size),
+    (edit total, number) => {
+      for party in source.batch(chances, number).first_items(count - 32 * number) {
+        total.add(play(cards, party))
+      }
+    },
+    (edit total, take part) => total.merge(part),
+  )
 }

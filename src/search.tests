@@ -1,4 +1,7 @@
 import random
+import ./gifts
+import ./parties { Party }
+import ./plain
 
 fn falling_chances() -> List<Chance> { List.filled_by(40, gift => 9800 - 240 * gift) }
 
@@ -72,4 +75,89 @@ test "every card gets a chance, even if only five gifts can come" {
   chosen = improve(dealt(29, 3), chances, 1, Effort { rounds: 10, games: 256 })
   total = odds.tally(chosen.cards, chances, parties.fresh(1), 100)
   expect total.count(:no_winner) == 0 and total.prizes.all(prizes => prizes > 0.0)
+}
+
+// The plain version of a round, which plays whole games for each card that it tries.
+fn plain_swap_squares(
+  edit set: CardSet,
+  chances: [Chance],
+  games: [Party],
+  uneven_cost: F64,
+  edit rng: Rng,
+) {
+  judge = Judge { games: games.size, guests: set.cards.size, uneven_cost }
+  for guest in 0..set.cards.size {
+    for _ in 0..3 {
+      var tried = List.filled(33, set.cards[guest])
+      for edit card in tried[1..] {
+        for _ in 0..rng.between(1, 2) { card.place(rng.below(24), Gift(rng.below(chances.size))) }
+      }
+
+      tried.push(plain_likely_row(set.cards[guest], chances, edit rng))
+      costs = tried.map(card => {
+        var changed = copy set.cards
+        changed[guest] = card
+        judge.cost(plain.score(changed, guest, games))
+      })
+
+      _ = set.replace(guest, tried[costs.find_min_by(cost => cost) else 0])
+    }
+  }
+}
+
+fn plain_likely_row(take card: Card, chances: [Chance], edit rng: Rng) -> Card {
+  var weights = chances.map(chance => F64(chance))
+  row = rng.below(5)
+  for slot in 0..24 {
+    if square_of(slot) / 5 == row and rng.weighted(weights) is some(gift) {
+      card.place(slot, Gift(gift))
+      weights[gift] = 0.0
+    }
+  }
+
+  card
+}
+
+// The plain version of a search whose rounds each have one batch.
+fn plain_improve(start: CardSet, chances: [Chance], seed: Int, rounds: Size) -> CardSet {
+  var set = start, finalists: List<CardSet> = [start], rng = parties.arranging(seed, 1)
+  for guest, card in start.cards {
+    _ = set.replace(guest, plain_likely_row(card, chances, edit rng))
+  }
+
+  for round in 0..rounds {
+    uneven_cost = between(0.3, 20.0, F64(round + 1) / F64(rounds))
+    games = parties.practice(seed).batch(chances, round)
+    plain_swap_squares(edit set, chances, games, uneven_cost, edit rng)
+    finalists.push(set)
+  }
+
+  finalists.min_by(each_set => {
+    set_cost(plain.tally(each_set.cards, chances, parties.finals(seed), 128))
+  }) else start
+}
+
+const sample: [u8] = embed "../samples/gifts.txt"
+
+test "the search chooses the plain version's cards for the sample list" {
+  set_time_limit(120s)
+  chances = gifts.parse(sample).chances
+  start = dealt(chances.size, 3)
+  expect improve(start, chances, 1, Effort { rounds: 2, games: 32 })
+    == plain_improve(start, chances, 1, 2)
+}
+
+type FewGifts = Int where 24 <= it <= 40
+
+test "the search chooses the plain version's cards for any list" (
+  gift_count: FewGifts,
+  most_chance: Chance,
+  seed: Int,
+) {
+  set_time_limit(120s)
+  var rng = random.new(seed), chances = List<Chance>()
+  for _ in 0..gift_count { chances.push(rng.between(0, most_chance)) }
+  start = CardSet.random(gift_count, 2, edit rng)
+  expect improve(start, chances, seed, Effort { rounds: 1, games: 32 })
+    == plain_improve(start, chances, seed, 1)
 }

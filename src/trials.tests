@@ -6,21 +6,6 @@ import ./plain
 type FewGifts = Int where 24 <= it <= 60
 type FewGuests = Int where 1 <= it <= 4
 
-fn plain_score(set: [Card], guest: Int, games: [Party]) -> Score {
-  var expected = Score {}
-  for party in games {
-    if plain.play(set, party).win is some(win) {
-      if 2 * win.turn <= party.size { expected.early += 1 }
-      if win.winners.size > 1 { expected.ties += 1 }
-      if win.winners.has(guest) { expected.prize += 840 / win.winners.size }
-    } else {
-      expected.no_winner += 1
-    }
-  }
-
-  expected
-}
-
 test "every trial matches the plain version, as each guest's card is changed in turn" (
   gift_count: FewGifts,
   guests: FewGuests,
@@ -37,7 +22,7 @@ test "every trial matches the plain version, as each guest's card is changed in 
     tried = [set[rng.below(guests)], Card.random(gift_count, edit rng)]
     for i, found in scores([batch], tried) {
       set[guest] = tried[i]
-      expect found == plain_score(set, guest, games)
+      expect found == plain.score(set, guest, games)
     }
 
     if guest + 1 < guests { batch.settle(set[guest]) }
@@ -60,7 +45,7 @@ test "a card's own finishing turn matches the plain version in every lane" (
 test "a tie's prize is split as the plain version splits it" {
   set = List.filled(each(2, 3, 7, 9, 840, 841), Card.in_order())
   games = List<Party>.filled(lanes, [0, 1, 2, 3, 4])
-  expect scores([Batch.new(games, 24, set)], set[..1]) == [plain_score(set, 0, games)]
+  expect scores([Batch.new(games, 24, set)], set[..1]) == [plain.score(set, 0, games)]
 }
 
 test "the sums hold when one card wins every game of many batches" {

@@ -1,0 +1,37 @@
+#!/bin/sh
+# The same list, options and seed always give the same cards and odds, so a host can print them
+# again. These checksums are of what the program printed before it was tuned.
+set -e
+
+sample() { cat "$(dirname "$0")/../samples/gifts.txt"; }
+
+# Prints a list of $1 gifts, whose chances fall evenly from $2 percent to $3.
+falling() {
+  seq 0 $(($1 - 1)) | awk -v n="$1" -v first="$2" -v last="$3" '{
+    units = int(100 * first + 100 * (last - first) * $1 / (n - 1))
+    printf "Gift %d, %d.%02d%%\n", $1 + 1, units / 100, units % 100
+  }'
+}
+
+five_likely() { seq 29 | awk '{ print "Gift " $1 ", " ($1 <= 5 ? 100 : 0) "%" }'; }
+
+# Takes a checksum, a command that prints a list, and the options.
+check() {
+  $2 | "$PROGRAM" $3 > out
+  found=$(cksum < out | cut -d ' ' -f 1)
+  test "$found" = "$1" || { echo "$2 | gift-bingo $3: checksum $found"; exit 1; }
+}
+
+check 3176612362 sample "-g 20 --rounds 20 --practice 20000 --games 100000"
+check 978846999 sample "-g 1 --rounds 3 --practice 1 --games 1"
+check 2237740879 sample "-g 7 --rounds 0 --games 2081 --seed=-5"
+check 4088115498 sample "-g 300 --rounds 2 --practice 3000 --games 20000 --seed 9"
+check 337929885 "falling 24 100 100" "-g 40 --rounds 5 --practice 2000 --games 10000"
+check 1783018911 "falling 24 0 0" "-g 3 --rounds 2 --practice 100 --games 100"
+check 2268938256 "falling 62 100 95" "-g 9 --rounds 4 --practice 1000 --games 5000"
+check 989305913 "falling 63 100 100" "-g 9 --rounds 4 --practice 1000 --games 5000"
+check 1313456501 "falling 120 98 2" "-g 33 --rounds 6 --practice 9000 --games 40000"
+check 2585716111 "falling 254 100 100" "-g 5 --rounds 3 --practice 700 --games 3000"
+check 1613445348 "falling 255 100 0" "-g 5 --rounds 3 --practice 700 --games 3000"
+check 2975935792 "falling 3000 60 1" "-g 4 --rounds 2 --practice 600 --games 1000"
+check 1468874771 five_likely "-g 50 --rounds 10 --practice 1024 --games 4000"
