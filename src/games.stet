@@ -2,7 +2,7 @@
 import cpu/simd
 import ./cards { Card, Gift, GiftCount, slot_count, square_of }
 import ./marks { Marks, has_line }
-import ./parties { Party, lanes }
+import ./blocks { Party, batch_size }
 
 // The winners are the guests who complete a line on the first turn that anyone does, in order.
 pub data Win { turn: Int, winners: List<Int> }
@@ -26,9 +26,9 @@ fn bits_by_gift(card: Card, gift_count: GiftCount) -> List<Marks> {
 
 // Returns each party's game.
 pub fn Players.play(self, parties: [Party]) -> List<Game> {
-  require parties.size <= lanes
+  require parties.size <= batch_size
 
-  var sheets = List.filled(@bits.size, [marks.at_start; lanes])
+  var sheets = List.filled(@bits.size, [marks.at_start; batch_size])
   turns = @mark_until_won(@gifts_by_turn(parties), edit sheets)
 
   // A lane isn't marked after its game is won, so every card that has a line there is a winner.
@@ -46,9 +46,9 @@ pub fn Players.play(self, parties: [Party]) -> List<Game> {
   games
 }
 
-fn Players.gifts_by_turn(self, parties: [Party]) -> List<[Gift; lanes]> {
+fn Players.gifts_by_turn(self, parties: [Party]) -> List<[Gift; batch_size]> {
   longest = parties.map(party => party.size).max() else 0
-  var rows = List.filled(longest, [@no_gift; lanes])
+  var rows = List.filled(longest, [@no_gift; batch_size])
   for lane, party in parties {
     for at, gift in party { rows[at][lane] = gift }
   }
@@ -59,22 +59,22 @@ fn Players.gifts_by_turn(self, parties: [Party]) -> List<[Gift; lanes]> {
 // Returns the turn on which each lane's game was won, or 0. sheets[guest][lane] is a card's marks.
 simd fn Players.mark_until_won(
   self,
-  gifts_by_turn: [[Gift; lanes]],
-  edit sheets: [[Marks; lanes]],
-) -> [u32; lanes] {
+  gifts_by_turn: [[Gift; batch_size]],
+  edit sheets: [[Marks; batch_size]],
+) -> [u32; batch_size] {
   simd.enable_gathers()
 
-  var turns = [u32(0); lanes]
+  var turns = [u32(0); batch_size]
   for at, gifts in gifts_by_turn {
-    var opened = [u32(0); lanes], is_won = [u32(0); lanes]
-    for k in 0..lanes {
+    var opened = [u32(0); batch_size], is_won = [u32(0); batch_size]
+    for k in 0..batch_size {
       opened[k] = if turns[k] == 0 { gifts[k] } else { @no_gift }
     }
 
     for guest, bits in @bits {
       var sheet = sheets[guest]
-      for k in 0..lanes { sheet[k] |= bits[opened[k]] }
-      for k in 0..lanes {
+      for k in 0..batch_size { sheet[k] |= bits[opened[k]] }
+      for k in 0..batch_size {
         is_won[k] |= if has_line(sheet[k]) { 1 } else { 0 }
       }
 
@@ -83,7 +83,7 @@ simd fn Players.mark_until_won(
 
     turn = u32(at + 1)
     var all_won: u32 = 1
-    for k in 0..lanes {
+    for k in 0..batch_size {
       turns[k] = if (turns[k] == 0) & (is_won[k] == 1) { turn } else { turns[k] }
       all_won &= is_won[k]
     }
@@ -94,7 +94,7 @@ simd fn Players.mark_until_won(
   turns
 }
 
-fn cards_with_line(sheets: [[Marks; lanes]], lane: Int) -> List<Int> {
+fn cards_with_line(sheets: [[Marks; batch_size]], lane: Int) -> List<Int> {
   var guests = List<Int>()
   for guest, sheet in sheets {
     if has_line(sheet[lane]) { guests.push(guest) }

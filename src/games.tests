@@ -2,10 +2,11 @@ import random
 import ./cards { CardSet }
 import ./gifts { Chance }
 import ./plain
+import ./parties
 
 type FewGifts = Int where 24 <= it <= 70
 type FewGuests = Int where 1 <= it <= 12
-type LanesUsed = Int where 0 <= it <= lanes
+type LanesUsed = Int where 0 <= it <= batch_size
 
 // Plays the parties both ways, and returns the games.
 fn play_both(set: [Card], gift_count: GiftCount, batch: [Party]) -> List<Game> {

@@ -3,7 +3,8 @@ import parallel
 import ./cards { Card }
 import ./games { Game, Players }
 import ./gifts { Chance }
-import ./parties { Source, lanes }
+import ./blocks { batch_size }
+import ./parties { Source }
 
 // The limit keeps a tally's sums of turns from overflowing.
 pub type GameCount = Int where 1 <= it <= 1_000_000_000_000
@@ -71,12 +72,12 @@ const parts = 64
 pub fn tally(cards: [Card], chances: [Chance], source: Source, count: GameCount) -> Tally {
   players = Players.new(cards, chances.size)
   parallel.fold(
-    count.ceil_div(lanes),
+    count.ceil_div(batch_size),
     parts,
     Tally.new(cards.size),
     (edit total, number) => {
       batch = source.batch(chances, number)
-      for game in players.play(batch.first_items(count - number * lanes)) { total.add(game) }
+      for game in players.play(batch.first_items(count - number * batch_size)) { total.add(game) }
     },
     (edit total, take part) => total.merge(part),
   )

@@ -32,7 +32,7 @@ test "a tally counts just the games that were asked for, as the plain version pl
   chances = List<Chance>.filled(30, 6000)
   var rng = random.new(1), expected = Tally.new(2)
   set = CardSet.random(30, 2, edit rng)
-  for number in 0..count.ceil_div(lanes) {
+  for number in 0..count.ceil_div(batch_size) {
     for party in parties.fresh(7).batch(chances, number) {
       if expected.games() < count { expected.add(plain.play(set.cards, party)) }
     }

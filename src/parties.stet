@@ -1,13 +1,8 @@
 // Random parties: which gifts come, and the order that they're opened in.
 import random { Rng }
+import ./blocks { Party, batch_size }
 import ./cards { Gift }
 import ./gifts { Chance, certain }
-
-// Parties are played this many at a time, one in each SIMD lane.
-pub const lanes = 32
-
-// The presents, in the order that they're opened. The first is opened on turn 1.
-pub type Party = List<Gift>
 
 // What some random numbers are for. Each purpose has its own streams of them.
 pub type Purpose = arranging | practice | finals | fresh
@@ -42,12 +37,12 @@ pub fn arranging(seed: Int, number: Size) -> Rng {
   random.stream(seed, stream_index(:arranging, number))
 }
 
-// Returns a party for each lane. A batch depends only on the arguments, so any core can make it.
+// Returns a batch of parties. A batch depends only on the arguments, so any core can make it.
 pub fn Source.batch(self, chances: [Chance], number: Size) -> List<Party> {
   claim before random.stream(_, index) { index == stream_index(@purpose, number) }
 
   var rng = random.stream(@seed, stream_index(@purpose, number)), parties = List<Party>()
-  for _ in 0..lanes { parties.push(random_party(chances, edit rng)) }
+  for _ in 0..batch_size { parties.push(random_party(chances, edit rng)) }
   parties
 }
 

@@ -36,5 +36,5 @@ test "no fresh party is one that cards are chosen by, or another fresh one" {
   chances = List<Chance>.filled(30, certain)
   parties =
     many(chances, practice(1), 20) + many(chances, finals(1), 20) + many(chances, fresh(1), 20)
-  expect Set.of(parties).size == 60 * lanes
+  expect Set.of(parties).size == 60 * batch_size
 }

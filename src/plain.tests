@@ -5,7 +5,8 @@ import ./cards { Card }
 import ./games { Game, Win }
 import ./gifts { Chance }
 import ./odds { Tally }
-import ./parties { Party, Source }
+import ./blocks { Party }
+import ./parties { Source }
 import ./trials { Score }
 
 type Grid = [[Bool; 5]; 5]

@@ -8,7 +8,8 @@ import random { Rng }
 import ./cards { Card, CardSet, Gift, side, slot_count, square_of }
 import ./gifts { Chance }
 import ./odds { GameCount, Tally }
-import ./parties { Source, lanes }
+import ./blocks { batch_size }
+import ./parties { Source }
 import ./trials { Batch, Score }
 
 pub data Effort { rounds: Size, games: GameCount }  // The last round has this many games.
@@ -65,7 +66,7 @@ pub fn improve(dealt: CardSet, chances: [Chance], seed: Int, effort: Effort) -> 
     if effort.rounds - round <= final_rounds { finalists.push(set) }
   }
 
-  last_games = lanes * batch_count(effort.games, 1.0, batch_bytes)
+  last_games = batch_size * batch_count(effort.games, 1.0, batch_bytes)
   best_finalist(finalists, chances, parties.finals(seed), final_games_factor * last_games)
 }
 
@@ -79,7 +80,7 @@ fn swap_squares(
 ) {
   claim set.cards.size == (old set).cards.size
 
-  judge = Judge { games: batches.size * lanes, guests: set.cards.size, uneven_cost }
+  judge = Judge { games: batches.size * batch_size, guests: set.cards.size, uneven_cost }
   for guest in 0..set.cards.size {
     if guest > 0 {
       batches.parallel_each((_, edit batch) => batch.settle(set.cards[guest - 1]))
@@ -108,7 +109,7 @@ fn best_finalist(
 
 // Most of the growth comes in the last few rounds, where the chances are evened out.
 fn batch_count(last_games: GameCount, progress: F64, batch_bytes: Int) -> Int {
-  wanted = F64(last_games) * between(first_share_of_games, 1.0, progress.powi(3)) / F64(lanes)
+  wanted = F64(last_games) * between(first_share_of_games, 1.0, progress.powi(3)) / F64(batch_size)
   wanted.ceil().to_int_clamped(1, practice_memory / batch_bytes)
 }
 

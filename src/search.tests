@@ -1,6 +1,6 @@
 import random
 import ./gifts
-import ./parties { Party }
+import ./blocks { Party }
 import ./plain
 
 fn falling_chances() -> List<Chance> { List.filled_by(40, gift => 9800 - 240 * gift) }

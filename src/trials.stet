@@ -7,10 +7,10 @@
 import parallel
 import ./cards { Card, GiftCount, side, slot_count, square_count, square_of }
 import ./odds
-import ./parties { Party, lanes }
+import ./blocks { Party, batch_size }
 
 // One number for each party of a batch.
-type Row = [u16; lanes]
+type Row = [u16; batch_size]
 
 // The turn of something that doesn't happen. It's later than any real turn.
 const no_turn: u16 = 65_535
@@ -25,7 +25,7 @@ const batches_per_sum = 64
 pub data Score { no_winner: Int = 0, early: Int = 0, ties: Int = 0, prize: Int = 0 }
 
 // The first turn on which any of some cards has a line, and how many of them do then.
-data Lead { turn: Row = [no_turn; lanes], cards: Row = [0; lanes] }
+data Lead { turn: Row = [no_turn; batch_size], cards: Row = [0; batch_size] }
 
 // A batch of parties, as it looks to the guest whose card is being changed.
 pub type Batch {
@@ -34,14 +34,18 @@ pub type Batch {
   earlier: Lead = Lead {},  // the guests before this one
   later: List<Lead> = [],  // for each guest from the last back to this one, those after that guest
   rivals: Lead = Lead {},  // all the other guests
-  tie_prize: Row = [0; lanes],  // what this guest gets for tying with them
+  tie_prize: Row = [0; batch_size],  // what this guest gets for tying with them
 }
 
 // Starts with the first guest.
 pub fn Batch.new(parties: [Party], gift_count: GiftCount, cards: [Card]) -> Batch {
-  require parties.size == lanes, cards.size > 0
+  require parties.size == batch_size, cards.size > 0
 
-  var batch = Batch { opened_on: List.filled(gift_count, [no_turn; lanes]), halfway: [0; lanes] }
+  var batch = Batch {
+    opened_on: List.filled(gift_count, [no_turn; batch_size]),
+    halfway: [0; batch_size],
+  }
+
   for lane, party in parties {
     for at, gift in party { batch.opened_on[gift][lane] = u16(at + 1) }
     batch.halfway[lane] = u16(odds.halfway(party.size))
@@ -59,7 +63,7 @@ pub fn Batch.new(parties: [Party], gift_count: GiftCount, cards: [Card]) -> Batc
 
 // Returns about how much memory a batch takes.
 pub fn Batch.bytes(gift_count: GiftCount, guests: Size) -> Int {
-  2 * lanes * (gift_count + 2 * guests)
+  2 * batch_size * (gift_count + 2 * guests)
 }
 
 // Gives the current guest this card, and goes on to the next guest, who has to exist.
@@ -70,8 +74,8 @@ pub fn Batch.settle(edit self, card: Card) {
 
 simd fn Batch.start_next_guest(edit self) {
   rivals = merge(@earlier, @later.pop() else panic("there's another guest"))
-  var tie_prize = [u16(0); lanes]
-  for k in 0..lanes {
+  var tie_prize = [u16(0); batch_size]
+  for k in 0..batch_size {
     // Vectors can't divide integers. At this size, floats round down to the same answer.
     share = F32(whole_prize) / (F32(rivals.cards[k]) + 1.0)
     tie_prize[k] = if rivals.turn[k] == no_turn { 0 } else { u16(share.to_int_clamped(0, 840)) }
@@ -81,12 +85,12 @@ simd fn Batch.start_next_guest(edit self) {
 }
 
 simd fn with_card(lead: Lead, opened_on: [Row], card: Card) -> Lead {
-  merge(lead, Lead { turn: finishing_turns(opened_on, card), cards: [1; lanes] })
+  merge(lead, Lead { turn: finishing_turns(opened_on, card), cards: [1; batch_size] })
 }
 
 inline fn merge(a: Lead, b: Lead) -> Lead {
-  var turn = [u16(0); lanes], cards = [u16(0); lanes]
-  for k in 0..lanes {
+  var turn = [u16(0); batch_size], cards = [u16(0); batch_size]
+  for k in 0..batch_size {
     turn[k] = min(a.turn[k], b.turn[k])
     from_a = if a.turn[k] == turn[k] { a.cards[k] } else { 0 }
     from_b = if b.turn[k] == turn[k] { b.cards[k] } else { 0 }
@@ -98,25 +102,25 @@ inline fn merge(a: Lead, b: Lead) -> Lead {
 
 inline fn finishing_turns(opened_on: [Row], card: Card) -> Row {
   // The free square stays at 0, since it's marked before the first turn.
-  var marked_on = [[u16(0); lanes]; square_count]
+  var marked_on = [[u16(0); batch_size]; square_count]
   for slot in 0..slot_count { marked_on[square_of(slot)] = opened_on[card.gifts[slot]] }
 
-  var first = [no_turn; lanes], falling = [u16(0); lanes], rising = [u16(0); lanes]
+  var first = [no_turn; batch_size], falling = [u16(0); batch_size], rising = [u16(0); batch_size]
   for i in 0..side {
-    var row = [u16(0); lanes], column = [u16(0); lanes]
+    var row = [u16(0); batch_size], column = [u16(0); batch_size]
     for j in 0..side {
-      for k in 0..lanes { row[k] = max(row[k], marked_on[i * side + j][k]) }
-      for k in 0..lanes { column[k] = max(column[k], marked_on[j * side + i][k]) }
+      for k in 0..batch_size { row[k] = max(row[k], marked_on[i * side + j][k]) }
+      for k in 0..batch_size { column[k] = max(column[k], marked_on[j * side + i][k]) }
     }
 
-    for k in 0..lanes {
+    for k in 0..batch_size {
       first[k] = min(first[k], min(row[k], column[k]))
       falling[k] = max(falling[k], marked_on[i * side + i][k])
       rising[k] = max(rising[k], marked_on[i * side + side - 1 - i][k])
     }
   }
 
-  for k in 0..lanes { first[k] = min(first[k], min(falling[k], rising[k])) }
+  for k in 0..batch_size { first[k] = min(first[k], min(falling[k], rising[k])) }
   first
 }
 
@@ -145,11 +149,11 @@ fn Score.add(edit self, other: Score) {
 simd fn score(batches: [Batch], card: Card) -> Score {
   require batches.size <= batches_per_sum
 
-  var no_winner = [u16(0); lanes], early = [u16(0); lanes]
-  var ties = [u16(0); lanes], prize = [u16(0); lanes]
+  var no_winner = [u16(0); batch_size], early = [u16(0); batch_size]
+  var ties = [u16(0); batch_size], prize = [u16(0); batch_size]
   for batch in batches {
     own = finishing_turns(batch.opened_on, card)
-    for k in 0..lanes {
+    for k in 0..batch_size {
       rivals = batch.rivals.turn[k]
       turn = min(own[k], rivals)
       is_tie =
@@ -172,6 +176,6 @@ simd fn score(batches: [Batch], card: Card) -> Score {
 
 inline fn total(row: Row) -> Int {
   var sum: u32 = 0
-  for k in 0..lanes { sum += row[k] }
+  for k in 0..batch_size { sum += row[k] }
   sum
 }

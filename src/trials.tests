@@ -2,6 +2,7 @@ import random
 import ./cards { CardSet }
 import ./gifts { Chance }
 import ./plain
+import ./parties
 
 type FewGifts = Int where 24 <= it <= 60
 type FewGuests = Int where 1 <= it <= 4
@@ -44,12 +45,12 @@ test "a card's own finishing turn matches the plain version in every lane" (
 
 test "a tie's prize is split as the plain version splits it" {
   set = List.filled(each(2, 3, 7, 9, 840, 841), Card.in_order())
-  games = List<Party>.filled(lanes, [0, 1, 2, 3, 4])
+  games = List<Party>.filled(batch_size, [0, 1, 2, 3, 4])
   expect scores([Batch.new(games, 24, set)], set[..1]) == [plain.score(set, 0, games)]
 }
 
 test "the sums hold when one card wins every game of many batches" {
   card = Card.in_order()
-  batch = Batch.new(List<Party>.filled(lanes, [0, 1, 2, 3, 4]), 24, [card])
-  expect scores(List.filled(150, batch), [card]) == [Score { prize: 150 * lanes * 840 }]
+  batch = Batch.new(List<Party>.filled(batch_size, [0, 1, 2, 3, 4]), 24, [card])
+  expect scores(List.filled(150, batch), [card]) == [Score { prize: 150 * batch_size * 840 }]
 }

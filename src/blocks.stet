@@ -1,0 +1,79 @@
+// A block of parties, one in each lane, kept as the time at which each gift is opened.
+//
+// A time is a turn, moved along so that its highest bit is set in just the second half of the
+// party. That bit alone then says whether a win is early. The time with every bit set means never.
+import cpu/simd512
+import ./cards { Gift, GiftCount }
+import ./lanes { Lane, Lanes, lane_count, no_lanes, word_count }
+
+// The presents, in the order that they're opened. The first is opened on turn 1.
+pub type Party = List<Gift>
+
+// Parties are drawn in batches, each from its own stream of random numbers.
+pub const batch_size = 32
+pub const batches_per_block = lane_count / batch_size
+
+// The number of bits in a time.
+pub type Width = Int where 5 <= it <= 16
+
+pub data Block {
+  gift_count: GiftCount,
+  width: Width,
+  opened_at: List<Lanes>,       // every gift's lowest bit, then every gift's next bit, and so on
+  presents: [u16; lane_count],  // how many each party has. A lane that isn't used has none.
+}
+
+// Returns the lane of a block's nth party. Lanes that are side by side are from different batches,
+// so that they can be drawn at the same time.
+pub inline fn lane_of(party: Lane) -> Lane {
+  party % batch_size * batches_per_block + party / batch_size
+}
+
+// Returns the last turn on which a win is early.
+pub inline fn halfway(presents: u16) -> u16 { presents / 2 }
+
+// Returns the time of turn 0 in a party with this many presents.
+pub inline fn start_time(width: Width, presents: u16) -> u16 {
+  u16((1 << (width - 1)) - 1) - halfway(presents)
+}
+
+pub inline fn never_time(width: Width) -> u16 { u16((1 << width) - 1) }
+
+// Returns a block whose bits are all still to be filled in.
+pub fn Block.blank(gift_count: GiftCount) -> Block {
+  width = u64(gift_count + 1).bit_width()
+  Block {
+    gift_count,
+    width,
+    opened_at: List.filled(width * gift_count, no_lanes),
+    presents: [0; lane_count],
+  }
+}
+
+pub simd fn Block.of(parties: [Party], gift_count: GiftCount) -> Block {
+  require parties.size <= lane_count
+
+  simd512.enable()
+  var block = Block.blank(gift_count), times = List.filled(gift_count, [u16(0); 64])
+  for word in 0..word_count {
+    times.fill([never_time(block.width); 64])
+    for number, party in parties {
+      lane = lane_of(number)
+      if lane / 64 != word { continue }
+      block.presents[lane] = u16(party.size)
+      start = start_time(block.width, block.presents[lane])
+      for at, gift in party { times[gift][lane % 64] = u16(start + at + 1) }
+    }
+
+    for gift, row in times {
+      for bit in 0..block.width {
+        block.opened_at[bit * gift_count + gift][word] = lanes.pack_bit(row, bit)
+      }
+    }
+  }
+
+  block
+}
+
+// Returns one bit of the time at which each gift is opened, by Gift.
+pub inline fn Block.time_bit(self, bit: Int) -> [Lanes] { @opened_at.chunk(bit, @gift_count) }
