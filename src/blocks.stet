@@ -77,3 +77,16 @@ pub simd fn Block.of(parties: [Party], gift_count: GiftCount) -> Block {
 
 // Returns one bit of the time at which each gift is opened, by Gift.
 pub inline fn Block.time_bit(self, bit: Int) -> [Lanes] { @opened_at.chunk(bit, @gift_count) }
+
+// Returns the turn that each lane's time stands for, or 0 for never.
+pub simd fn Block.turns(self, times: [Lanes]) -> [u16; lane_count] {
+  simd512.enable()
+  var turns = lanes.unpack(times)
+  for lane in 0..lane_count {
+    time = turns[lane]
+    turn = time - start_time(@width, @presents[lane])
+    turns[lane] = if time == never_time(@width) { 0 } else { turn }
+  }
+
+  turns
+}

@@ -1,16 +1,30 @@
 import random
-import ./cards { CardSet }
+import ./blocks { Party, batch_size, lane_of }
+import ./cards { CardSet, Gift, GiftCount }
 import ./gifts { Chance }
-import ./plain
+import ./plain { Game, Win }
 import ./parties
 
 type FewGifts = Int where 24 <= it <= 70
 type FewGuests = Int where 1 <= it <= 12
 type LanesUsed = Int where 0 <= it <= batch_size
 
+fn game_in(lane: lanes.Lane, block: Block, played: Games) -> Game {
+  var winners = List<Int>()
+  for guest, won in played.wins {
+    if lanes.has(won, lane) { winners.push(guest) }
+  }
+
+  turn = played.turns[lane]
+  win = if turn == 0 and winners.is_empty() { none } else { Win { turn, winners } }
+  Game { presents: block.presents[lane], win }
+}
+
 // Plays the parties both ways, and returns the games.
 fn play_both(set: [Card], gift_count: GiftCount, batch: [Party]) -> List<Game> {
-  games = Players.new(set, gift_count).play(batch)
+  block = Block.of(batch, gift_count)
+  played = play(set, block)
+  games = List.filled_by(batch.size, number => game_in(lane_of(number), block, played))
   expect games == batch.map(party => plain.play(set, party))
   games
 }
@@ -26,6 +40,16 @@ test "every game's winners and finishing turn match the plain version" (
   for _ in 0..gift_count { chances.push(rng.between(least_chance, 10_000)) }
   set = CardSet.random(gift_count, guests, edit rng)
   _ = play_both(set.cards, gift_count, parties.fresh(seed).batch(chances, 0)[..used])
+}
+
+test "every lane of a full block matches the plain version" {
+  var rng = random.new(1), batch = List<Party>()
+  chances = List<Chance>.filled_by(48, gift => 9800 - 200 * gift)
+  for number in 0..blocks.batches_per_block {
+    batch.append(parties.fresh(1).batch(chances, number))
+  }
+
+  _ = play_both(CardSet.random(48, 5, edit rng).cards, 48, batch)
 }
 
 test "lanes end in different ways side by side" {

@@ -1,9 +1,11 @@
 // Plays many games with a set of cards, and counts how they end.
 import parallel
-import ./cards { Card }
-import ./games { Game, Players }
+import cpu/simd512
+import ./blocks { batch_size, batches_per_block, halfway, lane_of }
+import ./cards { CardSet }
+import ./games
 import ./gifts { Chance }
-import ./blocks { batch_size }
+import ./lanes { Lane, Lanes, both, either, lane_count, no_lanes, others }
 import ./parties { Source }
 
 // The limit keeps a tally's sums of turns from overflowing.
@@ -12,16 +14,20 @@ pub type GameCount = Int where 1 <= it <= 1_000_000_000_000
 // When a game is won, by how many of that party's presents have been opened.
 pub type Ending = early | third_quarter | last_quarter | no_winner
 
-// Returns the last turn on which a win is early.
-pub fn halfway(presents: Size) -> Size { presents / 2 }
+// The turn is 0 if nobody won.
+inline fn ending(turn: u16, presents: u16) -> Ending {
+  claim (result is :no_winner) == (turn == 0)
+  claim (result is :early) == (turn > 0 and 2 * Int(turn) <= presents)
 
-fn ending(game: Game) -> Ending {
-  claim (result is :no_winner) == (game.win is none)
-  claim (result is :early) == (game.win is some(win) and 2 * win.turn <= game.presents)
-
-  win = game.win else return :no_winner
-  if win.turn <= halfway(game.presents) { return :early }
-  if win.turn <= game.presents * 3 / 4 { :third_quarter } else { :last_quarter }
+  if turn == 0 {
+    :no_winner
+  } else if turn <= halfway(presents) {
+    :early
+  } else if u32(turn) <= u32(presents) * 3 / 4 {
+    :third_quarter
+  } else {
+    :last_quarter
+  }
 }
 
 pub data Tally {
@@ -48,13 +54,100 @@ pub fn Tally.count(self, ending: Ending) -> Int { @endings[Int(ending)] }
 
 pub fn Tally.won(self) -> Int { @games() - @count(:no_winner) }
 
-pub fn Tally.add(edit self, game: Game) {
-  @endings[Int(ending(game))] += 1
-  win = game.win else return
-  if win.winners.size > 1 { @ties += 1 }
-  @winning_turns += win.turn
-  @presents += game.presents
-  for guest in win.winners { @prizes[guest] += 1.0 / F64(win.winners.size) }
+// Counts all but the prizes, for a block that has this many games.
+simd fn Tally.add_endings(
+  edit self,
+  turns: [u16; lane_count],
+  presents: [u16; lane_count],
+  count: Int,
+) {
+  simd512.enable()
+  var early: u16 = 0, third_quarter: u16 = 0, last_quarter: u16 = 0
+  for lane in 0..lane_count {
+    kind = ending(turns[lane], presents[lane])
+    early += if kind is :early { 1 } else { 0 }
+    third_quarter += if kind is :third_quarter { 1 } else { 0 }
+    last_quarter += if kind is :last_quarter { 1 } else { 0 }
+  }
+
+  var turn_sum: u32 = 0, present_sum: u32 = 0
+  for lane in 0..lane_count {
+    turn_sum += turns[lane]
+    present_sum += presents[lane] * min(turns[lane], 1)
+  }
+
+  @endings[Int(Ending.early)] += early
+  @endings[Int(Ending.third_quarter)] += third_quarter
+  @endings[Int(Ending.last_quarter)] += last_quarter
+  @endings[Int(Ending.no_winner)] += count - early - third_quarter - last_quarter
+  @winning_turns += turn_sum
+  @presents += present_sum
+}
+
+// Who won each lane's game.
+data Winners {
+  count: [u16; lane_count],  // 3 means three or more
+  first: [u16; lane_count],
+  second: [u16; lane_count],  // if there are just two
+}
+
+simd fn Winners.of(wins: [Lanes]) -> Winners {
+  simd512.enable()
+
+  // Each lane has the numbers of its first winner and its later ones written into it, bit by bit.
+  width = u64(wins.size - 1).bit_width()
+  var first = List.filled(width, no_lanes), later = List.filled(width, no_lanes)
+  var one = no_lanes, two = no_lanes, three = no_lanes
+  for guest, won in wins {
+    (is_first, is_later) = (both(won, others(one)), both(won, one))
+    three = either(three, both(won, two))
+    two = either(two, is_later)
+    one = either(one, won)
+
+    var bits = u64(guest)
+    while bits != 0 {
+      bit = bits.trailing_zeros()
+      first[bit] = either(first[bit], is_first)
+      later[bit] = either(later[bit], is_later)
+      bits &= bits - 1
+    }
+  }
+
+  Winners {
+    count: lanes.unpack([either(both(one, others(two)), three), two]),
+    first: lanes.unpack(first),
+    second: lanes.unpack(later),
+  }
+}
+
+// Gives out the prizes for one of a block's batches, in the order of its games.
+fn Tally.add_prizes(edit self, wins: [Lanes], winners: Winners, batch: Int) {
+  require 0 <= batch < batches_per_block
+
+  edit prizes = @prizes[..]
+  for party in 0..batch_size {
+    lane = lane_of(batch * batch_size + party)
+    count = winners.count[lane]
+    if count <= 1 {
+      prizes[winners.first[lane]] += F64(count)
+      continue
+    }
+
+    @ties += 1
+    if count == 2 {
+      prizes[winners.first[lane]] += 0.5
+      prizes[winners.second[lane]] += 0.5
+    } else {
+      split_prize(edit prizes, wins, lane)
+    }
+  }
+}
+
+fn split_prize(edit prizes: [F64], wins: [Lanes], lane: Lane) {
+  share = 1.0 / F64(wins.count(won => lanes.has(won, lane)))
+  for guest, won in wins {
+    if lanes.has(won, lane) { prizes[guest] += share }
+  }
 }
 
 pub fn Tally.merge(edit self, other: Tally) {
@@ -65,20 +158,73 @@ pub fn Tally.merge(edit self, other: Tally) {
   for guest, prizes in other.prizes { @prizes[guest] += prizes }
 }
 
-// A fixed number, so that the prizes are added in the same order on any number of cores.
-const parts = 64
+// The batches are divided into this many parts, which are each added up in order and then merged in
+// pairs. The prizes are floats, so any other grouping could change a printed digit.
+const part_count = 64
 
-// Plays the source's first `count` parties.
-pub fn tally(cards: [Card], chances: [Chance], source: Source, count: GameCount) -> Tally {
-  players = Players.new(cards, chances.size)
-  parallel.fold(
-    count.ceil_div(batch_size),
-    parts,
-    Tally.new(cards.size),
-    (edit total, number) => {
-      batch = source.batch(chances, number)
-      for game in players.play(batch.first_items(count - number * batch_size)) { total.add(game) }
-    },
-    (edit total, take part) => total.merge(part),
-  )
+// Plays the source's first `count` parties with each of the sets.
+pub fn tallies(
+  sets: [CardSet],
+  chances: [Chance],
+  source: Source,
+  count: GameCount,
+) -> List<Tally> {
+  // If the parts are small, a job takes enough of them to fill a block.
+  part_size = count.ceil_div(batch_size).ceil_div(part_count)
+  job_size = part_size * batches_per_block.ceil_div(part_size)
+  jobs = parallel.filled_by(count.ceil_div(job_size * batch_size), job => {
+    first = job * job_size
+    tally_parts(
+      sets,
+      chances,
+      source,
+      first,
+      min(job_size * batch_size, count - first * batch_size),
+      part_size,
+    )
+  })
+
+  List.filled_by(sets.size, i => merge_in_pairs(jobs.flat_map(job => job[i])))
+}
+
+// Merges neighbors, then neighboring pairs, and so on.
+fn merge_in_pairs(take parts: List<Tally>) -> Tally {
+  var distance = 1
+  while distance < parts.size {
+    for at in 0..parts.size - distance by 2 * distance {
+      parts.edit_two(at, at + distance, (edit total, edit later) => total.merge(later))
+    }
+
+    distance *= 2
+  }
+
+  parts[0]
+}
+
+// Plays `count` parties, starting with those of batch number `first`. For each set, it returns a
+// tally for every `part_size` batches. Only the prizes have to be in the right one of those.
+fn tally_parts(
+  sets: [CardSet],
+  chances: [Chance],
+  source: Source,
+  first: Size,
+  count: GameCount,
+  part_size: Size,
+) -> List<List<Tally>> {
+  batches = count.ceil_div(batch_size)
+  var found = sets.map(set => List.filled(batches.ceil_div(part_size), Tally.new(set.cards.size)))
+  for start in 0..batches by batches_per_block {
+    game_count = min(lane_count, count - start * batch_size)
+    block = source.block(chances, first + start, game_count)
+    for i, edit parts in found {
+      played = games.play(sets[i].cards, block)
+      parts[0].add_endings(played.turns, block.presents, game_count)
+      winners = Winners.of(played.wins)
+      for batch in 0..game_count.ceil_div(batch_size) {
+        parts[(start + batch) / part_size].add_prizes(played.wins, winners, batch)
+      }
+    }
+  }
+
+  found
 }

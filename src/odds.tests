@@ -1,23 +1,24 @@
 import random
-import ./cards { CardSet }
-import ./games { Win }
+import ./cards { Card }
 import ./plain
 
-fn won(turn: Int, presents: Size, winners: List<Int>) -> Game {
-  Game { presents, win: Win { turn, winners } }
-}
-
 test "a game's ending goes by the share of its own party's presents" {
-  expect [10, 11, 15, 16, 20].map(turn => ending(won(turn, 20, [0])))
+  expect [10, 11, 15, 16, 20].map(turn => ending(u16(turn), 20))
     == [:early, :third_quarter, :third_quarter, :last_quarter, :last_quarter]
-  expect ending(won(5, 9, [0])) == :third_quarter
+  expect ending(5, 9) == :third_quarter
 }
 
 test "a tie splits the prize, and a game with no winner gives none" {
-  var total = Tally.new(3)
-  total.add(won(5, 20, [0]))
-  total.add(won(30, 30, [0, 2]))
-  total.add(Game { presents: 7, win: none })
+  var total = Tally.new(3), wins = [no_lanes; 3]
+  var turns = [u16(0); lane_count], presents = [u16(0); lane_count]
+  for party, game in [(5, 20), (30, 30), (0, 7)] {
+    (turns[lane_of(party)], presents[lane_of(party)]) = (u16(game.0), u16(game.1))
+  }
+
+  wins[0][0] = (1 << lane_of(0)) | (1 << lane_of(1))
+  wins[2][0] = 1 << lane_of(1)
+  total.add_endings(turns, presents, 3)
+  total.add_prizes(wins, Winners.of(wins), 0)
   expect total == Tally {
     endings: [1, 0, 1, 1],
     ties: 1,
@@ -27,24 +28,25 @@ test "a tie splits the prize, and a game with no winner gives none" {
   }
 }
 
+// Twelve cards of so few gifts often tie three or more at a time, so the prizes only match if
+// they're added up in the same order.
 test "a tally counts just the games that were asked for, as the plain version plays them" {
-  count = each(1, 32, 33, 2100)
+  set_time_limit(120s)
+  count = each(1, 32, 33, 513, 2100, 4200)
   chances = List<Chance>.filled(30, 6000)
-  var rng = random.new(1), expected = Tally.new(2)
-  set = CardSet.random(30, 2, edit rng)
-  for number in 0..count.ceil_div(batch_size) {
-    for party in parties.fresh(7).batch(chances, number) {
-      if expected.games() < count { expected.add(plain.play(set.cards, party)) }
-    }
-  }
-
-  expect tally(set.cards, chances, parties.fresh(7), count) == expected
+  var rng = random.new(1)
+  sets = [CardSet.random(30, 2, edit rng), CardSet.random(30, 12, edit rng)]
+  expect tallies(sets, chances, parties.fresh(7), count)
+    == sets.map(set => plain.tally(set.cards, chances, parties.fresh(7), count))
 }
 
 // Only the top row's gifts ever come. The margin is four standard deviations.
 test "the odds agree with ones worked out by hand" {
   chances = List<Chance>.filled_by(24, gift => if gift < 5 { 9000 } else { 0 })
-  total = tally([Card.in_order()], chances, parties.fresh(1), 4000)
+  var rng = random.new(1)
+  var set = CardSet.random(24, 1, edit rng)
+  expect set.replace(0, Card.in_order())
+  total = tallies([set], chances, parties.fresh(1), 4000)[0]
   expect (F64(total.won()) - 4000.0 * 0.9.powi(5)).abs() < 125.0
   expect total.count(:last_quarter) == total.won() and total.winning_turns == 5 * total.won()
 }

@@ -1,8 +1,9 @@
 // Random parties: which gifts come, and the order that they're opened in.
 import random { Rng }
-import ./blocks { Party, batch_size }
+import ./blocks { Block, Party, batch_size }
 import ./cards { Gift }
 import ./gifts { Chance, certain }
+import ./lanes { lane_count }
 
 // What some random numbers are for. Each purpose has its own streams of them.
 pub type Purpose = arranging | practice | finals | fresh
@@ -44,6 +45,18 @@ pub fn Source.batch(self, chances: [Chance], number: Size) -> List<Party> {
   var rng = random.stream(@seed, stream_index(@purpose, number)), parties = List<Party>()
   for _ in 0..batch_size { parties.push(random_party(chances, edit rng)) }
   parties
+}
+
+// Returns `count` parties, starting with those of batch number `first`.
+pub fn Source.block(self, chances: [Chance], first: Size, count: Int) -> Block {
+  require 0 <= count <= lane_count
+
+  var parties = List<Party>()
+  for number in first..first + count.ceil_div(batch_size) {
+    parties.append(@batch(chances, number))
+  }
+
+  Block.of(parties[..count], chances.size)
 }
 
 fn stream_index(purpose: Purpose, number: Size) -> Int { number * Purpose.all.size + Int(purpose) }

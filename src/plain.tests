@@ -2,12 +2,17 @@
 // logic with the vector code, so don't merge the two.
 import parallel
 import ./cards { Card }
-import ./games { Game, Win }
 import ./gifts { Chance }
 import ./odds { Tally }
 import ./blocks { Party }
 import ./parties { Source }
 import ./trials { Score }
+
+// The winners are the guests who complete a line on the first turn that anyone does, in order.
+pub data Win { turn: Int, winners: List<Int> }
+
+// A game has no win if the presents run out first.
+pub data Game { presents: Size, win: Win? }
 
 type Grid = [[Bool; 5]; 5]
 
@@ -58,6 +63,19 @@ pub fn score(set: [Card], guest: Int, games: [Party]) -> Score {
   expected
 }
 
+pub fn count_game(edit total: Tally, game: Game) {
+  win = game.win else {
+    total.endings[3] += 1
+    return
+  }
+
+  total.endings[Int(2 * win.turn > game.presents) + Int(4 * win.turn > 3 * game.presents)] += 1
+  if win.winners.size > 1 { total.ties += 1 }
+  total.winning_turns += win.turn
+  total.presents += game.presents
+  for guest in win.winners { total.prizes[guest] += 1.0 / F64(win.winners.size) }
+}
+
 // Plays the source's first `count` parties. The prizes are floats, so the last bits of their sums
 // depend on these 64 parts.
 pub fn tally(cards: [Card], chances: [Chance], source: Source, count: Int) -> Tally {
@@ -67,7 +85,7 @@ pub fn tally(cards: [Card], chances: [Chance], source: Source, count: Int) -> Ta
     Tally.new(cards.size),
     (edit total, number) => {
       for party in source.batch(chances, number).first_items(count - 32 * number) {
-        total.add(play(cards, party))
+        count_game(edit total, play(cards, party))
       }
     },
     (edit total, take part) => total.merge(part),

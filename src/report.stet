@@ -10,17 +10,16 @@ import ./parties
 // random cards that the search began with play the same parties, to show what it gained.
 pub fn write(chosen: CardSet, dealt: CardSet, list: GiftList, seed: Int, games: GameCount) -> Text {
   // The printed odds come from fresh games.
-  claim before odds.tally(_, _, source, _) { source == parties.fresh(seed) }
-  claim odds.tally(cards: chosen.cards, count: games) returned _
+  claim before odds.tallies(_, _, source, _) { source == parties.fresh(seed) }
+  claim odds.tallies(sets: [chosen, dealt], count: games) returned _
 
   var output = ""
   for guest, card in chosen.cards {
     output.add("Card {guest + 1}\n{drawing.draw(card, list.names)}\n")
   }
 
-  total = odds.tally(chosen.cards, list.chances, parties.fresh(seed), games)
-  baseline = odds.tally(dealt.cards, list.chances, parties.fresh(seed), games)
-  output + odds_text(total, baseline)
+  totals = odds.tallies([chosen, dealt], list.chances, parties.fresh(seed), games)
+  output + odds_text(totals[0], totals[1])
 }
 
 fn odds_text(total: Tally, baseline: Tally) -> Text {

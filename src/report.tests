@@ -1,4 +1,5 @@
 import random
+import ./plain
 
 test "the odds are shown as shares of all the games" {
   total = Tally {
@@ -52,7 +53,7 @@ test "the odds that are printed are those of the printed cards, on fresh parties
   chosen = CardSet.random(30, 2, edit rng)
   dealt = CardSet.random(30, 2, edit rng)
   drawings = chosen.cards.map(card => drawing.draw(card, list.names))
-  tallies = [chosen, dealt].map(set => odds.tally(set.cards, list.chances, parties.fresh(5), 100))
+  tallies = [chosen, dealt].map(set => plain.tally(set.cards, list.chances, parties.fresh(5), 100))
   expect write(chosen, dealt, list, 5, 100)
     == "Card 1\n{drawings[0]}\nCard 2\n{drawings[1]}\n{odds_text(tallies[0], tallies[1])}"
 }

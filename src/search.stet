@@ -103,7 +103,7 @@ fn best_finalist(
 ) -> CardSet {
   claim finalists.has(result)
 
-  costs = finalists.map(set => set_cost(odds.tally(set.cards, chances, source, games)))
+  costs = odds.tallies(finalists, chances, source, games).map(total => set_cost(total))
   finalists[costs.find_min_by(cost => cost) else panic("there's a finalist")]
 }
 

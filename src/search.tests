@@ -23,8 +23,8 @@ test "even a short search gives fairer cards and better endings, on fresh games"
   chances = falling_chances()
   start = dealt(chances.size, 4)
   chosen = improve(start, chances, 1, Effort { rounds: 4, games: 2048 })
-  before = odds.tally(start.cards, chances, parties.fresh(1), 4000)
-  after = odds.tally(chosen.cards, chances, parties.fresh(1), 4000)
+  before = odds.tallies([start], chances, parties.fresh(1), 4000)[0]
+  after = odds.tallies([chosen], chances, parties.fresh(1), 4000)[0]
   expect spread(after) < spread(before) / 2.0
   expect spoiled(after) < spoiled(before)
 }
@@ -73,7 +73,7 @@ test "with no rounds, the cards stay as they were dealt" {
 test "every card gets a chance, even if only five gifts can come" {
   chances = List<Chance>.filled_by(29, gift => if gift < 5 { 10_000 } else { 0 })
   chosen = improve(dealt(29, 3), chances, 1, Effort { rounds: 10, games: 256 })
-  total = odds.tally(chosen.cards, chances, parties.fresh(1), 100)
+  total = odds.tallies([chosen], chances, parties.fresh(1), 100)[0]
   expect total.count(:no_winner) == 0 and total.prizes.all(prizes => prizes > 0.0)
 }
 

@@ -6,7 +6,6 @@
 // each SIMD lane, and the same answers as the plain version's.
 import parallel
 import ./cards { Card, GiftCount, side, slot_count, square_count, square_of }
-import ./odds
 import ./blocks { Party, batch_size }
 
 // One number for each party of a batch.
@@ -48,7 +47,7 @@ pub fn Batch.new(parties: [Party], gift_count: GiftCount, cards: [Card]) -> Batc
 
   for lane, party in parties {
     for at, gift in party { batch.opened_on[gift][lane] = u16(at + 1) }
-    batch.halfway[lane] = u16(odds.halfway(party.size))
+    batch.halfway[lane] = blocks.halfway(u16(party.size))
   }
 
   var lead = Lead {}
