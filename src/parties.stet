@@ -1,7 +1,8 @@
 // Random parties: which gifts come, and the order that they're opened in.
 import random { Rng }
-import ./blocks { Block, Party, batch_size }
+import ./blocks { Block, Party, batch_size, batches_per_block }
 import ./cards { Gift }
+import ./draws
 import ./gifts { Chance, certain }
 import ./lanes { lane_count }
 
@@ -38,11 +39,11 @@ pub fn arranging(seed: Int, number: Size) -> Rng {
   random.stream(seed, stream_index(:arranging, number))
 }
 
-// Returns a batch of parties. A batch depends only on the arguments, so any core can make it.
+// Returns a batch of parties. It depends only on the arguments, so any core can make it.
 pub fn Source.batch(self, chances: [Chance], number: Size) -> List<Party> {
   claim before random.stream(_, index) { index == stream_index(@purpose, number) }
 
-  var rng = random.stream(@seed, stream_index(@purpose, number)), parties = List<Party>()
+  var rng = @stream(number), parties = List<Party>()
   for _ in 0..batch_size { parties.push(random_party(chances, edit rng)) }
   parties
 }
@@ -50,6 +51,12 @@ pub fn Source.batch(self, chances: [Chance], number: Size) -> List<Party> {
 // Returns `count` parties, starting with those of batch number `first`.
 pub fn Source.block(self, chances: [Chance], first: Size, count: Int) -> Block {
   require 0 <= count <= lane_count
+  tested claim before random.stream(_, index) { index % Purpose.all.size == Int(@purpose) }
+
+  if chances.size <= draws.max_gifts {
+    rngs = List.filled_by(batches_per_block, i => @stream(first + i))
+    if draws.block(chances, rngs, count) is some(drawn) { return drawn }
+  }
 
   var parties = List<Party>()
   for number in first..first + count.ceil_div(batch_size) {
@@ -58,6 +65,8 @@ pub fn Source.block(self, chances: [Chance], first: Size, count: Int) -> Block {
 
   Block.of(parties[..count], chances.size)
 }
+
+fn Source.stream(self, number: Size) -> Rng { random.stream(@seed, stream_index(@purpose, number)) }
 
 fn stream_index(purpose: Purpose, number: Size) -> Int { number * Purpose.all.size + Int(purpose) }
 
@@ -68,7 +77,7 @@ pub proof fn no_stream_is_shared(a: Purpose, a_number: Size, b: Purpose, b_numbe
   }
 }
 
-fn random_party(chances: [Chance], edit rng: Rng) -> Party {
+pub fn random_party(chances: [Chance], edit rng: Rng) -> Party {
   // Whether a gift comes is hard to predict, so each one is stored, and only counted if it does.
   var presents = List.filled(chances.size, Gift(0)), count = 0
   for gift, chance in chances {

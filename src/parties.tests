@@ -38,3 +38,9 @@ test "no fresh party is one that cards are chosen by, or another fresh one" {
     many(chances, practice(1), 20) + many(chances, finals(1), 20) + many(chances, fresh(1), 20)
   expect Set.of(parties).size == 60 * batch_size
 }
+
+test "a block has its batches' parties, however long the list is" {
+  chances = List<Chance>.filled(each(24, 254, 255), 2000)
+  drawn = fresh(1).batch(chances, 7) + fresh(1).batch(chances, 8)
+  expect fresh(1).block(chances, 7, 45) == Block.of(drawn[..45], chances.size)
+}

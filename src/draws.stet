@@ -1,0 +1,290 @@
+// Draws a block of parties in SIMD lanes, from the same random numbers that parties.random_party
+// would use and with the same results.
+//
+// Each of the block's 16 batches has a generator in a lane of its own. Four parties from each then
+// make a row of 64, which are shuffled side by side. A lane can't index an array by itself, so a
+// swap is done by comparing its pick with every position.
+import masks
+import random { Rng }
+import cpu/simd512
+import ./blocks { Block, batch_size, batches_per_block }
+import ./gifts { Chance, certain }
+import ./lanes { lane_count, word_count }
+
+// Positions and times are kept in bytes. A longer list's parties are drawn one at a time.
+pub const max_gifts = 254
+
+const stream_count = batches_per_block
+const parties_per_row = 64 / stream_count
+
+// A number for each stream.
+type Numbers = [u64; stream_count]
+
+// A byte for each of 64 parties.
+type Row = [u8; 64]
+
+// A shuffle makes this many swaps in each pass over its rows.
+const swaps_per_pass = 4
+
+// The states of some xoshiro256** generators, which is what an Rng is.
+data Streams { a: Numbers, b: Numbers, c: Numbers, d: Numbers }
+
+// The random choices behind a row of parties.
+data Choices {
+  comes: List<[u16; parties_per_row]>,  // by gift, a bit for each party
+  picks: List<Row>,                     // by position, the position that the shuffle swaps it with
+  presents: Row,
+}
+
+// Returns the first `count` parties of these generators' batches.
+//
+// Rng.below throws a number away about once in 10^16 draws, to stay unbiased. Lanes can't do that,
+// so this returns none if any number might be one of those, which is about one block in a thousand.
+pub fn block(chances: [Chance], rngs: [Rng], count: Int) -> Block? {
+  require chances.size <= max_gifts, rngs.size == stream_count, 0 <= count <= lane_count
+
+  var streams = Streams.of(rngs), drawn = Block.blank(chances.size)
+  limits = chances.map(chance => highest_draw(chance))
+  row_count = chances.size.round_up(swaps_per_pass)
+  var choices = Choices {
+    comes: List.filled(chances.size, [0; parties_per_row]),
+    picks: List.filled(row_count, [0; 64]),
+    presents: [0; 64],
+  }
+
+  var places = List.filled(row_count, [u8(0); 64]), missing = List.filled(chances.size, [u8(0); 64])
+  for word in 0..word_count {
+    for part in 0..parties_per_row {
+      // The streams whose batch has this many parties or more.
+      party = word * parties_per_row + part
+      used = u16((1 << max(count - party, 0).ceil_div(batch_size)) - 1)
+      if not choose(edit streams, limits, used, part, edit choices) { return none }
+    }
+
+    shuffle(choices.picks, choices.presents, edit places)
+    spread(choices.comes, edit missing, edit places[..chances.size])
+    pack(choices, places[..chances.size], word, edit drawn)
+  }
+
+  drawn
+}
+
+// Returns the highest 64-bit number for which Rng.below(certain) is under the chance. For no chance
+// that's 0, which is always thrown away.
+fn highest_draw(chance: Chance) -> u64 {
+  u64(chance) * (u64.max_value() / certain) + u64((chance * leftover - 1) / certain)
+}
+
+// 2^64 % certain. Rng.below(certain) throws a number away if `number *% certain` is under this.
+const leftover = Int(u64.max_value() % certain) + 1
+
+fn Streams.of(rngs: [Rng]) -> Streams {
+  require rngs.size == stream_count
+
+  zeros = [u64(0); stream_count]
+  var streams = Streams { a: zeros, b: zeros, c: zeros, d: zeros }
+  for k, rng in rngs {
+    (streams.a[k], streams.b[k], streams.c[k], streams.d[k]) = rng.stand_in()
+  }
+
+  streams
+}
+
+// Returns the number that each stream would give next.
+inline fn Streams.peek(self) -> Numbers {
+  var numbers = [u64(0); stream_count]
+  for k in 0..stream_count { numbers[k] = (@b[k] *% 5).rotate_left(7) *% 9 }
+  numbers
+}
+
+// Moves some of the streams on to their next numbers.
+inline fn Streams.advance(edit self, moves: fn(Int) -> Bool) {
+  for k in 0..stream_count {
+    (a, b, c, d) = (@a[k], @b[k], @c[k], @d[k])
+    @a[k] = if moves(k) { a ^ (d ^ b) } else { a }
+    @b[k] = if moves(k) { b ^ c ^ a } else { b }
+    @c[k] = if moves(k) { c ^ a ^ (b <<% 17) } else { c }
+    @d[k] = if moves(k) { (d ^ b).rotate_left(45) } else { d }
+  }
+}
+
+// Makes the choices for each stream's next party, as one part of a row. Returns false if a number
+// might have had to be thrown away.
+simd fn choose(
+  edit saved: Streams,
+  limits: [u64],
+  used: u16,
+  part: Int,
+  edit choices: Choices,
+) -> Bool {
+  require 0 <= part < parties_per_row, choices.comes.size == limits.size
+
+  simd512.enable()
+  var streams = saved, presents = [u8(0); stream_count]
+
+  // `certain` is 625 * 16, so a number that's thrown away has a tiny product with 625.
+  var least_product = [u32.max_value(); stream_count]
+  for gift, limit in limits {
+    numbers = streams.peek()
+    streams.advance(_ => true)
+    for k in 0..stream_count {
+      least_product[k] = min(least_product[k], u32.wrap(numbers[k]) *% 625)
+    }
+
+    comes = masks.bitmask_x16(k => numbers[k] <= limit)
+    for k in 0..stream_count { presents[k] = presents[k] +% u8((comes >> k) & 1) }
+    choices.comes[gift][part] = comes & used
+  }
+
+  var fewest: u8 = 255, most: u8 = 0, sizes = [u64(0); stream_count]
+  for k in 0..stream_count { fewest = min(fewest, presents[k]) }
+  for k in 0..stream_count { most = max(most, presents[k]) }
+  for k in 0..stream_count { sizes[k] = presents[k] }
+
+  // A shuffle goes from the last position down to the second. A short party waits for its own last.
+  var least_room = [u32.max_value(); stream_count]
+  for at in reverse max(fewest, 1)..most {
+    pick(streams.peek(), at, edit choices.picks[at], part, edit least_room)
+    streams.advance(k => u64(at) < sizes[k])
+  }
+
+  for at in reverse 1..fewest {
+    pick(streams.peek(), at, edit choices.picks[at], part, edit least_room)
+    streams.advance(_ => true)
+  }
+
+  for k in 0..stream_count {
+    choices.presents[part * stream_count + k] = if (used >> k) & 1 == 1 { presents[k] } else { 0 }
+  }
+
+  saved = streams
+  masks.bitmask_x16(k => (least_product[k] < leftover / 16) | (least_room[k] <= u32(most))) == 0
+}
+
+// Picks positions from 0 to `at`, by just the numbers' high halves. The low halves would add up to
+// `at` to the product. They only matter, and a number is only thrown away, if the product's own low
+// half is that close to wrapping around, or is 0. `least_room` keeps track of how close it comes.
+inline fn pick(
+  numbers: Numbers,
+  at: u8,
+  edit picks: Row,
+  part: Int,
+  edit least_room: [u32; stream_count],
+) {
+  var products = [u64(0); stream_count]
+  for k in 0..stream_count { products[k] = (numbers[k] >> 32) * (u64(at) + 1) }
+  for k in 0..stream_count {
+    least_room[k] = min(least_room[k], 0 -% u32.wrap(products[k]))
+  }
+
+  for k in 0..stream_count { picks[part * stream_count + k] = u8.wrap(products[k] >> 32) }
+}
+
+// Sets places[n] to the position that each party's nth present is shuffled to. That's the shuffle's
+// inverse, so it makes the same swaps from the first position up.
+simd fn shuffle(picks: [Row], presents: Row, edit places: [Row]) {
+  require picks.size == places.size, places.size <= 256
+
+  simd512.enable()
+  var most: u8 = 0
+  for k in 0..64 { most = max(most, presents[k]) }
+  for first in 0..Int(most) by swaps_per_pass {
+    var own = [[u8(0); 64]; swaps_per_pass], picked = [[u8(0); 64]; swaps_per_pass]
+    for i in 0..swaps_per_pass {
+      (at, row) = (u8(first + i), picks[first + i])
+      for k in 0..64 {
+        own[i][k] = at
+        picked[i][k] = if at < presents[k] { row[k] } else { at }
+      }
+    }
+
+    var received = copy own
+    for at, edit place in places[..first] {
+      var row = place
+      for i in 0..swaps_per_pass { trade(edit row, u8(at), picked[i], own[i], edit received[i]) }
+      place = row
+    }
+
+    for j in 0..swaps_per_pass {
+      var row = received[j]
+      for i in 0..swaps_per_pass {
+        if i > j {
+          trade(edit row, u8(first + j), picked[i], own[i], edit received[i])
+        }
+      }
+
+      places[first + j] = row
+    }
+  }
+}
+
+// The lanes that picked this position give it their own number, and receive the one that it had.
+inline fn trade(edit row: Row, at: u8, picked: Row, own: Row, edit received: Row) {
+  for k in 0..64 {
+    received[k] = if picked[k] == at { row[k] } else { received[k] }
+    row[k] = if picked[k] == at { own[k] } else { row[k] }
+  }
+}
+
+inline fn party_bits(parts: [u16; parties_per_row]) -> u64 {
+  u64(parts[0]) | (u64(parts[1]) << 16) | (u64(parts[2]) << 32) | (u64(parts[3]) << 48)
+}
+
+// Takes places by present, and leaves them by gift. Each has to move up by the number of earlier
+// gifts that are missing, and does so one bit of that number at a time, starting with the highest.
+simd fn spread(comes: [[u16; parties_per_row]], edit missing: [Row], edit places: [Row]) {
+  require missing.size == comes.size, places.size == comes.size, comes.size <= max_gifts
+
+  simd512.enable()
+  var count = [u8(0); 64]
+  for gift, parts in comes {
+    missing[gift] = count
+    absent = ~party_bits(parts)
+    for k in 0..64 {
+      count[k] = count[k] +% if (absent >> k) & 1 == 1 { u8(1) } else { 0 }
+    }
+  }
+
+  var most: u8 = 0
+  for k in 0..64 { most = max(most, count[k]) }
+  for bit in reverse 0..u64(most).bit_width() {
+    distance = u8(1) << bit
+    for gift in reverse Int(distance)..places.size {
+      (behind, earlier) = (missing[gift], places[gift - distance])
+      var row = places[gift]
+      for k in 0..64 {
+        row[k] = if behind[k] & distance != 0 { earlier[k] } else { row[k] }
+      }
+
+      places[gift] = row
+    }
+  }
+}
+
+// Writes a row of parties into one word of the block's lanes.
+simd fn pack(choices: Choices, places: [Row], word: Int, edit drawn: Block) {
+  require 0 <= word < word_count, places.size == choices.comes.size, drawn.width <= 8
+
+  simd512.enable()
+  var first_turn = [u8(0); 64]
+  for k in 0..64 { drawn.presents[64 * word + k] = choices.presents[k] }
+  for k in 0..64 {
+    first_turn[k] = u8(blocks.start_time(drawn.width, choices.presents[k]) + 1)
+  }
+
+  edit opened_at = drawn.opened_at[..]
+  for gift, place in places {
+    comes = party_bits(choices.comes[gift])
+    var times = [u8(0); 64]
+    for k in 0..64 {
+      times[k] = if (comes >> k) & 1 == 1 { first_turn[k] +% place[k] } else { 255 }
+    }
+
+    for bit in 0..8 {
+      if bit < drawn.width {
+        opened_at[bit * places.size + gift][word] =
+          masks.bitmask_x64(k => times[k] & (1 << bit) != 0)
+      }
+    }
+  }
+}
