@@ -33,6 +33,27 @@ pub inline fn others(a: Lanes) -> Lanes {
   lanes
 }
 
+// Returns the lanes of `yes` that are in `which`, and those of `no` that aren't.
+pub inline fn choose(which: Lanes, yes: Lanes, no: Lanes) -> Lanes {
+  either(both(which, yes), both(others(which), no))
+}
+
+// Returns the lanes that are in one or three of these.
+pub inline fn odd(a: Lanes, b: Lanes, c: Lanes) -> Lanes {
+  var lanes = no_lanes
+  for k in 0..word_count { lanes[k] = a[k] ^ b[k] ^ c[k] }
+  lanes
+}
+
+pub inline fn is_empty(lanes: Lanes) -> Bool {
+  var found: u8 = 0
+  for k in 0..word_count {
+    found |= if lanes[k] != 0 { u8(1) << k } else { 0 }
+  }
+
+  found == 0
+}
+
 // Compares two numbers by one more of their bits, going from the lowest bit to the highest.
 // `so_far` and the result are the lanes where a is below b.
 pub inline fn below_by_bit(a: Lanes, b: Lanes, so_far: Lanes) -> Lanes {
