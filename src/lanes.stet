@@ -54,6 +54,17 @@ pub inline fn is_empty(lanes: Lanes) -> Bool {
   found == 0
 }
 
+pub inline fn count(lanes: Lanes) -> Int {
+  var sum: u64 = 0
+  for k in 0..word_count { sum += u64(lanes[k].count_ones()) }
+  Int(sum)
+}
+
+pub inline fn first(lanes: Lanes) -> Lane? {
+  word = try lanes.find_where(bits => bits != 0)
+  64 * word + lanes[word].trailing_zeros()
+}
+
 // Compares two numbers by one more of their bits, going from the lowest bit to the highest.
 // `so_far` and the result are the lanes where a is below b.
 pub inline fn below_by_bit(a: Lanes, b: Lanes, so_far: Lanes) -> Lanes {

@@ -20,8 +20,6 @@ pub fn Lead.new(block: Block, guests: Size) -> Lead {
 pub fn count_width(guests: Size) -> Size { max(u64(guests).bit_width(), 2) }
 
 pub simd fn Lead.add_card(edit self, block: Block, card: Card) {
-  require card.gifts.all(gift => gift < block.gift_count)
-
   simd512.enable()
 
   // This marks one card in strides, as games.stet marks them all.

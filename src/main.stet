@@ -2,6 +2,7 @@
 //
 // Reads a list of likely gifts, and prints a bingo card for each guest and the odds for the set.
 import cli
+import cores
 import io
 import system
 import ./cards { CardSet, GuestCount }
@@ -27,7 +28,7 @@ Options is cli.Cli { file as "FILE", guests as "-g --guests" }
 fn make_cards(list: GiftList, options: Options) -> Text {
   var rng = parties.arranging(options.seed, 0)
   dealt = CardSet.random(list.names.size, options.guests, edit rng)
-  effort = Effort { rounds: options.rounds, games: options.practice }
+  effort = Effort { rounds: options.rounds, games: options.practice, cores: cores.count() }
   chosen = search.improve(dealt, list.chances, options.seed, effort)
   report.write(chosen, dealt, list, options.seed, options.games)
 }

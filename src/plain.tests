@@ -52,8 +52,8 @@ pub fn score(set: [Card], guest: Int, games: [Party]) -> Score {
   var expected = Score {}
   for party in games {
     if play(set, party).win is some(win) {
-      if 2 * win.turn <= party.size { expected.early += 1 }
-      if win.winners.size > 1 { expected.ties += 1 }
+      if 2 * win.turn <= party.size { expected.spoiled += 1 }
+      if win.winners.size > 1 { expected.spoiled += 1 }
       if win.winners.has(guest) { expected.prize += 840 / win.winners.size }
     } else {
       expected.no_winner += 1

@@ -3,16 +3,19 @@
 // Each round draws new practice parties, so that the cards can't fit the luck of one sample. Each
 // guest's card is then given some random swaps, and keeps those that lower the cost. A swap trades
 // two of the card's squares, or trades one for a gift that the card doesn't have.
-import parallel
 import random { Rng }
-import ./cards { Card, CardSet, Gift, side, slot_count, square_of }
+import ./cards { Card, CardSet, Gift, GiftCount, side, slot_count, square_of }
 import ./gifts { Chance }
 import ./odds { GameCount, Tally }
 import ./blocks { batch_size }
 import ./parties { Source }
-import ./trials { Batch, Score }
+import ./trials { Practice, Score }
 
-pub data Effort { rounds: Size, games: GameCount }  // The last round has this many games.
+pub data Effort {
+  rounds: Size,
+  games: GameCount,  // in the last round
+  cores: Size = 1,   // makes no difference to the cards
+}
 
 const steps_per_card = 3
 const trials_per_step = 32
@@ -47,7 +50,7 @@ pub fn improve(dealt: CardSet, chances: [Chance], seed: Int, effort: Effort) -> 
   // The cards as they were dealt are a finalist too, in case the search had too few games to go by.
   var set = dealt, finalists: List<CardSet> = [dealt]
   var rng = parties.arranging(seed, 1), batches_used = 0
-  batch_bytes = Batch.bytes(chances.size, dealt.cards.size)
+  batch_bytes = bytes_per_batch(chances.size, dealt.cards.size)
   for guest, card in dealt.cards {
     _ = set.replace(guest, with_likely_row(card, chances, edit rng))
   }
@@ -55,14 +58,20 @@ pub fn improve(dealt: CardSet, chances: [Chance], seed: Int, effort: Effort) -> 
   for round in 0..effort.rounds {
     progress = F64(round + 1) / F64(effort.rounds)
     count = batch_count(effort.games, progress, batch_bytes)
-    batches = parallel.filled_by(count, i => {
-      Batch.new(parties.practice(seed).batch(chances, batches_used + i), chances.size, set.cards)
-    })
+    var practice = Practice.new(
+      count * batch_size,
+      effort.cores,
+      set.cards,
+      chances.size,
+      (first, games) => {
+        parties.practice(seed).block(chances, batches_used + first / batch_size, games)
+      },
+    )
 
     batches_used += count
 
     uneven_cost = between(first_uneven_cost, last_uneven_cost, progress)
-    swap_squares(edit set, chances, batches, uneven_cost, edit rng)
+    swap_squares(edit set, chances, edit practice, uneven_cost, edit rng)
     if effort.rounds - round <= final_rounds { finalists.push(set) }
   }
 
@@ -74,21 +83,18 @@ pub fn improve(dealt: CardSet, chances: [Chance], seed: Int, effort: Effort) -> 
 fn swap_squares(
   edit set: CardSet,
   chances: [Chance],
-  take batches: List<Batch>,
+  edit practice: Practice,
   uneven_cost: F64,
   edit rng: Rng,
 ) {
   claim set.cards.size == (old set).cards.size
 
-  judge = Judge { games: batches.size * batch_size, guests: set.cards.size, uneven_cost }
+  judge = Judge { games: practice.games, guests: set.cards.size, uneven_cost }
   for guest in 0..set.cards.size {
-    if guest > 0 {
-      batches.parallel_each((_, edit batch) => batch.settle(set.cards[guest - 1]))
-    }
-
+    if guest > 0 { practice.settle(set.cards[guest - 1]) }
     for _ in 0..steps_per_card {
       // The set refuses a card that's already in it, and the guest then keeps their own.
-      _ = set.replace(guest, best_swap(set.cards[guest], chances, batches, judge, edit rng))
+      _ = set.replace(guest, best_swap(set.cards[guest], chances, edit practice, judge, edit rng))
     }
   }
 }
@@ -107,6 +113,11 @@ fn best_finalist(
   finalists[costs.find_min_by(cost => cost) else panic("there's a finalist")]
 }
 
+// The cards for a seed depend on this estimate, so it stays the same even if the layout changes.
+fn bytes_per_batch(gift_count: GiftCount, guests: Size) -> Int {
+  2 * batch_size * (gift_count + 2 * guests)
+}
+
 // Most of the growth comes in the last few rounds, where the chances are evened out.
 fn batch_count(last_games: GameCount, progress: F64, batch_bytes: Int) -> Int {
   wanted = F64(last_games) * between(first_share_of_games, 1.0, progress.powi(3)) / F64(batch_size)
@@ -118,7 +129,13 @@ fn between(first: F64, last: F64, progress: F64) -> F64 { first * (last / first)
 
 // Returns the best of some cards that are a few swaps from this one, or this one if none is
 // better.
-fn best_swap(card: Card, chances: [Chance], batches: [Batch], judge: Judge, edit rng: Rng) -> Card {
+fn best_swap(
+  card: Card,
+  chances: [Chance],
+  edit practice: Practice,
+  judge: Judge,
+  edit rng: Rng,
+) -> Card {
   var tried = List.filled(1 + trials_per_step, card)
   for edit other in tried[1..] {
     // A second swap can make up for what the first does to the card's chance.
@@ -128,8 +145,8 @@ fn best_swap(card: Card, chances: [Chance], batches: [Batch], judge: Judge, edit
   }
 
   tried.push(with_likely_row(card, chances, edit rng))
-  best = trials.scores(batches, tried).find_min_by(score => judge.cost(score))
-    else panic("cards were tried")
+  best =
+    practice.scores(tried).find_min_by(score => judge.cost(score)) else panic("cards were tried")
   tried[best]
 }
 
@@ -154,18 +171,17 @@ data Judge { games: Int, guests: Int, uneven_cost: F64 }
 // their own turns.
 fn Judge.cost(self, score: Score) -> F64 {
   prizes = F64(score.prize) / F64(trials.whole_prize)
-  @endings_cost(score.no_winner, score.early, score.ties)
-    + @chance_cost(prizes, @games - score.no_winner)
+  @endings_cost(score.no_winner, score.spoiled) + @chance_cost(prizes, @games - score.no_winner)
 }
 
 fn set_cost(total: Tally) -> F64 {
   judge = Judge { games: total.games(), guests: total.prizes.size, uneven_cost: last_uneven_cost }
-  judge.endings_cost(total.count(:no_winner), total.count(:early), total.ties)
+  judge.endings_cost(total.count(:no_winner), total.count(:early) + total.ties)
     + total.prizes.sum(prizes => judge.chance_cost(prizes, total.won()))
 }
 
-fn Judge.endings_cost(self, no_winner: Int, early: Int, ties: Int) -> F64 {
-  (no_winner_cost * F64(no_winner) + F64(early + ties)) / F64(@games)
+fn Judge.endings_cost(self, no_winner: Int, spoiled: Int) -> F64 {
+  (no_winner_cost * F64(no_winner) + F64(spoiled)) / F64(@games)
 }
 
 // The cost of one card's getting this many of the prizes that were won.

@@ -40,8 +40,7 @@ test "the cost rises with each kind of bad ending, and with a chance that's too 
   judge = Judge { games: 100, guests: 4, uneven_cost: 1.0 }
   fair = Score { prize: 25 * 840 }
   expect judge.cost(fair) == 0.0
-  expect judge.cost(Score { ..fair, early: 10 }) == 0.1
-  expect judge.cost(Score { ..fair, ties: 10 }) == 0.1
+  expect judge.cost(Score { ..fair, spoiled: 10 }) == 0.1
   expect judge.cost(Score { no_winner: 20, prize: 20 * 840 }) == 0.6
   expect judge.cost(Score { prize: 30 * 840 }).to_fixed(6) == "0.010000"
   expect judge.cost(Score { prize: 20 * 840 }).to_fixed(6) == "0.010000"
@@ -50,10 +49,10 @@ test "the cost rises with each kind of bad ending, and with a chance that's too 
 }
 
 test "rounds grow to the games that were asked for, unless those wouldn't fit in memory" {
-  expect batch_count(8192, 0.0, Batch.bytes(48, 20)) == 32
-  expect batch_count(8192, 1.0, Batch.bytes(48, 20)) == 256
-  expect batch_count(1, 0.0, Batch.bytes(48, 20)) == 1
-  expect batch_count(8192, 1.0, Batch.bytes(65_534, 65_535)) == 42
+  expect batch_count(8192, 0.0, bytes_per_batch(48, 20)) == 32
+  expect batch_count(8192, 1.0, bytes_per_batch(48, 20)) == 256
+  expect batch_count(1, 0.0, bytes_per_batch(48, 20)) == 1
+  expect batch_count(8192, 1.0, bytes_per_batch(65_534, 65_535)) == 42
 }
 
 test "the best finalist is kept, wherever it comes" {

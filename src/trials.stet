@@ -1,138 +1,110 @@
 // Finds out how practice games would end if one guest had a different card.
 //
-// The search tries many cards on the same parties, so it doesn't mark them turn by turn, as
-// games.stet does. A line is complete when the last of its gifts is opened, and a card wins with
-// the first of its lines, so its finishing turn is a minimum of maximums. That's still one party in
-// each SIMD lane, and the same answers as the plain version's.
+// The other guests' cards stay the same meanwhile, so each game is only played once with those. A
+// card that's tried is then marked at just three moments: before the rivals' first line, at that
+// line, and halfway through the party. That's still one party in each SIMD lane, and the same
+// answers as the plain version's.
+import hint
 import parallel
-import ./cards { Card, GiftCount, side, slot_count, square_count, square_of }
-import ./blocks { Party, batch_size }
-
-// One number for each party of a batch.
-type Row = [u16; batch_size]
-
-// The turn of something that doesn't happen. It's later than any real turn.
-const no_turn: u16 = 65_535
+import cpu/simd512
+import ./blocks { Block }
+import ./cards { Card, Gift, GiftCount, slot_count }
+import ./lanes {
+  Lanes, all_lanes, below_by_bit, both, choose, either, lane_count, no_lanes, others, word_count,
+}
+import ./leads { LaterLeads, Lead }
+import ./marks { has_line }
 
 // A game's prize, in units that up to eight tied guests can split exactly.
-pub const whole_prize: u16 = 840
+pub const whole_prize = 840
 
-// This many batches' prizes can be added up in a Row.
-const batches_per_sum = 64
+// How the games went with one of the cards that was tried. A game that's won early and tied is
+// spoiled twice. The prize is that card's own.
+pub data Score { no_winner: Int = 0, spoiled: Int = 0, prize: Int = 0 }
 
-// How the games went with one of the cards that was tried. The prize is that card's own.
-pub data Score { no_winner: Int = 0, early: Int = 0, ties: Int = 0, prize: Int = 0 }
-
-// The first turn on which any of some cards has a line, and how many of them do then.
-data Lead { turn: Row = [no_turn; batch_size], cards: Row = [0; batch_size] }
-
-// A batch of parties, as it looks to the guest whose card is being changed.
-pub type Batch {
-  opened_on: List<Row>,  // by Gift
-  halfway: Row,
-  earlier: Lead = Lead {},  // the guests before this one
-  later: List<Lead> = [],  // for each guest from the last back to this one, those after that guest
-  rivals: Lead = Lead {},  // all the other guests
-  tie_prize: Row = [0; batch_size],  // what this guest gets for tying with them
+// A round's practice games. It starts with the first guest, and goes through them in order.
+pub type Practice {
+  pub readonly games: Size,
+  parts: List<Part>,
+  is_looked_up: List<Bool>,  // by Gift, whether the views have its Moments for this guest
+  settled: Card? = none,     // the last guest's card, until the views have been given it
 }
 
-// Starts with the first guest.
-pub fn Batch.new(parties: [Party], gift_count: GiftCount, cards: [Card]) -> Batch {
-  require parties.size == batch_size, cards.size > 0
+// The views that one core works on, and its latest results.
+type Part { views: List<View>, scores: List<Score> = [] }
 
-  var batch = Batch {
-    opened_on: List.filled(gift_count, [no_turn; batch_size]),
-    halfway: [0; batch_size],
-  }
-
-  for lane, party in parties {
-    for at, gift in party { batch.opened_on[gift][lane] = u16(at + 1) }
-    batch.halfway[lane] = blocks.halfway(u16(party.size))
-  }
-
-  var lead = Lead {}
-  for card in reverse cards {
-    batch.later.push(lead)
-    lead = with_card(lead, batch.opened_on, card)
-  }
-
-  batch.start_next_guest()
-  batch
+// A block of parties, as it looks to the guest whose card is being changed.
+type View {
+  block: Block,
+  earlier: Lead,  // the guests before this one
+  later: LaterLeads,
+  rivals: Lead,  // all the other guests
+  standing: Standing = Standing {},
+  rivals_score: Score = Score {},  // the part of every score that no card changes
+  opened: List<Moments>,           // by Gift
 }
 
-// Returns about how much memory a batch takes.
-pub fn Batch.bytes(gift_count: GiftCount, guests: Size) -> Int {
-  2 * batch_size * (gift_count + 2 * guests)
+// The lanes in which a gift has been opened, or a card has a line, at each of the moments.
+data Moments { before_rivals: Lanes, with_rivals: Lanes, halfway: Lanes }
+
+// The lanes, by how their games would end without the current guest.
+data Standing {
+  not_early: Lanes = no_lanes,
+  no_winner: Lanes = no_lanes,
+  one_winner: Lanes = no_lanes,
+  tied: Lanes = no_lanes,
+  tied_by_many: Lanes = no_lanes,  // three or more
 }
 
-// Gives the current guest this card, and goes on to the next guest, who has to exist.
-pub fn Batch.settle(edit self, card: Card) {
-  @earlier = with_card(@earlier, @opened_on, card)
-  @start_next_guest()
-}
+// The blocks are shared among `cores` cores, which makes no difference to the scores.
+pub inline fn Practice.new(
+  games: Size,
+  cores: Size,
+  cards: [Card],
+  gift_count: GiftCount,
+  draw: pure fn(Size, Size) -> Block,
+) -> Practice {
+  require cores > 0
 
-simd fn Batch.start_next_guest(edit self) {
-  rivals = merge(@earlier, @later.pop() else panic("there's another guest"))
-  var tie_prize = [u16(0); batch_size]
-  for k in 0..batch_size {
-    // Vectors can't divide integers. At this size, floats round down to the same answer.
-    share = F32(whole_prize) / (F32(rivals.cards[k]) + 1.0)
-    tie_prize[k] = if rivals.turn[k] == no_turn { 0 } else { u16(share.to_int_clamped(0, 840)) }
-  }
-
-  (@rivals, @tie_prize) = (rivals, tie_prize)
-}
-
-simd fn with_card(lead: Lead, opened_on: [Row], card: Card) -> Lead {
-  merge(lead, Lead { turn: finishing_turns(opened_on, card), cards: [1; batch_size] })
-}
-
-inline fn merge(a: Lead, b: Lead) -> Lead {
-  var turn = [u16(0); batch_size], cards = [u16(0); batch_size]
-  for k in 0..batch_size {
-    turn[k] = min(a.turn[k], b.turn[k])
-    from_a = if a.turn[k] == turn[k] { a.cards[k] } else { 0 }
-    from_b = if b.turn[k] == turn[k] { b.cards[k] } else { 0 }
-    cards[k] = from_a + from_b
-  }
-
-  Lead { turn, cards }
-}
-
-inline fn finishing_turns(opened_on: [Row], card: Card) -> Row {
-  // The free square stays at 0, since it's marked before the first turn.
-  var marked_on = [[u16(0); batch_size]; square_count]
-  for slot in 0..slot_count { marked_on[square_of(slot)] = opened_on[card.gifts[slot]] }
-
-  var first = [no_turn; batch_size], falling = [u16(0); batch_size], rising = [u16(0); batch_size]
-  for i in 0..side {
-    var row = [u16(0); batch_size], column = [u16(0); batch_size]
-    for j in 0..side {
-      for k in 0..batch_size { row[k] = max(row[k], marked_on[i * side + j][k]) }
-      for k in 0..batch_size { column[k] = max(column[k], marked_on[j * side + i][k]) }
+  block_count = games.ceil_div(lane_count)
+  part_count = min(cores, block_count)
+  parts = parallel.filled_by(part_count, part => {
+    var views = List<View>()
+    for number in part * block_count / part_count..(part + 1) * block_count / part_count {
+      first = number * lane_count
+      views.push(View.new(draw(first, min(lane_count, games - first)), cards))
     }
 
-    for k in 0..batch_size {
-      first[k] = min(first[k], min(row[k], column[k]))
-      falling[k] = max(falling[k], marked_on[i * side + i][k])
-      rising[k] = max(rising[k], marked_on[i * side + side - 1 - i][k])
-    }
-  }
+    Part { views }
+  })
 
-  for k in 0..batch_size { first[k] = min(first[k], min(falling[k], rising[k])) }
-  first
+  Practice { games, parts, is_looked_up: List.filled(gift_count, false) }
+}
+
+// Gives the current guest this card, and goes on to the next guest.
+pub fn Practice.settle(edit self, card: Card) {
+  require @settled is none
+
+  @settled = card
+  @is_looked_up.fill(false)
 }
 
 // Returns the score that each of the cards would have as the current guest's.
-pub fn scores(batches: [Batch], cards: [Card]) -> List<Score> {
-  parts = parallel.filled_by(batches.size.ceil_div(batches_per_sum), part => {
-    own = batches[part * batches_per_sum..].first_items(batches_per_sum)
-    cards.map(card => score(own, card))
-  })
+pub fn Practice.scores(edit self, cards: [Card]) -> List<Score> {
+  var new_gifts = List<Gift>()
+  for card in cards {
+    for gift in card.gifts {
+      if not replace(edit @is_looked_up[gift], true) { new_gifts.push(gift) }
+    }
+  }
 
-  var totals = List.filled(cards.size, Score {})
-  for part in parts {
-    for i, edit total in totals { total.add(part[i]) }
+  // Handing work to the cores is slow, so all that they have to do is in one loop.
+  settled = @settled.take()
+  @parts.parallel_each((_, edit part) => part.try_cards(settled, new_gifts, cards))
+
+  var totals = List.filled(cards.size, Score { no_winner: @games })
+  for part in @parts {
+    for i, edit total in totals { total.add(part.scores[i]) }
   }
 
   totals
@@ -140,41 +112,195 @@ pub fn scores(batches: [Batch], cards: [Card]) -> List<Score> {
 
 fn Score.add(edit self, other: Score) {
   @no_winner += other.no_winner
-  @early += other.early
-  @ties += other.ties
+  @spoiled += other.spoiled
   @prize += other.prize
 }
 
-simd fn score(batches: [Batch], card: Card) -> Score {
-  require batches.size <= batches_per_sum
+// A card's counts are packed into one number for each word of lanes, so they're quick to add up.
+const count_bits = 12
+const views_per_sum = ((1 << count_bits) - 1) / 64
+type Counts = [u64; word_count]
 
-  var no_winner = [u16(0); batch_size], early = [u16(0); batch_size]
-  var ties = [u16(0); batch_size], prize = [u16(0); batch_size]
-  for batch in batches {
-    own = finishing_turns(batch.opened_on, card)
-    for k in 0..batch_size {
-      rivals = batch.rivals.turn[k]
-      turn = min(own[k], rivals)
-      is_tie =
-        (turn != no_turn) & (turn == rivals) & ((own[k] == rivals) | (batch.rivals.cards[k] > 1))
-      no_winner[k] += if turn == no_turn { 1 } else { 0 }
-      early[k] += if turn <= batch.halfway[k] { 1 } else { 0 }
-      ties[k] += if is_tie { 1 } else { 0 }
-      prize[k] += if own[k] < rivals {
-        whole_prize
-      } else if own[k] == rivals {
-        batch.tie_prize[k]
-      } else {
-        0
-      }
-    }
-  }
-
-  Score { no_winner: total(no_winner), early: total(early), ties: total(ties), prize: total(prize) }
+table Count | shift: Int {
+  won       | 0
+  only_line | 12
+  spoiled   | 24
+  half      | 36
+  third     | 48
 }
 
-inline fn total(row: Row) -> Int {
-  var sum: u32 = 0
-  for k in 0..batch_size { sum += row[k] }
-  sum
+// Sets the part's scores. Their `no_winner` is negative, since it only takes off the games won.
+simd fn Part.try_cards(edit self, settled: Card?, new_gifts: [Gift], cards: [Card]) {
+  simd512.enable()
+  @scores.clear()
+  @scores.grow_to(cards.size, Score {})
+  var counts = List.filled(cards.size, [u64(0); word_count]), rivals_score = Score {}
+  for first in 0..@views.size by views_per_sum {
+    for edit view in @views[first..].first_items(views_per_sum) {
+      if settled is some(card) { view.settle(card) }
+      view.look_up(new_gifts)
+      view.try_cards(cards, edit counts, edit @scores)
+      rivals_score.add(view.rivals_score)
+    }
+
+    for i, edit score in @scores { score.add(unpack(replace(edit counts[i], [0; word_count]))) }
+  }
+
+  for edit score in @scores { score.add(rivals_score) }
+}
+
+inline fn unpack(counts: Counts) -> Score {
+  Score {
+    no_winner: -total(counts, :only_line),
+    spoiled: total(counts, :spoiled),
+    prize: whole_prize * total(counts, :won)
+      + whole_prize / 2 * total(counts, :half)
+      + whole_prize / 3 * total(counts, :third),
+  }
+}
+
+inline fn total(counts: Counts, count: Count) -> Int {
+  var sum: u64 = 0
+  for k in 0..word_count { sum += (counts[k] >> count.shift) & ((1 << count_bits) - 1) }
+  Int(sum)
+}
+
+fn View.new(take block: Block, cards: [Card]) -> View {
+  var view = View {
+    earlier: Lead.new(block, cards.size),
+    later: LaterLeads.new(block, cards[1..]),
+    rivals: Lead.new(block, cards.size),
+    opened: List.filled(block.gift_count, Moments {
+      before_rivals: no_lanes,
+      with_rivals: no_lanes,
+      halfway: no_lanes,
+    }),
+    block,
+  }
+
+  for gift, late in view.block.time_bit(view.block.width - 1) {
+    view.opened[gift].halfway = others(late)
+  }
+
+  view.find_rivals()
+  view
+}
+
+fn View.settle(edit self, card: Card) {
+  @earlier.add_card(@block, card)
+  @find_rivals()
+}
+
+simd fn View.find_rivals(edit self) {
+  simd512.enable()
+  @rivals.time.copy_from(@earlier.time)
+  @rivals.cards.copy_from(@earlier.cards)
+  @later.pop_into(edit @rivals)
+
+  var four_or_more = no_lanes
+  for bits in @rivals.cards[2..] { four_or_more = either(four_or_more, bits) }
+  (ones, twos) = (@rivals.cards[0], @rivals.cards[1])
+  tied = either(twos, four_or_more)
+  won = either(ones, tied)
+  not_early = @rivals.time[@block.width - 1]
+  @standing = Standing {
+    not_early,
+    no_winner: others(won),
+    one_winner: both(ones, others(tied)),
+    tied,
+    tied_by_many: either(both(ones, twos), four_or_more),
+  }
+
+  @rivals_score = Score { no_winner: -lanes.count(won), spoiled: lanes.count(others(not_early)) }
+}
+
+const gifts_at_once = 4
+
+// Works out the gifts' Moments. Halfway doesn't depend on the guest, so it's there already.
+simd fn View.look_up(edit self, gifts: [Gift]) {
+  simd512.enable()
+  for first in 0..gifts.size by gifts_at_once {
+    // If the gifts run out, the last one is done again.
+    var group = [Gift(0); gifts_at_once]
+    for i in 0..gifts_at_once { group[i] = gifts[min(first + i, gifts.size - 1)] }
+
+    var before = [no_lanes; gifts_at_once], not_after = [others(@standing.no_winner); gifts_at_once]
+    for bit, rivals_bit in @rivals.time {
+      opened_at = @block.time_bit(bit)
+      for i in 0..gifts_at_once {
+        before[i] = below_by_bit(opened_at[group[i]], rivals_bit, before[i])
+        not_after[i] = below_by_bit(opened_at[group[i]], rivals_bit, not_after[i])
+      }
+    }
+
+    for i in 0..gifts_at_once {
+      edit opened = @opened[group[i]]
+      (opened.before_rivals, opened.with_rivals) = (before[i], not_after[i])
+    }
+  }
+}
+
+// Adds up what each card changes. The rare prizes that `counts` has no room for go in `scores`.
+inline fn View.try_cards(self, cards: [Card], edit counts: [Counts], edit scores: [Score]) {
+  for i, card in cards {
+    lines = Moments {
+      before_rivals: mark(card, gift => @opened[gift].before_rivals),
+      with_rivals: mark(card, gift => @opened[gift].with_rivals),
+      halfway: mark(card, gift => @opened[gift].halfway),
+    }
+
+    ties = both(lines.with_rivals, others(lines.before_rivals))
+    @standing.count(lines, ties, edit counts[i])
+    crowded = both(ties, @standing.tied_by_many)
+    if not lanes.is_empty(crowded) { scores[i].prize += split_prizes(crowded, @rivals.cards) }
+  }
+}
+
+inline fn mark(card: Card, opened: fn(Gift) -> Lanes) -> Lanes {
+  var marks = [no_lanes; slot_count]
+  for slot in 0..slot_count { marks[slot] = opened(card.gifts[slot]) }
+  has_line(marks)
+}
+
+inline fn Standing.count(self, lines: Moments, ties: Lanes, edit counts: Counts) {
+  won = lines.before_rivals
+  only_line = both(won, @no_winner)
+  spoiled = choose(won, both(lines.halfway, @not_early), either(lines.with_rivals, @tied))
+  half = both(ties, @one_winner)
+  third = both(both(ties, @tied), others(@tied_by_many))
+  var packed = [u64(0); word_count]
+  pack(edit packed, :won, won)
+  pack(edit packed, :only_line, only_line)
+  pack(edit packed, :spoiled, spoiled)
+  pack(edit packed, :half, half)
+  pack(edit packed, :third, third)
+  var sums = counts
+  for k in 0..word_count { sums[k] += packed[k] }
+  counts = sums
+}
+
+inline fn pack(edit counts: Counts, count: Count, lanes: Lanes) {
+  for k in 0..word_count { counts[k] |= u64(lanes[k].count_ones()) << count.shift }
+}
+
+// Returns a card's prizes for tying with the rivals in these lanes, given how many rivals there
+// are.
+simd fn split_prizes(ties: Lanes, rivals: [Lanes]) -> Int {
+  hint.no_inline()
+  simd512.enable()
+  var prizes = 0, left = ties
+  while lanes.first(left) is some(lane) {
+    // All the lanes that have as many rivals as this one are done together.
+    var alike = left, count = 0
+    for bits in reverse rivals {
+      is_set = lanes.has(bits, lane)
+      alike = both(alike, if is_set { bits } else { others(bits) })
+      count = 2 * count + Int(is_set)
+    }
+
+    prizes += lanes.count(alike) * (whole_prize / (count + 1))
+    left = both(left, others(alike))
+  }
+
+  prizes
 }
