@@ -19,7 +19,7 @@ pub type Width = Int where 5 <= it <= 16
 pub data Block {
   gift_count: GiftCount,
   width: Width,
-  opened_at: List<Lanes>,       // every gift's lowest bit, then every gift's next bit, and so on
+  opened_at: List<Lanes>,       // the first gift's time, then the second's, and so on
   presents: [u16; lane_count],  // how many each party has. A lane that isn't used has none.
 }
 
@@ -67,7 +67,7 @@ pub simd fn Block.of(parties: [Party], gift_count: GiftCount) -> Block {
 
     for gift, row in times {
       for bit in 0..block.width {
-        block.opened_at[bit * gift_count + gift][word] = lanes.pack_bit(row, bit)
+        block.opened_at[gift * block.width + bit][word] = lanes.pack_bit(row, bit)
       }
     }
   }
@@ -75,8 +75,22 @@ pub simd fn Block.of(parties: [Party], gift_count: GiftCount) -> Block {
   block
 }
 
-// Returns one bit of the time at which each gift is opened, by Gift.
-pub inline fn Block.time_bit(self, bit: Int) -> [Lanes] { @opened_at.chunk(bit, @gift_count) }
+// Calls `work` with the block's width. For all but long lists that's a constant, so the loops over
+// a time's bits are unrolled, and those bits stay in registers.
+pub inline fn Block.with_width(self, work: fn(Width)) {
+  match @width {
+    5 => work(5)
+    6 => work(6)
+    7 => work(7)
+    8 => work(8)
+    else => work(@width)
+  }
+}
+
+// Returns the time at which a gift is opened. The width has to be the block's.
+pub inline fn Block.time_of(self, gift: Gift, width: Width) -> [Lanes] {
+  @opened_at.chunk(gift, width)
+}
 
 // Returns the turn that each lane's time stands for, or 0 for never.
 pub simd fn Block.turns(self, times: [Lanes]) -> [u16; lane_count] {

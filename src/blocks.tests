@@ -1,7 +1,7 @@
 import random
 
 fn times_of(block: Block, gift: Int) -> [u16; lane_count] {
-  lanes.unpack(List.filled_by(block.width, bit => block.time_bit(bit)[gift]))
+  lanes.unpack(block.time_of(Gift(gift), block.width))
 }
 
 test "each party has a lane of its own" {

@@ -272,7 +272,6 @@ simd fn pack(choices: Choices, places: [Row], word: Int, edit drawn: Block) {
     first_turn[k] = u8(blocks.start_time(drawn.width, choices.presents[k]) + 1)
   }
 
-  edit opened_at = drawn.opened_at[..]
   for gift, place in places {
     comes = party_bits(choices.comes[gift])
     var times = [u8(0); 64]
@@ -280,10 +279,10 @@ simd fn pack(choices: Choices, places: [Row], word: Int, edit drawn: Block) {
       times[k] = if (comes >> k) & 1 == 1 { first_turn[k] +% place[k] } else { 255 }
     }
 
+    edit time = drawn.opened_at.chunk(gift, drawn.width)
     for bit in 0..8 {
-      if bit < drawn.width {
-        opened_at[bit * places.size + gift][word] =
-          masks.bitmask_x64(k => times[k] & (1 << bit) != 0)
+      if bit < time.size {
+        time[bit][word] = masks.bitmask_x64(k => times[k] & (1 << bit) != 0)
       }
     }
   }

@@ -5,8 +5,8 @@
 // line. That leaves it just short of the first line, which the next present completes.
 import cpu/simd512
 import ./blocks { Block }
-import ./cards { Card, slot_count }
-import ./lanes { Lanes, all_lanes, below_by_bit, either, lane_count, no_lanes, others }
+import ./cards { Card, Gift, slot_count }
+import ./lanes { Lanes, all_lanes, below, either, lane_count, no_lanes, others }
 import ./marks { has_line }
 
 // How a block's games ended. The winners are the guests who complete a line on the first turn that
@@ -37,36 +37,27 @@ simd fn mark_until_won(
   require cards.all(card => card.gifts.all(gift => gift < opened.size))
 
   simd512.enable()
-  var no_winner = all_lanes
-  for bit in reverse 0..block.width {
-    open_gifts(block, won_at, bit, all_lanes, edit opened)
-    var won = no_lanes
-    for card in cards { won = either(won, mark(card, opened)) }
-    won_at[bit] = others(won)
-    no_winner = lanes.both(no_winner, others(won))
-  }
+  block.with_width(width => {
+    var time = [no_lanes; 16], anyone_won = no_lanes
+    for bit in reverse 0..width {
+      for gift, edit is_opened in opened {
+        is_opened = below(block.time_of(Gift(gift), width), time, bit, width, all_lanes)
+      }
 
-  open_gifts(block, won_at, 0, others(no_winner), edit opened)
-  for guest, card in cards { wins[guest] = mark(card, opened) }
-}
-
-// Finds the lanes in which each gift is opened before a time, going by just the bits from `lowest`
-// up. In the lanes of `or_equal`, one that's opened at that time counts too.
-inline fn open_gifts(
-  block: Block,
-  time: [Lanes],
-  lowest: Int,
-  or_equal: Lanes,
-  edit opened: [Lanes],
-) {
-  for gift, edit is_opened in opened {
-    var so_far = or_equal
-    for bit in lowest..block.width {
-      so_far = below_by_bit(block.opened_at[bit * block.gift_count + gift], time[bit], so_far)
+      var won = no_lanes
+      for card in cards { won = either(won, mark(card, opened)) }
+      time[bit] = others(won)
+      anyone_won = either(anyone_won, won)
     }
 
-    is_opened = so_far
-  }
+    for gift, edit is_opened in opened {
+      is_opened = below(block.time_of(Gift(gift), width), time, 0, width, anyone_won)
+    }
+
+    for bit in 0..width { won_at[bit] = time[bit] }
+  })
+
+  for guest, card in cards { wins[guest] = mark(card, opened) }
 }
 
 // Marks the opened gifts on the card, and returns the lanes in which it then has a line.

@@ -73,6 +73,17 @@ pub inline fn below_by_bit(a: Lanes, b: Lanes, so_far: Lanes) -> Lanes {
   lanes
 }
 
+// A number for each lane, of up to 16 bits, that can be kept in registers.
+pub type Numbers = [Lanes; 16]
+
+// Returns the lanes where a is below b, going by just the bits from `lowest` up to `width`. In the
+// lanes of `or_equal`, it counts as below if those are all the same.
+pub inline fn below(a: [Lanes], b: Numbers, lowest: Int, width: Int, or_equal: Lanes) -> Lanes {
+  var lanes = or_equal
+  for bit in lowest..width { lanes = below_by_bit(a[bit], b[bit], lanes) }
+  lanes
+}
+
 // Returns each lane's number. It can have up to 16 bits.
 pub inline fn unpack(numbers: [Lanes]) -> [u16; lane_count] {
   require numbers.size <= 16

@@ -3,7 +3,7 @@
 import cpu/simd512
 import ./blocks { Block }
 import ./cards { Card, slot_count }
-import ./lanes { Lanes, all_lanes, below_by_bit, both, choose, either, no_lanes, others }
+import ./lanes { Lanes, all_lanes, below, below_by_bit, both, choose, either, no_lanes, others }
 import ./marks { has_line }
 
 // Both have a number for each lane. No cards are counted in a lane whose time is never.
@@ -24,21 +24,18 @@ pub simd fn Lead.add_card(edit self, block: Block, card: Card) {
 
   // This marks one card in strides, as games.stet marks them all.
   var time = [no_lanes; 16], finishes = no_lanes
-  for bit in reverse 0..block.width {
-    var marks = [no_lanes; slot_count]
-    lowest = block.time_bit(bit)
-    for slot in 0..slot_count { marks[slot] = others(lowest[card.gifts[slot]]) }
-    for higher in bit + 1..block.width {
-      (opened_at, known) = (block.time_bit(higher), time[higher])
+  block.with_width(width => {
+    for bit in reverse 0..width {
+      var marks = [no_lanes; slot_count]
       for slot in 0..slot_count {
-        marks[slot] = below_by_bit(opened_at[card.gifts[slot]], known, marks[slot])
+        marks[slot] = below(block.time_of(card.gifts[slot], width), time, bit, width, all_lanes)
       }
-    }
 
-    won = has_line(marks)
-    time[bit] = others(won)
-    finishes = either(finishes, won)
-  }
+      won = has_line(marks)
+      time[bit] = others(won)
+      finishes = either(finishes, won)
+    }
+  })
 
   @merge(time[..block.width], [finishes])
 }

@@ -10,7 +10,7 @@ import cpu/simd512
 import ./blocks { Block }
 import ./cards { Card, Gift, GiftCount, slot_count }
 import ./lanes {
-  Lanes, all_lanes, below_by_bit, both, choose, either, lane_count, no_lanes, others, word_count,
+  Lanes, all_lanes, below, both, choose, either, lane_count, no_lanes, others, word_count,
 }
 import ./leads { LaterLeads, Lead }
 import ./marks { has_line }
@@ -178,8 +178,9 @@ fn View.new(take block: Block, cards: [Card]) -> View {
     block,
   }
 
-  for gift, late in view.block.time_bit(view.block.width - 1) {
-    view.opened[gift].halfway = others(late)
+  width = view.block.width
+  for gift, edit moments in view.opened {
+    moments.halfway = others(view.block.time_of(Gift(gift), width)[width - 1])
   }
 
   view.find_rivals()
@@ -214,30 +215,23 @@ simd fn View.find_rivals(edit self) {
   @rivals_score = Score { no_winner: -lanes.count(won), spoiled: lanes.count(others(not_early)) }
 }
 
-const gifts_at_once = 4
-
 // Works out the gifts' Moments. Halfway doesn't depend on the guest, so it's there already.
 simd fn View.look_up(edit self, gifts: [Gift]) {
+  hint.no_inline()
   simd512.enable()
-  for first in 0..gifts.size by gifts_at_once {
-    // If the gifts run out, the last one is done again.
-    var group = [Gift(0); gifts_at_once]
-    for i in 0..gifts_at_once { group[i] = gifts[min(first + i, gifts.size - 1)] }
-
-    var before = [no_lanes; gifts_at_once], not_after = [others(@standing.no_winner); gifts_at_once]
-    for bit, rivals_bit in @rivals.time {
-      opened_at = @block.time_bit(bit)
-      for i in 0..gifts_at_once {
-        before[i] = below_by_bit(opened_at[group[i]], rivals_bit, before[i])
-        not_after[i] = below_by_bit(opened_at[group[i]], rivals_bit, not_after[i])
-      }
+  (block, won) = (@block, others(@standing.no_winner))
+  edit opened = @opened[..]
+  block.with_width(width => {
+    var time = [no_lanes; 16]
+    for bit in 0..width { time[bit] = @rivals.time[bit] }
+    for gift in gifts {
+      opened_at = block.time_of(gift, width)
+      before = below(opened_at, time, 0, width, no_lanes)
+      not_after = below(opened_at, time, 0, width, won)
+      edit moments = opened[gift]
+      (moments.before_rivals, moments.with_rivals) = (before, not_after)
     }
-
-    for i in 0..gifts_at_once {
-      edit opened = @opened[group[i]]
-      (opened.before_rivals, opened.with_rivals) = (before[i], not_after[i])
-    }
-  }
+  })
 }
 
 // Adds up what each card changes. The rare prizes that `counts` has no room for go in `scores`.
