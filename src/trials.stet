@@ -8,12 +8,12 @@ import hint
 import parallel
 import cpu/simd512
 import ./blocks { Block }
-import ./cards { Card, Gift, GiftCount, slot_count }
+import ./cards { Card, Gift, GiftCount }
 import ./lanes {
   Lanes, all_lanes, below, both, choose, either, lane_count, no_lanes, others, word_count,
 }
 import ./leads { LaterLeads, Lead }
-import ./marks { has_line }
+import ./variants { Moments, Pieces, Variants, moment_count }
 
 // A game's prize, in units that up to eight tied guests can split exactly.
 pub const whole_prize = 840
@@ -31,7 +31,7 @@ pub type Practice {
 }
 
 // The views that one core works on, and its latest results.
-type Part { views: List<View>, scores: List<Score> = [] }
+type Part { views: List<View>, pieces: Box<Pieces>, scores: List<Score> = [] }
 
 // A block of parties, as it looks to the guest whose card is being changed.
 type View {
@@ -44,14 +44,17 @@ type View {
   opened: List<Moments>,           // by Gift
 }
 
-// The lanes in which a gift has been opened, or a card has a line, at each of the moments.
-data Moments { before_rivals: Lanes, with_rivals: Lanes, halfway: Lanes }
+// The moments at which cards are marked.
+const before_rivals = 0
+const with_rivals = 1
+const halfway = 2
 
 // The lanes, by how their games would end without the current guest.
 data Standing {
   not_early: Lanes = no_lanes,
   no_winner: Lanes = no_lanes,
   one_winner: Lanes = no_lanes,
+  two_winners: Lanes = no_lanes,
   tied: Lanes = no_lanes,
   tied_by_many: Lanes = no_lanes,  // three or more
 }
@@ -75,7 +78,7 @@ pub inline fn Practice.new(
       views.push(View.new(draw(first, min(lane_count, games - first)), cards))
     }
 
-    Part { views }
+    Part { views, pieces: Pieces.new() }
   })
 
   Practice { games, parts, is_looked_up: List.filled(gift_count, false) }
@@ -89,18 +92,21 @@ pub fn Practice.settle(edit self, card: Card) {
   @is_looked_up.fill(false)
 }
 
-// Returns the score that each of the cards would have as the current guest's.
+// Returns the score that each of the cards would have as the current guest's. It's quickest if they
+// differ little from the first.
 pub fn Practice.scores(edit self, cards: [Card]) -> List<Score> {
-  var new_gifts = List<Gift>()
-  for card in cards {
-    for gift in card.gifts {
-      if not replace(edit @is_looked_up[gift], true) { new_gifts.push(gift) }
-    }
+  tried = Variants.new(cards)
+  var new_gifts = List.filled(tried.gifts.size, Gift(0)), new_count = 0
+  for gift in tried.gifts {
+    new_gifts[new_count] = gift
+    new_count += Int(not replace(edit @is_looked_up[gift], true))
   }
+
+  new_gifts.truncate(new_count)
 
   // Handing work to the cores is slow, so all that they have to do is in one loop.
   settled = @settled.take()
-  @parts.parallel_each((_, edit part) => part.try_cards(settled, new_gifts, cards))
+  @parts.parallel_each((_, edit part) => part.try_cards(settled, new_gifts, tried))
 
   var totals = List.filled(cards.size, Score { no_winner: @games })
   for part in @parts {
@@ -130,16 +136,16 @@ table Count | shift: Int {
 }
 
 // Sets the part's scores. Their `no_winner` is negative, since it only takes off the games won.
-simd fn Part.try_cards(edit self, settled: Card?, new_gifts: [Gift], cards: [Card]) {
+simd fn Part.try_cards(edit self, settled: Card?, new_gifts: [Gift], tried: Variants) {
   simd512.enable()
   @scores.clear()
-  @scores.grow_to(cards.size, Score {})
-  var counts = List.filled(cards.size, [u64(0); word_count]), rivals_score = Score {}
+  @scores.grow_to(tried.size(), Score {})
+  var counts = List.filled(tried.size(), [u64(0); word_count]), rivals_score = Score {}
   for first in 0..@views.size by views_per_sum {
     for edit view in @views[first..].first_items(views_per_sum) {
       if settled is some(card) { view.settle(card) }
       view.look_up(new_gifts)
-      view.try_cards(cards, edit counts, edit @scores)
+      view.try_cards(tried, edit @pieces, edit counts, edit @scores)
       rivals_score.add(view.rivals_score)
     }
 
@@ -170,17 +176,13 @@ fn View.new(take block: Block, cards: [Card]) -> View {
     earlier: Lead.new(block, cards.size),
     later: LaterLeads.new(block, cards[1..]),
     rivals: Lead.new(block, cards.size),
-    opened: List.filled(block.gift_count, Moments {
-      before_rivals: no_lanes,
-      with_rivals: no_lanes,
-      halfway: no_lanes,
-    }),
+    opened: List.filled(block.gift_count, [no_lanes; moment_count]),
     block,
   }
 
   width = view.block.width
   for gift, edit moments in view.opened {
-    moments.halfway = others(view.block.time_of(Gift(gift), width)[width - 1])
+    moments[halfway] = others(view.block.time_of(Gift(gift), width)[width - 1])
   }
 
   view.find_rivals()
@@ -208,6 +210,7 @@ simd fn View.find_rivals(edit self) {
     not_early,
     no_winner: others(won),
     one_winner: both(ones, others(tied)),
+    two_winners: both(twos, others(either(ones, four_or_more))),
     tied,
     tied_by_many: either(both(ones, twos), four_or_more),
   }
@@ -229,39 +232,40 @@ simd fn View.look_up(edit self, gifts: [Gift]) {
       before = below(opened_at, time, 0, width, no_lanes)
       not_after = below(opened_at, time, 0, width, won)
       edit moments = opened[gift]
-      (moments.before_rivals, moments.with_rivals) = (before, not_after)
+      (moments[before_rivals], moments[with_rivals]) = (before, not_after)
     }
   })
 }
 
 // Adds up what each card changes. The rare prizes that `counts` has no room for go in `scores`.
-inline fn View.try_cards(self, cards: [Card], edit counts: [Counts], edit scores: [Score]) {
-  for i, card in cards {
-    lines = Moments {
-      before_rivals: mark(card, gift => @opened[gift].before_rivals),
-      with_rivals: mark(card, gift => @opened[gift].with_rivals),
-      halfway: mark(card, gift => @opened[gift].halfway),
-    }
+simd fn View.try_cards(
+  self,
+  tried: Variants,
+  edit pieces: Pieces,
+  edit counts: [Counts],
+  edit scores: [Score],
+) {
+  require counts.size == tried.size()
 
-    ties = both(lines.with_rivals, others(lines.before_rivals))
-    @standing.count(lines, ties, edit counts[i])
+  hint.no_inline()
+  simd512.enable()
+  tried.mark(@opened, edit pieces, (number, lines) => {
+    ties = both(lines[with_rivals], others(lines[before_rivals]))
+    @standing.count(lines, ties, edit counts[number])
     crowded = both(ties, @standing.tied_by_many)
-    if not lanes.is_empty(crowded) { scores[i].prize += split_prizes(crowded, @rivals.cards) }
-  }
-}
-
-inline fn mark(card: Card, opened: fn(Gift) -> Lanes) -> Lanes {
-  var marks = [no_lanes; slot_count]
-  for slot in 0..slot_count { marks[slot] = opened(card.gifts[slot]) }
-  has_line(marks)
+    if not lanes.is_empty(crowded) {
+      hint.cold_path()
+      scores[number].prize += split_prizes(crowded, @rivals.cards)
+    }
+  })
 }
 
 inline fn Standing.count(self, lines: Moments, ties: Lanes, edit counts: Counts) {
-  won = lines.before_rivals
+  won = lines[before_rivals]
   only_line = both(won, @no_winner)
-  spoiled = choose(won, both(lines.halfway, @not_early), either(lines.with_rivals, @tied))
+  spoiled = choose(won, both(lines[halfway], @not_early), either(lines[with_rivals], @tied))
   half = both(ties, @one_winner)
-  third = both(both(ties, @tied), others(@tied_by_many))
+  third = both(ties, @two_winners)
   var packed = [u64(0); word_count]
   pack(edit packed, :won, won)
   pack(edit packed, :only_line, only_line)

@@ -1,0 +1,218 @@
+// Marks many cards that each differ from one card in a few squares, without doing the rest again.
+//
+// The first card is marked in full, and its pieces are kept: each line with one square left out,
+// and the lines' unions. A variant then reads the lines that it shares from those, and needs one
+// step for each line in which it has one other gift.
+import hint
+import masks
+import cpu/simd512
+import ./cards { Card, Gift, Slot, side, slot_count }
+import ./lanes { Lanes, both, either, no_lanes }
+
+// Cards are marked at this many moments of each game at once.
+pub const moment_count = 3
+
+// The lanes in which a gift has been opened, or a card has a line, at each of the moments.
+pub type Moments = [Lanes; moment_count]
+
+const line_count = 12
+
+// Each line's slots. One that goes through the free square has its last slot twice.
+const lines: [[Slot; side]; line_count] = [
+  [0, 1, 2, 3, 4],
+  [5, 6, 7, 8, 9],
+  [10, 11, 12, 13, 13],
+  [14, 15, 16, 17, 18],
+  [19, 20, 21, 22, 23],
+  [0, 5, 10, 14, 19],
+  [1, 6, 11, 15, 20],
+  [2, 7, 16, 21, 21],
+  [3, 8, 12, 17, 22],
+  [4, 9, 13, 18, 23],
+  [0, 6, 17, 23, 23],
+  [4, 8, 15, 19, 19],
+]
+
+// The lines are in three groups of four, and a group's lines have 16 unions.
+const group_count = 3
+const group_size = line_count / group_count
+const union_count = 1 << group_size
+
+const piece_count = group_count * union_count + line_count * side
+type Piece = u16 where it < piece_count
+
+// `members` has a bit for each of the group's lines that's in the union.
+inline fn union_piece(group: Int, members: Int) -> Piece { Piece(group * union_count + members) }
+
+// The piece that has all of a line but the square at this position.
+inline fn rest_piece(line: Int, position: Int) -> Piece {
+  Piece(group_count * union_count + line * side + position)
+}
+
+// The first card's pieces, for one block of games.
+pub type Pieces { lanes: [Moments; piece_count] = [[no_lanes; moment_count]; piece_count] }
+
+pub fn Pieces.new() -> Box<Pieces> { Box.of(Pieces {}) }
+
+// A line that has one other gift.
+data Swap { rest: Piece, gift: Gift }
+
+// How to mark a variant. Its swaps and its new lines follow those of the variant before it.
+data Recipe { shared: [Piece; group_count], swaps_end: u16, new_lines_end: u16 }
+
+pub type Variants {
+  first: Card,
+  recipes: List<Recipe>,
+  swaps: List<Swap>,
+  new_lines: List<[Gift; side]>,   // those that have more than one other gift
+  pub readonly gifts: List<Gift>,  // all that are on any of the cards, some more than once
+}
+
+// The lines through a slot, as a bit for each, and as each one's piece without that slot.
+data Crossing { lines: u16 = 0, line_bits: [u16; 3] = [0; 3], rests: [Piece; 3] = [0; 3] }
+
+const crossings = List.filled_by(slot_count, slot => crossing_at(slot))
+
+fn crossing_at(slot: Slot) -> Crossing {
+  var crossing = Crossing {}, count = 0
+  for line, slots in lines {
+    position = slots.find(slot) else continue
+    crossing.lines |= 1 << line
+    crossing.line_bits[count] = 1 << line
+    crossing.rests[count] = rest_piece(line, position)
+    count += 1
+  }
+
+  crossing
+}
+
+pub simd fn Variants.new(cards: [Card]) -> Variants {
+  require cards.size > 0
+
+  first = cards[0]
+  var recipes = List<Recipe>(), new_lines = List<[Gift; side]>(), gifts = first.gifts.list()
+  var swaps = List.filled(line_count * cards.size + 1, Swap { rest: 0, gift: 0 }), swap_count = 0
+  recipes.reserve(cards.size)
+  new_lines.reserve(cards.size)
+  gifts.reserve(3 * cards.size)
+  for card in cards {
+    changed = changed_slots(first, card)
+    var once: u16 = 0, twice: u16 = 0
+    for_each_bit(changed, slot => {
+      twice |= once & crossings[slot].lines
+      once |= crossings[slot].lines
+    })
+
+    for_each_bit(changed, slot => {
+      (crossing, gift) = (crossings[slot], card.gifts[slot])
+      gifts.push(gift)
+
+      // Which lines are needed is hard to predict, so each is stored, and only counted if it is.
+      for i in 0..3 {
+        swaps[swap_count] = Swap { rest: crossing.rests[i], gift }
+        swap_count += Int(crossing.line_bits[i] & ~twice != 0)
+      }
+    })
+
+    for_each_bit(twice, line => {
+      var line_gifts = [Gift(0); side]
+      for i in 0..side { line_gifts[i] = card.gifts[lines[line][i]] }
+      new_lines.push(line_gifts)
+    })
+
+    var shared = [Piece(0); group_count]
+    for group in 0..group_count {
+      shared[group] = union_piece(group, (~once >> (group * group_size)) & (union_count - 1))
+    }
+
+    recipes.push(Recipe { shared, swaps_end: u16(swap_count), new_lines_end: u16(new_lines.size) })
+  }
+
+  Variants { first, recipes, swaps, new_lines, gifts }
+}
+
+inline fn changed_slots(a: Card, b: Card) -> u32 {
+  low = masks.bitmask_x16(k => a.gifts[k] != b.gifts[k])
+  high = masks.bitmask_x16(k => a.gifts[slot_count - 16 + k] != b.gifts[slot_count - 16 + k])
+  u32(low) | (u32(high) << (slot_count - 16))
+}
+
+inline fn for_each_bit(bits: u64, visit: fn(Int)) {
+  var left = bits
+  while left != 0 {
+    visit(masks.first_set_bit(left))
+    left = masks.clear_first_set_bit(left)
+  }
+}
+
+pub fn Variants.size(self) -> Size { @recipes.size }
+
+// Calls `found` with each card's number, and the lanes in which it has a line. `opened` is by Gift.
+pub inline fn Variants.mark(self, opened: [Moments], edit pieces: Pieces, found: fn(Int, Moments)) {
+  pieces.cut(@first, opened)
+  var swap_at = 0, new_line_at = 0
+  for number, recipe in @recipes {
+    var won = [no_lanes; moment_count]
+    for piece in recipe.shared {
+      for m in 0..moment_count { won[m] = either(won[m], pieces.lanes[piece][m]) }
+    }
+
+    while swap_at < recipe.swaps_end {
+      swap = @swaps[swap_at]
+      for m in 0..moment_count {
+        won[m] = either(won[m], both(pieces.lanes[swap.rest][m], opened[swap.gift][m]))
+      }
+
+      swap_at += 1
+    }
+
+    while new_line_at < recipe.new_lines_end {
+      gifts = @new_lines[new_line_at]
+      for m in 0..moment_count {
+        var whole = opened[gifts[0]][m]
+        for i in 1..side { whole = both(whole, opened[gifts[i]][m]) }
+        won[m] = either(won[m], whole)
+      }
+
+      new_line_at += 1
+    }
+
+    found(number, won)
+  }
+}
+
+simd fn Pieces.cut(edit self, card: Card, opened: [Moments]) {
+  hint.no_inline()
+  simd512.enable()
+  for group in 0..group_count {
+    var wholes = [[no_lanes; moment_count]; group_size]
+    for member in 0..group_size {
+      line = group * group_size + member
+      slots = lines[line]
+      for m in 0..moment_count {
+        var marks = [no_lanes; side]
+        for i in 0..side { marks[i] = opened[card.gifts[slots[i]]][m] }
+        if slots[3] == slots[4] { marks[4] = lanes.all_lanes }
+        (start, end) = (both(marks[0], marks[1]), both(marks[3], marks[4]))
+        (but_end, but_start) = (both(start, marks[2]), both(marks[2], end))
+        @lanes[rest_piece(line, 0)][m] = both(marks[1], but_start)
+        @lanes[rest_piece(line, 1)][m] = both(marks[0], but_start)
+        @lanes[rest_piece(line, 2)][m] = both(start, end)
+        @lanes[rest_piece(line, 3)][m] = both(but_end, marks[4])
+        if slots[3] != slots[4] { @lanes[rest_piece(line, 4)][m] = both(but_end, marks[3]) }
+        wholes[member][m] = both(but_end, end)
+      }
+    }
+
+    for m in 0..moment_count {
+      for members in 1..union_count {
+        var union = no_lanes
+        for member in 0..group_size {
+          if (members >> member) & 1 == 1 { union = either(union, wholes[member][m]) }
+        }
+
+        @lanes[union_piece(group, members)][m] = union
+      }
+    }
+  }
+}
