@@ -44,7 +44,7 @@ pub fn Card.random(gift_count: GiftCount, edit rng: Rng) -> Card {
 }
 
 // Puts the gift in the slot. If it's on the card already, the two squares trade places.
-pub fn Card.place(edit self, slot: Slot, gift: Gift) {
+pub inline fn Card.place(edit self, slot: Slot, gift: Gift) {
   claim @gifts[slot] == gift
   claim every other in 0..slot_count {
     if other != slot {
@@ -53,7 +53,15 @@ pub fn Card.place(edit self, slot: Slot, gift: Gift) {
     }
   }
 
-  if @gifts.find(gift) is some(other) { @gifts.swap(slot, other) } else { @gifts[slot] = gift }
+  // This has no branches, since where the gift is can't be predicted.
+  replaced = @gifts[slot]
+  var gifts = @gifts
+  for other in 0..slot_count {
+    gifts[other] = if gifts[other] == gift { replaced } else { gifts[other] }
+  }
+
+  gifts[slot] = gift
+  @gifts = gifts
 }
 
 // Returns the gift on a square, or none for the free one.

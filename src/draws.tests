@@ -1,6 +1,7 @@
 import random
 import ./blocks { Party }
 import ./parties
+import ./rigged
 
 type ShortList = Int where 24 <= it <= max_gifts
 type PartyCount = Int where 0 <= it <= lane_count
@@ -48,24 +49,6 @@ test "a gift comes for just the numbers that Rng.below puts under its chance" (c
   expect highest_draw(0) == 0 and highest_draw(certain) == u64.max_value()
 }
 
-// Returns a generator that gives this number after `earlier` others, by running one backward.
-fn about_to_give(number: u64, earlier: Int) -> Rng {
-  // These constants are the inverses of 9 and 5.
-  var b = (number *% 0x8e38_e38e_38e3_8e39).rotate_right(7) *% 0xcccc_cccc_cccc_cccd
-  var a: u64 = 0x1234_5678_9abc_def1, c: u64 = 0xfedc_ba98_7654_3211, d: u64 = 0x0f1e_2d3c_4b5a_6978
-  for _ in 0..earlier {
-    (mixed, shifted) = (d.rotate_right(45), b ^ c)
-    old_b = shifted ^ (shifted <<% 17) ^ (shifted <<% 34) ^ (shifted <<% 51)
-    (a, b, c, d) = (a ^ mixed, old_b, b ^ old_b ^ a ^ mixed, mixed ^ old_b)
-  }
-
-  rng = Rng.from_stand_in((a, b, c, d)) else panic("the state isn't zero")
-  var check = copy rng
-  for _ in 0..earlier { _ = check.next() }
-  expect check.next() == number
-  rng
-}
-
 test "they give up on a number that's thrown away, or whose low half changes a pick" {
   // With 24 certain gifts, draw 24 is the shuffle's first, and picks one of 24 positions.
   (number, earlier) = each(
@@ -76,6 +59,6 @@ test "they give up on a number that's thrown away, or whose low half changes a p
   )
 
   var rngs = streams_for(1)
-  rngs[5] = about_to_give(number, earlier)
+  rngs[5] = rigged.about_to_give(number, earlier)
   expect block([certain; 24], rngs, lane_count) is none
 }

@@ -10,6 +10,7 @@ import ./odds { GameCount, Tally }
 import ./blocks { batch_size }
 import ./parties { Source }
 import ./trials { Practice, Score }
+import ./weights { Weights }
 
 pub data Effort {
   rounds: Size,
@@ -51,8 +52,9 @@ pub fn improve(dealt: CardSet, chances: [Chance], seed: Int, effort: Effort) -> 
   var set = dealt, finalists: List<CardSet> = [dealt]
   var rng = parties.arranging(seed, 1), batches_used = 0
   batch_bytes = bytes_per_batch(chances.size, dealt.cards.size)
+  weights = Weights.of(chances)
   for guest, card in dealt.cards {
-    _ = set.replace(guest, with_likely_row(card, chances, edit rng))
+    _ = set.replace(guest, with_likely_row(card, weights, edit rng))
   }
 
   for round in 0..effort.rounds {
@@ -71,7 +73,7 @@ pub fn improve(dealt: CardSet, chances: [Chance], seed: Int, effort: Effort) -> 
     batches_used += count
 
     uneven_cost = between(first_uneven_cost, last_uneven_cost, progress)
-    swap_squares(edit set, chances, edit practice, uneven_cost, edit rng)
+    swap_squares(edit set, weights, edit practice, uneven_cost, edit rng)
     if effort.rounds - round <= final_rounds { finalists.push(set) }
   }
 
@@ -82,7 +84,7 @@ pub fn improve(dealt: CardSet, chances: [Chance], seed: Int, effort: Effort) -> 
 // Gives each guest's card its turn.
 fn swap_squares(
   edit set: CardSet,
-  chances: [Chance],
+  weights: Weights,
   edit practice: Practice,
   uneven_cost: F64,
   edit rng: Rng,
@@ -94,7 +96,7 @@ fn swap_squares(
     if guest > 0 { practice.settle(set.cards[guest - 1]) }
     for _ in 0..steps_per_card {
       // The set refuses a card that's already in it, and the guest then keeps their own.
-      _ = set.replace(guest, best_swap(set.cards[guest], chances, edit practice, judge, edit rng))
+      _ = set.replace(guest, best_swap(set.cards[guest], weights, edit practice, judge, edit rng))
     }
   }
 }
@@ -131,20 +133,20 @@ fn between(first: F64, last: F64, progress: F64) -> F64 { first * (last / first)
 // better.
 fn best_swap(
   card: Card,
-  chances: [Chance],
+  weights: Weights,
   edit practice: Practice,
   judge: Judge,
   edit rng: Rng,
 ) -> Card {
-  var tried = List.filled(1 + trials_per_step, card)
-  for edit other in tried[1..] {
+  var tried = [card; trials_per_step + 2]
+  for edit other in tried[1..=trials_per_step] {
     // A second swap can make up for what the first does to the card's chance.
     for _ in 0..rng.between(1, 2) {
-      other.place(rng.below(slot_count), Gift(rng.below(chances.size)))
+      other.place(rng.below(slot_count), Gift(rng.below(weights.gift_count())))
     }
   }
 
-  tried.push(with_likely_row(card, chances, edit rng))
+  tried[trials_per_step + 1] = with_likely_row(card, weights, edit rng)
   best =
     practice.scores(tried).find_min_by(score => judge.cost(score)) else panic("cards were tried")
   tried[best]
@@ -152,13 +154,12 @@ fn best_swap(
 
 // Fills a row with gifts that are picked by their chances. If few gifts are likely, a random card
 // is so far from any line that no single swap shows a gain.
-fn with_likely_row(take card: Card, chances: [Chance], edit rng: Rng) -> Card {
-  var weights = chances.map(chance => F64(chance))
+fn with_likely_row(take card: Card, weights: Weights, edit rng: Rng) -> Card {
+  var taken = List<Gift>()
   row = rng.below(side)
   for slot in 0..slot_count {
-    if square_of(slot) / side == row and rng.weighted(weights) is some(gift) {
-      card.place(slot, Gift(gift))
-      weights[gift] = 0.0
+    if square_of(slot) / side == row and weights.pick(edit taken, edit rng) is some(gift) {
+      card.place(slot, gift)
     }
   }
 
