@@ -26,12 +26,17 @@ pub data Score { no_winner: Int = 0, spoiled: Int = 0, prize: Int = 0 }
 pub type Practice {
   pub readonly games: Size,
   parts: List<Part>,
-  is_looked_up: List<Bool>,  // by Gift, whether the views have its Moments for this guest
-  settled: Card? = none,     // the last guest's card, until the views have been given it
+  is_listed: List<Bool>,  // by Gift, for distinct_gifts, which leaves them all false
+  settled: Card? = none,  // the last guest's card, until the views have been given it
 }
 
-// The views that one core works on, and its latest results.
-type Part { views: List<View>, pieces: Box<Pieces>, scores: List<Score> = [] }
+// The views that one core works on, its scratch space, and its latest results.
+type Part {
+  views: List<Box<View>>,
+  opened: List<Moments>,  // by Gift
+  pieces: Box<Pieces>,
+  scores: List<Score> = [],
+}
 
 // A block of parties, as it looks to the guest whose card is being changed.
 type View {
@@ -41,7 +46,6 @@ type View {
   rivals: Lead,  // all the other guests
   standing: Standing = Standing {},
   rivals_score: Score = Score {},  // the part of every score that no card changes
-  opened: List<Moments>,           // by Gift
 }
 
 // The moments at which cards are marked.
@@ -72,16 +76,16 @@ pub inline fn Practice.new(
   block_count = games.ceil_div(lane_count)
   part_count = min(cores, block_count)
   parts = parallel.filled_by(part_count, part => {
-    var views = List<View>()
+    var views = List<Box<View>>()
     for number in part * block_count / part_count..(part + 1) * block_count / part_count {
       first = number * lane_count
-      views.push(View.new(draw(first, min(lane_count, games - first)), cards))
+      views.push(Box.of(View.new(draw(first, min(lane_count, games - first)), cards)))
     }
 
-    Part { views, pieces: Pieces.new() }
+    Part { views, pieces: Pieces.new(), opened: List.filled(gift_count, [no_lanes; moment_count]) }
   })
 
-  Practice { games, parts, is_looked_up: List.filled(gift_count, false) }
+  Practice { games, parts, is_listed: List.filled(gift_count, false) }
 }
 
 // Gives the current guest this card, and goes on to the next guest.
@@ -89,24 +93,17 @@ pub fn Practice.settle(edit self, card: Card) {
   require @settled is none
 
   @settled = card
-  @is_looked_up.fill(false)
 }
 
 // Returns the score that each of the cards would have as the current guest's. It's quickest if they
 // differ little from the first.
 pub fn Practice.scores(edit self, cards: [Card]) -> List<Score> {
   tried = Variants.new(cards)
-  var new_gifts = List.filled(tried.gifts.size, Gift(0)), new_count = 0
-  for gift in tried.gifts {
-    new_gifts[new_count] = gift
-    new_count += Int(not replace(edit @is_looked_up[gift], true))
-  }
-
-  new_gifts.truncate(new_count)
+  gifts = @distinct_gifts(tried.gifts)
 
   // Handing work to the cores is slow, so all that they have to do is in one loop.
   settled = @settled.take()
-  @parts.parallel_each((_, edit part) => part.try_cards(settled, new_gifts, tried))
+  @parts.parallel_each((_, edit part) => part.try_cards(settled, gifts, tried))
 
   var totals = List.filled(cards.size, Score { no_winner: @games })
   for part in @parts {
@@ -114,6 +111,18 @@ pub fn Practice.scores(edit self, cards: [Card]) -> List<Score> {
   }
 
   totals
+}
+
+fn Practice.distinct_gifts(edit self, gifts: [Gift]) -> List<Gift> {
+  var distinct = List.filled(gifts.size, Gift(0)), count = 0
+  for gift in gifts {
+    distinct[count] = gift
+    count += Int(not replace(edit @is_listed[gift], true))
+  }
+
+  distinct.truncate(count)
+  for gift in distinct { @is_listed[gift] = false }
+  distinct
 }
 
 fn Score.add(edit self, other: Score) {
@@ -136,16 +145,19 @@ table Count | shift: Int {
 }
 
 // Sets the part's scores. Their `no_winner` is negative, since it only takes off the games won.
-simd fn Part.try_cards(edit self, settled: Card?, new_gifts: [Gift], tried: Variants) {
+simd fn Part.try_cards(edit self, settled: Card?, gifts: [Gift], tried: Variants) {
   simd512.enable()
+
+  // The views that were used last time are the likeliest to be in the cache, so they go first.
+  @views.reverse()
   @scores.clear()
   @scores.grow_to(tried.size(), Score {})
   var counts = List.filled(tried.size(), [u64(0); word_count]), rivals_score = Score {}
   for first in 0..@views.size by views_per_sum {
     for edit view in @views[first..].first_items(views_per_sum) {
       if settled is some(card) { view.settle(card) }
-      view.look_up(new_gifts)
-      view.try_cards(tried, edit @pieces, edit counts, edit @scores)
+      view.look_up(gifts, edit @opened)
+      view.try_cards(tried, @opened, edit @pieces, edit counts, edit @scores)
       rivals_score.add(view.rivals_score)
     }
 
@@ -176,13 +188,7 @@ fn View.new(take block: Block, cards: [Card]) -> View {
     earlier: Lead.new(block, cards.size),
     later: LaterLeads.new(block, cards[1..]),
     rivals: Lead.new(block, cards.size),
-    opened: List.filled(block.gift_count, [no_lanes; moment_count]),
     block,
-  }
-
-  width = view.block.width
-  for gift, edit moments in view.opened {
-    moments[halfway] = others(view.block.time_of(Gift(gift), width)[width - 1])
   }
 
   view.find_rivals()
@@ -218,12 +224,12 @@ simd fn View.find_rivals(edit self) {
   @rivals_score = Score { no_winner: -lanes.count(won), spoiled: lanes.count(others(not_early)) }
 }
 
-// Works out the gifts' Moments. Halfway doesn't depend on the guest, so it's there already.
-simd fn View.look_up(edit self, gifts: [Gift]) {
+// Works out the gifts' Moments. That's no slower than reading them back from the last step, since
+// every view's would be too much for the cache.
+simd fn View.look_up(self, gifts: [Gift], edit opened: [Moments]) {
   hint.no_inline()
   simd512.enable()
   (block, won) = (@block, others(@standing.no_winner))
-  edit opened = @opened[..]
   block.with_width(width => {
     var time = [no_lanes; 16]
     for bit in 0..width { time[bit] = @rivals.time[bit] }
@@ -231,8 +237,7 @@ simd fn View.look_up(edit self, gifts: [Gift]) {
       opened_at = block.time_of(gift, width)
       before = below(opened_at, time, 0, width, no_lanes)
       not_after = below(opened_at, time, 0, width, won)
-      edit moments = opened[gift]
-      (moments[before_rivals], moments[with_rivals]) = (before, not_after)
+      opened[gift] = [before, not_after, others(opened_at[width - 1])]
     }
   })
 }
@@ -241,6 +246,7 @@ simd fn View.look_up(edit self, gifts: [Gift]) {
 simd fn View.try_cards(
   self,
   tried: Variants,
+  opened: [Moments],
   edit pieces: Pieces,
   edit counts: [Counts],
   edit scores: [Score],
@@ -249,7 +255,7 @@ simd fn View.try_cards(
 
   hint.no_inline()
   simd512.enable()
-  tried.mark(@opened, edit pieces, (number, lines) => {
+  tried.mark(opened, edit pieces, (number, lines) => {
     ties = both(lines[with_rivals], others(lines[before_rivals]))
     @standing.count(lines, ties, edit counts[number])
     crowded = both(ties, @standing.tied_by_many)
