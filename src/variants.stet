@@ -1,8 +1,8 @@
 // Marks many cards that each differ from one card in a few squares, without doing the rest again.
 //
-// The first card is marked in full, and its pieces are kept: each line with one square left out,
-// and the lines' unions. A variant then reads the lines that it shares from those, and needs one
-// step for each line in which it has one other gift.
+// The first card is marked in full, and its pieces are kept: the lines' unions, and for each slot,
+// the lanes in which marking it would complete a line. A variant reads the lines that it shares
+// from those, and needs one step for each square that it changes, unless two of them are in a line.
 import hint
 import masks
 import cpu/simd512
@@ -33,28 +33,26 @@ const lines: [[Slot; side]; line_count] = [
   [4, 8, 15, 19, 19],
 ]
 
-// The lines are in three groups of four, and a group's lines have 16 unions.
-const group_count = 3
+// The lines are in four groups of three, and a group's lines have eight unions.
+const group_count = 4
 const group_size = line_count / group_count
 const union_count = 1 << group_size
 
-const piece_count = group_count * union_count + line_count * side
+const piece_count = group_count * union_count + slot_count
 type Piece = u16 where it < piece_count
 
 // `members` has a bit for each of the group's lines that's in the union.
 inline fn union_piece(group: Int, members: Int) -> Piece { Piece(group * union_count + members) }
 
-// The piece that has all of a line but the square at this position.
-inline fn rest_piece(line: Int, position: Int) -> Piece {
-  Piece(group_count * union_count + line * side + position)
-}
+// The piece that has the lanes in which the rest of some line through this slot is marked.
+inline fn rest_piece(slot: Slot) -> Piece { Piece(group_count * union_count + slot) }
 
 // The first card's pieces, for one block of games.
 pub type Pieces { lanes: [Moments; piece_count] = [[no_lanes; moment_count]; piece_count] }
 
 pub fn Pieces.new() -> Box<Pieces> { Box.of(Pieces {}) }
 
-// A line that has one other gift.
+// A changed square that isn't in a line with another.
 data Swap { rest: Piece, gift: Gift }
 
 // How to mark a variant. Its swaps and its new lines follow those of the variant before it.
@@ -64,34 +62,22 @@ pub type Variants {
   first: Card,
   recipes: List<Recipe>,
   swaps: List<Swap>,
-  new_lines: List<[Gift; side]>,   // those that have more than one other gift
+  new_lines: List<[Gift; side]>,   // those through the other changed squares
   pub readonly gifts: List<Gift>,  // all that are on any of the cards, some more than once
 }
 
-// The lines through a slot, as a bit for each, and as each one's piece without that slot.
-data Crossing { lines: u16 = 0, line_bits: [u16; 3] = [0; 3], rests: [Piece; 3] = [0; 3] }
-
-const crossings = List.filled_by(slot_count, slot => crossing_at(slot))
-
-fn crossing_at(slot: Slot) -> Crossing {
-  var crossing = Crossing {}, count = 0
-  for line, slots in lines {
-    position = slots.find(slot) else continue
-    crossing.lines |= 1 << line
-    crossing.line_bits[count] = 1 << line
-    crossing.rests[count] = rest_piece(line, position)
-    count += 1
-  }
-
-  crossing
-}
+// For each slot, a bit for each line that goes through it.
+const lines_through = List.filled_by(
+  slot_count,
+  slot => masks.bitmask_x16(line => line < line_count and lines[line].has(slot)),
+)
 
 pub simd fn Variants.new(cards: [Card]) -> Variants {
   require cards.size > 0
 
   first = cards[0]
   var recipes = List<Recipe>(), new_lines = List<[Gift; side]>(), gifts = first.gifts.list()
-  var swaps = List.filled(line_count * cards.size + 1, Swap { rest: 0, gift: 0 }), swap_count = 0
+  var swaps = List.filled(side * cards.size + 1, Swap { rest: 0, gift: 0 }), swap_count = 0
   recipes.reserve(cards.size)
   new_lines.reserve(cards.size)
   gifts.reserve(3 * cards.size)
@@ -99,22 +85,22 @@ pub simd fn Variants.new(cards: [Card]) -> Variants {
     changed = changed_slots(first, card)
     var once: u16 = 0, twice: u16 = 0
     for_each_bit(changed, slot => {
-      twice |= once & crossings[slot].lines
-      once |= crossings[slot].lines
+      twice |= once & lines_through[slot]
+      once |= lines_through[slot]
     })
 
+    var redone: u16 = 0
     for_each_bit(changed, slot => {
-      (crossing, gift) = (crossings[slot], card.gifts[slot])
-      gifts.push(gift)
+      gifts.push(card.gifts[slot])
 
-      // Which lines are needed is hard to predict, so each is stored, and only counted if it is.
-      for i in 0..3 {
-        swaps[swap_count] = Swap { rest: crossing.rests[i], gift }
-        swap_count += Int(crossing.line_bits[i] & ~twice != 0)
-      }
+      // This is hard to predict, so each swap is stored, and only counted if it's alone.
+      is_alone = lines_through[slot] & twice == 0
+      swaps[swap_count] = Swap { rest: rest_piece(slot), gift: card.gifts[slot] }
+      swap_count += Int(is_alone)
+      redone |= lines_through[slot] * u16(not is_alone)
     })
 
-    for_each_bit(twice, line => {
+    for_each_bit(redone, line => {
       var line_gifts = [Gift(0); side]
       for i in 0..side { line_gifts[i] = card.gifts[lines[line][i]] }
       new_lines.push(line_gifts)
@@ -152,8 +138,9 @@ pub inline fn Variants.mark(self, opened: [Moments], edit pieces: Pieces, found:
   pieces.cut(@first, opened)
   var swap_at = 0, new_line_at = 0
   for number, recipe in @recipes {
-    var won = [no_lanes; moment_count]
-    for piece in recipe.shared {
+    var won = copy pieces.lanes[recipe.shared[0]]
+    for group in 1..group_count {
+      piece = recipe.shared[group]
       for m in 0..moment_count { won[m] = either(won[m], pieces.lanes[piece][m]) }
     }
 
@@ -184,35 +171,43 @@ pub inline fn Variants.mark(self, opened: [Moments], edit pieces: Pieces, found:
 simd fn Pieces.cut(edit self, card: Card, opened: [Moments]) {
   hint.no_inline()
   simd512.enable()
-  for group in 0..group_count {
-    var wholes = [[no_lanes; moment_count]; group_size]
-    for member in 0..group_size {
-      line = group * group_size + member
-      slots = lines[line]
-      for m in 0..moment_count {
-        var marks = [no_lanes; side]
-        for i in 0..side { marks[i] = opened[card.gifts[slots[i]]][m] }
-        if slots[3] == slots[4] { marks[4] = lanes.all_lanes }
-        (start, end) = (both(marks[0], marks[1]), both(marks[3], marks[4]))
-        (but_end, but_start) = (both(start, marks[2]), both(marks[2], end))
-        @lanes[rest_piece(line, 0)][m] = both(marks[1], but_start)
-        @lanes[rest_piece(line, 1)][m] = both(marks[0], but_start)
-        @lanes[rest_piece(line, 2)][m] = both(start, end)
-        @lanes[rest_piece(line, 3)][m] = both(but_end, marks[4])
-        if slots[3] != slots[4] { @lanes[rest_piece(line, 4)][m] = both(but_end, marks[3]) }
-        wholes[member][m] = both(but_end, end)
+  for m in 0..moment_count {
+    var marks = [no_lanes; slot_count]
+    for slot in 0..slot_count { marks[slot] = opened[card.gifts[slot]][m] }
+    for group in 0..group_count {
+      var wholes = [no_lanes; group_size]
+      for member in 0..group_size {
+        wholes[member] = @cut_line(group * group_size + member, marks, m)
       }
-    }
 
-    for m in 0..moment_count {
       for members in 1..union_count {
         var union = no_lanes
         for member in 0..group_size {
-          if (members >> member) & 1 == 1 { union = either(union, wholes[member][m]) }
+          if (members >> member) & 1 == 1 { union = either(union, wholes[member]) }
         }
 
         @lanes[union_piece(group, members)][m] = union
       }
     }
   }
+}
+
+// Adds the line to its slots' pieces, and returns the lanes in which it's complete. The rows have
+// to come first, since they start the pieces afresh.
+inline fn Pieces.cut_line(edit self, line: Int, marks: [Lanes; slot_count], moment: Int) -> Lanes {
+  slots = lines[line]
+  is_short = slots[3] == slots[4]
+  (a, b, c, d) = (marks[slots[0]], marks[slots[1]], marks[slots[2]], marks[slots[3]])
+  e = if is_short { lanes.all_lanes } else { marks[slots[4]] }
+  (ab, de) = (both(a, b), both(d, e))
+  (abc, cde) = (both(ab, c), both(c, de))
+  rests = [both(b, cde), both(a, cde), both(ab, de), both(abc, e), both(abc, d)]
+  for i in 0..side {
+    if i < side - 1 or not is_short {
+      edit piece = @lanes[rest_piece(slots[i])][moment]
+      piece = if line < side { rests[i] } else { either(piece, rests[i]) }
+    }
+  }
+
+  both(abc, de)
 }
