@@ -90,6 +90,14 @@ fn Streams.of(rngs: [Rng]) -> Streams {
   streams
 }
 
+// Returns a copy that's made lane by lane, so the compiler doesn't treat it as the same memory.
+inline fn Streams.in_registers(self) -> Streams {
+  var a = [u64(0); stream_count], b = [u64(0); stream_count]
+  var c = [u64(0); stream_count], d = [u64(0); stream_count]
+  for k in 0..stream_count { (a[k], b[k], c[k], d[k]) = (@a[k], @b[k], @c[k], @d[k]) }
+  Streams { a, b, c, d }
+}
+
 // Returns the number that each stream would give next.
 inline fn Streams.peek(self) -> Numbers {
   var numbers = [u64(0); stream_count]
@@ -117,14 +125,16 @@ simd fn choose(
   part: Int,
   edit choices: Choices,
 ) -> Bool {
-  require 0 <= part < parties_per_row, choices.comes.size == limits.size
+  require 0 <= part < parties_per_row, choices.comes.size == limits.size, limits.size <= max_gifts
 
   simd512.enable()
-  var streams = saved, presents = [u8(0); stream_count]
+  var streams = saved.in_registers(), presents = [u32(0); stream_count]
 
   // `certain` is 625 * 16, so a number that's thrown away has a tiny product with 625.
   var least_product = [u32.max_value(); stream_count]
   for gift, limit in limits {
+    invariant every k in 0..stream_count { presents[k] <= gift }
+
     numbers = streams.peek()
     streams.advance(_ => true)
     for k in 0..stream_count {
@@ -132,11 +142,18 @@ simd fn choose(
     }
 
     comes = masks.bitmask_x16(k => numbers[k] <= limit)
-    for k in 0..stream_count { presents[k] = presents[k] +% u8((comes >> k) & 1) }
-    choices.comes[gift][part] = comes & used
+    for k in 0..stream_count {
+      presents[k] = presents[k] + if (comes >> k) & 1 == 1 { u32(1) } else { 0 }
+    }
+
+    choices.comes[gift][part] = comes
   }
 
-  var fewest: u8 = 255, most: u8 = 0, sizes = [u64(0); stream_count]
+  if used != u16.max_value() {
+    for edit comes in choices.comes { comes[part] &= used }
+  }
+
+  var fewest: u32 = max_gifts, most: u32 = 0, sizes = [u64(0); stream_count]
   for k in 0..stream_count { fewest = min(fewest, presents[k]) }
   for k in 0..stream_count { most = max(most, presents[k]) }
   for k in 0..stream_count { sizes[k] = presents[k] }
@@ -154,11 +171,15 @@ simd fn choose(
   }
 
   for k in 0..stream_count {
-    choices.presents[part * stream_count + k] = if (used >> k) & 1 == 1 { presents[k] } else { 0 }
+    choices.presents[part * stream_count + k] = if (used >> k) & 1 == 1 {
+      u8(presents[k])
+    } else {
+      0
+    }
   }
 
-  saved = streams
-  masks.bitmask_x16(k => (least_product[k] < leftover / 16) | (least_room[k] <= u32(most))) == 0
+  saved = streams.in_registers()
+  masks.bitmask_x16(k => (least_product[k] < leftover / 16) | (least_room[k] <= most)) == 0
 }
 
 // Picks positions from 0 to `at`, by just the numbers' high halves. The low halves would add up to
@@ -166,13 +187,14 @@ simd fn choose(
 // half is that close to wrapping around, or is 0. `least_room` keeps track of how close it comes.
 inline fn pick(
   numbers: Numbers,
-  at: u8,
+  at: u32,
   edit picks: Row,
   part: Int,
   edit least_room: [u32; stream_count],
 ) {
   var products = [u64(0); stream_count]
-  for k in 0..stream_count { products[k] = (numbers[k] >> 32) * (u64(at) + 1) }
+  sizes = [at + 1; stream_count]
+  for k in 0..stream_count { products[k] = (numbers[k] >> 32) * u64(sizes[k]) }
   for k in 0..stream_count {
     least_room[k] = min(least_room[k], 0 -% u32.wrap(products[k]))
   }
@@ -238,10 +260,12 @@ simd fn spread(comes: [[u16; parties_per_row]], edit missing: [Row], edit places
   simd512.enable()
   var count = [u8(0); 64]
   for gift, parts in comes {
+    invariant every k in 0..64 { count[k] <= gift }
+
     missing[gift] = count
     absent = ~party_bits(parts)
     for k in 0..64 {
-      count[k] = count[k] +% if (absent >> k) & 1 == 1 { u8(1) } else { 0 }
+      count[k] = count[k] + if (absent >> k) & 1 == 1 { u8(1) } else { 0 }
     }
   }
 
@@ -268,15 +292,19 @@ simd fn pack(choices: Choices, places: [Row], word: Int, edit drawn: Block) {
   simd512.enable()
   var first_turn = [u8(0); 64]
   for k in 0..64 { drawn.presents[64 * word + k] = choices.presents[k] }
-  for k in 0..64 {
-    first_turn[k] = u8(blocks.start_time(drawn.width, choices.presents[k]) + 1)
-  }
+  second_half = u8(blocks.start_time(drawn.width, 0) + 1)
+  for k in 0..64 { first_turn[k] = second_half - choices.presents[k] / 2 }
 
   for gift, place in places {
     comes = party_bits(choices.comes[gift])
     var times = [u8(0); 64]
     for k in 0..64 {
-      times[k] = if (comes >> k) & 1 == 1 { first_turn[k] +% place[k] } else { 255 }
+      times[k] = if (comes >> k) & 1 == 1 { place[k] } else { 0 }
+    }
+
+    for k in 0..64 { times[k] += first_turn[k] }
+    for k in 0..64 {
+      times[k] = if (comes >> k) & 1 == 1 { times[k] } else { 255 }
     }
 
     edit time = drawn.opened_at.chunk(gift, drawn.width)

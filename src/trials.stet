@@ -59,6 +59,7 @@ data Standing {
   no_winner: Lanes = no_lanes,
   one_winner: Lanes = no_lanes,
   two_winners: Lanes = no_lanes,
+  three_winners: Lanes = no_lanes,
   tied: Lanes = no_lanes,
   tied_by_many: Lanes = no_lanes,  // three or more
 }
@@ -217,6 +218,7 @@ simd fn View.find_rivals(edit self) {
     no_winner: others(won),
     one_winner: both(ones, others(tied)),
     two_winners: both(twos, others(either(ones, four_or_more))),
+    three_winners: both(both(ones, twos), others(four_or_more)),
     tied,
     tied_by_many: either(both(ones, twos), four_or_more),
   }
@@ -261,7 +263,9 @@ simd fn View.try_cards(
     crowded = both(ties, @standing.tied_by_many)
     if not lanes.is_empty(crowded) {
       hint.cold_path()
-      scores[number].prize += split_prizes(crowded, @rivals.cards)
+      scores[number].prize += whole_prize / 4 * lanes.count(both(ties, @standing.three_winners))
+      more = both(crowded, others(@standing.three_winners))
+      if not lanes.is_empty(more) { scores[number].prize += split_prizes(more, @rivals.cards) }
     }
   })
 }
