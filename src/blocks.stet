@@ -50,29 +50,40 @@ pub fn Block.blank(gift_count: GiftCount) -> Block {
   }
 }
 
-pub simd fn Block.of(parties: [Party], gift_count: GiftCount) -> Block {
-  require parties.size <= lane_count
-
-  simd512.enable()
+// Returns a block of `count` parties. It asks for them by number, and goes through each batch in
+// order, though it takes turns among the batches.
+pub inline fn Block.filled_by(
+  gift_count: GiftCount,
+  count: Int,
+  party: fn(Lane) -> Party,
+) -> Block {
   var block = Block.blank(gift_count), times = List.filled(gift_count, [u16(0); 64])
   for word in 0..word_count {
     times.fill([never_time(block.width); 64])
-    for number, party in parties {
+    for number in 0..count {
       lane = lane_of(number)
       if lane / 64 != word { continue }
-      block.presents[lane] = u16(party.size)
+      presents = party(number)
+      block.presents[lane] = u16(presents.size)
       start = start_time(block.width, block.presents[lane])
-      for at, gift in party { times[gift][lane % 64] = u16(start + at + 1) }
+      for at, gift in presents { times[gift][lane % 64] = u16(start + at + 1) }
     }
 
-    for gift, row in times {
-      for bit in 0..block.width {
-        block.opened_at[gift * block.width + bit][word] = lanes.pack_bit(row, bit)
-      }
-    }
+    block.set_word(word, times)
   }
 
   block
+}
+
+simd fn Block.set_word(edit self, word: Int, times: [[u16; 64]]) {
+  require 0 <= word < word_count
+
+  simd512.enable()
+  for gift, row in times {
+    for bit, edit lanes_of_bit in @opened_at.chunk(gift, @width) {
+      lanes_of_bit[word] = lanes.pack_bit(row, bit)
+    }
+  }
 }
 
 // Calls `work` with the block's width. For all but long lists that's a constant, so the loops over

@@ -1,4 +1,5 @@
 import random
+import ./plain
 
 fn times_of(block: Block, gift: Int) -> [u16; lane_count] {
   lanes.unpack(block.time_of(Gift(gift), block.width))
@@ -15,7 +16,7 @@ test "a block knows each gift's turn, and whether that's in the party's first ha
     parties.push(rng.sample(List.filled_by(gift_count, gift => Gift(gift)), presents))
   }
 
-  block = Block.of(parties, gift_count)
+  block = plain.block_of(parties, gift_count)
   for gift in 0..gift_count {
     times = times_of(block, gift)
     expect times[lane_of(parties.size)] == never_time(block.width)

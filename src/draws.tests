@@ -1,4 +1,5 @@
 import random
+import ./plain
 import ./blocks { Party }
 import ./parties
 import ./rigged
@@ -17,7 +18,7 @@ fn plain_block(chances: [Chance], rngs: [Rng], count: Int) -> Block {
     for _ in 0..batch_size { drawn.push(parties.random_party(chances, edit rng)) }
   }
 
-  Block.of(drawn[..count], chances.size)
+  plain.block_of(drawn[..count], chances.size)
 }
 
 test "lanes draw the parties that are drawn one at a time, or give up" (

@@ -22,8 +22,8 @@ fn game_in(lane: lanes.Lane, block: Block, played: Games) -> Game {
 
 // Plays the parties both ways, and returns the games.
 fn play_both(set: [Card], gift_count: GiftCount, batch: [Party]) -> List<Game> {
-  block = Block.of(batch, gift_count)
-  played = play(set, block)
+  block = plain.block_of(batch, gift_count)
+  played = Players.new(set, gift_count).play(block)
   games = List.filled_by(batch.size, number => game_in(lane_of(number), block, played))
   expect games == batch.map(party => plain.play(set, party))
   games

@@ -23,7 +23,7 @@ test "a card's own finishing turn matches the plain version in every lane" (
   var rng = random.new(seed)
   card = Card.random(gift_count, edit rng)
   games = parties.practice(seed).batch(List<Chance>.filled(gift_count, 7000), 0)
-  block = Block.of(games, gift_count)
+  block = plain.block_of(games, gift_count)
   var lead = Lead.new(block, 1)
   lead.add_card(block, card)
   expect_plain_lead(lead, block, [card], games)
@@ -37,7 +37,7 @@ test "the later cards' leads come back in order, with their ties" (
   few = CardSet.random(gift_count, 3, edit rng).cards
   set = List.filled_by(9, _ => few[rng.below(3)])
   games = parties.practice(seed).batch(List<Chance>.filled(gift_count, 6000), 0)
-  block = Block.of(games, gift_count)
+  block = plain.block_of(games, gift_count)
   var later = LaterLeads.new(block, set)
   for first in 0..=set.size {
     var lead = Lead.new(block, set.size + 1)

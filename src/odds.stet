@@ -3,7 +3,7 @@ import parallel
 import cpu/simd512
 import ./blocks { batch_size, batches_per_block, halfway, lane_of }
 import ./cards { CardSet }
-import ./games
+import ./games { Players }
 import ./gifts { Chance }
 import ./lanes { Lane, Lanes, both, either, lane_count, no_lanes, others }
 import ./parties { Source }
@@ -172,10 +172,11 @@ pub fn tallies(
   // If the parts are small, a job takes enough of them to fill a block.
   part_size = count.ceil_div(batch_size).ceil_div(part_count)
   job_size = part_size * batches_per_block.ceil_div(part_size)
+  players = sets.map(set => Players.new(set.cards, chances.size))
   jobs = parallel.filled_by(count.ceil_div(job_size * batch_size), job => {
     first = job * job_size
     tally_parts(
-      sets,
+      players,
       chances,
       source,
       first,
@@ -204,7 +205,7 @@ fn merge_in_pairs(take parts: List<Tally>) -> Tally {
 // Plays `count` parties, starting with those of batch number `first`. For each set, it returns a
 // tally for every `part_size` batches. Only the prizes have to be in the right one of those.
 fn tally_parts(
-  sets: [CardSet],
+  sets: [Players],
   chances: [Chance],
   source: Source,
   first: Size,
@@ -217,7 +218,7 @@ fn tally_parts(
     game_count = min(lane_count, count - start * batch_size)
     block = source.block(chances, first + start, game_count)
     for i, edit parts in found {
-      played = games.play(sets[i].cards, block)
+      played = sets[i].play(block)
       parts[0].add_endings(played.turns, block.presents, game_count)
       winners = Winners.of(played.wins)
       for batch in 0..game_count.ceil_div(batch_size) {

@@ -53,17 +53,16 @@ pub fn Source.block(self, chances: [Chance], first: Size, count: Int) -> Block {
   require 0 <= count <= lane_count
   tested claim before random.stream(_, index) { index % Purpose.all.size == Int(@purpose) }
 
-  if chances.size <= draws.max_gifts {
-    rngs = List.filled_by(batches_per_block, i => @stream(first + i))
-    if draws.block(chances, rngs, count) is some(drawn) { return drawn }
+  var rngs = List.filled_by(batches_per_block, i => @stream(first + i))
+  if chances.size <= draws.max_gifts and draws.block(chances, rngs, count) is some(drawn) {
+    return drawn
   }
 
-  var parties = List<Party>()
-  for number in first..first + count.ceil_div(batch_size) {
-    parties.append(@batch(chances, number))
-  }
-
-  Block.of(parties[..count], chances.size)
+  Block.filled_by(
+    chances.size,
+    count,
+    number => random_party(chances, edit rngs[number / batch_size]),
+  )
 }
 
 fn Source.stream(self, number: Size) -> Rng { random.stream(@seed, stream_index(@purpose, number)) }

@@ -1,3 +1,5 @@
+import ./plain
+
 fn many(chances: [Chance], source: Source, batches: Size) -> List<Party> {
   List.filled_by(batches, number => source.batch(chances, number)).flat_map(parties => parties)
 }
@@ -42,5 +44,5 @@ test "no fresh party is one that cards are chosen by, or another fresh one" {
 test "a block has its batches' parties, however long the list is" {
   chances = List<Chance>.filled(each(24, 254, 255), 2000)
   drawn = fresh(1).batch(chances, 7) + fresh(1).batch(chances, 8)
-  expect fresh(1).block(chances, 7, 45) == Block.of(drawn[..45], chances.size)
+  expect fresh(1).block(chances, 7, 45) == plain.block_of(drawn[..45], chances.size)
 }

@@ -1,10 +1,10 @@
 // The plain version: bingo as guests play it, one party and one square at a time. It shares no
 // logic with the vector code, so don't merge the two.
 import parallel
-import ./cards { Card }
+import ./cards { Card, GiftCount }
 import ./gifts { Chance }
 import ./odds { Tally }
-import ./blocks { Party }
+import ./blocks { Block, Party }
 import ./parties { Source }
 import ./trials { Score }
 
@@ -90,4 +90,9 @@ pub fn tally(cards: [Card], chances: [Chance], source: Source, count: Int) -> Ta
     },
     (edit total, take part) => total.merge(part),
   )
+}
+
+// Puts parties that were drawn one at a time, or made up, in a block for the vector code.
+pub fn block_of(drawn: [Party], gift_count: GiftCount) -> Block {
+  Block.filled_by(gift_count, drawn.size, number => drawn[number])
 }

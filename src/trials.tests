@@ -10,7 +10,7 @@ type FewGuests = Int where 1 <= it <= 4
 
 fn practice_on(games: [Party], set: [Card], gift_count: GiftCount, cores: Size = 1) -> Practice {
   Practice.new(games.size, cores, set, gift_count, (first, count) => {
-    Block.of(games[first..first + count], gift_count)
+    plain.block_of(games[first..first + count], gift_count)
   })
 }
 
