@@ -39,7 +39,7 @@ pub fn arranging(seed: Int, number: Size) -> Rng {
   random.stream(seed, stream_index(:arranging, number))
 }
 
-// Returns a batch of parties. It depends only on the arguments, so any core can make it.
+// Returns a batch of parties, drawn one at a time. This defines the parties that `block` returns.
 pub fn Source.batch(self, chances: [Chance], number: Size) -> List<Party> {
   claim before random.stream(_, index) { index == stream_index(@purpose, number) }
 
@@ -48,10 +48,14 @@ pub fn Source.batch(self, chances: [Chance], number: Size) -> List<Party> {
   parties
 }
 
-// Returns `count` parties, starting with those of batch number `first`.
+// Returns `count` parties, starting with those of batch number `first`. They depend only on the
+// arguments, so any core can draw them.
 pub fn Source.block(self, chances: [Chance], first: Size, count: Int) -> Block {
   require 0 <= count <= lane_count
-  tested claim before random.stream(_, index) { index % Purpose.all.size == Int(@purpose) }
+  claim before random.stream(_, index) {
+    index % Purpose.all.size == Int(@purpose)
+      and first <= index / Purpose.all.size < first + batches_per_block
+  }
 
   var rngs = List.filled_by(batches_per_block, i => @stream(first + i))
   if chances.size <= draws.max_gifts and draws.block(chances, rngs, count) is some(drawn) {
