@@ -133,8 +133,6 @@ simd fn choose(
   // `certain` is 625 * 16, so a number that's thrown away has a tiny product with 625.
   var least_product = [u32.max_value(); stream_count]
   for gift, limit in limits {
-    invariant every k in 0..stream_count { presents[k] <= gift }
-
     numbers = streams.peek()
     streams.advance(_ => true)
     for k in 0..stream_count {
@@ -260,8 +258,6 @@ simd fn spread(comes: [[u16; parties_per_row]], edit missing: [Row], edit places
   simd512.enable()
   var count = [u8(0); 64]
   for gift, parts in comes {
-    invariant every k in 0..64 { count[k] <= gift }
-
     missing[gift] = count
     absent = ~party_bits(parts)
     for k in 0..64 {

@@ -4,7 +4,6 @@
 // card that's tried is then marked at just three moments: before the rivals' first line, at that
 // line, and halfway through the party. That's still one party in each SIMD lane, and the same
 // answers as the plain version's.
-import hint
 import parallel
 import cpu/simd512
 import ./blocks { Block }
@@ -229,7 +228,6 @@ simd fn View.find_rivals(edit self) {
 // Works out the gifts' Moments. That's no slower than reading them back from the last step, since
 // every view's would be too much for the cache.
 simd fn View.look_up(self, gifts: [Gift], edit opened: [Moments]) {
-  hint.no_inline()
   simd512.enable()
   (block, won) = (@block, others(@standing.no_winner))
   block.with_width(width => {
@@ -255,14 +253,12 @@ simd fn View.try_cards(
 ) {
   require counts.size == tried.size()
 
-  hint.no_inline()
   simd512.enable()
   tried.mark(opened, edit pieces, (number, lines) => {
     ties = both(lines[with_rivals], others(lines[before_rivals]))
     @standing.count(lines, ties, edit counts[number])
     crowded = both(ties, @standing.tied_by_many)
     if not lanes.is_empty(crowded) {
-      hint.cold_path()
       scores[number].prize += whole_prize / 4 * lanes.count(both(ties, @standing.three_winners))
       more = both(crowded, others(@standing.three_winners))
       if not lanes.is_empty(more) { scores[number].prize += split_prizes(more, @rivals.cards) }
@@ -294,7 +290,6 @@ inline fn pack(edit counts: Counts, count: Count, lanes: Lanes) {
 // Returns a card's prizes for tying with the rivals in these lanes, given how many rivals there
 // are.
 simd fn split_prizes(ties: Lanes, rivals: [Lanes]) -> Int {
-  hint.no_inline()
   simd512.enable()
   var prizes = 0, left = ties
   while lanes.first(left) is some(lane) {

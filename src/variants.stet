@@ -3,7 +3,6 @@
 // The first card is marked in full, and its pieces are kept: the lines' unions, and for each slot,
 // the lanes in which marking it would complete a line. A variant reads the lines that it shares
 // from those, and needs one step for each square that it changes, unless two of them are in a line.
-import hint
 import masks
 import cpu/simd512
 import ./cards { Card, Gift, Slot, side, slot_count }
@@ -169,7 +168,6 @@ pub inline fn Variants.mark(self, opened: [Moments], edit pieces: Pieces, found:
 }
 
 simd fn Pieces.cut(edit self, card: Card, opened: [Moments]) {
-  hint.no_inline()
   simd512.enable()
   for m in 0..moment_count {
     var marks = [no_lanes; slot_count]
