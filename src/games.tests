@@ -52,6 +52,13 @@ test "every lane of a full block matches the plain version" {
   _ = play_both(CardSet.random(48, 5, edit rng).cards, 48, batch)
 }
 
+test "so do the games of longer lists, whose times have more bits" {
+  gift_count = each(126, 254, 255)
+  var rng = random.new(1)
+  batch = parties.fresh(1).batch(List<Chance>.filled(gift_count, 6000), 0)
+  _ = play_both(CardSet.random(gift_count, 4, edit rng).cards, gift_count, batch)
+}
+
 test "lanes end in different ways side by side" {
   var other = Card.in_order()
   other.place(4, 30)
