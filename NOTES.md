@@ -9,10 +9,11 @@
 - **What's early?** A win within the first half of that party's presents.
 - **What are even chances when guests tie?** A tie is taken to be settled by a draw, so each of the
   tied cards gets an equal part of that game's prize.
-- **Does every trial swap have to be marked turn by turn?** The games that pick the final set, and
-  those behind the printed odds, mark bitmasks as the spec says. A trial swap also has one party in
-  each lane, but works out the same finishing turn from when each gift is opened, which is far
-  quicker.
+- **How literally do lanes have to mark their cards?** Each lane plays one party, and is one bit
+  wide, so a card's bitmask is the same bit of 24 vectors. The games that pick the final set, and
+  those behind the printed odds, are marked until someone completes a line, but in strides of
+  presents that halve each time, and not one present at a time. A trial swap is only marked at the
+  three moments that decide how its game ends. Both give the plain version's answers, far quicker.
 
 ## Rules that must always hold
 1. No card repeats a gift.
@@ -29,8 +30,9 @@
 - A name may have commas in it, but no control characters. Two names that differ only in case,
   spacing, invisible characters or how an accent was typed are the same gift, and the list is refused.
 - A name is wrapped but never cut short. A card gets wider if one of its words needs the room.
-- There can be up to 65,534 gifts and 65,535 guests, since lanes are 16 bits wide, and up to a
+- There can be up to 65,534 gifts and 65,535 guests, since both are numbered in 16 bits, and up to a
   trillion games.
-- `--practice` is rounded up to a multiple of 32, and is cut if a round would take over 512 MB.
+- `--practice` is rounded up to a multiple of 32, and is cut if a round would take over 512 MB at
+  two bytes a game for each gift and four for each guest. Most rounds really take well under that.
 - With `--rounds 0`, or if the search does no better, the cards are the random ones.
 - "Winning present, on average" leaves out the games that nobody wins.

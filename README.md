@@ -13,8 +13,8 @@ that start with `#` are skipped. samples/gifts.txt has a list to start from, wit
     Hooded towel, 75%
     Rocking horse, 3%
 
-Then build the program and run it. For 20 guests it takes about five seconds on four cores, and the
-time grows with the guests.
+Then build the program and run it. For 20 guests it takes about half a second on four cores with
+AVX-512, or a second with AVX2, and the time grows with the guests.
 
     stet build -o tmp/gift-bingo
     tmp/gift-bingo samples/gifts.txt --guests 20
@@ -53,7 +53,8 @@ for a wrong option or a file that can't be read, and 3 if the output couldn't be
 - No card repeats a gift, no two guests get the same card, and the search ends with one card for
   each guest. Drawing them as text is only tested.
 - The bitmask test for a win accepts exactly the cards that have a whole row, column or diagonal
-  marked. Marking them is only tested.
+  marked, in every lane. Marking them is only tested, and so is the shortcut that the search takes
+  for its trial swaps.
 - The report asks for the odds of the chosen cards, and only on fresh parties. Those use other
   random streams than anything that chooses the cards, and the build refuses a search that asks for
   them. Counting the games and printing the figures are only tested.
@@ -61,7 +62,11 @@ for a wrong option or a file that can't be read, and 3 if the output couldn't be
 ## What's only tested
 
 - Each game's winners and finishing turn match the plain version in src/plain.tests, on generated
-  lists, cards and parties. So do the finishing turns and totals of the search's trial swaps.
+  lists, cards and parties. So do the totals of the search's trial swaps, the cards that it chooses,
+  and the counts behind the odds, to the last bit.
+- Parties that are drawn in SIMD lanes are the ones that would be drawn one at a time.
+- A list, options and seed still give the output that they did before the program was tuned
+  (test/same_answers.sh and slow/big_showers.sh).
 - Gifts come as often as the list says, and in any order equally often.
 - The printed odds agree with a separate program's replay of the printed cards (test/replay.py).
   On its list, the cards beat random ones for even chances, ties and early wins. Nothing says that

@@ -13,7 +13,7 @@ pub const slot_count = square_count - 1
 pub type Slot = Int where 0 <= it < slot_count
 
 // A gift is known by its position in the host's list. Gifts, turns and tied cards are counted in
-// 16-bit vector lanes, which sets these limits. One number is kept back to mean "never".
+// 16 bits, which sets these limits. One number is kept back to mean "never".
 pub type Gift = u16
 pub const max_gifts = 65_534
 pub type GiftCount = Int where slot_count <= it <= max_gifts
