@@ -1,5 +1,5 @@
-// Bingo cards, and the set of them that's handed out. The two types keep the rules about repeats,
-// so no way of choosing cards can break those.
+// Bingo cards, and the set of them that's handed out. The two types keep the rules about repeats
+// and about the host's list, so no way of choosing cards can break those.
 import random { Rng }
 
 pub const side = 5
@@ -29,17 +29,31 @@ pub type Card { pub readonly gifts: [Gift; slot_count] }
     every b in 0..a { @gifts[a] != @gifts[b] }
   }
 
+// True if all the card's gifts are on a list of this many.
+pub spec fn Card.is_from(self, gift_count: Int) -> Bool {
+  every slot in 0..slot_count { @gifts[slot] < gift_count }
+}
+
 // Returns the card that has the list's first gifts, in order.
 pub fn Card.in_order() -> Card {
+  claim result.is_from(slot_count)
+
   var gifts = [Gift(0); slot_count]
   for slot in 0..slot_count { gifts[slot] = Gift(slot) }
   Card { gifts }
 }
 
 pub fn Card.random(gift_count: GiftCount, edit rng: Rng) -> Card {
+  claim result.is_from(gift_count)
+
   var card = Card.in_order(), gifts = List.filled_by(gift_count, gift => Gift(gift))
   rng.shuffle(edit gifts)
-  for slot in 0..slot_count { card.place(slot, gifts[slot]) }
+  for slot in 0..slot_count {
+    invariant card.is_from(gift_count)
+
+    card.place(slot, gifts[slot])
+  }
+
   card
 }
 
@@ -77,16 +91,18 @@ pub fn Card.gift_at(self, square: Int) -> Gift? {
 }
 
 // Guest number i gets cards[i].
-pub type CardSet { pub readonly cards: List<Card> }
+pub type CardSet { pub readonly cards: List<Card>, pub readonly gift_count: GiftCount }
+  // Every gift on a card is on the host's list.
+  claim every card in @cards { card.is_from(@gift_count) }
   // No two guests get the same card.
   claim every a in 0..@cards.size {
     every b in 0..a { @cards[a] != @cards[b] }
   }
 
 pub fn CardSet.random(gift_count: GiftCount, guests: GuestCount, edit rng: Rng) -> CardSet {
-  claim result.cards.size == guests
+  claim result.cards.size == guests, result.gift_count == gift_count
 
-  var set = CardSet { cards: [] }
+  var set = CardSet { cards: [], gift_count }
   while set.cards.size < guests {
     card = Card.random(gift_count, edit rng)
     if not set.cards.has(card) { set.cards.push(card) }
@@ -98,8 +114,9 @@ pub fn CardSet.random(gift_count: GiftCount, guests: GuestCount, edit rng: Rng) 
 // Gives the guest this card in place of their own, unless someone already has it.
 pub fn CardSet.replace(edit self, guest: Size, card: Card) -> Bool {
   require guest < @cards.size
+  proved require card.is_from(@gift_count)
   claim result == not (old @cards).has(card)
-  claim @cards.size == (old @cards).size
+  claim @cards.size == (old @cards).size, @gift_count == old @gift_count
   claim every other in 0..@cards.size {
     @cards[other] == if result and other == guest { card } else { (old @cards)[other] }
   }

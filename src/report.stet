@@ -9,6 +9,10 @@ import ./parties
 // It plays the games itself, so that the odds can only be those of the cards that it draws. The
 // random cards that the search began with play the same parties, to show what it gained.
 pub fn write(chosen: CardSet, dealt: CardSet, list: GiftList, seed: Int, games: GameCount) -> Text {
+  // Every gift on a printed card is on the host's list.
+  proved require chosen.gift_count == list.names.size
+  claim before drawing.draw(card, names) { names == list.names and card.is_from(names.size) }
+
   // The printed odds come from fresh games.
   claim before odds.tallies(_, _, source, _) { source == parties.fresh(seed) }
   claim odds.tallies(sets: [chosen, dealt], count: games) returned _

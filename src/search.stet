@@ -46,7 +46,8 @@ const final_rounds = 12
 const final_games_factor = 4
 
 pub fn improve(dealt: CardSet, chances: [Chance], seed: Int, effort: Effort) -> CardSet {
-  claim result.cards.size == dealt.cards.size
+  proved require dealt.gift_count == chances.size
+  claim result.cards.size == dealt.cards.size, result.gift_count == dealt.gift_count
 
   // The cards as they were dealt are a finalist too, in case the search had too few games to go by.
   var set = dealt, finalists: List<CardSet> = [dealt]
@@ -89,7 +90,8 @@ fn swap_squares(
   uneven_cost: F64,
   edit rng: Rng,
 ) {
-  claim set.cards.size == (old set).cards.size
+  proved require set.gift_count == weights.gift_count()
+  claim set.cards.size == (old set).cards.size, set.gift_count == (old set).gift_count
 
   judge = Judge { games: practice.games, guests: set.cards.size, uneven_cost }
   for guest in 0..set.cards.size {
@@ -138,6 +140,9 @@ fn best_swap(
   judge: Judge,
   edit rng: Rng,
 ) -> Card {
+  proved require card.is_from(weights.gift_count())
+  claim result.is_from(weights.gift_count())
+
   var tried = [card; trials_per_step + 2]
   for edit other in tried[1..=trials_per_step] {
     // A second swap can make up for what the first does to the card's chance.
@@ -155,6 +160,9 @@ fn best_swap(
 // Fills a row with gifts that are picked by their chances. If few gifts are likely, a random card
 // is so far from any line that no single swap shows a gain.
 fn with_likely_row(take card: Card, weights: Weights, edit rng: Rng) -> Card {
+  proved require card.is_from(weights.gift_count())
+  claim result.is_from(weights.gift_count())
+
   var taken = List<Gift>()
   row = rng.below(side)
   for slot in 0..slot_count {
