@@ -1,6 +1,8 @@
 // Vectors whose lanes are one bit wide, so that one instruction works on 512 parties.
 //
 // A number for each lane is kept as a slice of vectors, which has the numbers' lowest bits first.
+part proofs/lanes
+
 import masks
 
 pub const lane_count = 512
@@ -13,21 +15,64 @@ pub type Lanes = [u64; word_count]
 pub const no_lanes: Lanes = [0; word_count]
 pub const all_lanes: Lanes = [u64.max_value(); word_count]
 
-pub inline fn has(lanes: Lanes, lane: Lane) -> Bool { (lanes[lane >> 6] >> (lane & 63)) & 1 == 1 }
+// The claims say what a vector means, one lane at a time, by these two functions.
+pub spec fn is_in(lanes: Lanes, lane: Int) -> Bool {
+  opaque
+
+  0 <= lane < lane_count and has_bit(lanes[lane / 64], lane % 64)
+}
+
+// Returns one lane's number, from up to 16 vectors.
+pub spec fn number_in(bits: [Lanes], lane: Int) -> u16 {
+  opaque
+
+  claim every bit in 0..16 {
+    is_set(result, bit) == (bit < bits.size and is_in(bits[bit], lane))
+  }
+
+  masks.bitmask_x16(bit => bit < bits.size and is_in(bits[bit], lane))
+}
+
+pub spec fn is_set(number: u16, bit: Int) -> Bool {
+  opaque
+
+  0 <= bit < 16 and (number >> bit) & 1 == 1
+}
+
+// Returns the number without its bits below this one.
+pub spec fn from_bit(number: u16, lowest: Int) -> Int {
+  opaque
+
+  claim if lowest == 0 { result == number }
+
+  if 0 <= lowest < 16 { number >> lowest } else { 0 }
+}
+
+pub inline fn has(lanes: Lanes, lane: Lane) -> Bool {
+  claim result == is_in(lanes, lane)
+
+  (lanes[lane >> 6] >> (lane & 63)) & 1 == 1
+}
 
 pub inline fn both(a: Lanes, b: Lanes) -> Lanes {
+  claim every lane in 0..lane_count { is_in(result, lane) == (is_in(a, lane) and is_in(b, lane)) }
+
   var lanes = no_lanes
   for k in 0..word_count { lanes[k] = a[k] & b[k] }
   lanes
 }
 
 pub inline fn either(a: Lanes, b: Lanes) -> Lanes {
+  claim every lane in 0..lane_count { is_in(result, lane) == (is_in(a, lane) or is_in(b, lane)) }
+
   var lanes = no_lanes
   for k in 0..word_count { lanes[k] = a[k] | b[k] }
   lanes
 }
 
 pub inline fn others(a: Lanes) -> Lanes {
+  claim every lane in 0..lane_count { is_in(result, lane) == not is_in(a, lane) }
+
   var lanes = no_lanes
   for k in 0..word_count { lanes[k] = ~a[k] }
   lanes
@@ -35,11 +80,19 @@ pub inline fn others(a: Lanes) -> Lanes {
 
 // Returns the lanes of `yes` that are in `which`, and those of `no` that aren't.
 pub inline fn choose(which: Lanes, yes: Lanes, no: Lanes) -> Lanes {
+  claim every lane in 0..lane_count {
+    is_in(result, lane) == if is_in(which, lane) { is_in(yes, lane) } else { is_in(no, lane) }
+  }
+
   either(both(which, yes), both(others(which), no))
 }
 
 // Returns the lanes that are in one or three of these.
 pub inline fn odd(a: Lanes, b: Lanes, c: Lanes) -> Lanes {
+  claim every lane in 0..lane_count {
+    is_in(result, lane) == ((is_in(a, lane) != is_in(b, lane)) != is_in(c, lane))
+  }
+
   var lanes = no_lanes
   for k in 0..word_count { lanes[k] = a[k] ^ b[k] ^ c[k] }
   lanes
@@ -68,10 +121,17 @@ pub inline fn first(lanes: Lanes) -> Lane? {
 // Compares two numbers by one more of their bits, going from the lowest bit to the highest.
 // `so_far` and the result are the lanes where a is below b.
 pub inline fn below_by_bit(a: Lanes, b: Lanes, so_far: Lanes) -> Lanes {
+  claim every lane in 0..lane_count {
+    is_in(result, lane)
+      == if is_in(a, lane) == is_in(b, lane) { is_in(so_far, lane) } else { is_in(b, lane) }
+  }
+
   var lanes = no_lanes
   for k in 0..word_count { lanes[k] = (~a[k] & b[k]) | (so_far[k] & (~a[k] | b[k])) }
   lanes
 }
+
+pub spec fn is_below(a: Int, b: Int, or_equal: Bool) -> Bool { a < b or (or_equal and a == b) }
 
 // A number for each lane, of up to 16 bits, that can be kept in registers.
 pub type Numbers = [Lanes; 16]
@@ -79,20 +139,57 @@ pub type Numbers = [Lanes; 16]
 // Returns the lanes where a is below b, going by just the bits from `lowest` up to `width`. In the
 // lanes of `or_equal`, it counts as below if those are all the same.
 pub inline fn below(a: [Lanes], b: Numbers, lowest: Int, width: Int, or_equal: Lanes) -> Lanes {
+  proved require 0 <= lowest < width <= 16, a.size == width
+  claim every lane in 0..lane_count {
+    is_in(result, lane) == is_below(
+      from_bit(number_in(a, lane), lowest),
+      from_bit(number_in(b[..width], lane), lowest),
+      is_in(or_equal, lane),
+    )
+  }
+
   var lanes = or_equal
-  for bit in lowest..width { lanes = below_by_bit(a[bit], b[bit], lanes) }
+  for bit in lowest..width {
+    invariant every lane in 0..lane_count {
+      is_in(lanes, lane) == is_below_by_bits(
+        number_in(a, lane),
+        number_in(b[..width], lane),
+        lowest,
+        bit,
+        is_in(or_equal, lane),
+      )
+    }
+
+    lanes = below_by_bit(a[bit], b[bit], lanes)
+  }
+
+  proof bits_compare(a, b[..width], lowest)
   lanes
 }
 
 // Returns each lane's number. It can have up to 16 bits.
 pub inline fn unpack(numbers: [Lanes]) -> [u16; lane_count] {
   require numbers.size <= 16
+  claim every lane in 0..lane_count { result[lane] == number_in(numbers, lane) }
 
   var unpacked = [u16(0); lane_count]
   for word in 0..word_count {
+    invariant every lane in 0..64 * word { unpacked[lane] == number_in(numbers, lane) }
+
     var low = [u16(0); 32], high = [u16(0); 32]
-    for bits in reverse numbers {
+    prove every lane in 0..lane_count { from_bit(number_in(numbers, lane), numbers.size) == 0 } by {
+      number_fits(numbers, lane)
+    }
+
+    for bit, bits in reverse numbers {
+      invariant every k in 0..32 { low[k] == from_bit(number_in(numbers, 64 * word + k), bit) }
+      invariant every k in 0..32 {
+        high[k] == from_bit(number_in(numbers, 64 * word + 32 + k), bit)
+      }
+
       (low_bits, high_bits) = (u32.wrap(bits[word]), u32(bits[word] >> 32))
+      proof halves_of_word(bits, word)
+      proof appending_a_bit(bit)
       for k in 0..32 { low[k] = append_bit(low[k], (low_bits >> k) & 1 == 1) }
       for k in 0..32 { high[k] = append_bit(high[k], (high_bits >> k) & 1 == 1) }
     }
@@ -112,6 +209,7 @@ inline fn append_bit(number: u16, bit: Bool) -> u16 {
 // Returns one word of a set of lanes: those of these 64 whose number has the bit.
 pub inline fn pack_bit(numbers: [u16; 64], bit: Int) -> u64 {
   require 0 <= bit < 16
+  claim every k in 0..64 { has_bit(result, k) == is_set(numbers[k], bit) }
 
   value = u16(1) << bit
   masks.bitmask_x64(k => numbers[k] & value != 0)

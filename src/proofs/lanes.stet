@@ -1,0 +1,99 @@
+// Lemmas about vectors and the numbers in them.
+part of lanes
+
+pub proof fn no_lanes_and_all_lanes(lane: Int) {
+  about is_in(no_lanes, lane)
+  claim not is_in(no_lanes, lane)
+}
+
+pub proof fn all_lanes_has_each(lane: Int) {
+  about is_in(all_lanes, lane)
+  claim is_in(all_lanes, lane) == (0 <= lane < lane_count)
+}
+
+pub proof fn same_bits(a: u16, b: u16) {
+  claim if every bit in 0..16 { is_set(a, bit) == is_set(b, bit) } { a == b } by bits
+}
+
+pub proof fn fits_in(number: u16, width: Int) {
+  require 0 <= width <= 16
+  claim (number < 1 << width)
+    == every bit in 0..16 { bit < width or not is_set(number, bit) } by bits
+}
+
+// What comparing the bits from `lowest` up to `end` gives, if they're taken one at a time.
+pub spec fn is_below_by_bits(a: u16, b: u16, lowest: Int, end: Int, or_equal: Bool) -> Bool {
+  decreases end - lowest
+
+  if end <= lowest { return or_equal }
+  if is_set(a, end - 1) != is_set(b, end - 1) { return is_set(b, end - 1) }
+  is_below_by_bits(a, b, lowest, end - 1, or_equal)
+}
+
+spec fn field(number: u16, lowest: Int, end: Int) -> Int {
+  require 0 <= lowest <= end <= 16
+
+  (u32(number) & ((u32(1) << end) - 1)) >> lowest
+}
+
+proof fn fields_compare(a: u16, b: u16, lowest: Int, end: Int, or_equal: Bool) {
+  require 0 <= lowest <= end <= 16
+  decreases end
+  claim is_below_by_bits(a, b, lowest, end, or_equal)
+    == is_below(field(a, lowest, end), field(b, lowest, end), or_equal)
+
+  if end > lowest {
+    fields_compare(a, b, lowest, end - 1, or_equal)
+    prove is_below(field(a, lowest, end), field(b, lowest, end), or_equal)
+      == if is_set(a, end - 1) != is_set(b, end - 1) {
+        is_set(b, end - 1)
+      } else {
+        is_below(field(a, lowest, end - 1), field(b, lowest, end - 1), or_equal)
+      } by bits
+  }
+}
+
+pub proof fn bits_compare(a: [Lanes], b: [Lanes], lowest: Int) {
+  require 0 <= lowest < a.size <= 16, b.size == a.size
+  claim every lane in 0..lane_count {
+    every or_equal: Bool {
+      is_below_by_bits(number_in(a, lane), number_in(b, lane), lowest, a.size, or_equal)
+        == is_below(
+          from_bit(number_in(a, lane), lowest),
+          from_bit(number_in(b, lane), lowest),
+          or_equal,
+        )
+    }
+  } by {
+    fits_in(number_in(a, lane), a.size)
+    fits_in(number_in(b, lane), a.size)
+    fields_compare(number_in(a, lane), number_in(b, lane), lowest, a.size, true)
+    fields_compare(number_in(a, lane), number_in(b, lane), lowest, a.size, false)
+  }
+}
+
+pub proof fn number_fits(bits: [Lanes], lane: Int) {
+  require bits.size <= 16
+  claim number_in(bits, lane) < 1 << bits.size
+  claim from_bit(number_in(bits, lane), bits.size) == 0
+
+  fits_in(number_in(bits, lane), bits.size)
+}
+
+proof fn halves_of_word(lanes: Lanes, word: Int) {
+  require 0 <= word < word_count
+  claim every k in 0..32 {
+    ((u32.wrap(lanes[word]) >> k) & 1 == 1) == is_in(lanes, 64 * word + k)
+  }
+
+  claim every k in 0..32 {
+    ((u32(lanes[word] >> 32) >> k) & 1 == 1) == is_in(lanes, 64 * word + 32 + k)
+  }
+}
+
+proof fn appending_a_bit(bit: Int) {
+  require 0 <= bit < 16
+  claim every number: u16 {
+    from_bit(number, bit) == append_bit(u16(from_bit(number, bit + 1)), is_set(number, bit))
+  } by bits
+}
