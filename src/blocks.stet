@@ -4,7 +4,7 @@
 // party. That bit alone then says whether a win is early. The time with every bit set means never.
 import cpu/simd512
 import ./cards { Gift, GiftCount }
-import ./lanes { Lane, Lanes, lane_count, no_lanes, word_count }
+import ./lanes { Lane, Lanes, is_in, is_set, lane_count, no_lanes, number_in, word_count }
 
 // The presents, in the order that they're opened. The first is opened on turn 1.
 pub type Party = List<Gift>
@@ -21,6 +21,40 @@ pub data Block {
   width: Width,
   opened_at: List<Lanes>,       // the first gift's time, then the second's, and so on
   presents: [u16; lane_count],  // how many each party has. A lane that isn't used has none.
+}
+
+// Returns the time at which a lane's party opens the gift.
+pub spec fn Block.time(self, gift: Int, lane: Int) -> u16 {
+  opaque
+
+  claim result <= never_time(@width)
+
+  first = gift * @width
+  if first < 0 or first + @width > @opened_at.size { return 0 }
+  proof lanes.number_fits(@opened_at[first..first + @width], lane)
+  number_in(@opened_at[first..first + @width], lane)
+}
+
+// True if the lane has this party.
+pub spec fn Block.holds(self, lane: Lane, party: [Gift]) -> Bool {
+  @presents[lane] == party.size
+    and party.size < never_time(@width)
+    and every gift in 0..@gift_count { @time(gift, lane) == time_in(party, Gift(gift), @width) }
+}
+
+// Returns the time that stands for the turn on which the party opens the gift.
+pub spec fn time_in(party: [Gift], gift: Gift, width: Width) -> Int {
+  at = party.find(gift) else return never_time(width)
+  (1 << (width - 1)) - 1 - party.size / 2 + at + 1
+}
+
+// Returns the turn that a time stands for in this lane, or 0 for never.
+pub spec fn Block.turn_at(self, lane: Lane, time: u16) -> Int {
+  if time == never_time(@width) {
+    0
+  } else {
+    time - ((1 << (@width - 1)) - 1 - @presents[lane] / 2)
+  }
 }
 
 // Returns the lane of a block's nth party. Lanes that are side by side are from different batches,
@@ -100,11 +134,17 @@ pub inline fn Block.with_width(self, work: fn(Width)) {
 
 // Returns the time at which a gift is opened. The width has to be the block's.
 pub inline fn Block.time_of(self, gift: Gift, width: Width) -> [Lanes] {
+  proved require width == @width
+  claim result.size == width
+  claim every lane in 0..lane_count { number_in(result, lane) == @time(gift, lane) }
+
   @opened_at.chunk(gift, width)
 }
 
 // Returns the turn that each lane's time stands for, or 0 for never.
 pub simd fn Block.turns(self, times: [Lanes]) -> [u16; lane_count] {
+  claim every lane in 0..lane_count { result[lane] == @turn_at(lane, number_in(times, lane)) }
+
   simd512.enable()
   var turns = lanes.unpack(times)
   for lane in 0..lane_count {
