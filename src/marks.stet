@@ -1,6 +1,7 @@
 // A card's marked squares, as bitmasks.
 import ./cards { Slot, slot_count }
-import ./lanes { Lanes, no_lanes, word_count }
+import ./lanes { Lanes, is_in, lane_count, no_lanes, word_count }
+import ./rules { fills_a_line }
 
 // For each slot, the lanes in which it's marked. So a lane's bitmask for the card is the same bit
 // of each of these.
@@ -11,6 +12,9 @@ type Word = Int where 0 <= it < word_count
 // Returns the lanes in which the card has a line.
 pub inline fn has_line(marks: Marks) -> Lanes {
   claim every word in 0..word_count { result[word] == lines_in(marks, word) }
+  claim every lane in 0..lane_count {
+    is_in(result, lane) == fills_a_line(slot => is_in(marks[slot], lane))
+  }
 
   var won = no_lanes
   for word in 0..word_count { won[word] = lines_in(marks, word) }
@@ -36,6 +40,10 @@ inline fn lines_in(marks: Marks, word: Word) -> u64 {
         })
         or (every i in 0..5 { is_marked(marks, word, bit, i, i) })
         or (every i in 0..5 { is_marked(marks, word, bit, i, 4 - i) }))
+  } by bits
+
+  claim every bit in 0..64 {
+    has_bit(result, bit) == fills_a_line(slot => has_bit(marks[slot][word], bit))
   } by bits
 
   five(marks, word, 0, 1, 2, 3, 4)

@@ -97,3 +97,9 @@ proof fn appending_a_bit(bit: Int) {
     from_bit(number, bit) == append_bit(u16(from_bit(number, bit + 1)), is_set(number, bit))
   } by bits
 }
+
+pub proof fn all_set(number: u16, width: Int) {
+  require 0 <= width <= 16, number < 1 << width
+  claim (number == (1 << width) - 1)
+    == every bit in 0..16 { bit >= width or is_set(number, bit) } by bits
+}
