@@ -5,6 +5,7 @@ import ./cards { Gift }
 import ./draws
 import ./gifts { Chance, certain }
 import ./lanes { lane_count }
+import ./luck
 
 // What some random numbers are for. Each purpose has its own streams of them.
 pub type Purpose = arranging | practice | finals | fresh
@@ -42,9 +43,18 @@ pub fn arranging(seed: Int, number: Size) -> Rng {
 // Returns a batch of parties, drawn one at a time. This defines the parties that `block` returns.
 pub fn Source.batch(self, chances: [Chance], number: Size) -> List<Party> {
   claim before random.stream(_, index) { index == stream_index(@purpose, number) }
+  claim result.size == batch_size
+  claim every at, party in result { party == luck.nth_party(chances, @stream(number), at) }
 
   var rng = @stream(number), parties = List<Party>()
-  for _ in 0..batch_size { parties.push(random_party(chances, edit rng)) }
+  for done in 0..batch_size {
+    invariant rng == luck.after_parties(chances, @stream(number), done)
+    invariant parties.size == done
+      and every at, party in parties { party == luck.nth_party(chances, @stream(number), at) }
+
+    parties.push(random_party(chances, edit rng))
+  }
+
   parties
 }
 
@@ -81,14 +91,28 @@ pub proof fn no_stream_is_shared(a: Purpose, a_number: Size, b: Purpose, b_numbe
 }
 
 pub fn random_party(chances: [Chance], edit rng: Rng) -> Party {
+  claim result == luck.party(chances, old rng), rng == luck.after_party(chances, old rng)
+
   // Whether a gift comes is hard to predict, so each one is stored, and only counted if it does.
   var presents = List.filled(chances.size, Gift(0)), count = 0
   for gift, chance in chances {
+    invariant rng == luck.after_gifts(old rng, gift)
+    invariant 0 <= count <= gift and presents[..count] == luck.arrivals(chances, old rng, gift)
+
     presents[count] = Gift(gift)
     count += Int(rng.below(certain) < chance)
   }
 
   presents.truncate(count)
-  rng.shuffle(edit presents)
+
+  // This is Rng.shuffle, whose picks a claim can't name.
+  spec start = rng
+  for at in reverse 1..max(count, 1) {
+    invariant presents.size == count and rng == luck.after_picks(start, count, at)
+    invariant luck.shuffled(presents, start, at) == luck.party(chances, old rng)
+
+    presents.swap(at, rng.below(at + 1))
+  }
+
   presents
 }

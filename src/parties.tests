@@ -46,3 +46,12 @@ test "a block has its batches' parties, however long the list is" {
   drawn = fresh(1).batch(chances, 7) + fresh(1).batch(chances, 8)
   expect fresh(1).block(chances, 7, 45) == plain.block_of(drawn[..45], chances.size)
 }
+
+test "a party is shuffled as Rng.shuffle would shuffle it" (gift_count: u8, seed: Int) {
+  var rng = random.new(seed), library_rng = random.new(seed)
+  var expected = List.filled_by(gift_count, gift => Gift(gift))
+  for _ in expected { _ = library_rng.below(certain) }
+  library_rng.shuffle(edit expected)
+  expect random_party(List<Chance>.filled(gift_count, certain), edit rng) == expected
+  expect rng.next() == library_rng.next()
+}
