@@ -2,9 +2,11 @@
 //
 // A time is a turn, moved along so that its highest bit is set in just the second half of the
 // party. That bit alone then says whether a win is early. The time with every bit set means never.
+part proofs/blocks
+
 import cpu/simd512
 import ./cards { Gift, GiftCount }
-import ./lanes { Lane, Lanes, is_in, is_set, lane_count, no_lanes, number_in, word_count }
+import ./lanes { Lane, Lanes, Word, is_in, is_set, lane_count, no_lanes, number_in, word_count }
 
 // The presents, in the order that they're opened. The first is opened on turn 1.
 pub type Party = List<Gift>
@@ -21,6 +23,11 @@ pub data Block {
   width: Width,
   opened_at: List<Lanes>,       // the first gift's time, then the second's, and so on
   presents: [u16; lane_count],  // how many each party has. A lane that isn't used has none.
+}
+
+// True if there's a time for each gift, with enough bits for any party.
+pub spec fn Block.is_sized(self) -> Bool {
+  @opened_at.size == @width * @gift_count and @gift_count < never_time(@width)
 }
 
 // Returns the time at which a lane's party opens the gift.
@@ -63,6 +70,13 @@ pub inline fn lane_of(party: Lane) -> Lane {
   party % batch_size * batches_per_block + party / batch_size
 }
 
+// Returns the number of the party that a lane has.
+pub inline fn party_in(lane: Lane) -> Lane {
+  claim lane_of(result) == lane
+
+  lane % batches_per_block * batch_size + lane / batches_per_block
+}
+
 // Returns the last turn on which a win is early.
 pub inline fn halfway(presents: u16) -> u16 { presents / 2 }
 
@@ -75,6 +89,9 @@ pub inline fn never_time(width: Width) -> u16 { u16((1 << width) - 1) }
 
 // Returns a block whose bits are all still to be filled in.
 pub fn Block.blank(gift_count: GiftCount) -> Block {
+  claim result.gift_count == gift_count, result.is_sized()
+  claim if gift_count < 255 { result.width <= 8 }
+
   width = u64(gift_count + 1).bit_width()
   Block {
     gift_count,
@@ -84,40 +101,90 @@ pub fn Block.blank(gift_count: GiftCount) -> Block {
   }
 }
 
-// Returns a block of `count` parties. It asks for them by number, and goes through each batch in
-// order, though it takes turns among the batches.
-pub inline fn Block.filled_by(
-  gift_count: GiftCount,
-  count: Int,
-  party: fn(Lane) -> Party,
-) -> Block {
-  var block = Block.blank(gift_count), times = List.filled(gift_count, [u16(0); 64])
-  for word in 0..word_count {
-    times.fill([never_time(block.width); 64])
-    for number in 0..count {
-      lane = lane_of(number)
-      if lane / 64 != word { continue }
-      presents = party(number)
-      block.presents[lane] = u16(presents.size)
-      start = start_time(block.width, block.presents[lane])
-      for at, gift in presents { times[gift][lane % 64] = u16(start + at + 1) }
+// Fills one word of the lanes with these 64 parties. `times` is scratch space, by Gift.
+pub fn Block.set_parties(edit self, word: Word, parties: [Party], edit times: [[u16; 64]]) {
+  require parties.size == 64, times.size == @gift_count
+  proved require @is_sized(), every party in parties { party.size <= @gift_count }
+  claim @is_like(old self, word)
+  claim every k, party in parties { @holds(64 * word + k, party) }
+
+  times.fill([never_time(@width); 64])
+  for k, party in parties {
+    invariant @is_like(old self, word)
+    invariant every done in 0..k { @presents[64 * word + done] == parties[done].size }
+    invariant every gift, row in times {
+      every i in 0..64 {
+        row[i] == if i < k { time_in(parties[i], Gift(gift), @width) } else { never_time(@width) }
+      }
     }
 
-    block.set_word(word, times)
+    @presents[64 * word + k] = u16(party.size)
+    set_times(edit times, k, party, @width)
   }
 
-  block
+  @set_word(word, times)
 }
 
-simd fn Block.set_word(edit self, word: Int, times: [[u16; 64]]) {
-  require 0 <= word < word_count
+inline fn set_times(edit times: [[u16; 64]], k: Int, party: [Gift], width: Width) {
+  proved require 0 <= k < 64, times.size <= cards.max_gifts, party.size < never_time(width)
+  proved require every row in times { row[k] == never_time(width) }
+  claim every gift, row in times {
+    every i in 0..64 {
+      row[i] == if i == k { time_in(party, Gift(gift), width) } else { (old times)[gift][i] }
+    }
+  }
+
+  start = start_time(width, u16(party.size))
+  for at, gift in reverse party {
+    invariant every other, row in times {
+      row[k]
+        == if party[at..].find(Gift(other)) is some(later) {
+          start + at + later + 1
+        } else {
+          never_time(width)
+        }
+    }
+
+    invariant every other, row in times {
+      every i in 0..64 { i == k or row[i] == (old times)[other][i] }
+    }
+
+    times[gift][k] = u16(start + at + 1)
+  }
+}
+
+simd fn Block.set_word(edit self, word: Word, times: [[u16; 64]]) {
+  proved require @is_sized(), times.size == @gift_count
+  proved require every row in times {
+    every time in row { time <= never_time(@width) }
+  }
+
+  claim @is_like(old self, word), @presents == old @presents
+  claim every gift, row in times {
+    every k in 0..64 { @time(gift, 64 * word + k) == row[k] }
+  }
 
   simd512.enable()
   for gift, row in times {
-    for bit, edit lanes_of_bit in @opened_at.chunk(gift, @width) {
-      lanes_of_bit[word] = lanes.pack_bit(row, bit)
+    invariant @is_like(old self, word), @presents == old @presents
+    invariant every done in 0..gift {
+      every k in 0..64 { @time(done, 64 * word + k) == times[done][k] }
     }
+
+    spec before = self
+    set_bits(edit @opened_at.chunk(gift, @width), word, row)
+    proof earlier_gifts_stay(before, self, gift)
   }
+}
+
+inline fn set_bits(edit time: [Lanes], word: Word, row: [u16; 64]) {
+  proved require time.size <= 16, every number in row { number < 1 << time.size }
+  claim same_but_word(time, old time, word)
+  claim every k in 0..64 { number_in(time, 64 * word + k) == row[k] } by {
+    lanes.spelled(time, word, k, row[k])
+  }
+
+  for bit, edit lanes_of_bit in time { lanes_of_bit[word] = lanes.pack_bit(row, bit) }
 }
 
 // Calls `work` with the block's width. For all but long lists that's a constant, so the loops over

@@ -8,6 +8,7 @@ import masks
 pub const lane_count = 512
 pub const word_count = lane_count / 64
 pub type Lane = Int where 0 <= it < lane_count
+pub type Word = Int where 0 <= it < word_count
 
 // A set of lanes. Lane i is bit i % 64 of word i / 64.
 pub type Lanes = [u64; word_count]

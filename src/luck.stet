@@ -1,8 +1,10 @@
 // The parties that a generator's numbers make, for claims to use. Both ways of drawing parties are
 // proved to give these.
 import random { Rng }
+import ./blocks { batch_size, batches_per_block }
 import ./cards { Gift }
 import ./gifts { Chance, certain }
+import ./lanes { Lane }
 
 // Returns the generator's next number below n.
 pub spec fn number_below(rng: Rng, n: Int) -> Int {
@@ -97,4 +99,30 @@ pub spec fn after_parties(chances: [Chance], rng: Rng, count: Int) -> Rng {
 
 pub spec fn nth_party(chances: [Chance], rng: Rng, number: Int) -> [Gift] {
   party(chances, after_parties(chances, rng, number))
+}
+
+// Returns a lane's party, in a block that has the first `count` of these generators' batches.
+pub spec fn in_lane(chances: [Chance], rngs: [Rng], count: Int, lane: Lane) -> [Gift] {
+  claim result.size <= chances.size
+
+  (batch, number) = (lane % batches_per_block, lane / batches_per_block)
+  if batch >= rngs.size or batch * batch_size + number >= count { return [] }
+  nth_party(chances, rngs[batch], number)
+}
+
+// True if each generator is about to give its next party, once the lanes before this one are drawn.
+pub spec fn are_ready(
+  chances: [Chance],
+  starts: [Rng],
+  count: Int,
+  lane: Int,
+  rngs: [Rng],
+) -> Bool {
+  starts.size == batches_per_block
+    and rngs.size == batches_per_block
+    and every batch in 0..batches_per_block {
+      drawn = lane / batches_per_block + Int(batch < lane % batches_per_block)
+      batch * batch_size + drawn >= count
+        or rngs[batch] == after_parties(chances, starts[batch], drawn)
+    }
 }

@@ -1,13 +1,11 @@
 // A card's marked squares, as bitmasks.
 import ./cards { Slot, slot_count }
-import ./lanes { Lanes, is_in, lane_count, no_lanes, word_count }
+import ./lanes { Lanes, Word, is_in, lane_count, no_lanes, word_count }
 import ./rules { fills_a_line }
 
 // For each slot, the lanes in which it's marked. So a lane's bitmask for the card is the same bit
 // of each of these.
 pub type Marks = [Lanes; slot_count]
-
-type Word = Int where 0 <= it < word_count
 
 // Returns the lanes in which the card has a line.
 pub inline fn has_line(marks: Marks) -> Lanes {

@@ -4,7 +4,7 @@ import ./blocks { Block, Party, batch_size, batches_per_block }
 import ./cards { Gift }
 import ./draws
 import ./gifts { Chance, certain }
-import ./lanes { lane_count }
+import ./lanes { Word, lane_count, word_count }
 import ./luck
 
 // What some random numbers are for. Each purpose has its own streams of them.
@@ -67,16 +67,61 @@ pub fn Source.block(self, chances: [Chance], first: Size, count: Int) -> Block {
       and first <= index / Purpose.all.size < first + batches_per_block
   }
 
-  var rngs = List.filled_by(batches_per_block, i => @stream(first + i))
+  rngs = List.filled_by(batches_per_block, i => @stream(first + i))
   if chances.size <= draws.max_gifts and draws.block(chances, rngs, count) is some(drawn) {
     return drawn
   }
 
-  Block.filled_by(
-    chances.size,
-    count,
-    number => random_party(chances, edit rngs[number / batch_size]),
-  )
+  one_at_a_time(chances, rngs, count)
+}
+
+// Returns the first `count` parties of these generators' batches.
+fn one_at_a_time(chances: [Chance], take rngs: List<Rng>, count: Int) -> Block {
+  require rngs.size == batches_per_block
+  claim result.gift_count == chances.size
+  claim every lane in 0..lane_count { result.holds(lane, luck.in_lane(chances, rngs, count, lane)) }
+
+  var block = Block.blank(chances.size), times = List.filled(chances.size, [u16(0); 64])
+  for word in 0..word_count {
+    invariant block.gift_count == chances.size and block.is_sized()
+    invariant every lane in 0..64 * word {
+      block.holds(lane, luck.in_lane(chances, old rngs, count, lane))
+    }
+
+    invariant luck.are_ready(chances, old rngs, count, 64 * word, rngs)
+
+    row = draw_row(chances, proof_only(old rngs), edit rngs, count, word)
+    spec before = block
+    block.set_parties(word, row, edit times)
+    proof blocks.other_words_stay(before, block, word)
+  }
+
+  block
+}
+
+// Draws the parties for one word of a block's lanes. A lane that isn't used gets no presents.
+fn draw_row(
+  chances: [Chance],
+  starts: ProofOnly<List<Rng>>,
+  edit rngs: [Rng],
+  count: Int,
+  word: Word,
+) -> List<Party> {
+  proved require luck.are_ready(chances, starts, count, 64 * word, rngs)
+  claim luck.are_ready(chances, starts, count, 64 * word + 64, rngs)
+  claim result.size == 64
+  claim every k, party in result { party == luck.in_lane(chances, starts, count, 64 * word + k) }
+
+  var row = List<Party>()
+  for lane in 64 * word..64 * word + 64 {
+    invariant luck.are_ready(chances, starts, count, lane, rngs) and row.size == lane - 64 * word
+    invariant every k, party in row { party == luck.in_lane(chances, starts, count, 64 * word + k) }
+
+    is_used = blocks.party_in(lane) < count
+    row.push(if is_used { random_party(chances, edit rngs[lane % batches_per_block]) } else { [] })
+  }
+
+  row
 }
 
 fn Source.stream(self, number: Size) -> Rng { random.stream(@seed, stream_index(@purpose, number)) }

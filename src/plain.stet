@@ -155,5 +155,13 @@ pub fn tally(cards: [Card], chances: [Chance], source: Source, count: Int) -> Ta
 
 // Puts parties that were drawn one at a time, or made up, in a block for the vector code.
 pub fn block_of(drawn: [Party], gift_count: GiftCount) -> Block {
-  Block.filled_by(gift_count, drawn.size, number => drawn[number])
+  require drawn.all(party => party.size <= gift_count)
+
+  var block = Block.blank(gift_count), times = List.filled(gift_count, [u16(0); 64])
+  for word in 0..8 {
+    row = List.filled_by(64, k => copy drawn.get(blocks.party_in(64 * word + k)) else [])
+    block.set_parties(word, row, edit times)
+  }
+
+  block
 }

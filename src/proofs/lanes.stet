@@ -103,3 +103,13 @@ pub proof fn all_set(number: u16, width: Int) {
   claim (number == (1 << width) - 1)
     == every bit in 0..16 { bit >= width or is_set(number, bit) } by bits
 }
+
+pub proof fn spelled(bits: [Lanes], word: Word, k: Int, number: u16) {
+  require 0 <= k < 64, bits.size <= 16, number < 1 << bits.size
+  require every bit in 0..bits.size { has_bit(bits[bit][word], k) == is_set(number, bit) }
+  claim number_in(bits, 64 * word + k) == number
+
+  fits_in(number, bits.size)
+  prove every bit in 0..bits.size { is_in(bits[bit], 64 * word + k) == is_set(number, bit) }
+  same_bits(number_in(bits, 64 * word + k), number)
+}
