@@ -4,12 +4,15 @@
 // Each of the block's 16 batches has a generator in a lane of its own. Four parties from each then
 // make a row of 64, which are shuffled side by side. A lane can't index an array by itself, so a
 // swap is done by comparing its pick with every position.
+part proofs/draws
+
 import masks
 import random { Rng }
 import cpu/simd512
 import ./blocks { Block, batch_size, batches_per_block }
 import ./gifts { Chance, certain }
-import ./lanes { lane_count, word_count }
+import ./lanes { Word, lane_count, word_count }
+import ./luck
 
 // Positions and times are kept in bytes. A longer list's parties are drawn one at a time.
 pub const max_gifts = 254
@@ -17,11 +20,16 @@ pub const max_gifts = 254
 const stream_count = batches_per_block
 const parties_per_row = 64 / stream_count
 
+type Part = Int where 0 <= it < parties_per_row
+
 // A number for each stream.
 type Numbers = [u64; stream_count]
 
 // A byte for each of 64 parties.
 type Row = [u8; 64]
+
+// A bit for each of 64 parties, which says whether a gift comes.
+type Comes = [u16; parties_per_row]
 
 // A shuffle makes this many swaps in each pass over its rows.
 const swaps_per_pass = 4
@@ -31,8 +39,8 @@ data Streams { a: Numbers, b: Numbers, c: Numbers, d: Numbers }
 
 // The random choices behind a row of parties.
 data Choices {
-  comes: List<[u16; parties_per_row]>,  // by gift, a bit for each party
-  picks: List<Row>,                     // by position, the position that the shuffle swaps it with
+  comes: List<Comes>,  // by gift, a bit for each party
+  picks: List<Row>,    // by position, the position that the shuffle swaps it with
   presents: Row,
 }
 
@@ -54,11 +62,27 @@ pub fn block(chances: [Chance], rngs: [Rng], count: Int) -> Block? {
 
   var places = List.filled(row_count, [u8(0); 64]), missing = List.filled(chances.size, [u8(0); 64])
   for word in 0..word_count {
+    invariant streams.are(rngs.map(rng => luck.after_parties(chances, rng, word * parties_per_row)))
+
     for part in 0..parties_per_row {
+      invariant streams.are(
+        rngs.map(rng => luck.after_parties(chances, rng, word * parties_per_row + part))
+      )
+
       // The streams whose batch has this many parties or more.
       party = word * parties_per_row + part
       used = u16((1 << max(count - party, 0).ceil_div(batch_size)) - 1)
-      if not choose(edit streams, limits, used, part, edit choices) { return none }
+      if not choose(
+        edit streams,
+        limits,
+        used,
+        part,
+        edit choices,
+        proof_only(chances),
+        proof_only(rngs.map(rng => luck.after_parties(chances, rng, party))),
+      ) {
+        return none
+      }
     }
 
     shuffle(choices.picks, choices.presents, edit places)
@@ -80,6 +104,7 @@ const leftover = Int(u64.max_value() % certain) + 1
 
 fn Streams.of(rngs: [Rng]) -> Streams {
   require rngs.size == stream_count
+  claim result.are(rngs)
 
   zeros = [u64(0); stream_count]
   var streams = Streams { a: zeros, b: zeros, c: zeros, d: zeros }
@@ -92,6 +117,8 @@ fn Streams.of(rngs: [Rng]) -> Streams {
 
 // Returns a copy that's made lane by lane, so the compiler doesn't treat it as the same memory.
 inline fn Streams.in_registers(self) -> Streams {
+  claim result == self
+
   var a = [u64(0); stream_count], b = [u64(0); stream_count]
   var c = [u64(0); stream_count], d = [u64(0); stream_count]
   for k in 0..stream_count { (a[k], b[k], c[k], d[k]) = (@a[k], @b[k], @c[k], @d[k]) }
@@ -100,6 +127,8 @@ inline fn Streams.in_registers(self) -> Streams {
 
 // Returns the number that each stream would give next.
 inline fn Streams.peek(self) -> Numbers {
+  claim every k in 0..stream_count { result[k] == @state(k).number() }
+
   var numbers = [u64(0); stream_count]
   for k in 0..stream_count { numbers[k] = (@b[k] *% 5).rotate_left(7) *% 9 }
   numbers
@@ -107,6 +136,10 @@ inline fn Streams.peek(self) -> Numbers {
 
 // Moves some of the streams on to their next numbers.
 inline fn Streams.advance(edit self, moves: fn(Int) -> Bool) {
+  claim every k in 0..stream_count {
+    @state(k) == if moves(k) { (old self).state(k).next() } else { (old self).state(k) }
+  }
+
   for k in 0..stream_count {
     (a, b, c, d) = (@a[k], @b[k], @c[k], @d[k])
     @a[k] = if moves(k) { a ^ (d ^ b) } else { a }
@@ -117,57 +150,49 @@ inline fn Streams.advance(edit self, moves: fn(Int) -> Bool) {
 }
 
 // Makes the choices for each stream's next party, as one part of a row. Returns false if a number
-// might have had to be thrown away.
+// might have had to be thrown away. `rngs` are the generators that the streams stand for.
 simd fn choose(
   edit saved: Streams,
   limits: [u64],
   used: u16,
-  part: Int,
+  part: Part,
   edit choices: Choices,
+  chances: ProofOnly<List<Chance>>,
+  rngs: ProofOnly<List<Rng>>,
 ) -> Bool {
-  require 0 <= part < parties_per_row, choices.comes.size == limits.size, limits.size <= max_gifts
+  require choices.comes.size == limits.size, limits.size <= max_gifts
+  proved require saved.are(rngs), are_limits(limits, chances)
+  claim choices.is_like(old choices, part)
+  claim if result {
+    every k in 0..stream_count {
+      saved.state(k) == state_of(luck.after_party(chances, rngs[k]))
+        and choices.are_for(part * stream_count + k, chances, rngs[k], has_bit(used, k))
+    }
+  }
 
   simd512.enable()
   var streams = saved.in_registers(), presents = [u32(0); stream_count]
-
-  // `certain` is 625 * 16, so a number that's thrown away has a tiny product with 625.
-  var least_product = [u32.max_value(); stream_count]
-  for gift, limit in limits {
-    numbers = streams.peek()
-    streams.advance(_ => true)
-    for k in 0..stream_count {
-      least_product[k] = min(least_product[k], u32.wrap(numbers[k]) *% 625)
-    }
-
-    comes = masks.bitmask_x16(k => numbers[k] <= limit)
-    for k in 0..stream_count {
-      presents[k] = presents[k] + if (comes >> k) & 1 == 1 { u32(1) } else { 0 }
-    }
-
-    choices.comes[gift][part] = comes
+  if not choose_gifts(
+    edit streams,
+    limits,
+    part,
+    edit choices.comes,
+    edit presents,
+    chances,
+    rngs,
+  ) {
+    return false
   }
 
-  if used != u16.max_value() {
-    for edit comes in choices.comes { comes[part] &= used }
-  }
+  if used != u16.max_value() { leave_out(used, part, edit choices.comes) }
 
-  var fewest: u32 = max_gifts, most: u32 = 0, sizes = [u64(0); stream_count]
-  for k in 0..stream_count { fewest = min(fewest, presents[k]) }
-  for k in 0..stream_count { most = max(most, presents[k]) }
-  for k in 0..stream_count { sizes[k] = presents[k] }
-
-  // A shuffle goes from the last position down to the second. A short party waits for its own last.
-  var least_room = [u32.max_value(); stream_count]
-  for at in reverse max(fewest, 1)..most {
-    pick(streams.peek(), at, edit choices.picks[at], part, edit least_room)
-    streams.advance(k => u64(at) < sizes[k])
-  }
-
-  for at in reverse 1..fewest {
-    pick(streams.peek(), at, edit choices.picks[at], part, edit least_room)
-    streams.advance(_ => true)
-  }
-
+  is_sure = choose_picks(
+    edit streams,
+    presents,
+    part,
+    edit choices.picks,
+    proof_only(rngs.map(rng => luck.after_gifts(rng, chances.size))),
+  )
   for k in 0..stream_count {
     choices.presents[part * stream_count + k] = if (used >> k) & 1 == 1 {
       u8(presents[k])
@@ -177,7 +202,161 @@ simd fn choose(
   }
 
   saved = streams.in_registers()
-  masks.bitmask_x16(k => (least_product[k] < leftover / 16) | (least_room[k] <= most)) == 0
+  is_sure
+}
+
+// Decides which gifts come, and counts them.
+inline fn choose_gifts(
+  edit streams: Streams,
+  limits: [u64],
+  part: Part,
+  edit comes: [Comes],
+  edit presents: [u32; stream_count],
+  chances: ProofOnly<List<Chance>>,
+  rngs: ProofOnly<List<Rng>>,
+) -> Bool {
+  proved require streams.are(rngs), are_limits(limits, chances), comes.size == limits.size
+  proved require every count in presents { count == 0 }
+  claim same_comes(comes, old comes, part)
+  claim every count in presents { count <= limits.size }
+  claim if result {
+    every k in 0..stream_count {
+      has_gifts(streams.state(k), presents[k], comes, part, k, chances, rngs[k], limits.size)
+    }
+  }
+
+  // `certain` is 625 * 16, so a number that's thrown away has a tiny product with 625.
+  var least_product = [u32.max_value(); stream_count]
+  for gift, limit in limits {
+    invariant same_comes(comes, old comes, part) and every count in presents { count <= gift }
+    invariant every k in 0..stream_count {
+      if least_product[k] >= leftover / 16 {
+        has_gifts(streams.state(k), presents[k], comes, part, k, chances, rngs[k], gift)
+      }
+    }
+
+    numbers = streams.peek()
+    streams.advance(_ => true)
+    for k in 0..stream_count {
+      least_product[k] = min(least_product[k], u32.wrap(numbers[k]) *% 625)
+    }
+
+    prove every k in 0..stream_count {
+      if least_product[k] >= leftover / 16 {
+        (numbers[k] <= limit) == luck.comes(chances, rngs[k], gift)
+          and streams.state(k) == state_of(luck.after_gifts(rngs[k], gift + 1))
+      }
+    } by {
+      gift_draw(luck.after_gifts(rngs[k], gift), chances[gift])
+    }
+
+    coming = masks.bitmask_x16(k => numbers[k] <= limit)
+    for k in 0..stream_count {
+      presents[k] = presents[k] + if (coming >> k) & 1 == 1 { u32(1) } else { 0 }
+    }
+
+    comes[gift][part] = coming
+  }
+
+  masks.bitmask_x16(k => least_product[k] < leftover / 16) == 0
+}
+
+// Takes the gifts away from the streams that aren't used.
+inline fn leave_out(used: u16, part: Part, edit comes: [Comes]) {
+  claim same_comes(comes, old comes, part)
+  claim every gift in 0..comes.size { comes[gift][part] == (old comes)[gift][part] & used }
+
+  for edit parts in comes { parts[part] &= used }
+}
+
+// A shuffle goes from the last position down to the second. A short party waits for its own last.
+inline fn choose_picks(
+  edit streams: Streams,
+  presents: [u32; stream_count],
+  part: Part,
+  edit picks: [Row],
+  rngs: ProofOnly<List<Rng>>,
+) -> Bool {
+  proved require streams.are(rngs), every count in presents { count <= max_gifts }
+  claim same_picks(picks, old picks, part)
+  claim if result {
+    every k in 0..stream_count {
+      has_picks(streams.state(k), picks, part * stream_count + k, rngs[k], presents[k], 1)
+    }
+  }
+
+  var fewest: u32 = max_gifts, most: u32 = 0, sizes = [u64(0); stream_count]
+  for k in 0..stream_count { fewest = min(fewest, presents[k]) }
+  for k in 0..stream_count { most = max(most, presents[k]) }
+  for k in 0..stream_count { sizes[k] = presents[k] }
+  prove most <= max_gifts
+    and every k in 0..stream_count { fewest <= presents[k] <= most and sizes[k] == presents[k] }
+
+  var least_room = [u32.max_value(); stream_count]
+  for at in reverse max(fewest, 1)..most {
+    invariant same_picks(picks, old picks, part)
+    invariant every k in 0..stream_count {
+      if least_room[k] > most {
+        has_picks(streams.state(k), picks, part * stream_count + k, rngs[k], presents[k], at)
+      }
+    }
+
+    spec (before, earlier) = (streams, picks)
+    pick(streams.peek(), at, edit picks[at], part, edit least_room)
+    streams.advance(k => u64(at) < sizes[k])
+    prove every k in 0..stream_count {
+      if least_room[k] > most {
+        has_picks(streams.state(k), picks, part * stream_count + k, rngs[k], presents[k], at)
+      }
+    } by {
+      one_more_pick(
+        before.state(k),
+        earlier,
+        picks,
+        part * stream_count + k,
+        rngs[k],
+        presents[k],
+        at,
+      )
+    }
+  }
+
+  for at in reverse 1..fewest {
+    invariant same_picks(picks, old picks, part)
+    invariant every k in 0..stream_count {
+      if least_room[k] > most {
+        has_picks(
+          streams.state(k),
+          picks,
+          part * stream_count + k,
+          rngs[k],
+          presents[k],
+          max(at, 1),
+        )
+      }
+    }
+
+    spec (before, earlier) = (streams, picks)
+    pick(streams.peek(), at, edit picks[at], part, edit least_room)
+    streams.advance(_ => true)
+    prove every k in 0..stream_count {
+      if least_room[k] > most {
+        has_picks(streams.state(k), picks, part * stream_count + k, rngs[k], presents[k], at)
+      }
+    } by {
+      one_more_pick(
+        before.state(k),
+        earlier,
+        picks,
+        part * stream_count + k,
+        rngs[k],
+        presents[k],
+        at,
+      )
+    }
+  }
+
+  masks.bitmask_x16(k => least_room[k] <= most) == 0
 }
 
 // Picks positions from 0 to `at`, by just the numbers' high halves. The low halves would add up to
@@ -187,9 +366,19 @@ inline fn pick(
   numbers: Numbers,
   at: u32,
   edit picks: Row,
-  part: Int,
+  part: Part,
   edit least_room: [u32; stream_count],
 ) {
+  proved require at < max_gifts
+  claim every column in 0..64 {
+    column / stream_count == part or picks[column] == (old picks)[column]
+  }
+
+  claim every k in 0..stream_count {
+    picks[part * stream_count + k] == picked_by(numbers[k], at)
+      and least_room[k] == min((old least_room)[k], room(numbers[k], at))
+  }
+
   var products = [u64(0); stream_count]
   sizes = [at + 1; stream_count]
   for k in 0..stream_count { products[k] = (numbers[k] >> 32) * u64(sizes[k]) }
@@ -246,13 +435,13 @@ inline fn trade(edit row: Row, at: u8, picked: Row, own: Row, edit received: Row
   }
 }
 
-inline fn party_bits(parts: [u16; parties_per_row]) -> u64 {
+inline fn party_bits(parts: Comes) -> u64 {
   u64(parts[0]) | (u64(parts[1]) << 16) | (u64(parts[2]) << 32) | (u64(parts[3]) << 48)
 }
 
 // Takes places by present, and leaves them by gift. Each has to move up by the number of earlier
 // gifts that are missing, and does so one bit of that number at a time, starting with the highest.
-simd fn spread(comes: [[u16; parties_per_row]], edit missing: [Row], edit places: [Row]) {
+simd fn spread(comes: [Comes], edit missing: [Row], edit places: [Row]) {
   require missing.size == comes.size, places.size == comes.size, comes.size <= max_gifts
 
   simd512.enable()
