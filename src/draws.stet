@@ -393,42 +393,104 @@ inline fn pick(
 // inverse, so it makes the same swaps from the first position up.
 simd fn shuffle(picks: [Row], presents: Row, edit places: [Row]) {
   require picks.size == places.size, places.size <= 256
+  proved require picks_go_back(picks, presents)
+  claim every k in 0..64 {
+    every n in 0..Int(presents[k]) {
+      n < places.size and places[n][k] == place_of(picks, presents, k, presents[k], n)
+    }
+  }
 
   simd512.enable()
   var most: u8 = 0
   for k in 0..64 { most = max(most, presents[k]) }
-  for first in 0..Int(most) by swaps_per_pass {
-    var own = [[u8(0); 64]; swaps_per_pass], picked = [[u8(0); 64]; swaps_per_pass]
+  for pass in 0..Int(most).ceil_div(swaps_per_pass) {
+    invariant are_placed(places, picks, presents, 0, pass * swaps_per_pass, pass * swaps_per_pass)
+
+    swap_some(picks, presents, pass * swaps_per_pass, edit places)
+  }
+
+  prove every k in 0..64 {
+    every n in 0..Int(presents[k]) {
+      n < places.size and places[n][k] == place_of(picks, presents, k, presents[k], n)
+    }
+  } by {
+    no_more_swaps(picks, presents, k, Int(most).round_up(swaps_per_pass), n)
+  }
+}
+
+// Makes one pass's swaps, which are those of the positions from `first` on.
+inline fn swap_some(picks: [Row], presents: Row, first: Int, edit places: [Row]) {
+  spec end = first + swaps_per_pass
+  proved require 0 <= first, end <= 256, picks_go_back(picks, presents)
+  proved require are_placed(places, picks, presents, 0, first, first)
+  claim are_placed(places, picks, presents, 0, end, end)
+
+  var own = [[u8(0); 64]; swaps_per_pass], picked = [[u8(0); 64]; swaps_per_pass]
+  for i in 0..swaps_per_pass {
+    invariant every done in 0..i {
+      every k in 0..64 {
+        own[done][k] == first + done
+          and picked[done][k] == swap_of(picks, presents, k, first + done)
+      }
+    }
+
+    (at, row) = (u8(first + i), picks[first + i])
+    for k in 0..64 {
+      own[i][k] = at
+      picked[i][k] = if at < presents[k] { row[k] } else { at }
+    }
+  }
+
+  var received = copy own
+  for at, edit place in places[..first] {
+    invariant are_placed(places, picks, presents, 0, at, end)
+      and are_placed(places, picks, presents, at, first, first)
+    invariant every i in 0..swaps_per_pass {
+      has_received(received[i], picks, presents, first + i, at)
+    }
+
+    var row = place
     for i in 0..swaps_per_pass {
-      (at, row) = (u8(first + i), picks[first + i])
-      for k in 0..64 {
-        own[i][k] = at
-        picked[i][k] = if at < presents[k] { row[k] } else { at }
+      invariant is_placed(row, picks, presents, at, first + i)
+      invariant every other in 0..swaps_per_pass {
+        has_received(received[other], picks, presents, first + other, at + Int(other < i))
+      }
+
+      trade(edit row, u8(at), picked[i], own[i], edit received[i])
+    }
+
+    place = row
+  }
+
+  for j in 0..swaps_per_pass {
+    invariant are_placed(places, picks, presents, 0, first + j, end)
+    invariant every i in j..swaps_per_pass {
+      has_received(received[i], picks, presents, first + i, first + j)
+    }
+
+    var row = received[j]
+    for i in 0..swaps_per_pass {
+      invariant is_placed(row, picks, presents, first + j, first + max(i, j + 1))
+      invariant every other in j + 1..swaps_per_pass {
+        has_received(received[other], picks, presents, first + other, first + j + Int(other < i))
+      }
+
+      if i > j {
+        trade(edit row, u8(first + j), picked[i], own[i], edit received[i])
       }
     }
 
-    var received = copy own
-    for at, edit place in places[..first] {
-      var row = place
-      for i in 0..swaps_per_pass { trade(edit row, u8(at), picked[i], own[i], edit received[i]) }
-      place = row
-    }
-
-    for j in 0..swaps_per_pass {
-      var row = received[j]
-      for i in 0..swaps_per_pass {
-        if i > j {
-          trade(edit row, u8(first + j), picked[i], own[i], edit received[i])
-        }
-      }
-
-      places[first + j] = row
-    }
+    places[first + j] = row
   }
 }
 
 // The lanes that picked this position give it their own number, and receive the one that it had.
 inline fn trade(edit row: Row, at: u8, picked: Row, own: Row, edit received: Row) {
+  claim every k in 0..64 {
+    received[k] == (if picked[k] == at { (old row)[k] } else { (old received)[k] })
+      and row[k] == (if picked[k] == at { own[k] } else { (old row)[k] })
+  }
+
   for k in 0..64 {
     received[k] = if picked[k] == at { row[k] } else { received[k] }
     row[k] = if picked[k] == at { own[k] } else { row[k] }
@@ -436,6 +498,8 @@ inline fn trade(edit row: Row, at: u8, picked: Row, own: Row, edit received: Row
 }
 
 inline fn party_bits(parts: Comes) -> u64 {
+  claim every k in 0..64 { has_bit(result, k) == is_coming(parts, k) } by bits
+
   u64(parts[0]) | (u64(parts[1]) << 16) | (u64(parts[2]) << 32) | (u64(parts[3]) << 48)
 }
 
@@ -443,10 +507,20 @@ inline fn party_bits(parts: Comes) -> u64 {
 // gifts that are missing, and does so one bit of that number at a time, starting with the highest.
 simd fn spread(comes: [Comes], edit missing: [Row], edit places: [Row]) {
   require missing.size == comes.size, places.size == comes.size, comes.size <= max_gifts
+  claim every gift, row in places {
+    every k in 0..64 {
+      row[k] == (old places)[gift - missing_before(comes, k, gift)][k]
+    }
+  }
 
   simd512.enable()
   var count = [u8(0); 64]
   for gift, parts in comes {
+    invariant every k in 0..64 { count[k] == missing_before(comes, k, gift) }
+    invariant every done in 0..gift {
+      every k in 0..64 { missing[done][k] == missing_before(comes, k, done) }
+    }
+
     missing[gift] = count
     absent = ~party_bits(parts)
     for k in 0..64 {
@@ -456,17 +530,49 @@ simd fn spread(comes: [Comes], edit missing: [Row], edit places: [Row]) {
 
   var most: u8 = 0
   for k in 0..64 { most = max(most, count[k]) }
+  proof none_has_moved(places, comes, u64(most).bit_width())
   for bit in reverse 0..u64(most).bit_width() {
-    distance = u8(1) << bit
-    for gift in reverse Int(distance)..places.size {
-      (behind, earlier) = (missing[gift], places[gift - distance])
-      var row = places[gift]
-      for k in 0..64 {
-        row[k] = if behind[k] & distance != 0 { earlier[k] } else { row[k] }
-      }
+    invariant have_moved(places, old places, comes, bit)
 
-      places[gift] = row
+    spec before = places
+    move_up(missing, u8(1) << bit, edit places)
+    proof one_more_move(before, places, old places, comes, bit)
+  }
+}
+
+// Moves up the places whose gifts have this bit in their number of missing ones.
+inline fn move_up(missing: [Row], distance: u8, edit places: [Row]) {
+  proved require missing.size == places.size, distance > 0
+  claim every gift, row in places {
+    every k in 0..64 {
+      row[k]
+        == (old places)[
+          if gift >= distance and missing[gift][k] & distance != 0 { gift - distance } else { gift }
+        ][k]
     }
+  }
+
+  for gift in reverse Int(distance)..places.size {
+    invariant every other, row in places {
+      every k in 0..64 {
+        row[k]
+          == (old places)[
+            if other >= max(gift, distance) and missing[other][k] & distance != 0 {
+              other - distance
+            } else {
+              other
+            }
+          ][k]
+      }
+    }
+
+    (behind, earlier) = (missing[gift], places[gift - distance])
+    var row = places[gift]
+    for k in 0..64 {
+      row[k] = if behind[k] & distance != 0 { earlier[k] } else { row[k] }
+    }
+
+    places[gift] = row
   }
 }
 

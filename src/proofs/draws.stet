@@ -184,3 +184,146 @@ spec fn Choices.is_like(self, other: Choices, part: Int) -> Bool {
       column / stream_count == part or @presents[column] == other.presents[column]
     }
 }
+
+// Returns the position that `at` is swapped with, which is its own if it's the first or isn't used.
+spec fn swap_of(picks: [Row], presents: Row, k: Int, at: Int) -> Int {
+  if 0 <= k < 64 and 0 <= at < min(presents[k], picks.size) { picks[at][k] } else { at }
+}
+
+spec fn picks_go_back(picks: [Row], presents: Row) -> Bool {
+  every k in 0..64 {
+    every at in 1..256 { swap_of(picks, presents, k, at) <= at }
+  }
+}
+
+// Returns where the present at position n ends up, if just the first `left` positions' swaps are
+// left.
+spec fn place_of(picks: [Row], presents: Row, k: Int, left: Int, n: Int) -> Int {
+  decreases left
+
+  if left <= 1 or n >= left { return n }
+  (last, picked) = (left - 1, swap_of(picks, presents, k, left - 1))
+  if n == picked {
+    last
+  } else {
+    place_of(picks, presents, k, last, if n == last { picked } else { n })
+  }
+}
+
+proof fn no_more_swaps(picks: [Row], presents: Row, k: Int, left: Int, n: Int) {
+  require 0 <= k < 64, 0 <= n < presents[k] <= left
+  decreases left
+  claim place_of(picks, presents, k, left, n) == place_of(picks, presents, k, presents[k], n)
+
+  if left > presents[k] { no_more_swaps(picks, presents, k, left - 1, n) }
+}
+
+spec fn is_placed(row: Row, picks: [Row], presents: Row, n: Int, left: Int) -> Bool {
+  every k in 0..64 { row[k] == place_of(picks, presents, k, left, n) }
+}
+
+spec fn are_placed(
+  places: [Row],
+  picks: [Row],
+  presents: Row,
+  from: Int,
+  to: Int,
+  left: Int,
+) -> Bool {
+  0 <= from
+    and to <= places.size
+    and every n in from..to { is_placed(places[n], picks, presents, n, left) }
+}
+
+// True if position `at` has taken the place of the one that it picked, if that's before `end`.
+spec fn has_received(row: Row, picks: [Row], presents: Row, at: Int, end: Int) -> Bool {
+  every k in 0..64 {
+    picked = swap_of(picks, presents, k, at)
+    row[k] == if picked < end { place_of(picks, presents, k, at, picked) } else { at }
+  }
+}
+
+spec fn missing_before(comes: [Comes], k: Int, gift: Int) -> Int {
+  claim 0 <= result <= max(gift, 0)
+
+  if not (0 < gift <= comes.size) { return 0 }
+  missing_before(comes, k, gift - 1) + Int(not is_coming(comes[gift - 1], k))
+}
+
+proof fn missing_grows_slowly(comes: [Comes], k: Int, from: Int, to: Int) {
+  require 0 <= from <= to <= comes.size
+  claim 0 <= missing_before(comes, k, to) - missing_before(comes, k, from) <= to - from
+}
+
+spec fn without_low_bits(number: Int, bit: Int) -> Int {
+  opaque
+
+  claim 0 <= result <= max(number, 0)
+  claim if bit == 0 and number >= 0 { result == number }
+
+  if number >= 0 and 0 <= bit <= 8 { number >> bit << bit } else { 0 }
+}
+
+// True if each place has moved up by its number of missing gifts, apart from the bits below this
+// one.
+spec fn have_moved(places: [Row], start: [Row], comes: [Comes], bit: Int) -> Bool {
+  places.size == start.size and every gift, row in places {
+    every k in 0..64 {
+      row[k] == start[gift - without_low_bits(missing_before(comes, k, gift), bit)][k]
+    }
+  }
+}
+
+proof fn none_has_moved(places: [Row], comes: [Comes], bit: Int) {
+  require 0 <= bit <= 8, places.size == comes.size
+  require every k in 0..64 { missing_before(comes, k, comes.size) < 1 << bit }
+  claim have_moved(places, places, comes, bit)
+
+  prove every gift in 0..places.size {
+    every k in 0..64 { without_low_bits(missing_before(comes, k, gift), bit) == 0 }
+  } by {
+    missing_grows_slowly(comes, k, gift, comes.size)
+    cases bit
+  }
+}
+
+proof fn one_more_move(before: [Row], after: [Row], start: [Row], comes: [Comes], bit: Int) {
+  require 0 <= bit < 8, before.size == comes.size, after.size == comes.size, comes.size <= max_gifts
+  require have_moved(before, start, comes, bit + 1)
+
+  spec distance = u8(1) << bit
+
+  require every gift, row in after {
+    every k in 0..64 {
+      row[k]
+        == before[
+          if gift >= distance and u8(missing_before(comes, k, gift)) & distance != 0 {
+            gift - distance
+          } else {
+            gift
+          }
+        ][k]
+    }
+  }
+
+  claim have_moved(after, start, comes, bit)
+
+  prove every gift, row in after {
+    every k in 0..64 {
+      row[k] == start[gift - without_low_bits(missing_before(comes, k, gift), bit)][k]
+    }
+  } by {
+    earlier = max(gift - distance, 0)
+    missing_grows_slowly(comes, k, earlier, gift)
+    same_high_bits(u8(missing_before(comes, k, gift)), u8(missing_before(comes, k, earlier)), bit)
+  }
+}
+
+proof fn same_high_bits(number: u8, less: u8, bit: Int) {
+  require 0 <= bit < 8, less <= number <= less + (1 << bit)
+  claim if number & (u8(1) << bit) != 0 {
+    without_low_bits(number, bit) == without_low_bits(less, bit + 1) + (1 << bit)
+  } else {
+    without_low_bits(number, bit) == without_low_bits(number, bit + 1)
+  } by bits
+}
