@@ -9,9 +9,10 @@ part proofs/draws
 import masks
 import random { Rng }
 import cpu/simd512
-import ./blocks { Block, batch_size, batches_per_block }
+import ./blocks { Block, Party, batch_size, batches_per_block, never_time }
+import ./cards { Gift }
 import ./gifts { Chance, certain }
-import ./lanes { Word, lane_count, word_count }
+import ./lanes { Lane, Lanes, Word, lane_count, word_count }
 import ./luck
 
 // Positions and times are kept in bytes. A longer list's parties are drawn one at a time.
@@ -50,6 +51,11 @@ data Choices {
 // so this returns none if any number might be one of those, which is about one block in a thousand.
 pub fn block(chances: [Chance], rngs: [Rng], count: Int) -> Block? {
   require chances.size <= max_gifts, rngs.size == stream_count, 0 <= count <= lane_count
+  claim if result is some(drawn) {
+    drawn.gift_count == chances.size and every lane in 0..lane_count {
+      drawn.holds(lane, luck.in_lane(chances, rngs, count, lane))
+    }
+  }
 
   var streams = Streams.of(rngs), drawn = Block.blank(chances.size)
   limits = chances.map(chance => highest_draw(chance))
@@ -62,16 +68,22 @@ pub fn block(chances: [Chance], rngs: [Rng], count: Int) -> Block? {
 
   var places = List.filled(row_count, [u8(0); 64]), missing = List.filled(chances.size, [u8(0); 64])
   for word in 0..word_count {
-    invariant streams.are(rngs.map(rng => luck.after_parties(chances, rng, word * parties_per_row)))
+    invariant streams.are(after_parties(chances, rngs, word * parties_per_row))
+    invariant drawn.is_sized() and drawn.gift_count == chances.size
+    invariant every lane in 0..64 * word {
+      drawn.holds(lane, luck.in_lane(chances, rngs, count, lane))
+    }
 
     for part in 0..parties_per_row {
-      invariant streams.are(
-        rngs.map(rng => luck.after_parties(chances, rng, word * parties_per_row + part))
-      )
+      invariant streams.are(after_parties(chances, rngs, word * parties_per_row + part))
+      invariant every k in 0..part * stream_count {
+        choices.are_for_lane(64 * word + k, chances, rngs, count)
+      }
 
       // The streams whose batch has this many parties or more.
       party = word * parties_per_row + part
       used = u16((1 << max(count - party, 0).ceil_div(batch_size)) - 1)
+      proof used_streams(count, party)
       if not choose(
         edit streams,
         limits,
@@ -79,15 +91,31 @@ pub fn block(chances: [Chance], rngs: [Rng], count: Int) -> Block? {
         part,
         edit choices,
         proof_only(chances),
-        proof_only(rngs.map(rng => luck.after_parties(chances, rng, party))),
+        proof_only(after_parties(chances, rngs, party)),
       ) {
         return none
       }
     }
 
     shuffle(choices.picks, choices.presents, edit places)
+    spec by_present = places
     spread(choices.comes, edit missing, edit places[..chances.size])
-    pack(choices, places[..chances.size], word, edit drawn)
+    spec row = range_list(0, 64).map(k => luck.in_lane(chances, rngs, count, 64 * word + k))
+    prove every k in 0..64 { is_party(row[k], choices, places[..chances.size], k) } by {
+      stages_make_the_party(
+        choices,
+        by_present,
+        places[..chances.size],
+        64 * word + k,
+        chances,
+        rngs,
+        count,
+      )
+    }
+
+    spec before = drawn
+    pack(choices, places[..chances.size], word, edit drawn, proof_only(row))
+    proof blocks.other_words_stay(before, drawn, word)
   }
 
   drawn
@@ -577,8 +605,18 @@ inline fn move_up(missing: [Row], distance: u8, edit places: [Row]) {
 }
 
 // Writes a row of parties into one word of the block's lanes.
-simd fn pack(choices: Choices, places: [Row], word: Int, edit drawn: Block) {
-  require 0 <= word < word_count, places.size == choices.comes.size, drawn.width <= 8
+simd fn pack(
+  choices: Choices,
+  places: [Row],
+  word: Word,
+  edit drawn: Block,
+  row: ProofOnly<List<Party>>,
+) {
+  require places.size == choices.comes.size, drawn.width <= 8
+  proved require drawn.is_sized(), places.size == drawn.gift_count, row.size == 64
+  proved require every k in 0..64 { is_party(row[k], choices, places, k) }
+  claim drawn.is_like(old drawn, word)
+  claim every k in 0..64 { drawn.holds(64 * word + k, row[k]) }
 
   simd512.enable()
   var first_turn = [u8(0); 64]
@@ -587,6 +625,14 @@ simd fn pack(choices: Choices, places: [Row], word: Int, edit drawn: Block) {
   for k in 0..64 { first_turn[k] = second_half - choices.presents[k] / 2 }
 
   for gift, place in places {
+    invariant drawn.is_like(old drawn, word)
+    invariant every k in 0..64 { drawn.presents[64 * word + k] == row[k].size }
+    invariant every done in 0..gift {
+      every k in 0..64 {
+        drawn.time(done, 64 * word + k) == blocks.time_in(row[k], Gift(done), drawn.width)
+      }
+    }
+
     comes = party_bits(choices.comes[gift])
     var times = [u8(0); 64]
     for k in 0..64 {
@@ -598,11 +644,40 @@ simd fn pack(choices: Choices, places: [Row], word: Int, edit drawn: Block) {
       times[k] = if (comes >> k) & 1 == 1 { times[k] } else { 255 }
     }
 
-    edit time = drawn.opened_at.chunk(gift, drawn.width)
-    for bit in 0..8 {
-      if bit < time.size {
-        time[bit][word] = masks.bitmask_x64(k => times[k] & (1 << bit) != 0)
+    prove every k in 0..64 {
+      min(times[k], never_time(drawn.width)) == blocks.time_in(row[k], Gift(gift), drawn.width)
+        and (times[k] == 255 or times[k] < never_time(drawn.width))
+    }
+
+    spec before = drawn
+    set_bits(edit drawn.opened_at.chunk(gift, drawn.width), word, times)
+    proof blocks.earlier_gifts_stay(before, drawn, gift)
+  }
+}
+
+// A time of 255 becomes never, however many bits that has.
+inline fn set_bits(edit time: [Lanes], word: Word, times: Row) {
+  spec highest = (1 << min(old time.size, 8)) - 1
+  proved require time.size <= 8,
+    every each_time in times { each_time == 255 or each_time <= highest }
+  claim blocks.same_but_word(time, old time, word)
+  claim every k in 0..64 {
+    lanes.number_in(time, 64 * word + k) == min(times[k], highest)
+  } by {
+    low_bits_of(times[k], time.size)
+    lanes.spelled(time, word, k, u16(min(times[k], highest)))
+  }
+
+  for bit in 0..8 {
+    invariant blocks.same_but_word(time, old time, word)
+    invariant every done in 0..min(bit, time.size) {
+      every k in 0..64 {
+        has_bit(time[done][word], k) == (times[k] & (1 << done) != 0)
       }
+    }
+
+    if bit < time.size {
+      time[bit][word] = masks.bitmask_x64(k => times[k] & (1 << bit) != 0)
     }
   }
 }

@@ -4,7 +4,7 @@ import ./blocks { Block, Party, batch_size, batches_per_block }
 import ./cards { Gift }
 import ./draws
 import ./gifts { Chance, certain }
-import ./lanes { Word, lane_count, word_count }
+import ./lanes { Lane, Word, lane_count, word_count }
 import ./luck
 
 // What some random numbers are for. Each purpose has its own streams of them.
@@ -40,11 +40,27 @@ pub fn arranging(seed: Int, number: Size) -> Rng {
   random.stream(seed, stream_index(:arranging, number))
 }
 
-// Returns a batch of parties, drawn one at a time. This defines the parties that `block` returns.
+// Returns the source's nth party, counting on from one batch to the next.
+pub spec fn Source.party(self, chances: [Chance], n: Int) -> [Gift] {
+  opaque
+
+  claim result.size <= chances.size
+
+  if not (0 <= n < batch_size * ((1 << 56) + 1)) { return [] }
+  luck.nth_party(chances, @stream(n / batch_size), n % batch_size)
+}
+
+// Returns a lane's party, in a block of `count` that starts with batch number `first`.
+pub spec fn Source.in_lane(self, chances: [Chance], first: Int, count: Int, lane: Lane) -> [Gift] {
+  n = blocks.party_in(lane)
+  if n < count { @party(chances, first * batch_size + n) } else { [] }
+}
+
+// Returns a batch of parties, drawn one at a time.
 pub fn Source.batch(self, chances: [Chance], number: Size) -> List<Party> {
   claim before random.stream(_, index) { index == stream_index(@purpose, number) }
   claim result.size == batch_size
-  claim every at, party in result { party == luck.nth_party(chances, @stream(number), at) }
+  claim every at, party in result { party == @party(chances, number * batch_size + at) }
 
   var rng = @stream(number), parties = List<Party>()
   for done in 0..batch_size {
@@ -67,7 +83,14 @@ pub fn Source.block(self, chances: [Chance], first: Size, count: Int) -> Block {
       and first <= index / Purpose.all.size < first + batches_per_block
   }
 
+  claim result.gift_count == chances.size
+  claim every lane in 0..lane_count { result.holds(lane, @in_lane(chances, first, count, lane)) }
+
   rngs = List.filled_by(batches_per_block, i => @stream(first + i))
+  prove every lane in 0..lane_count {
+    luck.in_lane(chances, rngs, count, lane) == @in_lane(chances, first, count, lane)
+  }
+
   if chances.size <= draws.max_gifts and draws.block(chances, rngs, count) is some(drawn) {
     return drawn
   }

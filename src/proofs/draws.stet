@@ -327,3 +327,165 @@ proof fn same_high_bits(number: u8, less: u8, bit: Int) {
     without_low_bits(number, bit) == without_low_bits(number, bit + 1)
   } by bits
 }
+
+proof fn low_bits_of(time: u8, width: Int) {
+  require 0 <= width <= 8, time == 255 or time < 1 << width
+  claim every bit in 0..8 {
+    bit >= width or (time & (1 << bit) != 0) == lanes.is_set(u16(min(time, (1 << width) - 1)), bit)
+  } by bits
+}
+
+spec fn after_parties(chances: [Chance], rngs: [Rng], count: Int) -> [Rng] {
+  rngs.map(rng => luck.after_parties(chances, rng, count))
+}
+
+proof fn used_streams(count: Int, party: Int) {
+  require 0 <= count <= lane_count, 0 <= party < batch_size
+
+  spec streams = max(count - party, 0).ceil_div(batch_size)
+  claim every k in 0..stream_count {
+    has_bit(u16((1 << streams) - 1), k) == (k * batch_size + party < count)
+  } by {
+    cases streams
+  }
+}
+
+spec fn Choices.are_for_lane(self, lane: Lane, chances: [Chance], rngs: [Rng], count: Int) -> Bool {
+  (batch, number) = (lane % stream_count, lane / stream_count)
+  batch < rngs.size
+    and @are_for(
+      lane % 64,
+      chances,
+      luck.after_parties(chances, rngs[batch], number),
+      batch * batch_size + number < count,
+    )
+}
+
+// True if this column has the party's size, its gifts, and each one's position.
+spec fn is_party(party: [Gift], choices: Choices, places: [Row], k: Int) -> Bool {
+  0 <= k < 64
+    and choices.presents[k] == party.size
+    and party.size <= places.size <= max_gifts
+    and places.size == choices.comes.size
+    and every gift, parts in choices.comes {
+      if is_coming(parts, k) {
+        party.find(Gift(gift)) is some(at) and at == places[gift][k]
+      } else {
+        not party.has(Gift(gift))
+      }
+    }
+}
+
+// True if the gift is at this position and no other. For -1, it isn't there at all.
+spec fn is_only_at(presents: [Gift], gift: Gift, at: Int) -> Bool {
+  -1 <= at < presents.size and every n in 0..presents.size { (presents[n] == gift) == (n == at) }
+}
+
+proof fn is_found_there(presents: [Gift], gift: Gift, at: Int) {
+  require is_only_at(presents, gift, at)
+  claim (presents.find(gift) else -1) == at
+
+  if at >= 0 { prove presents[at] == gift }
+}
+
+proof fn place_in_arrivals(chances: [Chance], rng: Rng, count: Int, gift: Gift) {
+  require 0 <= count <= max_gifts
+  decreases count
+  claim is_only_at(
+    luck.arrivals(chances, rng, count),
+    gift,
+    if gift < count and luck.comes(chances, rng, gift) {
+      luck.arrivals(chances, rng, gift).size
+    } else {
+      -1
+    },
+  )
+
+  if count > 0 { place_in_arrivals(chances, rng, count - 1, gift) }
+}
+
+proof fn arrivals_are_not_missing(comes: [Comes], k: Int, chances: [Chance], rng: Rng, count: Int) {
+  require 0 <= count <= comes.size,
+    every gift, parts in comes { is_coming(parts, k) == luck.comes(chances, rng, gift) }
+  claim luck.arrivals(chances, rng, count).size == count - missing_before(comes, k, count)
+}
+
+proof fn place_in_shuffle(
+  choices: Choices,
+  k: Int,
+  presents: [Gift],
+  rng: Rng,
+  left: Int,
+  gift: Gift,
+  at: Int,
+) {
+  require are_picks(choices.picks, k, rng, presents.size, 1), choices.presents[k] == presents.size
+  require 0 <= left <= presents.size, is_only_at(presents, gift, at)
+  decreases left
+  claim is_only_at(
+    luck.shuffled(presents, rng, left),
+    gift,
+    if at < 0 { -1 } else { place_of(choices.picks, choices.presents, k, left, at) },
+  )
+
+  if left > 1 {
+    (last, picked) = (left - 1, luck.pick(rng, presents.size, left - 1))
+    moved = if at == picked { last } else if at == last { picked } else { at }
+    place_in_shuffle(choices, k, presents.swapped(last, picked), rng, last, gift, moved)
+  }
+}
+
+proof fn stages_make_the_party(
+  choices: Choices,
+  by_present: [Row],
+  by_gift: [Row],
+  lane: Lane,
+  chances: [Chance],
+  rngs: [Rng],
+  count: Int,
+) {
+  spec k = lane % 64
+
+  require choices.are_for_lane(lane, chances, rngs, count)
+  require chances.size <= max_gifts,
+    choices.comes.size == chances.size,
+    by_gift.size == chances.size,
+    by_present.size >= chances.size
+  require every n in 0..Int(choices.presents[k]) {
+    by_present[n][k] == place_of(choices.picks, choices.presents, k, choices.presents[k], n)
+  }
+
+  require every gift, row in by_gift {
+    row[k] == by_present[gift - missing_before(choices.comes, k, gift)][k]
+  }
+
+  claim is_party(luck.in_lane(chances, rngs, count, lane), choices, by_gift, k)
+
+  if lane % stream_count * batch_size + lane / stream_count < count {
+    rng = luck.after_parties(chances, rngs[lane % stream_count], lane / stream_count)
+    presents = luck.arrivals(chances, rng, chances.size)
+    prove every gift in 0..chances.size {
+      (luck.party(chances, rng).find(Gift(gift)) else -1)
+        == if luck.comes(chances, rng, gift) { Int(by_gift[gift][k]) } else { -1 }
+    } by {
+      at = if luck.comes(chances, rng, gift) { luck.arrivals(chances, rng, gift).size } else { -1 }
+      place_in_arrivals(chances, rng, chances.size, Gift(gift))
+      arrivals_are_not_missing(choices.comes, k, chances, rng, gift)
+      place_in_shuffle(
+        choices,
+        k,
+        presents,
+        luck.after_gifts(rng, chances.size),
+        presents.size,
+        Gift(gift),
+        at,
+      )
+      unfold luck.party(chances, rng)
+      is_found_there(
+        luck.party(chances, rng),
+        Gift(gift),
+        if at < 0 { -1 } else { Int(by_gift[gift][k]) },
+      )
+    }
+  }
+}
