@@ -1,11 +1,14 @@
 // Plays many games with a set of cards, and counts how they end.
+part proofs/odds
+
+import masks
 import parallel
 import cpu/simd512
 import ./blocks { batch_size, batches_per_block, halfway, lane_of }
 import ./cards { CardSet }
 import ./games { Players }
 import ./gifts { Chance }
-import ./lanes { Lane, Lanes, both, either, lane_count, no_lanes, others }
+import ./lanes { Lane, Lanes, both, either, is_in, is_set, lane_count, no_lanes, number_in, others }
 import ./parties { Source }
 
 // The limit keeps a tally's sums of turns from overflowing.
@@ -91,32 +94,85 @@ data Winners {
   second: [u16; lane_count],  // if there are just two
 }
 
+spec fn winner_count(wins: [Lanes], lane: Int) -> Int { wins.count(won => is_in(won, lane)) }
+
+// True if `first` is a winner, or 0 if there's none, and `second` is the other of just two.
+spec fn are_named(wins: [Lanes], lane: Int, first: Int, second: Int) -> Bool {
+  count = winner_count(wins, lane)
+  (if count == 0 { first == 0 } else { 0 <= first < wins.size and is_in(wins[first], lane) })
+    and (count != 2 or (first < second < wins.size and is_in(wins[second], lane)))
+}
+
+spec fn Winners.are_of(self, wins: [Lanes]) -> Bool {
+  every lane in 0..lane_count {
+    @count[lane] == min(winner_count(wins, lane), 3)
+      and are_named(wins, lane, @first[lane], @second[lane])
+  }
+}
+
 simd fn Winners.of(wins: [Lanes]) -> Winners {
+  require 1 <= wins.size <= 1 << 16
+  claim result.are_of(wins)
+
   simd512.enable()
 
   // Each lane has the numbers of its first winner and its later ones written into it, bit by bit.
   width = u64(wins.size - 1).bit_width()
   var first = List.filled(width, no_lanes), later = List.filled(width, no_lanes)
+  proof lanes.zeros(first)
   var one = no_lanes, two = no_lanes, three = no_lanes
   for guest, won in wins {
+    invariant first.size == width and later.size == width
+    invariant every lane in 0..lane_count {
+      count = winner_count(wins[..guest], lane)
+      is_in(one, lane) == (count >= 1)
+        and is_in(two, lane) == (count >= 2)
+        and is_in(three, lane) == (count >= 3)
+        and are_named(wins[..guest], lane, number_in(first, lane), number_in(later, lane))
+        and (count >= 2 or number_in(later, lane) == 0)
+    }
+
     (is_first, is_later) = (both(won, others(one)), both(won, one))
     three = either(three, both(won, two))
     two = either(two, is_later)
     one = either(one, won)
-
-    var bits = u64(guest)
-    while bits != 0 {
-      bit = bits.trailing_zeros()
-      first[bit] = either(first[bit], is_first)
-      later[bit] = either(later[bit], is_later)
-      bits &= bits - 1
-    }
+    write_number(u16(guest), edit first, is_first, edit later, is_later)
   }
 
-  Winners {
-    count: lanes.unpack([either(both(one, others(two)), three), two]),
-    first: lanes.unpack(first),
-    second: lanes.unpack(later),
+  count = [either(both(one, others(two)), three), two]
+  proof lanes.two_bits(count)
+  Winners { count: lanes.unpack(count), first: lanes.unpack(first), second: lanes.unpack(later) }
+}
+
+// Sets a guest's bits in some lanes of `first`, and in some of `later`.
+inline fn write_number(
+  guest: u16,
+  edit first: [Lanes],
+  is_first: Lanes,
+  edit later: [Lanes],
+  is_later: Lanes,
+) {
+  proved require first.size == later.size, first.size <= 16, guest < 1 << first.size
+  claim is_written(first, old first, guest, is_first), is_written(later, old later, guest, is_later)
+
+  var bits = u64(guest)
+  spec var end = 0
+  while bits != 0 {
+    invariant 0 <= end <= 16
+      and every bit in 0..64 { has_bit(bits, bit) == (bit >= end and is_set(guest, bit)) }
+    invariant has_bits(first, old first, guest, is_first, end),
+      has_bits(later, old later, guest, is_later, end)
+
+    bit = masks.first_set_bit(bits)
+    first[bit] = either(first[bit], is_first)
+    later[bit] = either(later[bit], is_later)
+    bits = masks.clear_first_set_bit(bits)
+    spec end = bit + 1
+  }
+
+  proof {
+    all_bits_written(first, old first, guest, is_first)
+    all_bits_written(later, old later, guest, is_later)
   }
 }
 

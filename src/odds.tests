@@ -50,3 +50,36 @@ test "the odds agree with ones worked out by hand" {
   expect (F64(total.won()) - 4000.0 * 0.9.powi(5)).abs() < 125.0
   expect total.count(:last_quarter) == total.won() and total.winning_turns == 5 * total.won()
 }
+
+// Some of the guests' numbers have each of the 16 bits, and the last guest's has all but one.
+test "prizes go to the right guests, up to the most that there can be" {
+  set_time_limit(120s)
+  guests = each(17, 256, 257, 4097, 65_535)
+  var rng = random.new(1), wins = List.filled(guests, no_lanes)
+  var total = Tally.new(guests), expected = Tally.new(guests)
+  for party in 0..batch_size {
+    var winners = List.filled_by(party % 5, _ => rng.below(guests))
+    if party % 3 == 0 { winners.push(guests - 1) }
+    winners = Set.of(winners).keys().sorted()
+    lane = lane_of(party)
+    for guest in winners { wins[guest][lane / 64] |= u64(1) << (lane % 64) }
+    if not winners.is_empty() {
+      plain.count_game(edit expected, plain.Game {
+        presents: 9,
+        win: plain.Win { turn: 9, winners },
+      })
+    }
+  }
+
+  total.add_prizes(wins, Winners.of(wins), 0)
+  expect total.ties == expected.ties and total.prizes == expected.prizes
+}
+
+test "a tally for hundreds of guests matches the plain version" {
+  set_time_limit(120s)
+  chances = List<Chance>.filled(60, 5000)
+  var rng = random.new(1)
+  set = CardSet.random(60, 300, edit rng)
+  expect tallies([set], chances, parties.fresh(7), 70)
+    == [plain.tally(set.cards, chances, parties.fresh(7), 70)]
+}

@@ -113,3 +113,21 @@ pub proof fn spelled(bits: [Lanes], word: Word, k: Int, number: u16) {
   prove every bit in 0..bits.size { is_in(bits[bit], 64 * word + k) == is_set(number, bit) }
   same_bits(number_in(bits, 64 * word + k), number)
 }
+
+pub proof fn zeros(bits: [Lanes]) {
+  require every lanes in bits { lanes == no_lanes }
+  claim every lane in 0..lane_count { number_in(bits, lane) == 0 } by {
+    fits_in(number_in(bits, lane), 0)
+  }
+}
+
+pub proof fn two_bits(bits: [Lanes]) {
+  require bits.size == 2
+  claim every lane in 0..lane_count {
+    number_in(bits, lane) == Int(is_in(bits[0], lane)) + 2 * Int(is_in(bits[1], lane))
+  } by {
+    number_fits(bits, lane)
+    prove is_set(number_in(bits, lane), 0) == is_in(bits[0], lane)
+      and is_set(number_in(bits, lane), 1) == is_in(bits[1], lane)
+  }
+}
