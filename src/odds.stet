@@ -6,10 +6,12 @@ import parallel
 import cpu/simd512
 import ./blocks { batch_size, batches_per_block, halfway, lane_of }
 import ./cards { CardSet }
-import ./games { Players }
+import ./games { Games, Players }
 import ./gifts { Chance }
 import ./lanes { Lane, Lanes, both, either, is_in, is_set, lane_count, no_lanes, number_in, others }
 import ./parties { Source }
+import ./rules
+import ./totals { Count, Series }
 
 // The limit keeps a tally's sums of turns from overflowing.
 pub type GameCount = Int where 1 <= it <= 1_000_000_000_000
@@ -21,6 +23,7 @@ pub type Ending = early | third_quarter | last_quarter | no_winner
 inline fn ending(turn: u16, presents: u16) -> Ending {
   claim (result is :no_winner) == (turn == 0)
   claim (result is :early) == (turn > 0 and 2 * Int(turn) <= presents)
+  claim result == totals.ending_of(turn, presents)
 
   if turn == 0 {
     :no_winner
@@ -64,9 +67,23 @@ simd fn Tally.add_endings(
   presents: [u16; lane_count],
   count: Int,
 ) {
+  proved require 0 <= count <= lane_count
+  claim identical(@prizes, old @prizes)
+  claim every kind: Count {
+    if only_these_are_won(turns, count) {
+      kind.of_tally(self) == kind.of_tally(old self) + over_parties(kind, turns, presents, count)
+    }
+  } by {
+    lanes_add_up(kind, turns, presents, count)
+  }
+
   simd512.enable()
   var early: u16 = 0, third_quarter: u16 = 0, last_quarter: u16 = 0
   for lane in 0..lane_count {
+    invariant early == over_lanes(:games(:early), turns, presents, lane)
+    invariant third_quarter == over_lanes(:games(:third_quarter), turns, presents, lane)
+    invariant last_quarter == over_lanes(:games(:last_quarter), turns, presents, lane)
+
     kind = ending(turns[lane], presents[lane])
     early += if kind is :early { 1 } else { 0 }
     third_quarter += if kind is :third_quarter { 1 } else { 0 }
@@ -75,6 +92,9 @@ simd fn Tally.add_endings(
 
   var turn_sum: u32 = 0, present_sum: u32 = 0
   for lane in 0..lane_count {
+    invariant turn_sum == over_lanes(:winning_turns, turns, presents, lane)
+    invariant present_sum == over_lanes(:presents, turns, presents, lane)
+
     turn_sum += turns[lane]
     present_sum += presents[lane] * min(turns[lane], 1)
   }
@@ -179,11 +199,20 @@ inline fn write_number(
 // Gives out the prizes for one of a block's batches, in the order of its games.
 fn Tally.add_prizes(edit self, wins: [Lanes], winners: Winners, batch: Int) {
   require 0 <= batch < batches_per_block
+  proved require winners.are_of(wins), @prizes.size == wins.size, wins.size <= 1 << 16
+  claim identical(self, Tally { ..old self, ties: @ties, prizes: @prizes })
+  claim @ties == old @ties + ties_in(wins, batch, batch_size)
+  claim have_prizes(@prizes, old @prizes, wins, batch, batch_size)
 
   edit prizes = @prizes[..]
   for party in 0..batch_size {
+    invariant @ties == old @ties + ties_in(wins, batch, party)
+    invariant have_prizes(prizes, old @prizes, wins, batch, party)
+
     lane = lane_of(batch * batch_size + party)
     count = winners.count[lane]
+    proof no_other_winner(wins, lane, winners.first[lane], winners.second[lane])
+    proof simple_shares(count)
     if count <= 1 {
       prizes[winners.first[lane]] += F64(count)
       continue
@@ -200,8 +229,24 @@ fn Tally.add_prizes(edit self, wins: [Lanes], winners: Winners, batch: Int) {
 }
 
 fn split_prize(edit prizes: [F64], wins: [Lanes], lane: Lane) {
+  proved require prizes.size == wins.size, wins.size <= 1 << 16
+  claim every guest in 0..wins.size {
+    identical(prizes[guest], with_share((old prizes)[guest], wins, lane, guest))
+  }
+
   share = 1.0 / F64(wins.count(won => lanes.has(won, lane)))
   for guest, won in wins {
+    invariant every other in 0..wins.size {
+      identical(
+        prizes[other],
+        if other < guest {
+          with_share((old prizes)[other], wins, lane, other)
+        } else {
+          (old prizes)[other]
+        },
+      )
+    }
+
     if lanes.has(won, lane) { prizes[guest] += share }
   }
 }

@@ -1,0 +1,72 @@
+// What the odds have to count, for claims to use. It goes by the rules, one game at a time.
+import ./cards { Card, Gift }
+import ./gifts { Chance }
+import ./odds { Ending, Tally }
+import ./parties { Source }
+import ./rules
+
+// The games that some cards have at a source's parties, numbered from 0.
+pub spec data Series { cards: List<Card>, chances: List<Chance>, source: Source }
+
+// The whole numbers in a tally.
+pub spec type Count = games(Ending) | ties | winning_turns | presents
+
+pub spec fn ending_of(turn: Int, presents: Int) -> Ending {
+  if turn == 0 { return :no_winner }
+  if 2 * turn <= presents { return :early }
+  if 4 * turn <= 3 * presents { :third_quarter } else { :last_quarter }
+}
+
+// Returns what one game adds to a count.
+pub spec fn Count.of_game(self, turn: Int, presents: Int, winners: Int) -> Int {
+  match self {
+    :games(ending) => Int(ending_of(turn, presents) == ending)
+    :ties => Int(winners > 1)
+    :winning_turns => turn
+    :presents => if turn == 0 { 0 } else { presents }
+  }
+}
+
+pub spec fn Count.of_tally(self, tally: Tally) -> Int {
+  match self {
+    :games(ending) => tally.endings[Int(ending)]
+    :ties => tally.ties
+    :winning_turns => tally.winning_turns
+    :presents => tally.presents
+  }
+}
+
+pub spec fn Series.party(self, game: Int) -> [Gift] { @source.party(@chances, game) }
+
+pub spec fn Series.winner_count(self, game: Int) -> Int {
+  claim 0 <= result <= @cards.size
+
+  rules.winners(@cards, @party(game)).size
+}
+
+pub spec fn Series.amount(self, count: Count, game: Int) -> Int {
+  opaque
+
+  count.of_game(rules.finishing_turn(@cards, @party(game)), @party(game).size, @winner_count(game))
+}
+
+// Adds up a count over the games in from..to, each of them once.
+pub spec fn Series.total(self, count: Count, from: Int, to: Int) -> Int {
+  opaque
+
+  range_list(from, to).sum(game => @amount(count, game))
+}
+
+// Adds up a guest's prizes from the games in from..to, in that order.
+pub spec fn Series.prizes(self, guest: Int, from: Int, to: Int) -> F64 {
+  decreases to - from
+  claim not identical(result, -0.0)
+
+  if to <= from { return 0.0 }
+  earlier = @prizes(guest, from, to - 1)
+  if not rules.is_winner(@cards, @party(to - 1), guest) { return earlier }
+  earlier + share(@winner_count(to - 1))
+}
+
+// Tied guests each get an equal part of the prize.
+pub spec fn share(winners: Int) -> F64 { 1.0 / F64(winners.clamp(0, 1 << 16)) }
