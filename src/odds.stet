@@ -1,11 +1,11 @@
 // Plays many games with a set of cards, and counts how they end.
-part proofs/odds
+part proofs/odds, proofs/parts
 
 import masks
 import parallel
 import cpu/simd512
-import ./blocks { batch_size, batches_per_block, halfway, lane_of }
-import ./cards { CardSet }
+import ./blocks { batch_size, batches_per_block, halfway, lane_of, Block }
+import ./cards { Card, CardSet, Gift }
 import ./games { Games, Players }
 import ./gifts { Chance }
 import ./lanes { Lane, Lanes, both, either, is_in, is_set, lane_count, no_lanes, number_in, others }
@@ -252,6 +252,15 @@ fn split_prize(edit prizes: [F64], wins: [Lanes], lane: Lane) {
 }
 
 pub fn Tally.merge(edit self, other: Tally) {
+  claim every kind: Count {
+    kind.of_tally(self) == kind.of_tally(old self) + kind.of_tally(other)
+  }
+
+  claim @prizes.size == old @prizes.size
+  claim every guest, prizes in other.prizes {
+    guest < @prizes.size and identical(@prizes[guest], (old @prizes)[guest] + prizes)
+  }
+
   for ending, count in other.endings { @endings[ending] += count }
   @ties += other.ties
   @winning_turns += other.winning_turns
@@ -263,6 +272,13 @@ pub fn Tally.merge(edit self, other: Tally) {
 // pairs. The prizes are floats, so any other grouping could change a printed digit.
 const part_count = 64
 
+// Returns the number of batches in each part.
+pub fn batches_per_part(count: GameCount) -> Size {
+  claim 0 < result <= count
+
+  count.ceil_div(batch_size).ceil_div(part_count)
+}
+
 // Plays the source's first `count` parties with each of the sets.
 pub fn tallies(
   sets: [CardSet],
@@ -270,14 +286,69 @@ pub fn tallies(
   source: Source,
   count: GameCount,
 ) -> List<Tally> {
+  // Each set's tally has those games, each of them once and no others.
+  claim result.size == sets.size
+  claim every i, set in sets {
+    Series { cards: set.cards, chances, source }.is_tally(result[i], count)
+  }
+
   // If the parts are small, a job takes enough of them to fill a block.
-  part_size = count.ceil_div(batch_size).ceil_div(part_count)
-  job_size = part_size * batches_per_block.ceil_div(part_size)
+  part_size = batches_per_part(count)
+  parts_per_job = batches_per_block.ceil_div(part_size)
   players = sets.map(set => Players.new(set.cards, chances.size))
-  jobs = parallel.filled_by(count.ceil_div(job_size * batch_size), job => {
+  jobs = run_jobs(players, chances, source, count, part_size, parts_per_job)
+  var found = List<Tally>()
+  for i in 0..sets.size {
+    invariant found.size == i
+    invariant every done in 0..i {
+      Series { cards: sets[done].cards, chances, source }.is_tally(found[done], count)
+    }
+
+    spec series = Series { cards: sets[i].cards, chances, source }
+    parts = parts_of(
+      jobs,
+      i,
+      proof_only(series),
+      proof_only(count),
+      proof_only(part_size),
+      proof_only(parts_per_job),
+    )
+    total = merge_in_pairs(parts, 0, parts.size)
+    proof merged_parts_are_the_tally(total, parts, series, count)
+    found.push(total)
+  }
+
+  found
+}
+
+// Returns each job's parts for each set.
+fn run_jobs(
+  sets: [Players],
+  chances: [Chance],
+  source: Source,
+  count: GameCount,
+  part_size: Size,
+  parts_per_job: Size,
+) -> List<List<List<Tally>>> {
+  proved require 0 < part_size,
+    0 < parts_per_job,
+    every set in sets { set.gift_count == chances.size }
+  claim every i, set in sets {
+    are_jobs(
+      result,
+      i,
+      Series { cards: set.cards, chances, source },
+      count,
+      part_size,
+      parts_per_job,
+    )
+  }
+
+  job_size = part_size * parts_per_job
+  parallel.filled_by(count.ceil_div(job_size * batch_size), job => {
     first = job * job_size
     tally_parts(
-      players,
+      sets,
       chances,
       source,
       first,
@@ -285,22 +356,68 @@ pub fn tallies(
       part_size,
     )
   })
-
-  List.filled_by(sets.size, i => merge_in_pairs(jobs.flat_map(job => job[i])))
 }
 
-// Merges neighbors, then neighboring pairs, and so on.
-fn merge_in_pairs(take parts: List<Tally>) -> Tally {
-  var distance = 1
-  while distance < parts.size {
-    for at in 0..parts.size - distance by 2 * distance {
-      parts.edit_two(at, at + distance, (edit total, edit later) => total.merge(later))
-    }
+// Returns one set's parts from all the jobs, in order.
+fn parts_of(
+  jobs: [List<List<Tally>>],
+  set: Size,
+  series: ProofOnly<Series>,
+  count: ProofOnly<GameCount>,
+  part_size: ProofOnly<Size>,
+  parts_per_job: ProofOnly<Size>,
+) -> List<Tally> {
+  proved require 0 < part_size,
+    0 < parts_per_job,
+    are_jobs(jobs, set, series, count, part_size, parts_per_job)
+  claim are_parts(result, series, 0, count, part_size)
 
-    distance *= 2
+  spec job_games = part_size * parts_per_job * batch_size
+  var parts = List<Tally>()
+  for number, job in jobs {
+    invariant are_parts(parts, series, 0, min(number * job_games, count), part_size)
+
+    proof parts_join(
+      parts,
+      job[set],
+      series,
+      number * job_games,
+      min((number + 1) * job_games, count),
+      part_size,
+      number * parts_per_job,
+    )
+    parts.extend(job[set])
   }
 
-  parts[0]
+  parts
+}
+
+// Merges neighbors, then neighboring pairs, and so on, for the parts in first..end.
+fn merge_in_pairs(parts: [Tally], first: Size, end: Size) -> Tally {
+  require first < end <= parts.size
+  proved require every part in parts { part.prizes.size == parts[0].prizes.size }
+  claim every kind: Count {
+    kind.of_tally(result) == parts[first..end].sum(part => kind.of_tally(part))
+  }
+
+  claim result.prizes.size == parts[0].prizes.size
+  claim every guest, prizes in result.prizes {
+    identical(prizes, in_pairs(parts, guest, first, end))
+  }
+
+  if end - first == 1 { return parts[first] }
+  middle = second_half(first, end)
+  var total = merge_in_pairs(parts, first, middle)
+  total.merge(merge_in_pairs(parts, middle, end))
+  total
+}
+
+// Splits two or more parts, so that the first half has a power of two.
+pub fn second_half(first: Size, end: Size) -> Size {
+  require end - first >= 2
+  claim first < result < end
+
+  first + (1 << (u64(end - first - 1).bit_width() - 1))
 }
 
 // Plays `count` parties, starting with those of batch number `first`. For each set, it returns a
@@ -313,20 +430,118 @@ fn tally_parts(
   count: GameCount,
   part_size: Size,
 ) -> List<List<Tally>> {
-  batches = count.ceil_div(batch_size)
-  var found = sets.map(set => List.filled(batches.ceil_div(part_size), Tally.new(set.cards.size)))
-  for start in 0..batches by batches_per_block {
+  spec from = first * batch_size
+  proved require 0 < part_size, every set in sets { set.gift_count == chances.size }
+  claim result.size == sets.size
+  claim every i, set in sets {
+    are_parts(
+      result[i],
+      Series { cards: set.cards, chances, source },
+      from,
+      from + count,
+      part_size,
+    )
+  }
+
+  var found =
+    sets.map(set => List.filled(count.ceil_div(batch_size * part_size), Tally.new(set.cards.size)))
+  prove every i, set in sets {
+    have_games(found[i], Series { cards: set.cards, chances, source }, from, from, part_size)
+  } by {
+    new_parts(found[i], Series { cards: set.cards, chances, source }, from, part_size)
+  }
+
+  for number in 0..count.ceil_div(lane_count) {
+    invariant found.size == sets.size
+      and every parts in found { parts.size == count.ceil_div(batch_size * part_size) }
+    invariant every i, set in sets {
+      have_games(
+        found[i],
+        Series { cards: set.cards, chances, source },
+        from,
+        from + min(number * lane_count, count),
+        part_size,
+      )
+    }
+
+    start = number * batches_per_block
     game_count = min(lane_count, count - start * batch_size)
     block = source.block(chances, first + start, game_count)
     for i, edit parts in found {
-      played = sets[i].play(block)
-      parts[0].add_endings(played.turns, block.presents, game_count)
-      winners = Winners.of(played.wins)
-      for batch in 0..game_count.ceil_div(batch_size) {
-        parts[(start + batch) / part_size].add_prizes(played.wins, winners, batch)
+      invariant found.size == sets.size
+        and every each_parts in found { each_parts.size == count.ceil_div(batch_size * part_size) }
+      invariant every other, set in sets {
+        have_games(
+          found[other],
+          Series { cards: set.cards, chances, source },
+          from,
+          from + start * batch_size + if other < i { game_count } else { 0 },
+          part_size,
+        )
       }
+
+      spec series = Series { cards: sets[i].cards, chances, source }
+      played = sets[i].play(block)
+      proof block_has_the_games(played, block, series, first + start, game_count)
+      add_block(
+        edit parts,
+        played,
+        block.presents,
+        start,
+        game_count,
+        part_size,
+        proof_only(series),
+        proof_only(from),
+      )
     }
   }
 
   found
+}
+
+// Adds a block's games to a job's parts. They start with the job's batch number `start`, and the
+// job starts with the series' game number `from`.
+fn add_block(
+  edit parts: [Tally],
+  played: Games,
+  presents: [u16; lane_count],
+  start: Size,
+  count: Int,
+  part_size: Size,
+  series: ProofOnly<Series>,
+  from: ProofOnly<Int>,
+) {
+  spec at = from + start * batch_size
+  proved require 0 < part_size,
+    0 < count <= lane_count,
+    have_games(parts, series, from, at, part_size)
+  proved require are_played(played, presents, series, at, count)
+  claim have_games(parts, series, from, at + count, part_size)
+
+  parts[0].add_endings(played.turns, presents, count)
+  prove every kind: Count {
+    has_total(parts, series, kind, from, if kind is :ties { at } else { at + count })
+  } by {
+    endings_are_the_series(played, presents, series, kind, at, count)
+    total_joins(series, kind, from, at, at + count)
+  }
+
+  winners = Winners.of(played.wins)
+  for batch in 0..count.ceil_div(batch_size) {
+    spec done = at + min(batch * batch_size, count)
+
+    invariant every kind: Count {
+      has_total(parts, series, kind, from, if kind is :ties { done } else { at + count })
+    }
+
+    invariant has_prizes(parts, series, from, done, part_size)
+
+    spec (before, end) = (parts, at + min((batch + 1) * batch_size, count))
+    parts[(start + batch) / part_size].add_prizes(played.wins, winners, batch)
+    proof {
+      ties_are_the_series(played, presents, series, at, count, batch, batch_size)
+      total_joins(series, :ties, from, done, end)
+      one_more_batch(before, parts, played, presents, series, from, start, count, batch, part_size)
+    }
+  }
 }

@@ -1,7 +1,8 @@
 // What the odds have to count, for claims to use. It goes by the rules, one game at a time.
+import ./blocks { batch_size }
 import ./cards { Card, Gift }
 import ./gifts { Chance }
-import ./odds { Ending, Tally }
+import ./odds { Ending, GameCount, Tally }
 import ./parties { Source }
 import ./rules
 
@@ -66,6 +67,36 @@ pub spec fn Series.prizes(self, guest: Int, from: Int, to: Int) -> F64 {
   earlier = @prizes(guest, from, to - 1)
   if not rules.is_winner(@cards, @party(to - 1), guest) { return earlier }
   earlier + share(@winner_count(to - 1))
+}
+
+// The same for the parts in first..end, which each have `size` games, out of `count` in all.
+// Rounding depends on how a sum is grouped, so this says how.
+pub spec fn Series.prizes_of_parts(
+  self,
+  guest: Int,
+  first: Size,
+  end: Size,
+  size: Int,
+  count: Int,
+) -> F64 {
+  decreases max(end - first, 0)
+
+  if end - first < 2 { return @prizes(guest, first * size, min(end * size, count)) }
+  middle = odds.second_half(first, end)
+  @prizes_of_parts(guest, first, middle, size, count)
+    + @prizes_of_parts(guest, middle, end, size, count)
+}
+
+// True if this is the tally of the first `count` games.
+pub spec fn Series.is_tally(self, tally: Tally, count: GameCount) -> Bool {
+  opaque
+
+  size = batch_size * odds.batches_per_part(count)
+  (every kind: Count { kind.of_tally(tally) == @total(kind, 0, count) })
+    and tally.prizes.size == @cards.size
+    and every guest, prizes in tally.prizes {
+      identical(prizes, @prizes_of_parts(guest, 0, count.ceil_div(size), size, count))
+    }
 }
 
 // Tied guests each get an equal part of the prize.
