@@ -83,6 +83,15 @@ pub proof fn matches_plain(players: Players, block: Block, lane: Lane, party: Pa
   }
 }
 
+// A lane's turn is 0 just when none of the cards wins there.
+pub proof fn turn_0_means_no_winner(played: Games, lane: Lane, cards: [Card], party: Party) {
+  require played.shows(lane, cards, party)
+  claim (played.turns[lane] == 0) == not played.wins.any(won => is_in(won, lane))
+  claim (played.turns[lane] == 0) == not rules.anyone_has_bingo(cards, party, party.size)
+
+  rules.no_turn_means_no_winner(cards, party)
+}
+
 // Finds the time of the first line, one bit for each stride, and then who has a line at that time.
 simd fn Players.mark_until_won(
   self,

@@ -65,6 +65,21 @@ pub spec fn winners(cards: [Card], party: [Gift]) -> [Int] {
   range_list(0, cards.size).filter(guest => is_winner(cards, party, guest))
 }
 
+// A game has no finishing turn just if no card ever has a line, and only then has it no winner.
+pub proof fn no_turn_means_no_winner(cards: [Card], party: [Gift]) {
+  spec turn = finishing_turn(cards, party)
+  claim (turn == 0) == not anyone_has_bingo(cards, party, party.size)
+  claim (turn == 0) == winners(cards, party).is_empty()
+
+  prove every card in cards { not has_bingo(card, party, 0) } by { bingo_by_slots(card, party, 0) }
+  prove every card in cards {
+    if has_bingo(card, party, turn) { has_bingo(card, party, party.size) }
+  } by {
+    bingo_by_slots(card, party, turn)
+    bingo_by_slots(card, party, party.size)
+  }
+}
+
 // The twelve lines, spelled out by their slots, which is quicker to reason about.
 pub spec fn fills_a_line(on: fn(Slot) -> Bool) -> Bool {
   (on(0) and on(1) and on(2) and on(3) and on(4))

@@ -101,3 +101,34 @@ pub spec fn Series.is_tally(self, tally: Tally, count: GameCount) -> Bool {
 
 // Tied guests each get an equal part of the prize.
 pub spec fn share(winners: Int) -> F64 { 1.0 / F64(winners.clamp(0, 1 << 16)) }
+
+// Each game is counted under just one ending. That's "no winner" just if no card ever has a line.
+pub proof fn each_game_has_one_ending(series: Series, tally: Tally, count: GameCount) {
+  require series.is_tally(tally, count)
+  claim tally.endings.sum() == count
+  claim tally.count(:no_winner) == range_list(0, count).count(game => {
+    not rules.anyone_has_bingo(series.cards, series.party(game), series.party(game).size)
+  })
+
+  unfold series.is_tally(tally, count)
+  endings_so_far(series, count)
+  prove Ending.all.all(ending => tally.count(ending) == series.total(:games(ending), 0, count))
+}
+
+proof fn endings_so_far(series: Series, count: Int) {
+  require count >= 0
+  decreases count
+  claim count
+    == series.total(:games(:early), 0, count)
+      + series.total(:games(:third_quarter), 0, count)
+      + series.total(:games(:last_quarter), 0, count)
+      + series.total(:games(:no_winner), 0, count)
+  claim series.total(:games(:no_winner), 0, count) == range_list(0, count).count(game => {
+    not rules.anyone_has_bingo(series.cards, series.party(game), series.party(game).size)
+  })
+
+  if count > 0 {
+    endings_so_far(series, count - 1)
+    rules.no_turn_means_no_winner(series.cards, series.party(count - 1))
+  }
+}
