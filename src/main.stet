@@ -26,6 +26,18 @@ data Options {
 Options is cli.Cli { file as "FILE", guests as "-g --guests" }
 
 fn make_cards(list: GiftList, options: Options) -> Text {
+  // The cards that are printed are the search's, one for each guest, and not the random ones.
+  claim any search.improve(start, _, _, _) returned found {
+    any report.write(chosen, dealt, listed, _, games) returned text {
+      chosen == found
+        and dealt == start
+        and listed == list
+        and games == options.games
+        and result == text
+        and chosen.cards.size == options.guests
+    }
+  }
+
   var rng = parties.arranging(options.seed, 0)
   dealt = CardSet.random(list.names.size, options.guests, edit rng)
   effort = Effort { rounds: options.rounds, games: options.practice, cores: cores.count() }

@@ -1,10 +1,11 @@
 // Writes what the host sees: the cards, and then their odds.
 import unicode
-import ./cards { CardSet }
+import ./cards { Card, CardSet }
 import ./drawing
 import ./gifts { GiftList }
 import ./odds { GameCount, Tally }
 import ./parties
+import ./totals { Series }
 
 // It plays the games itself, so that the odds can only be those of the cards that it draws. The
 // random cards that the search began with play the same parties, to show what it gained.
@@ -17,16 +18,49 @@ pub fn write(chosen: CardSet, dealt: CardSet, list: GiftList, seed: Int, games: 
   claim before odds.tallies(_, _, source, _) { source == parties.fresh(seed) }
   claim odds.tallies(sets: [chosen, dealt], count: games) returned _
 
-  var output = ""
-  for guest, card in chosen.cards {
-    output.add("Card {guest + 1}\n{drawing.draw(card, list.names)}\n")
+  // The chosen cards are printed. The first tally is theirs, and the second is the random cards'.
+  claim any cards_text(set, names) returned drawn {
+    set == chosen and names == list.names and any odds_text(total, baseline) returned text {
+      result == drawn + text
+        and is_fresh_tally(total, chosen, list, seed, games)
+        and is_fresh_tally(baseline, dealt, list, seed, games)
+    }
   }
 
-  totals = odds.tallies([chosen, dealt], list.chances, parties.fresh(seed), games)
-  output + odds_text(totals[0], totals[1])
+  drawn = cards_text(chosen, list.names)
+  tallies = odds.tallies([chosen, dealt], list.chances, parties.fresh(seed), games)
+  drawn + odds_text(tallies[0], tallies[1])
+}
+
+spec fn is_fresh_tally(
+  tally: Tally,
+  set: CardSet,
+  list: GiftList,
+  seed: Int,
+  games: GameCount,
+) -> Bool {
+  Series { cards: set.cards, chances: list.chances, source: parties.fresh(seed) }.is_tally(
+    tally, games,
+  )
+}
+
+fn cards_text(set: CardSet, names: [Text]) -> Text {
+  claim result == range_list(0, set.cards.size)
+    .flat_map(guest => card_text(guest, set.cards[guest], names).bytes)
+
+  var output = ""
+  for guest, card in set.cards { output.add(card_text(guest, card, names)) }
+  output
+}
+
+fn card_text(guest: Size, card: Card, names: [Text]) -> Text {
+  "Card {guest + 1}\n{drawing.draw(card, names)}\n"
 }
 
 fn odds_text(total: Tally, baseline: Tally) -> Text {
+  claim before summary(these, random) { identical(these, total) and identical(random, baseline) }
+  claim before card_chances(these) { identical(these, total) }
+
   games = total.games().with_commas()
   noun = if total.games() == 1 { "game" } else { "games" }
 
@@ -54,6 +88,15 @@ table Figure    | label: Str {
 }
 
 fn summary(total: Tally, baseline: Tally) -> Text {
+  // The first tally's figures go under "These cards", and the second's under "Random cards".
+  claim before unicode.format_table(rows, _) {
+    rows.size == 1 + Figure.all.size
+      and rows[0] == ["", "These cards", "Random cards"]
+      and every i, figure in Figure.all {
+        rows[i + 1] == [figure.label, figure.value(total), figure.value(baseline)]
+      }
+  }
+
   var rows: List<List<Text>> = [["", "These cards", "Random cards"]]
   for figure in Figure.all {
     rows.push([figure.label, figure.value(total), figure.value(baseline)])
@@ -82,6 +125,13 @@ fn average_win(total: Tally) -> Text {
 }
 
 fn card_chances(total: Tally) -> Text {
+  // Each guest's chance goes beside the number on their card.
+  claim before unicode.format_table(rows, _) {
+    rows.size == total.prizes.size and every guest, prizes in total.prizes {
+      rows[guest] == ["Card {guest + 1}", percent(total, prizes)]
+    }
+  }
+
   var rows = List<List<Text>>()
   for guest, prizes in total.prizes { rows.push(["Card {guest + 1}", percent(total, prizes)]) }
   unicode.format_table(rows, [:left, :right])
