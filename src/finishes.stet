@@ -47,6 +47,40 @@ pub spec fn finishes_at(block: Block, card: Card, lane: Int, time: u16) -> Bool 
   finish(block, card, lane) == time and time != never_time(block.width)
 }
 
+// Returns how many of the cards finish first.
+pub spec fn leaders(block: Block, cards: [Card], lane: Int) -> Int {
+  opaque
+
+  claim 0 <= result <= cards.size
+  claim (result == 0) == (first_finish(block, cards, lane) == never_time(block.width))
+
+  cards.count(card => finishes_at(block, card, lane, first_finish(block, cards, lane)))
+}
+
+// The first of two groups of cards to finish has the lead, and in a tie both do.
+pub proof fn two_groups(block: Block, a: [Card], b: [Card], lane: Int) {
+  spec (a_time, b_time) = (first_finish(block, a, lane), first_finish(block, b, lane))
+  claim first_finish(block, a + b, lane) == min(a_time, b_time)
+  claim leaders(block, a + b, lane)
+    == (if a_time <= b_time { leaders(block, a, lane) } else { 0 })
+      + (if b_time <= a_time { leaders(block, b, lane) } else { 0 })
+
+  prove every card in a {
+    first_finish(block, a + b, lane) <= finish(block, card, lane)
+  }
+
+  prove every card in b {
+    first_finish(block, a + b, lane) <= finish(block, card, lane)
+  }
+
+  prove first_finish(block, a + b, lane) == min(a_time, b_time)
+}
+
+pub proof fn one_card(block: Block, card: Card, lane: Int) {
+  claim first_finish(block, [card], lane) == finish(block, card, lane)
+  claim leaders(block, [card], lane) == Int(finish(block, card, lane) != never_time(block.width))
+}
+
 pub proof fn finish_is_first_line(block: Block, card: Card, lane: Int, time: Int) {
   claim (finish(block, card, lane) <= time)
     == fills_a_line(slot => block.time(card.gifts[slot], lane) <= time)

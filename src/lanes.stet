@@ -100,6 +100,8 @@ pub inline fn odd(a: Lanes, b: Lanes, c: Lanes) -> Lanes {
 }
 
 pub inline fn is_empty(lanes: Lanes) -> Bool {
+  claim result == (lanes == no_lanes)
+
   var found: u8 = 0
   for k in 0..word_count {
     found |= if lanes[k] != 0 { u8(1) << k } else { 0 }
@@ -166,6 +168,67 @@ pub inline fn below(a: [Lanes], b: Numbers, lowest: Int, width: Int, or_equal: L
 
   proof bits_compare(a, b[..width], lowest)
   lanes
+}
+
+// Keeps the numbers in some lanes, and gives the others new ones.
+pub inline fn replace_others(edit numbers: [Lanes], kept: Lanes, new: [Lanes]) {
+  proved require numbers.size == new.size
+  claim every lane in 0..lane_count {
+    number_in(numbers, lane)
+      == if is_in(kept, lane) { number_in(old numbers, lane) } else { number_in(new, lane) }
+  } by {
+    same_bits(
+      number_in(numbers, lane),
+      if is_in(kept, lane) { number_in(old numbers, lane) } else { number_in(new, lane) },
+    )
+  }
+
+  for bit, edit own in numbers {
+    invariant numbers[bit..] == (old numbers)[bit..]
+    invariant every done in 0..bit {
+      every lane in 0..lane_count {
+        is_in(numbers[done], lane)
+          == if is_in(kept, lane) {
+            is_in((old numbers)[done], lane)
+          } else {
+            is_in(new[done], lane)
+          }
+      }
+    }
+
+    own = choose(kept, own, new[bit])
+  }
+}
+
+// Adds b to a, counting each as 0 outside its own lanes. The sum is only right where it fits.
+pub inline fn add(edit a: [Lanes], a_lanes: Lanes, b: [Lanes], b_lanes: Lanes) {
+  proved require a.size <= 16
+  claim every lane in 0..lane_count {
+    sum = Int(number_if(old a, a_lanes, lane)) + number_if(b, b_lanes, lane)
+    sum >= 1 << a.size or number_in(a, lane) == sum
+  } by {
+    sum_has_its_bits(
+      number_in(a, lane),
+      number_if(old a, a_lanes, lane),
+      number_if(b, b_lanes, lane),
+      a.size,
+    )
+  }
+
+  var carry = no_lanes
+  for bit, edit own in a {
+    invariant a[bit..] == (old a)[bit..]
+    invariant every lane in 0..lane_count {
+      (x, y) = (number_if(old a, a_lanes, lane), number_if(b, b_lanes, lane))
+      is_in(carry, lane) == carries(x, y, bit)
+        and every done in 0..bit { is_in(a[done], lane) == sum_bit(x, y, done) }
+    }
+
+    kept = both(a_lanes, own)
+    taken = if bit < b.size { both(b_lanes, b[bit]) } else { no_lanes }
+    own = odd(kept, taken, carry)
+    carry = choose(kept, either(taken, carry), both(taken, carry))
+  }
 }
 
 // Returns each lane's number. It can have up to 16 bits.

@@ -131,3 +131,69 @@ pub proof fn two_bits(bits: [Lanes]) {
       and is_set(number_in(bits, lane), 1) == is_in(bits[1], lane)
   }
 }
+
+pub proof fn ones(bits: [Lanes]) {
+  require bits.size <= 16, every lanes in bits { lanes == all_lanes }
+  claim every lane in 0..lane_count { number_in(bits, lane) == (1 << bits.size) - 1 } by {
+    number_fits(bits, lane)
+    all_set(number_in(bits, lane), bits.size)
+  }
+}
+
+pub spec fn number_if(bits: [Lanes], lanes: Lanes, lane: Int) -> u16 {
+  claim every bit in 0..16 {
+    is_set(result, bit) == (is_in(lanes, lane) and is_set(number_in(bits, lane), bit))
+  }
+
+  if is_in(lanes, lane) { number_in(bits, lane) } else { 0 }
+}
+
+// Adding as it's done by hand.
+spec fn carries(a: u16, b: u16, bit: Int) -> Bool {
+  bit > 0
+    and if is_set(a, bit - 1) == is_set(b, bit - 1) {
+      is_set(a, bit - 1)
+    } else {
+      carries(a, b, bit - 1)
+    }
+}
+
+spec fn sum_bit(a: u16, b: u16, bit: Int) -> Bool {
+  (is_set(a, bit) != is_set(b, bit)) != carries(a, b, bit)
+}
+
+proof fn adds_by_hand(a: u16, b: u16, bit: Int) {
+  require 0 <= bit < 16
+  decreases bit
+  claim sum_bit(a, b, bit) == is_set(a +% b, bit)
+
+  if bit > 0 {
+    adds_by_hand(a, b, bit - 1)
+    one_carry(a, b, bit)
+  } else {
+    prove is_set(a +% b, 0) == (is_set(a, 0) != is_set(b, 0)) by bits
+  }
+}
+
+proof fn one_carry(a: u16, b: u16, bit: Int) {
+  require 0 < bit < 16
+  claim (is_set(a +% b, bit) != (is_set(a, bit) != is_set(b, bit)))
+    == if is_set(a, bit - 1) == is_set(b, bit - 1) {
+      is_set(a, bit - 1)
+    } else {
+      not is_set(a +% b, bit - 1)
+    } by bits
+}
+
+proof fn sum_has_its_bits(sum: u16, a: u16, b: u16, width: Int) {
+  require 0 <= width <= 16,
+    every bit in 0..16 { is_set(sum, bit) == (bit < width and sum_bit(a, b, bit)) }
+  claim if a + b < 1 << width { sum == a + b }
+
+  prove every bit in 0..16 { sum_bit(a, b, bit) == is_set(a +% b, bit) } by {
+    adds_by_hand(a, b, bit)
+  }
+
+  fits_in(a +% b, width)
+  same_bits(sum, a +% b)
+}
