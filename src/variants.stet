@@ -3,18 +3,30 @@
 // The first card is marked in full, and its pieces are kept: the lines' unions, and for each slot,
 // the lanes in which marking it would complete a line. A variant reads the lines that it shares
 // from those, and needs one step for each square that it changes, unless two of them are in a line.
+part proofs/pieces
+
 import masks
 import cpu/simd512
 import ./cards { Card, Gift, Slot, side, slot_count }
-import ./lanes { Lanes, both, either, no_lanes }
+import ./lanes { Lanes, both, either, is_in, lane_count, no_lanes }
+import ./marks { Marks }
 
 // Cards are marked at this many moments of each game at once.
 pub const moment_count = 3
+type MomentNumber = Int where 0 <= it < moment_count
 
 // The lanes in which a gift has been opened, or a card has a line, at each of the moments.
 pub type Moments = [Lanes; moment_count]
 
+// True if the gift has been opened in this lane, at this moment.
+pub spec fn is_open(opened: [Moments], gift: Gift, m: Int, lane: Int) -> Bool {
+  opaque
+
+  gift < opened.size and 0 <= m < moment_count and is_in(opened[gift][m], lane)
+}
+
 const line_count = 12
+type Line = Int where 0 <= it < line_count
 
 // Each line's slots. One that goes through the free square has its last slot twice.
 const lines: [[Slot; side]; line_count] = [
@@ -48,6 +60,8 @@ inline fn rest_piece(slot: Slot) -> Piece { Piece(group_count * union_count + sl
 
 // The first card's pieces, for one block of games.
 pub type Pieces { lanes: [Moments; piece_count] = [[no_lanes; moment_count]; piece_count] }
+  // The union of no lines is never written.
+  claim every group in 0..group_count { @lanes[group * union_count] == [no_lanes; moment_count] }
 
 pub fn Pieces.new() -> Box<Pieces> { Box.of(Pieces {}) }
 
@@ -168,31 +182,95 @@ pub inline fn Variants.mark(self, opened: [Moments], edit pieces: Pieces, found:
 }
 
 simd fn Pieces.cut(edit self, card: Card, opened: [Moments]) {
+  claim every m in 0..moment_count { are_pieces(@lanes, card, opened, m, group_count) }
+
   simd512.enable()
   for m in 0..moment_count {
+    invariant every done in 0..m { are_pieces(@lanes, card, opened, done, group_count) }
+
     var marks = [no_lanes; slot_count]
     for slot in 0..slot_count { marks[slot] = opened[card.gifts[slot]][m] }
+    spec before = @lanes
     for group in 0..group_count {
-      var wholes = [no_lanes; group_size]
-      for member in 0..group_size {
-        wholes[member] = @cut_line(group * group_size + member, marks, m)
-      }
+      invariant same_but_moment(@lanes, before, m) and are_pieces(@lanes, card, opened, m, group)
 
-      for members in 1..union_count {
-        var union = no_lanes
-        for member in 0..group_size {
-          if (members >> member) & 1 == 1 { union = either(union, wholes[member]) }
-        }
+      @cut_group(group, marks, m, proof_only(card), proof_only(opened))
+    }
 
-        @lanes[union_piece(group, members)][m] = union
+    proof other_moments_stay(before, @lanes, card, opened, m)
+  }
+}
+
+inline fn Pieces.cut_group(
+  edit self,
+  group: Int,
+  marks: Marks,
+  m: MomentNumber,
+  card: ProofOnly<Card>,
+  opened: ProofOnly<List<Moments>>,
+) {
+  proved require 0 <= group < group_count,
+    are_marks(marks, card, opened, m),
+    are_pieces(@lanes, card, opened, m, group)
+  claim same_but_moment(@lanes, old @lanes, m), are_pieces(@lanes, card, opened, m, group + 1)
+
+  var wholes = [no_lanes; group_size]
+  for member in 0..group_size {
+    invariant same_but_moment(@lanes, old @lanes, m)
+      and are_unions(@lanes, card, opened, m, group * union_count)
+    invariant are_rests(@lanes, card, opened, m, group * group_size + member)
+    invariant every done in 0..member {
+      every lane in 0..lane_count {
+        is_in(wholes[done], lane) == is_whole(card, group * group_size + done, opened, m, lane)
       }
     }
+
+    wholes[member] = @cut_line(group * group_size + member, marks, m, card, opened)
   }
+
+  for members in 1..union_count {
+    invariant same_but_moment(@lanes, old @lanes, m)
+      and are_unions(@lanes, card, opened, m, group * union_count + members)
+    invariant are_rests(@lanes, card, opened, m, (group + 1) * group_size)
+
+    @lanes[union_piece(group, members)][m] = union_of(wholes, members)
+  }
+}
+
+inline fn union_of(wholes: [Lanes; group_size], members: Int) -> Lanes {
+  proved require 0 <= members < union_count
+  claim every lane in 0..lane_count {
+    is_in(result, lane)
+      == any member in 0..group_size { is_member(members, member) and is_in(wholes[member], lane) }
+  }
+
+  var union = no_lanes
+  for member in 0..group_size {
+    if (members >> member) & 1 == 1 { union = either(union, wholes[member]) }
+  }
+
+  union
 }
 
 // Adds the line to its slots' pieces, and returns the lanes in which it's complete. The rows have
 // to come first, since they start the pieces afresh.
-inline fn Pieces.cut_line(edit self, line: Int, marks: [Lanes; slot_count], moment: Int) -> Lanes {
+inline fn Pieces.cut_line(
+  edit self,
+  line: Line,
+  marks: Marks,
+  moment: MomentNumber,
+  card: ProofOnly<Card>,
+  opened: ProofOnly<List<Moments>>,
+) -> Lanes {
+  proved require are_marks(marks, card, opened, moment),
+    are_rests(@lanes, card, opened, moment, line)
+  claim same_but_moment(@lanes, old @lanes, moment),
+    are_rests(@lanes, card, opened, moment, line + 1)
+  claim every piece in 0..group_count * union_count { @lanes[piece] == (old @lanes)[piece] }
+  claim every lane in 0..lane_count {
+    is_in(result, lane) == is_whole(card, line, opened, moment, lane)
+  }
+
   slots = lines[line]
   is_short = slots[3] == slots[4]
   (a, b, c, d) = (marks[slots[0]], marks[slots[1]], marks[slots[2]], marks[slots[3]])
@@ -200,7 +278,24 @@ inline fn Pieces.cut_line(edit self, line: Int, marks: [Lanes; slot_count], mome
   (ab, de) = (both(a, b), both(d, e))
   (abc, cde) = (both(ab, c), both(c, de))
   rests = [both(b, cde), both(a, cde), both(ab, de), both(abc, e), both(abc, d)]
+  proof slots_differ(line)
+  prove every i in 0..side - Int(is_short) {
+    every lane in 0..lane_count {
+      is_in(rests[i], lane) == rest_is_whole(card, line, slots[i], opened, moment, lane)
+    }
+  } by {
+    cases i
+  }
+
   for i in 0..side {
+    invariant same_but_moment(@lanes, old @lanes, moment)
+    invariant every piece in 0..piece_count {
+      (any done in 0..i { piece == rest_piece(slots[done]) })
+        or @lanes[piece] == (old @lanes)[piece]
+    }
+
+    invariant every done in 0..i { is_rest(@lanes, card, opened, moment, slots[done], line + 1) }
+
     if i < side - 1 or not is_short {
       edit piece = @lanes[rest_piece(slots[i])][moment]
       piece = if line < side { rests[i] } else { either(piece, rests[i]) }
