@@ -3,13 +3,14 @@
 // The first card is marked in full, and its pieces are kept: the lines' unions, and for each slot,
 // the lanes in which marking it would complete a line. A variant reads the lines that it shares
 // from those, and needs one step for each square that it changes, unless two of them are in a line.
-part proofs/pieces
+part proofs/pieces, proofs/recipes
 
 import masks
 import cpu/simd512
 import ./cards { Card, Gift, Slot, side, slot_count }
 import ./lanes { Lanes, both, either, is_in, lane_count, no_lanes }
 import ./marks { Marks }
+import ./rules { fills_a_line }
 
 // Cards are marked at this many moments of each game at once.
 pub const moment_count = 3
@@ -23,6 +24,17 @@ pub spec fn is_open(opened: [Moments], gift: Gift, m: Int, lane: Int) -> Bool {
   opaque
 
   gift < opened.size and 0 <= m < moment_count and is_in(opened[gift][m], lane)
+}
+
+// True if these are the lanes in which the card has a line, at each moment.
+pub spec fn are_lines(won: Moments, card: Card, opened: [Moments]) -> Bool {
+  opaque
+
+  every m in 0..moment_count {
+    every lane in 0..lane_count {
+      is_in(won[m], lane) == fills_a_line(slot => is_open(opened, card.gifts[slot], m, lane))
+    }
+  }
 }
 
 const line_count = 12
@@ -77,6 +89,13 @@ pub type Variants {
   swaps: List<Swap>,
   new_lines: List<[Gift; side]>,   // those through the other changed squares
   pub readonly gifts: List<Gift>,  // all that are on any of the cards, some more than once
+  pub readonly cards: ProofOnly<List<Card>>,
+}
+  claim @recipes.size == @cards.size and are_recipes(@recipes, @first, @cards, @swaps, @new_lines)
+  claim every card in @cards { has_gifts(@gifts, card) }
+
+pub spec fn has_gifts(gifts: [Gift], card: Card) -> Bool {
+  every slot in 0..slot_count { gifts.has(card.gifts[slot]) }
 }
 
 // For each slot, a bit for each line that goes through it.
@@ -87,6 +106,7 @@ const lines_through = List.filled_by(
 
 pub simd fn Variants.new(cards: [Card]) -> Variants {
   require cards.size > 0
+  claim result.cards == cards, result.size() == cards.size
 
   first = cards[0]
   var recipes = List<Recipe>(), new_lines = List<[Gift; side]>(), gifts = first.gifts.list()
@@ -94,54 +114,164 @@ pub simd fn Variants.new(cards: [Card]) -> Variants {
   recipes.reserve(cards.size)
   new_lines.reserve(cards.size)
   gifts.reserve(3 * cards.size)
-  for card in cards {
+  for number, card in cards {
+    invariant recipes.size == number and are_recipes(recipes, first, cards, swaps, new_lines)
+    invariant swaps_start(recipes, number) == swap_count and swap_count <= swaps.size
+    invariant new_lines_start(recipes, number) == new_lines.size
+    invariant has_gifts(gifts, first) and every done in 0..number { has_gifts(gifts, cards[done]) }
+
     changed = changed_slots(first, card)
-    var once: u16 = 0, twice: u16 = 0
-    for_each_bit(changed, slot => {
-      twice |= once & lines_through[slot]
-      once |= lines_through[slot]
-    })
-
-    var redone: u16 = 0
-    for_each_bit(changed, slot => {
-      gifts.push(card.gifts[slot])
-
-      // This is hard to predict, so each swap is stored, and only counted if it's alone.
-      is_alone = lines_through[slot] & twice == 0
-      swaps[swap_count] = Swap { rest: rest_piece(slot), gift: card.gifts[slot] }
-      swap_count += Int(is_alone)
-      redone |= lines_through[slot] * u16(not is_alone)
-    })
-
-    for_each_bit(redone, line => {
-      var line_gifts = [Gift(0); side]
-      for i in 0..side { line_gifts[i] = card.gifts[lines[line][i]] }
-      new_lines.push(line_gifts)
-    })
-
-    var shared = [Piece(0); group_count]
-    for group in 0..group_count {
-      shared[group] = union_piece(group, (~once >> (group * group_size)) & (union_count - 1))
+    (once, twice) = lines_hit(changed)
+    spec (old_swaps, old_new_lines, start) = (swaps, new_lines, swap_count)
+    redone = add_swaps(card, changed, twice, edit swaps, edit swap_count, edit gifts)
+    add_new_lines(card, redone, edit new_lines)
+    shared = unions_without(once)
+    recipe = Recipe { shared, swaps_end: u16(swap_count), new_lines_end: u16(new_lines.size) }
+    proof {
+      makes_a_recipe(
+        first,
+        card,
+        changed,
+        once,
+        twice,
+        redone,
+        shared,
+        swaps[start..swap_count],
+        new_lines[old_new_lines.size..],
+      )
+      one_more_recipe(recipes, recipe, first, cards, old_swaps, swaps, old_new_lines, new_lines)
     }
 
-    recipes.push(Recipe { shared, swaps_end: u16(swap_count), new_lines_end: u16(new_lines.size) })
+    recipes.push(recipe)
   }
 
-  Variants { first, recipes, swaps, new_lines, gifts }
+  Variants { first, recipes, swaps, new_lines, gifts, cards: proof_only(cards) }
 }
 
 inline fn changed_slots(a: Card, b: Card) -> u32 {
+  claim are_changes(result, a, b)
+
   low = masks.bitmask_x16(k => a.gifts[k] != b.gifts[k])
   high = masks.bitmask_x16(k => a.gifts[slot_count - 16 + k] != b.gifts[slot_count - 16 + k])
   u32(low) | (u32(high) << (slot_count - 16))
 }
 
-inline fn for_each_bit(bits: u64, visit: fn(Int)) {
-  var left = bits
+// Returns the lines that go through one or more of these slots, and through two or more.
+inline fn lines_hit(slots: u32) -> (u16, u16) {
+  claim are_hit(result.0, result.1, slots, 64)
+
+  var once: u16 = 0, twice: u16 = 0, left = u64(slots)
+  spec var end = 0
   while left != 0 {
-    visit(masks.first_set_bit(left))
+    invariant is_left(left, slots, end) and are_hit(once, twice, slots, end)
+
+    slot = masks.first_set_bit(left)
+    proof lines_of_slot(slot)
+    twice |= once & lines_through[slot]
+    once |= lines_through[slot]
     left = masks.clear_first_set_bit(left)
+    spec end = slot + 1
   }
+
+  (once, twice)
+}
+
+// Adds a swap for each changed slot that's alone in its lines, and returns the other ones' lines.
+inline fn add_swaps(
+  card: Card,
+  changed: u32,
+  twice: u16,
+  edit swaps: [Swap],
+  edit swap_count: Int,
+  edit gifts: List<Gift>,
+) -> u16 {
+  spec start = old swap_count
+  proved require 0 <= swap_count <= swaps.size
+  claim start <= swap_count <= swaps.size and swaps[..start] == (old swaps)[..start]
+  claim are_swaps(swaps[start..swap_count], result, card, changed, twice, 64)
+  claim every gift in old gifts { gifts.has(gift) }
+  claim every slot in 0..slot_count {
+    if has_bit(changed, slot) { gifts.has(card.gifts[slot]) }
+  }
+
+  var redone: u16 = 0, left = u64(changed)
+  spec var end = 0
+  while left != 0 {
+    invariant is_left(left, changed, end)
+    invariant start <= swap_count <= swaps.size and swaps[..start] == (old swaps)[..start]
+    invariant are_swaps(swaps[start..swap_count], redone, card, changed, twice, end)
+    invariant every gift in old gifts { gifts.has(gift) }
+    invariant every slot in 0..min(end, slot_count) {
+      if has_bit(changed, slot) { gifts.has(card.gifts[slot]) }
+    }
+
+    slot = masks.first_set_bit(left)
+    gifts.push(card.gifts[slot])
+
+    // This is hard to predict, so each swap is stored, and only counted if it's alone.
+    is_alone = lines_through[slot] & twice == 0
+    spec (before, redone_before) = (swaps[start..swap_count], redone)
+    swaps[swap_count] = Swap { rest: rest_piece(slot), gift: card.gifts[slot] }
+    swap_count += Int(is_alone)
+    redone |= lines_through[slot] * u16(not is_alone)
+    proof one_more_slot(
+      before,
+      swaps[start..swap_count],
+      redone_before,
+      redone,
+      card,
+      changed,
+      twice,
+      end,
+      slot,
+    )
+    left = masks.clear_first_set_bit(left)
+    spec end = slot + 1
+  }
+
+  redone
+}
+
+inline fn add_new_lines(card: Card, redone: u16, edit new_lines: List<[Gift; side]>) {
+  spec start = old new_lines.size
+  claim new_lines.size >= start and new_lines[..start] == old new_lines
+  claim are_new_lines(new_lines[start..], card, redone, 64)
+
+  var left = u64(redone)
+  spec var end = 0
+  while left != 0 {
+    invariant is_left(left, redone, end)
+      and new_lines.size >= start
+      and new_lines[..start] == old new_lines
+    invariant are_new_lines(new_lines[start..], card, redone, end)
+
+    line = masks.first_set_bit(left)
+    spec before = new_lines[start..]
+    new_lines.push(gifts_on(card, line))
+    prove new_lines[start..] == before + [gifts_on(card, line)]
+    left = masks.clear_first_set_bit(left)
+    spec end = line + 1
+  }
+}
+
+inline fn gifts_on(card: Card, line: Line) -> [Gift; side] {
+  claim every i in 0..side { result[i] == card.gifts[lines[line][i]] }
+
+  var gifts = [Gift(0); side]
+  for i in 0..side { gifts[i] = card.gifts[lines[line][i]] }
+  gifts
+}
+
+// Returns each group's union of all but these lines.
+inline fn unions_without(left_out: u16) -> [Piece; group_count] {
+  claim are_shared(result, line => not has_bit(left_out, line))
+
+  var shared = [Piece(0); group_count]
+  for group in 0..group_count {
+    shared[group] = union_piece(group, (~left_out >> (group * group_size)) & (union_count - 1))
+  }
+
+  shared
 }
 
 pub fn Variants.size(self) -> Size { @recipes.size }
@@ -151,34 +281,94 @@ pub inline fn Variants.mark(self, opened: [Moments], edit pieces: Pieces, found:
   pieces.cut(@first, opened)
   var swap_at = 0, new_line_at = 0
   for number, recipe in @recipes {
-    var won = copy pieces.lanes[recipe.shared[0]]
-    for group in 1..group_count {
-      piece = recipe.shared[group]
-      for m in 0..moment_count { won[m] = either(won[m], pieces.lanes[piece][m]) }
-    }
+    invariant swap_at == swaps_start(@recipes, number)
+      and new_line_at == new_lines_start(@recipes, number)
 
-    while swap_at < recipe.swaps_end {
-      swap = @swaps[swap_at]
-      for m in 0..moment_count {
-        won[m] = either(won[m], both(pieces.lanes[swap.rest][m], opened[swap.gift][m]))
-      }
-
-      swap_at += 1
-    }
-
-    while new_line_at < recipe.new_lines_end {
-      gifts = @new_lines[new_line_at]
-      for m in 0..moment_count {
-        var whole = opened[gifts[0]][m]
-        for i in 1..side { whole = both(whole, opened[gifts[i]][m]) }
-        won[m] = either(won[m], whole)
-      }
-
-      new_line_at += 1
-    }
-
-    found(number, won)
+    found(
+      number,
+      @follow(recipe, opened, pieces, edit swap_at, edit new_line_at, proof_only(number)),
+    )
   }
+}
+
+// Returns the lanes in which the card with this recipe and number has a line.
+inline fn Variants.follow(
+  self,
+  recipe: Recipe,
+  opened: [Moments],
+  pieces: Pieces,
+  edit swap_at: Int,
+  edit new_line_at: Int,
+  number: ProofOnly<Int>,
+) -> Moments {
+  proved require 0 <= number < @recipes.size, recipe == @recipes[number]
+  proved require swap_at == swaps_start(@recipes, number),
+    new_line_at == new_lines_start(@recipes, number)
+  proved require every m in 0..moment_count {
+    are_pieces(pieces.lanes, @first, opened, m, group_count)
+  }
+
+  claim swap_at == recipe.swaps_end, new_line_at == recipe.new_lines_end
+
+  // A variant has the lines that it would have if it were marked in full.
+  claim are_lines(result, @cards[number], opened) by {
+    recipe_finds_the_lines(
+      result,
+      @first,
+      @cards[number],
+      recipe.shared,
+      @swaps[old swap_at..swap_at],
+      @new_lines[old new_line_at..new_line_at],
+      pieces.lanes,
+      opened,
+    )
+  }
+
+  var won = copy pieces.lanes[recipe.shared[0]]
+  for group in 1..group_count {
+    invariant is_union(won, pieces.lanes, opened, recipe.shared[..group], [], [])
+
+    piece = recipe.shared[group]
+    for m in 0..moment_count { won[m] = either(won[m], pieces.lanes[piece][m]) }
+  }
+
+  while swap_at < recipe.swaps_end {
+    invariant old swap_at <= swap_at <= recipe.swaps_end
+    invariant is_union(won, pieces.lanes, opened, recipe.shared, @swaps[old swap_at..swap_at], [])
+
+    swap = @swaps[swap_at]
+    for m in 0..moment_count {
+      won[m] = either(won[m], both(pieces.lanes[swap.rest][m], opened[swap.gift][m]))
+    }
+
+    swap_at += 1
+  }
+
+  while new_line_at < recipe.new_lines_end {
+    invariant old new_line_at <= new_line_at <= recipe.new_lines_end
+    invariant is_union(
+      won,
+      pieces.lanes,
+      opened,
+      recipe.shared,
+      @swaps[old swap_at..swap_at],
+      @new_lines[old new_line_at..new_line_at],
+    )
+
+    gifts = @new_lines[new_line_at]
+    for m in 0..moment_count { won[m] = either(won[m], all_open(gifts, opened, m)) }
+    new_line_at += 1
+  }
+
+  won
+}
+
+inline fn all_open(gifts: [Gift; side], opened: [Moments], m: MomentNumber) -> Lanes {
+  claim every lane in 0..lane_count { is_in(result, lane) == are_open(gifts, opened, m, lane) }
+
+  var whole = opened[gifts[0]][m]
+  for i in 1..side { whole = both(whole, opened[gifts[i]][m]) }
+  whole
 }
 
 simd fn Pieces.cut(edit self, card: Card, opened: [Moments]) {

@@ -4,6 +4,8 @@ part of variants
 type AllPieces = [Moments; piece_count]
 
 spec fn goes_through(line: Int, slot: Int) -> Bool {
+  opaque
+
   0 <= line < line_count and any i in 0..side { lines[line][i] == slot }
 }
 
