@@ -110,13 +110,30 @@ pub inline fn is_empty(lanes: Lanes) -> Bool {
   found == 0
 }
 
+// Returns how many of the first `end` lanes are in the set.
+pub spec fn count_to(lanes: Lanes, end: Int) -> Int {
+  claim 0 <= result <= max(end, 0)
+
+  if end <= 0 { 0 } else { count_to(lanes, end - 1) + Int(is_in(lanes, end - 1)) }
+}
+
+pub spec fn size_of(lanes: Lanes) -> Int {
+  opaque
+
+  count_to(lanes, lane_count)
+}
+
 pub inline fn count(lanes: Lanes) -> Int {
+  claim result == size_of(lanes) by { size_by_words(lanes) }
+
   var sum: u64 = 0
   for k in 0..word_count { sum += u64(lanes[k].count_ones()) }
   Int(sum)
 }
 
 pub inline fn first(lanes: Lanes) -> Lane? {
+  claim (result is none) == (lanes == no_lanes)
+
   word = try lanes.find_where(bits => bits != 0)
   64 * word + lanes[word].trailing_zeros()
 }

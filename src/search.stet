@@ -9,6 +9,7 @@ import ./gifts { Chance }
 import ./odds { GameCount, Tally }
 import ./blocks { batch_size }
 import ./parties { Source }
+import ./scores { Seats }
 import ./trials { Practice, Score }
 import ./weights { Weights }
 
@@ -91,12 +92,23 @@ fn swap_squares(
   edit rng: Rng,
 ) {
   proved require set.gift_count == weights.gift_count()
+  proved require set.cards.size > 0,
+    practice.seats() == Seats { earlier: [], later: set.cards[1..] }
   claim set.cards.size == (old set).cards.size, set.gift_count == (old set).gift_count
 
   judge = Judge { games: practice.games, guests: set.cards.size, uneven_cost }
   for guest in 0..set.cards.size {
+    invariant set.cards.size == (old set).cards.size and set.gift_count == (old set).gift_count
+    invariant practice.seats()
+      == Seats { earlier: set.cards[..max(guest - 1, 0)], later: set.cards[max(guest, 1)..] }
+
     if guest > 0 { practice.settle(set.cards[guest - 1]) }
     for _ in 0..steps_per_card {
+      // A card is tried against just the other guests' cards, as they are now.
+      invariant set.cards.size == (old set).cards.size and set.gift_count == (old set).gift_count
+      invariant practice.seats()
+        == Seats { earlier: set.cards[..guest], later: set.cards[guest + 1..] }
+
       // The set refuses a card that's already in it, and the guest then keeps their own.
       _ = set.replace(guest, best_swap(set.cards[guest], weights, edit practice, judge, edit rng))
     }
@@ -141,7 +153,7 @@ fn best_swap(
   edit rng: Rng,
 ) -> Card {
   proved require card.is_from(weights.gift_count())
-  claim result.is_from(weights.gift_count())
+  claim result.is_from(weights.gift_count()), practice.seats() == (old practice).seats()
 
   var tried = [card; trials_per_step + 2]
   for edit other in tried[1..=trials_per_step] {

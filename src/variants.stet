@@ -276,14 +276,18 @@ inline fn unions_without(left_out: u16) -> [Piece; group_count] {
 
 pub fn Variants.size(self) -> Size { @recipes.size }
 
+pub inline fn Variants.card(self, number: Int) -> ProofOnly<Card> {
+  proved require 0 <= number < @cards.size
+  claim result == @cards[number]
+
+  proof_only(@cards[number])
+}
+
 // Calls `found` with each card's number, and the lanes in which it has a line. `opened` is by Gift.
 pub inline fn Variants.mark(self, opened: [Moments], edit pieces: Pieces, found: fn(Int, Moments)) {
   pieces.cut(@first, opened)
   var swap_at = 0, new_line_at = 0
   for number, recipe in @recipes {
-    invariant swap_at == swaps_start(@recipes, number)
-      and new_line_at == new_lines_start(@recipes, number)
-
     found(
       number,
       @follow(recipe, opened, pieces, edit swap_at, edit new_line_at, proof_only(number)),

@@ -197,3 +197,31 @@ proof fn sum_has_its_bits(sum: u16, a: u16, b: u16, width: Int) {
   fits_in(a +% b, width)
   same_bits(sum, a +% b)
 }
+
+proof fn ones_in_word(lanes: Lanes, word: Word, end: Int) {
+  require 0 <= end <= 64
+  decreases end
+  claim count_to(lanes, 64 * word + end)
+    == count_to(lanes, 64 * word) + count_ones(lanes[word], end)
+
+  if end > 0 { ones_in_word(lanes, word, end - 1) }
+}
+
+pub proof fn size_by_words(lanes: Lanes) {
+  claim size_of(lanes) == lanes.sum(word => word.count_ones())
+
+  prove every word in 0..word_count {
+    count_to(lanes, 64 * word + 64) == count_to(lanes, 64 * word) + lanes[word].count_ones()
+  } by {
+    ones_in_word(lanes, word, 64)
+  }
+
+  prove every word in 0..word_count + 1 {
+    count_to(lanes, 64 * word) == lanes[..word].sum(bits => bits.count_ones())
+  }
+}
+
+pub proof fn one_more_bit(number: u16, bit: Int) {
+  require 0 <= bit < 16
+  claim from_bit(number, bit) == 2 * from_bit(number, bit + 1) + Int(is_set(number, bit)) by bits
+}
