@@ -38,6 +38,9 @@ fn make_cards(list: GiftList, options: Options) -> Text {
     }
   }
 
+  // The fresh games are only played once, so no cards can be picked by how those turn out.
+  claim report.write.calls.size == 1
+
   var rng = parties.arranging(options.seed, 0)
   dealt = CardSet.random(list.names.size, options.guests, edit rng)
   effort = Effort { rounds: options.rounds, games: options.practice, cores: cores.count() }

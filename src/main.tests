@@ -31,6 +31,19 @@ test "a mistake in the list exits with 1, and prints no cards" with scenarios {
   })
 }
 
+test "a bad line is named, with what's wrong with it" with scenarios {
+  with_tool(() => {
+    expect run_command("-g 3", input: "Bibs, 9%\n, 5%")
+      == CommandResult { exit_code: 1, stderr: "gift-bingo: line 2: the gift has no name\n" }
+  })
+}
+
+test "one game is enough to print the odds from" with scenarios {
+  with_tool(() => {
+    expect run_command("gifts.txt -g 1 --rounds 0 --games 1").stdout.contains("from 1 fresh game,")
+  })
+}
+
 test "a wrong option or a missing file exits with 2" with scenarios {
   with_tool(() => {
     expect run_command("x -g 3")

@@ -7,3 +7,11 @@ seq 40 | awk '{ print "Gift " $1 ", " 100 - 2 * $1 "%" }' > gifts.txt
 test "$(grep -c FREE out)" = 20
 
 "$PROGRAM" --help | grep -q usage
+
+# Output that can't be written exits with 3, so that a host doesn't take part of it for the whole.
+if [ -w /dev/full ]; then
+  code=0
+  "$PROGRAM" gifts.txt --guests 2 --rounds 0 --games 1 > /dev/full 2> err || code=$?
+  test "$code" = 3
+  grep -q 'the output is incomplete' err
+fi
