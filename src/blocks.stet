@@ -110,8 +110,6 @@ pub fn Block.set_parties(edit self, word: Word, parties: [Party], edit times: [[
 
   times.fill([never_time(@width); 64])
   for k, party in parties {
-    invariant @is_like(old self, word)
-    invariant every done in 0..k { @presents[64 * word + done] == parties[done].size }
     invariant every gift, row in times {
       every i in 0..64 {
         row[i] == if i < k { time_in(parties[i], Gift(gift), @width) } else { never_time(@width) }
@@ -171,9 +169,7 @@ simd fn Block.set_word(edit self, word: Word, times: [[u16; 64]]) {
       every k in 0..64 { @time(done, 64 * word + k) == times[done][k] }
     }
 
-    spec before = self
     set_bits(edit @opened_at.chunk(gift, @width), word, row)
-    proof earlier_gifts_stay(before, self, gift)
   }
 }
 

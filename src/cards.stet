@@ -48,12 +48,7 @@ pub fn Card.random(gift_count: GiftCount, edit rng: Rng) -> Card {
 
   var card = Card.in_order(), gifts = List.filled_by(gift_count, gift => Gift(gift))
   rng.shuffle(edit gifts)
-  for slot in 0..slot_count {
-    invariant card.is_from(gift_count)
-
-    card.place(slot, gifts[slot])
-  }
-
+  for slot in 0..slot_count { card.place(slot, gifts[slot]) }
   card
 }
 

@@ -69,10 +69,6 @@ pub fn block(chances: [Chance], rngs: [Rng], count: Int) -> Block? {
   var places = List.filled(row_count, [u8(0); 64]), missing = List.filled(chances.size, [u8(0); 64])
   for word in 0..word_count {
     invariant streams.are(after_parties(chances, rngs, word * parties_per_row))
-    invariant drawn.is_sized() and drawn.gift_count == chances.size
-    invariant every lane in 0..64 * word {
-      drawn.holds(lane, luck.in_lane(chances, rngs, count, lane))
-    }
 
     for part in 0..parties_per_row {
       invariant streams.are(after_parties(chances, rngs, word * parties_per_row + part))
@@ -83,7 +79,6 @@ pub fn block(chances: [Chance], rngs: [Rng], count: Int) -> Block? {
       // The streams whose batch has this many parties or more.
       party = word * parties_per_row + part
       used = u16((1 << max(count - party, 0).ceil_div(batch_size)) - 1)
-      proof used_streams(count, party)
       if not choose(
         edit streams,
         limits,
@@ -323,11 +318,6 @@ inline fn choose_picks(
   var least_room = [u32.max_value(); stream_count]
   for at in reverse max(fewest, 1)..most {
     invariant same_picks(picks, old picks, part)
-    invariant every k in 0..stream_count {
-      if least_room[k] > most {
-        has_picks(streams.state(k), picks, part * stream_count + k, rngs[k], presents[k], at)
-      }
-    }
 
     spec (before, earlier) = (streams, picks)
     pick(streams.peek(), at, edit picks[at], part, edit least_room)
@@ -350,7 +340,6 @@ inline fn choose_picks(
   }
 
   for at in reverse 1..fewest {
-    invariant same_picks(picks, old picks, part)
     invariant every k in 0..stream_count {
       if least_room[k] > most {
         has_picks(
@@ -432,6 +421,7 @@ simd fn shuffle(picks: [Row], presents: Row, edit places: [Row]) {
   var most: u8 = 0
   for k in 0..64 { most = max(most, presents[k]) }
   for pass in 0..Int(most).ceil_div(swaps_per_pass) {
+    // The places so far are those of a shuffle of just that many presents.
     invariant are_placed(places, picks, presents, 0, pass * swaps_per_pass, pass * swaps_per_pass)
 
     swap_some(picks, presents, pass * swaps_per_pass, edit places)
@@ -473,9 +463,6 @@ inline fn swap_some(picks: [Row], presents: Row, first: Int, edit places: [Row])
   for at, edit place in places[..first] {
     invariant are_placed(places, picks, presents, 0, at, end)
       and are_placed(places, picks, presents, at, first, first)
-    invariant every i in 0..swaps_per_pass {
-      has_received(received[i], picks, presents, first + i, at)
-    }
 
     var row = place
     for i in 0..swaps_per_pass {
@@ -499,9 +486,6 @@ inline fn swap_some(picks: [Row], presents: Row, first: Int, edit places: [Row])
     var row = received[j]
     for i in 0..swaps_per_pass {
       invariant is_placed(row, picks, presents, first + j, first + max(i, j + 1))
-      invariant every other in j + 1..swaps_per_pass {
-        has_received(received[other], picks, presents, first + other, first + j + Int(other < i))
-      }
 
       if i > j {
         trade(edit row, u8(first + j), picked[i], own[i], edit received[i])
@@ -560,6 +544,7 @@ simd fn spread(comes: [Comes], edit missing: [Row], edit places: [Row]) {
   for k in 0..64 { most = max(most, count[k]) }
   proof none_has_moved(places, comes, u64(most).bit_width())
   for bit in reverse 0..u64(most).bit_width() {
+    // Each place has moved up by the higher bits of its number.
     invariant have_moved(places, old places, comes, bit)
 
     spec before = places
@@ -581,19 +566,6 @@ inline fn move_up(missing: [Row], distance: u8, edit places: [Row]) {
   }
 
   for gift in reverse Int(distance)..places.size {
-    invariant every other, row in places {
-      every k in 0..64 {
-        row[k]
-          == (old places)[
-            if other >= max(gift, distance) and missing[other][k] & distance != 0 {
-              other - distance
-            } else {
-              other
-            }
-          ][k]
-      }
-    }
-
     (behind, earlier) = (missing[gift], places[gift - distance])
     var row = places[gift]
     for k in 0..64 {
@@ -625,8 +597,6 @@ simd fn pack(
   for k in 0..64 { first_turn[k] = second_half - choices.presents[k] / 2 }
 
   for gift, place in places {
-    invariant drawn.is_like(old drawn, word)
-    invariant every k in 0..64 { drawn.presents[64 * word + k] == row[k].size }
     invariant every done in 0..gift {
       every k in 0..64 {
         drawn.time(done, 64 * word + k) == blocks.time_in(row[k], Gift(done), drawn.width)
@@ -669,7 +639,6 @@ inline fn set_bits(edit time: [Lanes], word: Word, times: Row) {
   }
 
   for bit in 0..8 {
-    invariant blocks.same_but_word(time, old time, word)
     invariant every done in 0..min(bit, time.size) {
       every k in 0..64 {
         has_bit(time[done][word], k) == (times[k] & (1 << done) != 0)

@@ -84,8 +84,6 @@ pub proof fn one_card(block: Block, card: Card, lane: Int) {
 pub proof fn finish_is_first_line(block: Block, card: Card, lane: Int, time: Int) {
   claim (finish(block, card, lane) <= time)
     == fills_a_line(slot => block.time(card.gifts[slot], lane) <= time)
-
-  unfold finish(block, card, lane)
 }
 
 pub proof fn bingo_by_time(block: Block, card: Card, lane: Lane, party: [Gift], turn: Int) {
@@ -100,12 +98,6 @@ pub proof fn bingo_by_time(block: Block, card: Card, lane: Lane, party: [Gift], 
   rules.bingo_by_slots(card, party, turn)
   finish_is_first_line(block, card, lane, time)
   finish_is_first_line(block, card, lane, never_time(block.width) - 1)
-  finish_is_first_line(
-    block,
-    card,
-    lane,
-    start_time(block.width, block.presents[lane]) + party.size,
-  )
   prove every slot in 0..24 {
     rules.is_opened(party, turn, card.gifts[slot]) == (block.time(card.gifts[slot], lane) <= time)
   }
@@ -150,7 +142,5 @@ pub proof fn times_decide_the_game(block: Block, cards: [Card], lane: Lane, part
     } by {
       bingo_by_time(block, card, lane, party, first - start)
     }
-
-    prove rules.anyone_has_bingo(cards, party, first - start)
   }
 }

@@ -112,6 +112,7 @@ simd fn Players.mark_until_won(
   block.with_width(width => {
     var time = [no_lanes; 16], anyone_won = no_lanes
     for bit in reverse 0..width {
+      // The strides so far have found the highest bits of the first line's time.
       invariant every lane in 0..lane_count {
         strides.is_found(time, anyone_won, lane, first_finish(block, @cards, lane), bit, width)
       }
@@ -124,7 +125,6 @@ simd fn Players.mark_until_won(
 
     @open(block, time, 0, width, anyone_won, edit opened)
     for bit in 0..width { won_at[bit] = time[bit] }
-    prove won_at == time[..width]
     proof strides.done(time, anyone_won, width, lane => first_finish(block, @cards, lane))
   })
 
@@ -165,13 +165,7 @@ inline fn Players.mark_stride(
   @open(block, time, bit, width, all_lanes, edit opened)
   proof strides.compare(time, bit, width)
   var won = no_lanes
-  for guest, card in @cards {
-    invariant every lane in 0..lane_count {
-      is_in(won, lane) == any done in 0..guest {
-        finish(block, @cards[done], lane) <= strides.end(time, lane, bit, width)
-      }
-    }
-
+  for card in @cards {
     proof marks_show_finish(block, card, opened, lane => strides.end(time, lane, bit, width))
     won = either(won, mark(card, opened))
   }
@@ -194,11 +188,7 @@ inline fn Players.open(
     gift < opened.size and is_compared(opened[gift], block, gift, time, lowest, or_equal)
   }
 
-  for at, gift in @gifts {
-    invariant every done in @gifts[..at] {
-      done < opened.size and is_compared(opened[done], block, done, time, lowest, or_equal)
-    }
-
+  for gift in @gifts {
     opened[gift] = below(block.time_of(gift, width), time, lowest, width, or_equal)
   }
 }

@@ -201,7 +201,6 @@ pub inline fn replace_others(edit numbers: [Lanes], kept: Lanes, new: [Lanes]) {
   }
 
   for bit, edit own in numbers {
-    invariant numbers[bit..] == (old numbers)[bit..]
     invariant every done in 0..bit {
       every lane in 0..lane_count {
         is_in(numbers[done], lane)
@@ -234,7 +233,6 @@ pub inline fn add(edit a: [Lanes], a_lanes: Lanes, b: [Lanes], b_lanes: Lanes) {
 
   var carry = no_lanes
   for bit, edit own in a {
-    invariant a[bit..] == (old a)[bit..]
     invariant every lane in 0..lane_count {
       (x, y) = (number_if(old a, a_lanes, lane), number_if(b, b_lanes, lane))
       is_in(carry, lane) == carries(x, y, bit)
@@ -255,12 +253,8 @@ pub inline fn unpack(numbers: [Lanes]) -> [u16; lane_count] {
 
   var unpacked = [u16(0); lane_count]
   for word in 0..word_count {
-    invariant every lane in 0..64 * word { unpacked[lane] == number_in(numbers, lane) }
-
     var low = [u16(0); 32], high = [u16(0); 32]
-    prove every lane in 0..lane_count { from_bit(number_in(numbers, lane), numbers.size) == 0 } by {
-      number_fits(numbers, lane)
-    }
+    prove every lane in 0..lane_count { from_bit(number_in(numbers, lane), numbers.size) == 0 }
 
     for bit, bits in reverse numbers {
       invariant every k in 0..32 { low[k] == from_bit(number_in(numbers, 64 * word + k), bit) }

@@ -65,10 +65,6 @@ pub simd fn Lead.add_card(edit self, block: Block, card: Card) {
   var time = [no_lanes; 16], has_won = no_lanes
   block.with_width(width => {
     for bit in reverse 0..width {
-      invariant every lane in 0..lane_count {
-        strides.is_found(time, has_won, lane, finish(block, card, lane), bit, width)
-      }
-
       won = mark_stride(block, card, time, bit, width)
       proof strides.next(time, has_won, bit, width, lane => finish(block, card, lane))
       time[bit] = others(won)
@@ -152,23 +148,16 @@ pub simd fn LaterLeads.new(block: Block, cards: [Card]) -> LaterLeads {
   var bits = List<Lanes>(), count_widths = List<u8>(), lead = Lead.new(block, cards.size)
   bits.reserve(cards.size * (block.width + 3))
   for at, card in reverse cards {
-    invariant lead.is_of(block, cards[at..]) and lead.cards.size == count_width(cards.size)
-    invariant is_stack(bits, count_widths, block, cards[at..])
+    // The lead is that of the cards so far, and the stack has it above each shorter run's.
+    invariant lead.is_of(block, cards[at..]) and is_stack(bits, count_widths, block, cards[at..])
 
     spec before = lead
     lead.add_card(block, card)
     proof adding(before, lead, block, cards[at + 1..], [card])
-    prove [card] + cards[at + 1..] == cards[at..]
 
     // Few cards tie at once, so the count's highest bits are usually all 0, and are left out.
     var width = lead.cards.size
-    while width > 0 and lanes.is_empty(lead.cards[width - 1]) {
-      invariant every bit in width..lead.cards.size {
-        every lane in 0..lane_count { not is_in(lead.cards[bit], lane) }
-      }
-
-      width -= 1
-    }
+    while width > 0 and lanes.is_empty(lead.cards[width - 1]) { width -= 1 }
 
     proof pushing(bits, count_widths, lead, u8(width), block, cards[at..])
     bits.extend(lead.time)

@@ -139,10 +139,8 @@ simd fn Winners.of(wins: [Lanes]) -> Winners {
   // Each lane has the numbers of its first winner and its later ones written into it, bit by bit.
   width = u64(wins.size - 1).bit_width()
   var first = List.filled(width, no_lanes), later = List.filled(width, no_lanes)
-  proof lanes.zeros(first)
   var one = no_lanes, two = no_lanes, three = no_lanes
   for guest, won in wins {
-    invariant first.size == width and later.size == width
     invariant every lane in 0..lane_count {
       count = winner_count(wins[..guest], lane)
       is_in(one, lane) == (count >= 1)
@@ -190,10 +188,7 @@ inline fn write_number(
     spec end = bit + 1
   }
 
-  proof {
-    all_bits_written(first, old first, guest, is_first)
-    all_bits_written(later, old later, guest, is_later)
-  }
+  proof { all_bits_written(later, old later, guest, is_later) }
 }
 
 // Gives out the prizes for one of a block's batches, in the order of its games.
@@ -206,7 +201,6 @@ fn Tally.add_prizes(edit self, wins: [Lanes], winners: Winners, batch: Int) {
 
   edit prizes = @prizes[..]
   for party in 0..batch_size {
-    invariant @ties == old @ties + ties_in(wins, batch, party)
     invariant have_prizes(prizes, old @prizes, wins, batch, party)
 
     lane = lane_of(batch * batch_size + party)
@@ -236,17 +230,6 @@ fn split_prize(edit prizes: [F64], wins: [Lanes], lane: Lane) {
 
   share = 1.0 / F64(wins.count(won => lanes.has(won, lane)))
   for guest, won in wins {
-    invariant every other in 0..wins.size {
-      identical(
-        prizes[other],
-        if other < guest {
-          with_share((old prizes)[other], wins, lane, other)
-        } else {
-          (old prizes)[other]
-        },
-      )
-    }
-
     if lanes.has(won, lane) { prizes[guest] += share }
   }
 }
@@ -299,11 +282,6 @@ pub fn tallies(
   jobs = run_jobs(players, chances, source, count, part_size, parts_per_job)
   var found = List<Tally>()
   for i in 0..sets.size {
-    invariant found.size == i
-    invariant every done in 0..i {
-      Series { cards: sets[done].cards, chances, source }.is_tally(found[done], count)
-    }
-
     spec series = Series { cards: sets[i].cards, chances, source }
     parts = parts_of(
       jobs,
@@ -445,15 +423,8 @@ fn tally_parts(
 
   var found =
     sets.map(set => List.filled(count.ceil_div(batch_size * part_size), Tally.new(set.cards.size)))
-  prove every i, set in sets {
-    have_games(found[i], Series { cards: set.cards, chances, source }, from, from, part_size)
-  } by {
-    new_parts(found[i], Series { cards: set.cards, chances, source }, from, part_size)
-  }
 
   for number in 0..count.ceil_div(lane_count) {
-    invariant found.size == sets.size
-      and every parts in found { parts.size == count.ceil_div(batch_size * part_size) }
     invariant every i, set in sets {
       have_games(
         found[i],
@@ -468,8 +439,6 @@ fn tally_parts(
     game_count = min(lane_count, count - start * batch_size)
     block = source.block(chances, first + start, game_count)
     for i, edit parts in found {
-      invariant found.size == sets.size
-        and every each_parts in found { each_parts.size == count.ceil_div(batch_size * part_size) }
       invariant every other, set in sets {
         have_games(
           found[other],
@@ -482,7 +451,6 @@ fn tally_parts(
 
       spec series = Series { cards: sets[i].cards, chances, source }
       played = sets[i].play(block)
-      proof block_has_the_games(played, block, series, first + start, game_count)
       add_block(
         edit parts,
         played,

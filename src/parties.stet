@@ -106,12 +106,9 @@ fn one_at_a_time(chances: [Chance], take rngs: List<Rng>, count: Int) -> Block {
 
   var block = Block.blank(chances.size), times = List.filled(chances.size, [u16(0); 64])
   for word in 0..word_count {
-    invariant block.gift_count == chances.size and block.is_sized()
     invariant every lane in 0..64 * word {
       block.holds(lane, luck.in_lane(chances, old rngs, count, lane))
     }
-
-    invariant luck.are_ready(chances, old rngs, count, 64 * word, rngs)
 
     row = draw_row(chances, proof_only(old rngs), edit rngs, count, word)
     spec before = block
@@ -137,9 +134,6 @@ fn draw_row(
 
   var row = List<Party>()
   for lane in 64 * word..64 * word + 64 {
-    invariant luck.are_ready(chances, starts, count, lane, rngs) and row.size == lane - 64 * word
-    invariant every k, party in row { party == luck.in_lane(chances, starts, count, 64 * word + k) }
-
     is_used = blocks.party_in(lane) < count
     row.push(if is_used { random_party(chances, edit rngs[lane % batches_per_block]) } else { [] })
   }

@@ -99,6 +99,4 @@ pub spec fn fills_a_line(on: fn(Slot) -> Bool) -> Bool {
 pub proof fn bingo_by_slots(card: Card, party: [Gift], turn: Int) {
   claim has_bingo(card, party, turn)
     == fills_a_line(slot => is_opened(party, turn, card.gifts[slot]))
-
-  unfold has_bingo(card, party, turn)
 }

@@ -91,9 +91,7 @@ pub proof fn trials_follow_the_rules(
   finishes.two_groups(block, earlier, later, lane)
   finishes.two_groups(block, earlier, [card], lane)
   finishes.two_groups(block, earlier + [card], later, lane)
-  prove cards[earlier.size] == card
   prove leaders(block, cards, lane) == rules.winners(cards, party).size
-  unfold measure.of_lane(block, earlier + later, card, lane)
 }
 
 proof fn leaders_are_the_winners(block: Block, cards: [Card], lane: Lane, party: [Gift], end: Int) {

@@ -98,7 +98,6 @@ fn swap_squares(
 
   judge = Judge { games: practice.games, guests: set.cards.size, uneven_cost }
   for guest in 0..set.cards.size {
-    invariant set.cards.size == (old set).cards.size and set.gift_count == (old set).gift_count
     invariant practice.seats()
       == Seats { earlier: set.cards[..max(guest - 1, 0)], later: set.cards[max(guest, 1)..] }
 

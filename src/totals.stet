@@ -110,7 +110,6 @@ pub proof fn each_game_has_one_ending(series: Series, tally: Tally, count: GameC
     not rules.anyone_has_bingo(series.cards, series.party(game), series.party(game).size)
   })
 
-  unfold series.is_tally(tally, count)
   endings_so_far(series, count)
   prove Ending.all.all(ending => tally.count(ending) == series.total(:games(ending), 0, count))
 }

@@ -228,30 +228,19 @@ fn distinct_gifts(gifts: [Gift], edit is_listed: [Bool]) -> List<Gift> {
   claim every gift in gifts { result.has(gift) }
 
   var distinct = List.filled(gifts.size, Gift(0)), count = 0
-  for at, gift in gifts {
-    invariant 0 <= count <= at and distinct.size == gifts.size
+  for gift in gifts {
     invariant every other, listed in is_listed {
       if listed {
         any n in 0..count { distinct[n] == other }
       }
     }
 
-    invariant every done in gifts[..at] { done < is_listed.size and is_listed[done] }
-
     distinct[count] = gift
     count += Int(not replace(edit is_listed[gift], true))
   }
 
   distinct.truncate(count)
-  for at, gift in distinct {
-    invariant every other, listed in is_listed {
-      if listed {
-        any n in at..count { distinct[n] == other }
-      }
-    }
-
-    is_listed[gift] = false
-  }
+  for gift in distinct { is_listed[gift] = false }
 
   distinct
 }
@@ -360,8 +349,6 @@ simd fn Part.try_cards(
       measure.of_blocks(blocks, seats.rivals(), card)
         == measure.of_blocks(@blocks, seats.rivals(), card)
     }
-  } by {
-    permutation_sum(blocks, @blocks, block => measure.of_block(block, seats.rivals(), card))
   }
 }
 
@@ -376,7 +363,6 @@ inline fn unpack_all(edit counts: [Counts], edit scores: [Score]) {
   }
 
   for i, edit score in scores {
-    invariant counts[i..] == (old counts)[i..] and scores[i..] == (old scores)[i..]
     invariant every done in 0..i {
       counts[done] == no_counts and every measure: Measure {
         measure.of_score(scores[done]) == so_far(measure, (old counts)[done], (old scores)[done])
@@ -554,8 +540,6 @@ simd fn View.try_cards(
 
   simd512.enable()
   tried.mark(opened, edit pieces, (number, lines) => {
-    invariant counts[number..] == (old counts)[number..]
-      and scores[number..] == (old scores)[number..]
     invariant every i in 0..number {
       have_room(counts[i], views + 1)
         and @has_added(
@@ -702,6 +686,5 @@ simd fn split_prizes(ties: Lanes, rivals: [Lanes]) -> Int {
     left = both(left, others(alike))
   }
 
-  proof no_shares(left, rivals, lane_count)
   prizes
 }

@@ -139,7 +139,6 @@ pub simd fn Variants.new(cards: [Card]) -> Variants {
         swaps[start..swap_count],
         new_lines[old_new_lines.size..],
       )
-      one_more_recipe(recipes, recipe, first, cards, old_swaps, swaps, old_new_lines, new_lines)
     }
 
     recipes.push(recipe)
@@ -198,9 +197,7 @@ inline fn add_swaps(
   spec var end = 0
   while left != 0 {
     invariant is_left(left, changed, end)
-    invariant start <= swap_count <= swaps.size and swaps[..start] == (old swaps)[..start]
     invariant are_swaps(swaps[start..swap_count], redone, card, changed, twice, end)
-    invariant every gift in old gifts { gifts.has(gift) }
     invariant every slot in 0..min(end, slot_count) {
       if has_bit(changed, slot) { gifts.has(card.gifts[slot]) }
     }
@@ -246,9 +243,7 @@ inline fn add_new_lines(card: Card, redone: u16, edit new_lines: List<[Gift; sid
     invariant are_new_lines(new_lines[start..], card, redone, end)
 
     line = masks.first_set_bit(left)
-    spec before = new_lines[start..]
     new_lines.push(gifts_on(card, line))
-    prove new_lines[start..] == before + [gifts_on(card, line)]
     left = masks.clear_first_set_bit(left)
     spec end = line + 1
   }
@@ -330,14 +325,11 @@ inline fn Variants.follow(
 
   var won = copy pieces.lanes[recipe.shared[0]]
   for group in 1..group_count {
-    invariant is_union(won, pieces.lanes, opened, recipe.shared[..group], [], [])
-
     piece = recipe.shared[group]
     for m in 0..moment_count { won[m] = either(won[m], pieces.lanes[piece][m]) }
   }
 
   while swap_at < recipe.swaps_end {
-    invariant old swap_at <= swap_at <= recipe.swaps_end
     invariant is_union(won, pieces.lanes, opened, recipe.shared, @swaps[old swap_at..swap_at], [])
 
     swap = @swaps[swap_at]
@@ -349,16 +341,6 @@ inline fn Variants.follow(
   }
 
   while new_line_at < recipe.new_lines_end {
-    invariant old new_line_at <= new_line_at <= recipe.new_lines_end
-    invariant is_union(
-      won,
-      pieces.lanes,
-      opened,
-      recipe.shared,
-      @swaps[old swap_at..swap_at],
-      @new_lines[old new_line_at..new_line_at],
-    )
-
     gifts = @new_lines[new_line_at]
     for m in 0..moment_count { won[m] = either(won[m], all_open(gifts, opened, m)) }
     new_line_at += 1
@@ -390,8 +372,6 @@ simd fn Pieces.cut(edit self, card: Card, opened: [Moments]) {
 
       @cut_group(group, marks, m, proof_only(card), proof_only(opened))
     }
-
-    proof other_moments_stay(before, @lanes, card, opened, m)
   }
 }
 
@@ -412,7 +392,6 @@ inline fn Pieces.cut_group(
   for member in 0..group_size {
     invariant same_but_moment(@lanes, old @lanes, m)
       and are_unions(@lanes, card, opened, m, group * union_count)
-    invariant are_rests(@lanes, card, opened, m, group * group_size + member)
     invariant every done in 0..member {
       every lane in 0..lane_count {
         is_in(wholes[done], lane) == is_whole(card, group * group_size + done, opened, m, lane)
@@ -425,7 +404,6 @@ inline fn Pieces.cut_group(
   for members in 1..union_count {
     invariant same_but_moment(@lanes, old @lanes, m)
       and are_unions(@lanes, card, opened, m, group * union_count + members)
-    invariant are_rests(@lanes, card, opened, m, (group + 1) * group_size)
 
     @lanes[union_piece(group, members)][m] = union_of(wholes, members)
   }
@@ -477,12 +455,9 @@ inline fn Pieces.cut_line(
     every lane in 0..lane_count {
       is_in(rests[i], lane) == rest_is_whole(card, line, slots[i], opened, moment, lane)
     }
-  } by {
-    cases i
   }
 
   for i in 0..side {
-    invariant same_but_moment(@lanes, old @lanes, moment)
     invariant every piece in 0..piece_count {
       (any done in 0..i { piece == rest_piece(slots[done]) })
         or @lanes[piece] == (old @lanes)[piece]

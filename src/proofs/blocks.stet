@@ -29,10 +29,6 @@ pub proof fn earlier_gifts_stay(before: Block, after: Block, gift: Int) {
 
   claim every done in 0..gift {
     every lane in 0..lane_count { after.time(done, lane) == before.time(done, lane) }
-  } by {
-    (start, end) = (done * after.width, done * after.width + after.width)
-    prove end <= first
-    prove after.opened_at[start..end] == before.opened_at[start..end]
   }
 }
 
@@ -44,7 +40,6 @@ proof fn time_stays(before: Block, after: Block, word: Int, gift: Int, lane: Lan
   if 0 <= first and first + before.width <= before.opened_at.size {
     (a, b) =
       (after.opened_at[first..first + before.width], before.opened_at[first..first + before.width])
-    prove every bit in 0..before.width { is_in(a[bit], lane) == is_in(b[bit], lane) }
     lanes.same_bits(number_in(a, lane), number_in(b, lane))
   }
 }

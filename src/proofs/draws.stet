@@ -34,16 +34,6 @@ proof fn one_draw(rng: Rng, n: Int) {
   require 1 <= n <= certain, random.is_unbiased_draw(n, state_of(rng).number())
   claim luck.number_below(rng, n) == random.scale_to_range(n, state_of(rng).number())
   claim state_of(luck.after_number(rng, n)) == state_of(rng).next()
-
-  prove luck.after_number(rng, n) == after_next(rng)
-}
-
-spec fn after_next(rng: Rng) -> Rng {
-  claim state_of(result) == state_of(rng).next()
-
-  var next = rng
-  _ = next.next()
-  next
 }
 
 proof fn gift_draw(rng: Rng, chance: Chance) {
@@ -103,9 +93,7 @@ proof fn high_half_decides(number: u64, at: Int) {
   claim random.scale_to_range(at + 1, number) == picked_by(number, at)
 
   (product, rest) = ((number >> 32) * (at + 1), number % (1 << 32) * (at + 1))
-  prove number * (at + 1) == product * (1 << 32) + rest
   prove 0 <= rest < (at + 1) * (1 << 32)
-  prove 1 <= product % (1 << 32) < (1 << 32) - at
 }
 
 spec fn Streams.are(self, rngs: [Rng]) -> Bool {
@@ -281,9 +269,6 @@ proof fn none_has_moved(places: [Row], comes: [Comes], bit: Int) {
 
   prove every gift in 0..places.size {
     every k in 0..64 { without_low_bits(missing_before(comes, k, gift), bit) == 0 }
-  } by {
-    missing_grows_slowly(comes, k, gift, comes.size)
-    cases bit
   }
 }
 
@@ -339,17 +324,6 @@ spec fn after_parties(chances: [Chance], rngs: [Rng], count: Int) -> [Rng] {
   rngs.map(rng => luck.after_parties(chances, rng, count))
 }
 
-proof fn used_streams(count: Int, party: Int) {
-  require 0 <= count <= lane_count, 0 <= party < batch_size
-
-  spec streams = max(count - party, 0).ceil_div(batch_size)
-  claim every k in 0..stream_count {
-    has_bit(u16((1 << streams) - 1), k) == (k * batch_size + party < count)
-  } by {
-    cases streams
-  }
-}
-
 spec fn Choices.are_for_lane(self, lane: Lane, chances: [Chance], rngs: [Rng], count: Int) -> Bool {
   (batch, number) = (lane % stream_count, lane / stream_count)
   batch < rngs.size
@@ -384,8 +358,6 @@ spec fn is_only_at(presents: [Gift], gift: Gift, at: Int) -> Bool {
 proof fn is_found_there(presents: [Gift], gift: Gift, at: Int) {
   require is_only_at(presents, gift, at)
   claim (presents.find(gift) else -1) == at
-
-  if at >= 0 { prove presents[at] == gift }
 }
 
 proof fn place_in_arrivals(chances: [Chance], rng: Rng, count: Int, gift: Gift) {
@@ -480,7 +452,6 @@ proof fn stages_make_the_party(
         Gift(gift),
         at,
       )
-      unfold luck.party(chances, rng)
       is_found_there(
         luck.party(chances, rng),
         Gift(gift),

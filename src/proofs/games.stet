@@ -1,3 +1,4 @@
+// Why the marks on a card show whether it has finished.
 part of games
 
 spec fn is_compared(
@@ -37,12 +38,5 @@ proof fn marks_show_finish(block: Block, card: Card, opened: [Lanes], time: fn(I
     has_line_in(card, opened, lane) == (finish(block, card, lane) <= time(lane))
   } by {
     finishes.finish_is_first_line(block, card, lane, time(lane))
-    prove every slot in 0..slot_count {
-      card.gifts[slot] < opened.size
-        and is_in(opened[card.gifts[slot]], lane)
-          == (block.time(card.gifts[slot], lane) <= time(lane))
-    }
-
-    unfold has_line_in(card, opened, lane)
   }
 }

@@ -76,8 +76,6 @@ pub proof fn number_fits(bits: [Lanes], lane: Int) {
   require bits.size <= 16
   claim number_in(bits, lane) < 1 << bits.size
   claim from_bit(number_in(bits, lane), bits.size) == 0
-
-  fits_in(number_in(bits, lane), bits.size)
 }
 
 proof fn halves_of_word(lanes: Lanes, word: Int) {
@@ -108,17 +106,11 @@ pub proof fn spelled(bits: [Lanes], word: Word, k: Int, number: u16) {
   require 0 <= k < 64, bits.size <= 16, number < 1 << bits.size
   require every bit in 0..bits.size { has_bit(bits[bit][word], k) == is_set(number, bit) }
   claim number_in(bits, 64 * word + k) == number
-
-  fits_in(number, bits.size)
-  prove every bit in 0..bits.size { is_in(bits[bit], 64 * word + k) == is_set(number, bit) }
-  same_bits(number_in(bits, 64 * word + k), number)
 }
 
 pub proof fn zeros(bits: [Lanes]) {
   require every lanes in bits { lanes == no_lanes }
-  claim every lane in 0..lane_count { number_in(bits, lane) == 0 } by {
-    fits_in(number_in(bits, lane), 0)
-  }
+  claim every lane in 0..lane_count { number_in(bits, lane) == 0 }
 }
 
 pub proof fn two_bits(bits: [Lanes]) {
@@ -127,15 +119,12 @@ pub proof fn two_bits(bits: [Lanes]) {
     number_in(bits, lane) == Int(is_in(bits[0], lane)) + 2 * Int(is_in(bits[1], lane))
   } by {
     number_fits(bits, lane)
-    prove is_set(number_in(bits, lane), 0) == is_in(bits[0], lane)
-      and is_set(number_in(bits, lane), 1) == is_in(bits[1], lane)
   }
 }
 
 pub proof fn ones(bits: [Lanes]) {
   require bits.size <= 16, every lanes in bits { lanes == all_lanes }
   claim every lane in 0..lane_count { number_in(bits, lane) == (1 << bits.size) - 1 } by {
-    number_fits(bits, lane)
     all_set(number_in(bits, lane), bits.size)
   }
 }
@@ -162,40 +151,10 @@ spec fn sum_bit(a: u16, b: u16, bit: Int) -> Bool {
   (is_set(a, bit) != is_set(b, bit)) != carries(a, b, bit)
 }
 
-proof fn adds_by_hand(a: u16, b: u16, bit: Int) {
-  require 0 <= bit < 16
-  decreases bit
-  claim sum_bit(a, b, bit) == is_set(a +% b, bit)
-
-  if bit > 0 {
-    adds_by_hand(a, b, bit - 1)
-    one_carry(a, b, bit)
-  } else {
-    prove is_set(a +% b, 0) == (is_set(a, 0) != is_set(b, 0)) by bits
-  }
-}
-
-proof fn one_carry(a: u16, b: u16, bit: Int) {
-  require 0 < bit < 16
-  claim (is_set(a +% b, bit) != (is_set(a, bit) != is_set(b, bit)))
-    == if is_set(a, bit - 1) == is_set(b, bit - 1) {
-      is_set(a, bit - 1)
-    } else {
-      not is_set(a +% b, bit - 1)
-    } by bits
-}
-
 proof fn sum_has_its_bits(sum: u16, a: u16, b: u16, width: Int) {
   require 0 <= width <= 16,
     every bit in 0..16 { is_set(sum, bit) == (bit < width and sum_bit(a, b, bit)) }
   claim if a + b < 1 << width { sum == a + b }
-
-  prove every bit in 0..16 { sum_bit(a, b, bit) == is_set(a +% b, bit) } by {
-    adds_by_hand(a, b, bit)
-  }
-
-  fits_in(a +% b, width)
-  same_bits(sum, a +% b)
 }
 
 proof fn ones_in_word(lanes: Lanes, word: Word, end: Int) {

@@ -51,7 +51,6 @@ proof fn one_card_leads(time: Numbers, won: Lanes, block: Block, card: Card) {
   } by {
     finishes.one_card(block, card, lane)
     lanes.number_fits([won], lane)
-    prove is_set(number_in([won], lane), 0) == is_in(won, lane)
   }
 }
 
@@ -90,9 +89,4 @@ proof fn pushing(
   } by {
     lanes.same_bits(number_in(lead.cards[..width], lane), number_in(lead.cards, lane))
   }
-
-  all = bits + lead.time + lead.cards[..width]
-  prove all[..bits.size] == bits
-    and all[bits.size..bits.size + block.width] == lead.time
-    and all[bits.size + block.width..] == lead.cards[..width]
 }

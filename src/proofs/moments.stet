@@ -93,13 +93,10 @@ proof fn lines_show_the_finish(view: View, lines: Moments, card: Card, opened: [
       is_in(lines[m], lane) == (finish(view.block, card, lane) <= view.time_at(m, lane))
     }
   } by {
-    finishes.finish_is_first_line(view.block, card, lane, view.time_at(m, lane))
     prove every slot in 0..24 {
       variants.is_open(opened, card.gifts[slot], m, lane)
         == (view.block.time(card.gifts[slot], lane) <= view.time_at(m, lane))
     }
-
-    unfold variants.are_lines(lines, card, opened)
   }
 }
 
@@ -166,11 +163,7 @@ proof fn each_lane_adds_its_game(
 
   if end > 0 {
     each_lane_adds_its_game(view, measure, rivals, card, outcomes, quarter, smaller, end - 1)
-    unfold view.is_against(rivals)
-    unfold view.is_ready()
-    unfold measure.of_lane(view.block, rivals, card, end - 1)
     prove view.are_outcomes(card, outcomes, quarter, smaller, end - 1)
-    cases measure
   }
 }
 
@@ -195,6 +188,5 @@ proof fn outcomes_are_the_games(
         }
   } by {
     each_lane_adds_its_game(view, measure, rivals, card, outcomes, quarter, smaller, lane_count)
-    unfold view.is_ready()
   }
 }

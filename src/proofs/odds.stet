@@ -27,8 +27,6 @@ proof fn all_bits_written(now: [Lanes], before: [Lanes], number: u16, which: Lan
   require now.size <= 16, number < 1 << now.size, has_bits(now, before, number, which, 16)
   claim is_written(now, before, number, which)
 
-  lanes.fits_in(number, now.size)
-  lanes.fits_in(0, 0)
   prove every lane in 0..lane_count {
     if is_in(which, lane) {
       number_in(before, lane) != 0 or number_in(now, lane) == number
@@ -188,8 +186,6 @@ proof fn simple_shares(count: u16) {
   claim if count == 0 { identical(F64(count), 0.0) }
   claim if count == 1 { identical(F64(count), totals.share(1)) }
   claim identical(0.5, totals.share(2))
-
-  prove identical(1.0 / 2.0, 0.5)
 }
 
 proof fn no_other_winner(wins: [Lanes], lane: Int, first: Int, second: Int) {
@@ -200,18 +196,5 @@ proof fn no_other_winner(wins: [Lanes], lane: Int, first: Int, second: Int) {
     if count <= 2 and is_in(won, lane) {
       (count > 0 and guest == first) or (count == 2 and guest == second)
     }
-  } by {
-    at_least(wins, lane, first, second, guest, wins.size)
   }
-}
-
-proof fn at_least(wins: [Lanes], lane: Int, a: Int, b: Int, c: Int, end: Int) {
-  require 0 <= end <= wins.size
-  decreases end
-  claim winner_count(wins[..end], lane)
-    >= Int(0 <= a < end and is_in(wins[a], lane))
-      + Int(0 <= b < end and b != a and is_in(wins[b], lane))
-      + Int(0 <= c < end and c != a and c != b and is_in(wins[c], lane))
-
-  if end > 0 { at_least(wins, lane, a, b, c, end - 1) }
 }

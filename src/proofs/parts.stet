@@ -16,25 +16,6 @@ spec fn are_played(
   }
 }
 
-proof fn block_has_the_games(played: Games, block: Block, series: Series, first: Int, count: Int) {
-  require played.wins.size == series.cards.size
-  require every lane in 0..lane_count {
-    block.holds(lane, series.source.in_lane(series.chances, first, count, lane))
-  }
-
-  require every lane in 0..lane_count {
-    every party: blocks.Party {
-      if block.holds(lane, party) { played.shows(lane, series.cards, party) }
-    }
-  }
-
-  claim are_played(played, block.presents, series, first * batch_size, count)
-
-  prove every lane in 0..lane_count {
-    played.shows(lane, series.cards, series.source.in_lane(series.chances, first, count, lane))
-  }
-}
-
 proof fn one_game(
   played: Games,
   presents: [u16; lane_count],
@@ -57,7 +38,6 @@ proof fn one_game(
       and presents[lane] == series.party(at + n).size
   }
 
-  prove blocks.party_in(lane) == n
   counts_winners(
     played,
     lane,
@@ -207,17 +187,6 @@ spec fn are_jobs(
   }
 }
 
-proof fn new_parts(parts: [Tally], series: Series, from: Int, part_size: Int) {
-  require part_size > 0
-  require every part in parts {
-    (every kind: Count { kind.of_tally(part) == 0 })
-      and part.prizes.size == series.cards.size
-      and every prizes in part.prizes { identical(prizes, 0.0) }
-  }
-
-  claim have_games(parts, series, from, from, part_size)
-}
-
 proof fn one_more_batch(
   before: [Tally],
   after: [Tally],
@@ -245,9 +214,6 @@ proof fn one_more_batch(
 
   claim has_prizes(after, series, from, end, part_size)
 
-  prove part_start(from, part_size, own) <= done and end <= part_start(from, part_size, own + 1)
-  prove every number in 0..own { part_start(from, part_size, number + 1) <= done }
-  prove every number in own + 1..after.size { part_start(from, part_size, number) >= end }
   prove every guest, prizes in after[own].prizes {
     identical(prizes, series.prizes(guest, part_start(from, part_size, own), end))
   } by {
@@ -284,7 +250,6 @@ proof fn parts_join(
     total_joins(series, kind, 0, middle, to)
   }
 
-  prove every number in 0..count { part_start(0, part_size, number + 1) <= middle }
   prove has_prizes(earlier + later, series, 0, to, part_size)
 }
 
@@ -347,6 +312,4 @@ proof fn merged_parts_are_the_tally(
   } by {
     pairs_are_the_series(parts, series, count, batches_per_part(count), guest, 0, parts.size)
   }
-
-  unfold series.is_tally(total, count)
 }

@@ -16,14 +16,10 @@ spec fn row_of(slot: Int) -> Int {
 proof fn slots_differ(line: Line) {
   claim every i in 0..side {
     every j in 0..i { lines[line][i] != lines[line][j] or (i == 4 and j == 3) }
-  } by {
-    cases line
   }
 
   claim every slot in 0..slot_count {
     line >= side or goes_through(line, slot) == (row_of(slot) == line)
-  } by {
-    cases line
   }
 }
 
@@ -141,16 +137,4 @@ spec fn same_but_moment(a: AllPieces, b: AllPieces, m: Int) -> Bool {
   every piece in 0..piece_count {
     every other in 0..moment_count { other == m or a[piece][other] == b[piece][other] }
   }
-}
-
-proof fn other_moments_stay(
-  before: AllPieces,
-  after: AllPieces,
-  card: Card,
-  opened: [Moments],
-  m: MomentNumber,
-) {
-  require same_but_moment(after, before, m),
-    every done in 0..m { are_pieces(before, card, opened, done, group_count) }
-  claim every done in 0..m { are_pieces(after, card, opened, done, group_count) }
 }

@@ -80,45 +80,6 @@ spec fn are_recipes(
   }
 }
 
-proof fn one_more_recipe(
-  recipes: [Recipe],
-  recipe: Recipe,
-  first: Card,
-  cards: [Card],
-  old_swaps: [Swap],
-  swaps: [Swap],
-  old_new_lines: [[Gift; side]],
-  new_lines: [[Gift; side]],
-) {
-  spec (start, lines_start) =
-    (swaps_start(recipes, recipes.size), new_lines_start(recipes, recipes.size))
-
-  require recipes.size < cards.size, are_recipes(recipes, first, cards, old_swaps, old_new_lines)
-  require start <= recipe.swaps_end <= swaps.size,
-    swaps.size == old_swaps.size,
-    swaps[..start] == old_swaps[..start]
-  require lines_start == old_new_lines.size,
-    lines_start <= recipe.new_lines_end,
-    recipe.new_lines_end == new_lines.size,
-    new_lines[..lines_start] == old_new_lines
-  require is_recipe(
-    recipe.shared,
-    swaps[start..recipe.swaps_end],
-    new_lines[lines_start..],
-    first,
-    cards[recipes.size],
-  )
-
-  claim are_recipes(recipes + [recipe], first, cards, swaps, new_lines)
-
-  prove every number, earlier in recipes {
-    (swap_at, new_line_at) = (swaps_start(recipes, number), new_lines_start(recipes, number))
-    swaps[swap_at..earlier.swaps_end] == old_swaps[swap_at..earlier.swaps_end]
-      and new_lines[new_line_at..earlier.new_lines_end]
-        == old_new_lines[new_line_at..earlier.new_lines_end]
-  }
-}
-
 spec fn are_changes(changed: u32, first: Card, card: Card) -> Bool {
   every slot in 0..64 {
     has_bit(changed, slot) == (slot < slot_count and first.gifts[slot] != card.gifts[slot])
@@ -233,8 +194,6 @@ proof fn makes_a_recipe(
 
   prove every line in 0..line_count { is_same(first, card, line) == not has_bit(once, line) }
   prove every swap in swaps { is_swap(swap, first, card) }
-
-  unfold is_recipe(shared, swaps, new_lines, first, card)
 }
 
 spec fn are_open(gifts: [Gift; side], opened: [Moments], m: Int, lane: Int) -> Bool {
@@ -278,11 +237,6 @@ spec fn is_union(
 proof fn twelve_lines(card: Card, opened: [Moments], m: Int, lane: Int) {
   claim fills_a_line(slot => is_open(opened, card.gifts[slot], m, lane))
     == any line in 0..line_count { is_whole(card, line, opened, m, lane) }
-
-  prove every line in 0..line_count {
-    on = lines[line].map(slot => is_open(opened, card.gifts[slot], m, lane))
-    is_whole(card, line, opened, m, lane) == (on[0] and on[1] and on[2] and on[3] and on[4])
-  }
 }
 
 // Each of a recipe's three ways tells whether its line is whole.
@@ -297,8 +251,6 @@ proof fn three_ways(first: Card, card: Card, line: Line, opened: [Moments], m: I
         == whole
     }
   }
-
-  prove every i in 0..side { goes_through(line, lines[line][i]) }
 }
 
 proof fn finds_only_lines(
@@ -318,7 +270,6 @@ proof fn finds_only_lines(
     any line in 0..line_count { is_whole(card, line, opened, m, lane) }
   }
 
-  unfold is_recipe(shared, swaps, new_lines, first, card)
   if every line in 0..line_count { not is_whole(card, line, opened, m, lane) } {
     prove every line in 0..line_count {
       not (is_same(first, card, line) and is_whole(first, line, opened, m, lane))
@@ -328,15 +279,11 @@ proof fn finds_only_lines(
             and rest_is_whole(first, line, swap.slot(), opened, m, lane)
             and is_open(opened, swap.gift, m, lane))
         }
-    } by {
-      three_ways(first, card, line, opened, m, lane)
     }
 
     prove every group in 0..group_count { not is_in(pieces[shared[group]][m], lane) }
     prove every swap in swaps {
       not (is_in(pieces[swap.rest][m], lane) and is_open(opened, swap.gift, m, lane))
-    } by {
-      prove is_rest(pieces, first, opened, m, swap.slot(), line_count)
     }
   }
 }
@@ -361,15 +308,6 @@ proof fn finds_each_line(
 
   unfold is_recipe(shared, swaps, new_lines, first, card)
   three_ways(first, card, line, opened, m, lane)
-  if is_whole(card, line, opened, m, lane) {
-    if is_same(first, card, line) {
-      prove is_member(shared[line / group_size] % union_count, line % group_size)
-      prove is_in(pieces[shared[line / group_size]][m], lane)
-    } else if swaps.first_where(swap => goes_through(line, swap.slot())) is some(swap) {
-      prove is_rest(pieces, first, opened, m, swap.slot(), line_count)
-      prove is_in(pieces[swap.rest][m], lane)
-    }
-  }
 }
 
 proof fn recipe_finds_the_lines(
@@ -400,6 +338,4 @@ proof fn recipe_finds_the_lines(
       finds_each_line(first, card, shared, swaps, new_lines, pieces, opened, m, lane, line)
     }
   }
-
-  unfold are_lines(won, card, opened)
 }

@@ -37,14 +37,7 @@ pub proof fn compare(time: Numbers, bit: Int, width: Int) {
       (from_bit(other, bit) <= from_bit(number_in(time[..width], lane), bit))
         == (other <= end(time, lane, bit, width))
     }
-  } by {
-    compare_one(other, number_in(time[..width], lane), bit)
   }
-}
-
-proof fn compare_one(a: u16, b: u16, bit: Int) {
-  require 0 <= bit < 16
-  claim (from_bit(a, bit) <= from_bit(b, bit)) == (a <= with_low_bits(b, bit)) by bits
 }
 
 // A stride reaches the goal just if the goal has a 0 at that bit.

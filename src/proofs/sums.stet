@@ -89,7 +89,6 @@ proof fn fields_add_up(before: Counts, after: Counts, outcomes: Outcomes, views:
     lanes.size_by_words(outcomes.lanes_for(count))
   }
 
-  unfold have_room(before, views)
   prove every k in 0..word_count {
     every count: Count {
       count.of_word(after[k])
