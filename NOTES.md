@@ -16,12 +16,12 @@
   three moments that decide how its game ends. Both give the plain version's answers, far quicker.
 
 ## Rules that must always hold
-1. No card repeats a gift.
+1. No card repeats a gift, and every gift on a card is on the host's list.
 2. No two guests get the same card.
 3. A card wins when it has a whole row, column or diagonal, and never otherwise.
 4. Every simulated game's winners and finishing turn match the plain version exactly.
 5. The printed odds are those of the printed cards, and come from fresh games that weren't used to
-   choose them.
+   choose them. Each of those games is counted once.
 6. The same list, options and seed always give the same cards, so a host can print them again.
 
 ## Other rules

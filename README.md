@@ -50,28 +50,51 @@ for a wrong option or a file that can't be read, and 3 if the output couldn't be
 
 ## What's proved
 
-- No card repeats a gift, no two guests get the same card, and the search ends with one card for
-  each guest. Drawing them as text is only tested.
-- The bitmask test for a win accepts exactly the cards that have a whole row, column or diagonal
-  marked, in every lane. Marking them is only tested, and so is the shortcut that the search takes
-  for its trial swaps.
-- The report asks for the odds of the chosen cards, and only on fresh parties. Those use other
-  random streams than anything that chooses the cards, and the build refuses a search that asks for
-  them. Counting the games and printing the figures are only tested.
+The proofs are about runs that finish. They take the `random` library's claims on trust, and that
+work on several cores gives a plain loop's result.
+
+- **The cards.** No card repeats a gift, every gift on a card is on the host's list, and no two
+  guests get the same card. The report has the search's cards, one for each guest and in order.
+  Drawing a card as text is only tested.
+- **The games.** Every game that picks the final set, or is behind the printed odds, has exactly the
+  winners and finishing turn of the plain version in src/plain.stet. Both follow the rules in
+  src/rules.stet: a card wins when it has a whole row, column or diagonal, and never otherwise. A
+  game has no finishing turn just when no card ever has a line.
+- **The parties.** Those that are drawn in SIMD lanes are the ones that would be drawn one at a time
+  (src/luck.stet), and each lane has its party's gifts at the right turns. That the parties are
+  fair ones is only tested.
+- **The odds.** They count the first `--games` fresh parties, with none skipped or played twice, for
+  any number of guests (src/totals.stet). That covers the endings, the ties, the winning presents
+  and each card's prizes, which are floats that are added in a fixed order. The figures for "These
+  cards" and for each card are made from the printed cards' counts, and those for "Random cards"
+  from the cards that the search began with. Turning a count into a percentage, giving it the right
+  row's label and laying out the text are only tested.
+- **Fresh games.** The odds use other random streams than anything that chooses the cards, and each
+  batch of 32 games has a stream of its own. They're played once, and the build refuses a search
+  that asks for them. Two games can still be alike by chance.
+- **The trial swaps.** A tried card's score adds up each practice game once, against the other
+  guests' cards as they are then, on any number of cores. Its three moments give each game the score
+  that playing it by the rules would (src/scores.stet). Which practice parties a round asks for, and
+  what the search does with the scores, are only tested.
+
+src/proofs/ has the lemmas, and `stet prove --list-claims` lists the claims.
 
 ## What's only tested
 
-- Each game's winners and finishing turn match the plain version in src/plain.tests, on generated
-  lists, cards and parties. So do the totals of the search's trial swaps, the cards that it chooses,
-  and the counts behind the odds, to the last bit.
-- Parties that are drawn in SIMD lanes are the ones that would be drawn one at a time.
+- The search chooses the cards that a plain version of it would.
 - A list, options and seed still give the output that they did before the program was tuned
-  (test/same_answers.sh and slow/big_showers.sh).
+  (test/same_answers.sh and slow/big_showers.sh), and the same on one core as on several.
 - Gifts come as often as the list says, and in any order equally often.
 - The printed odds agree with a separate program's replay of the printed cards (test/replay.py).
   On its list, the cards beat random ones for even chances, ties and early wins. Nothing says that
   they're the best cards possible.
-- The output is the same on one core as on several.
-- A bad list is refused, and the largest lists and numbers of guests work.
+- The list is read as it was written, a bad one is refused, and the exit codes are right.
+- The program finishes without a panic, up to the largest lists and numbers of guests.
 
-Indexes and sums that the compiler couldn't prove safe are checked at run time.
+The tests also still compare the games, the parties, the scores and the counts with plain versions.
+
+## What's checked at run time
+
+Indexes and sums that the compiler couldn't prove safe are checked as the program runs. So is the
+random number that picks a likely gift, which has to be under the chances' total. The proof that a
+card's gifts are on the list relies on that check.

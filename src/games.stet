@@ -1,4 +1,4 @@
-// Plays bingo with one party in each SIMD lane. plain.tests has the version that it has to match.
+// Plays bingo with one party in each SIMD lane. plain.stet has the version that it has to match.
 //
 // Every lane marks its presents on the cards until someone completes a line. It does so in strides
 // that halve each time: it marks a stride of presents, and takes them back if anyone then has a

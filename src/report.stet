@@ -39,9 +39,8 @@ spec fn is_fresh_tally(
   seed: Int,
   games: GameCount,
 ) -> Bool {
-  Series { cards: set.cards, chances: list.chances, source: parties.fresh(seed) }.is_tally(
-    tally, games,
-  )
+  series = Series { cards: set.cards, chances: list.chances, source: parties.fresh(seed) }
+  series.is_tally(tally, games)
 }
 
 fn cards_text(set: CardSet, names: [Text]) -> Text {
