@@ -103,8 +103,9 @@ fn swap_squares(
 
     if guest > 0 { practice.settle(set.cards[guest - 1]) }
     for _ in 0..steps_per_card {
-      // A card is tried against just the other guests' cards, as they are now.
       invariant set.cards.size == (old set).cards.size and set.gift_count == (old set).gift_count
+
+      // A card is tried against just the other guests' cards, as they are now.
       invariant practice.seats()
         == Seats { earlier: set.cards[..guest], later: set.cards[guest + 1..] }
 
