@@ -76,6 +76,28 @@ test "every card gets a chance, even if only five gifts can come" {
   expect total.count(:no_winner) == 0 and total.prizes.all(prizes => prizes > 0.0)
 }
 
+// The first gifts have one chance, and the rest another.
+fn few_likely(gift_count: Size, likely: Int, high: Chance, low: Chance) -> List<Chance> {
+  List.filled_by(gift_count, gift => if gift < likely { high } else { low })
+}
+
+// Chooses cards with a short search, and plays a thousand fresh games with them.
+fn outcome(chances: [Chance], guests: cards.GuestCount, seed: Int, effort: Effort) -> Tally {
+  chosen = improve(dealt(chances.size, guests), chances, seed, effort)
+  odds.tallies([chosen], chances, parties.fresh(seed), 1000)[0]
+}
+
+test "someone nearly always wins, even if most of the gifts are long shots" {
+  set_time_limit(120s)
+  total = outcome(few_likely(80, 10, 9200, 200), 20, 1, Effort { rounds: 30, games: 1024 })
+  expect total.count(:no_winner) < 100
+}
+
+test "someone always wins if four gifts are certain, even if no others can come" {
+  total = outcome(few_likely(30, 4, 10_000, 0), 5, 1, Effort { rounds: 10, games: 256 })
+  expect total.count(:no_winner) == 0
+}
+
 // The plain version of a round, which plays whole games for each card that it tries.
 fn plain_swap_squares(
   edit set: CardSet,
