@@ -98,6 +98,31 @@ test "someone always wins if four gifts are certain, even if no others can come"
   expect total.count(:no_winner) == 0
 }
 
+type LikelyGifts = Int where 4 <= it <= 16
+type LongShots = Int where 20 <= it <= 60
+type HighChance = Int where 8000 <= it <= 10_000
+type LowChance = Int where 0 <= it <= 500
+type SomeGuests = Int where 1 <= it <= 20
+type FewRounds = Int where 1 <= it <= 12
+
+// A host could write any four gifts through every card's center, and have a winner whenever they
+// all came. The search may give up some of those games for fewer ties, but not most of them.
+test "someone wins at least half as often as the four likeliest gifts all come" (
+  likely: LikelyGifts,
+  long_shots: LongShots,
+  high: HighChance,
+  low: LowChance,
+  guests: SomeGuests,
+  rounds: FewRounds,
+  seed: Int,
+) {
+  set_time_limit(120s)
+  var chances = few_likely(likely + long_shots, likely, high, low), rng = random.new(seed)
+  rng.shuffle(edit chances)
+  total = outcome(chances, guests, seed, Effort { rounds, games: 512 })
+  expect F64(total.won()) / F64(total.games()) >= (F64(high) / 10_000.0).powi(4) / 2.0
+}
+
 // The plain version of a round, which plays whole games for each card that it tries.
 fn plain_swap_squares(
   edit set: CardSet,
