@@ -26,6 +26,8 @@
 
 ## Other rules
 - When the aims conflict, a game with no winner counts as three ties, or three early wins.
+- Even chances never justify a set that has a winner less than two thirds as often as another
+  finalist.
 - A chance is from 0% to 100%, with at most two decimals, and needs its % sign.
 - A name may have commas in it, but no control characters. Two names that differ only in case,
   spacing, invisible characters or how an accent was typed are the same gift, and the list is refused.

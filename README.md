@@ -37,6 +37,9 @@ Later wins mean a slightly higher risk of none. If too many games are won early,
 shots to the list, since they're what holds a line back. If too many have no winner, add likely
 gifts. The odds are only as good as the chances in the list.
 
+If the search leaves over 5% of games without a winner, it's run again from cards that have just the
+likeliest gifts, and the better set is kept. That takes twice as long.
+
 | Option | Default | Meaning |
 |-|-|-|
 | `-g`, `--guests N` | required | How many cards to make |
@@ -67,7 +70,7 @@ work on several cores gives a plain loop's result.
   any number of guests (src/totals.stet). That covers the endings, the ties, the winning presents
   and each card's prizes, which are floats that are added in a fixed order. The figures for "These
   cards" and for each card are made from the printed cards' counts, and those for "Random cards"
-  from the cards that the search began with. Turning a count into a percentage, giving it the right
+  from the cards that were first dealt. Turning a count into a percentage, giving it the right
   row's label and laying out the text are only tested.
 - **Fresh games.** The odds use other random streams than anything that chooses the cards, and each
   batch of 32 games has a stream of its own. They're played once, and the build refuses a search
@@ -76,14 +79,18 @@ work on several cores gives a plain loop's result.
   guests' cards as they are then, on any number of cores. Its three moments give each game the score
   that playing it by the rules would (src/scores.stet). Which practice parties a round asks for, and
   what the search does with the scores, are only tested.
+- **The finalists.** When whole games pick one of several sets, it's a set that had a winner in at
+  least two thirds as many of them as any other. Which sets take part is only tested.
 
 src/proofs/ has the lemmas, and `stet prove --list-claims` lists the claims.
 
 ## What's only tested
 
 - The search chooses the cards that a plain version of it would.
-- A list, options and seed still give the output that they did before the program was tuned
-  (test/same_answers.sh and slow/big_showers.sh), and the same on one core as on several.
+- On lists with a few likely gifts and many long shots, someone wins at least half as often as the
+  four likeliest gifts all come.
+- A list, options and seed give the output that's recorded for them (test/same_answers.sh and
+  slow/big_showers.sh), and the same on one core as on several.
 - Gifts come as often as the list says, and in any order equally often.
 - The printed odds agree with a separate program's replay of the printed cards (test/replay.py).
   On its list, the cards beat random ones for even chances, ties and early wins. Nothing says that

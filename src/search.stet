@@ -3,8 +3,11 @@
 // Each round draws new practice parties, so that the cards can't fit the luck of one sample. Each
 // guest's card is then given some random swaps, and keeps those that lower the cost. A swap trades
 // two of the card's squares, or trades one for a gift that the card doesn't have.
+//
+// If that leaves many games without a winner, a second search starts from strong cards, and the
+// better result is kept.
 import random { Rng }
-import ./cards { Card, CardSet, Gift, GiftCount, side, slot_count, square_of }
+import ./cards { Card, CardSet, Gift, GiftCount, Slot, side, slot_count, square_of }
 import ./gifts { Chance }
 import ./odds { GameCount, Tally }
 import ./blocks { batch_size }
@@ -30,6 +33,17 @@ const no_winner_cost = 3.0
 const first_uneven_cost = 0.3
 const last_uneven_cost = 20.0
 
+// Strong cards start with a higher cost, which keeps them all in the game.
+const strong_uneven_cost = 2.0
+
+// With enough likely gifts, a search leaves less than this share of the games without a winner.
+const usual_no_winner = 0.05
+
+// The slots of the middle row, the middle column and the two diagonals, and then the others.
+const center_lines_first: [Slot; slot_count] = [
+  10, 11, 12, 13, 2, 7, 16, 21, 0, 6, 17, 23, 4, 8, 15, 19, 1, 3, 5, 9, 14, 18, 20, 22,
+]
+
 // The cost of a card's uneven chance grows as a square up to this error, and then in a straight
 // line. Otherwise, when all the cards are weak, none could afford to be the first to get stronger.
 const large_error = 0.3
@@ -50,15 +64,83 @@ pub fn improve(dealt: CardSet, chances: [Chance], seed: Int, effort: Effort) -> 
   proved require dealt.gift_count == chances.size
   claim result.cards.size == dealt.cards.size, result.gift_count == dealt.gift_count
 
-  // The cards as they were dealt are a finalist too, in case the search had too few games to go by.
-  var set = dealt, finalists: List<CardSet> = [dealt]
-  var rng = parties.arranging(seed, 1), batches_used = 0
-  batch_bytes = bytes_per_batch(chances.size, dealt.cards.size)
+  var start = dealt, rng = parties.arranging(seed, 1)
   weights = Weights.of(chances)
   for guest, card in dealt.cards {
-    _ = set.replace(guest, with_likely_row(card, weights, edit rng))
+    _ = start.replace(guest, with_likely_row(card, weights, edit rng))
   }
 
+  // The cards as they were dealt are a finalist too, in case the search had too few games to go by.
+  var finalists: List<CardSet> = [dealt]
+  finalists.append(play_rounds(start, first_uneven_cost, chances, seed, effort, edit rng))
+
+  last_batches = batch_count(effort.games, 1.0, bytes_per_batch(chances.size, dealt.cards.size))
+  final_games = final_games_factor * batch_size * last_batches
+  (best, total) = best_finalist(finalists, chances, parties.finals(seed), final_games)
+  if effort.rounds == 0 or not may_be_stuck(total) { return best }
+
+  strong = with_strong_cards(dealt, chances, edit rng)
+  finalists = [best, strong]
+  finalists.append(play_rounds(strong, strong_uneven_cost, chances, seed, effort, edit rng))
+  best_finalist(finalists, chances, parties.finals(seed), final_games).0
+}
+
+// Weak cards have even chances, and no one of them can get much stronger without spoiling that. So
+// a search can get stuck with all its cards weak.
+fn may_be_stuck(total: Tally) -> Bool {
+  F64(total.count(:no_winner)) > usual_no_winner * F64(total.games())
+}
+
+// Gives every guest a card that has just the likeliest gifts.
+fn with_strong_cards(take set: CardSet, chances: [Chance], edit rng: Rng) -> CardSet {
+  proved require set.gift_count == chances.size
+  claim result.cards.size == (old set).cards.size, result.gift_count == chances.size
+
+  ranked = List.filled_by(chances.size, gift => Gift(gift)).sorted_by(gift => -chances[gift])
+  for guest in 0..set.cards.size {
+    _ = set.replace(guest, strong_card(ranked[..slot_count], chances, edit rng))
+  }
+
+  set
+}
+
+// Puts the likeliest of these gifts on the lines that need just four. Gifts whose chances are close
+// come in any order, so that the cards differ.
+fn strong_card(gifts: [Gift], chances: [Chance], edit rng: Rng) -> Card {
+  require chances.size >= slot_count, gifts.size == slot_count
+  claim result.is_from(chances.size)
+
+  var picks = List<(Int, Gift)>(), card = Card.in_order()
+  for gift in gifts { picks.push((chances[gift] * rng.between(75, 100), gift)) }
+  rng.shuffle(edit picks)
+  picks.sort_by(pick => -pick.0)
+  prove every pick in picks { pick.1 < chances.size }
+  for rank, slot in center_lines_first {
+    invariant card.is_from(chances.size)
+
+    card.place(slot, picks[rank].1)
+  }
+
+  card
+}
+
+// Returns the sets from the last rounds.
+fn play_rounds(
+  take set: CardSet,
+  first_cost: F64,
+  chances: [Chance],
+  seed: Int,
+  effort: Effort,
+  edit rng: Rng,
+) -> List<CardSet> {
+  proved require set.gift_count == chances.size
+  claim every found in result {
+    found.cards.size == (old set).cards.size and found.gift_count == chances.size
+  }
+
+  var finalists = List<CardSet>(), batches_used = 0
+  batch_bytes = bytes_per_batch(chances.size, set.cards.size)
+  weights = Weights.of(chances)
   for round in 0..effort.rounds {
     progress = F64(round + 1) / F64(effort.rounds)
     count = batch_count(effort.games, progress, batch_bytes)
@@ -74,13 +156,12 @@ pub fn improve(dealt: CardSet, chances: [Chance], seed: Int, effort: Effort) -> 
 
     batches_used += count
 
-    uneven_cost = between(first_uneven_cost, last_uneven_cost, progress)
+    uneven_cost = between(first_cost, last_uneven_cost, progress)
     swap_squares(edit set, weights, edit practice, uneven_cost, edit rng)
     if effort.rounds - round <= final_rounds { finalists.push(set) }
   }
 
-  last_games = batch_size * batch_count(effort.games, 1.0, batch_bytes)
-  best_finalist(finalists, chances, parties.finals(seed), final_games_factor * last_games)
+  finalists
 }
 
 // Gives each guest's card its turn.
@@ -122,11 +203,29 @@ fn best_finalist(
   chances: [Chance],
   source: Source,
   games: GameCount,
-) -> CardSet {
-  claim finalists.has(result)
+) -> (CardSet, Tally) {
+  claim finalists.has(result.0)
+  claim any odds.tallies(sets, _, _, _) returned played {
+    sets == finalists and any best_total(judged) returned chosen {
+      identical(judged, played) and chosen < finalists.size and result.0 == finalists[chosen]
+    }
+  }
 
-  costs = odds.tallies(finalists, chances, source, games).map(total => set_cost(total))
-  finalists[costs.find_min_by(cost => cost) else panic("there's a finalist")]
+  totals = odds.tallies(finalists, chances, source, games)
+  best = best_total(totals)
+  (finalists[best], totals[best])
+}
+
+// Cards that never win have even chances, so they can cost less than uneven ones. They're no use to
+// a host, so a set has to win two thirds as often as any other before its cost counts.
+fn best_total(totals: [Tally]) -> Size {
+  require totals.all(total => total.won() >= 0)
+  claim result < totals.size
+  claim every total in totals { 3 * totals[result].won() >= 2 * total.won() }
+
+  most_won = totals.map(total => total.won()).max() else panic("there's a finalist")
+  often_won = List.filled_by(totals.size, i => i).filter(i => 3 * totals[i].won() >= 2 * most_won)
+  often_won.min_by(i => set_cost(totals[i])) else panic("some finalist won the most")
 }
 
 // The cards for a seed depend on this estimate, so it stays the same even if the layout changes.

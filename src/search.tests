@@ -61,7 +61,7 @@ test "the best finalist is kept, wherever it comes" {
   var good = dealt(24, 1), bad = dealt(24, 1), spoiled_card = Card.in_order()
   spoiled_card.place(23, 0)
   expect good.replace(0, Card.in_order()) and bad.replace(0, spoiled_card)
-  expect best_finalist(each([good, bad], [bad, good]), chances, parties.finals(1), 32) == good
+  expect best_finalist(each([good, bad], [bad, good]), chances, parties.finals(1), 32).0 == good
 }
 
 test "with no rounds, the cards stay as they were dealt" {
@@ -123,6 +123,29 @@ test "someone wins at least half as often as the four likeliest gifts all come" 
   expect F64(total.won()) / F64(total.games()) >= (F64(high) / 10_000.0).powi(4) / 2.0
 }
 
+test "someone usually wins, even if a search is too short to even out the chances" {
+  set_time_limit(120s)
+  (listed, guests, rounds, seed) =
+    each((few_likely(68, 12, 9264, 98), 17, 3, 126), (few_likely(38, 5, 9962, 355), 18, 6, 256))
+  var chances = listed, rng = random.new(seed)
+  rng.shuffle(edit chances)
+  expect outcome(chances, guests, seed, Effort { rounds, games: 512 }).won() > 600
+}
+
+test "uneven cards are better than ones that hardly ever win" {
+  uneven = Tally { ..Tally.new(2), endings: [0, 100, 0, 0], prizes: [90.0, 10.0] }
+  weak = Tally { ..Tally.new(2), endings: [0, 2, 0, 98], prizes: [1.0, 1.0] }
+  expect best_total([uneven, weak]) == 0 and best_total([weak, uneven]) == 1
+}
+
+test "strong cards have the likeliest gifts through the center, wherever the list has them" {
+  var rng = random.new(1)
+  chances = few_likely(40, 4, 9000, 0).reversed()
+  for card in with_strong_cards(dealt(40, 30), chances, edit rng).cards {
+    expect card.gifts[10..14].sorted() == [36, 37, 38, 39]
+  }
+}
+
 // The plain version of a round, which plays whole games for each card that it tries.
 fn plain_swap_squares(
   edit set: CardSet,
@@ -166,21 +189,47 @@ fn plain_likely_row(take card: Card, chances: [Chance], edit rng: Rng) -> Card {
 
 // The plain version of a search whose rounds each have one batch.
 fn plain_improve(start: CardSet, chances: [Chance], seed: Int, rounds: Size) -> CardSet {
-  var set = start, finalists: List<CardSet> = [start], rng = parties.arranging(seed, 1)
+  var set = start, rng = parties.arranging(seed, 1)
   for guest, card in start.cards {
     _ = set.replace(guest, plain_likely_row(card, chances, edit rng))
   }
 
+  best =
+    plain_best([start] + plain_rounds(set, 0.3, chances, seed, rounds, edit rng), chances, seed)
+  if 20 * plain_finals(best, chances, seed).count(:no_winner) <= 128 { return best }
+
+  strong = with_strong_cards(start, chances, edit rng)
+  later = plain_rounds(strong, 2.0, chances, seed, rounds, edit rng)
+  plain_best([best, strong] + later, chances, seed)
+}
+
+fn plain_rounds(
+  take set: CardSet,
+  first_cost: F64,
+  chances: [Chance],
+  seed: Int,
+  rounds: Size,
+  edit rng: Rng,
+) -> List<CardSet> {
+  var sets = List<CardSet>()
   for round in 0..rounds {
-    uneven_cost = between(0.3, 20.0, F64(round + 1) / F64(rounds))
+    uneven_cost = between(first_cost, 20.0, F64(round + 1) / F64(rounds))
     games = parties.practice(seed).batch(chances, round)
     plain_swap_squares(edit set, chances, games, uneven_cost, edit rng)
-    finalists.push(set)
+    sets.push(set)
   }
 
-  finalists.min_by(each_set => {
-    set_cost(plain.tally(each_set.cards, chances, parties.finals(seed), 128))
-  }) else start
+  sets
+}
+
+fn plain_finals(set: CardSet, chances: [Chance], seed: Int) -> Tally {
+  plain.tally(set.cards, chances, parties.finals(seed), 128)
+}
+
+fn plain_best(finalists: [CardSet], chances: [Chance], seed: Int) -> CardSet {
+  played = finalists.map(set => (copy set, plain_finals(set, chances, seed)))
+  often_won = played.filter(one => played.all(other => 3 * one.1.won() >= 2 * other.1.won()))
+  (often_won.min_by(one => set_cost(one.1)) else panic("one set wins most often")).0
 }
 
 const sample: [u8] = embed "../samples/gifts.txt"

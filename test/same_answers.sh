@@ -1,6 +1,6 @@
 #!/bin/sh
 # The same list, options and seed always give the same cards and odds, so a host can print them
-# again. These checksums are of what the program printed before it was tuned.
+# again. These checksums are of what the program has printed before.
 set -e
 
 sample() { cat "$(dirname "$0")/../samples/gifts.txt"; }
@@ -23,7 +23,7 @@ check() {
 }
 
 check 3176612362 sample "-g 20 --rounds 20 --practice 20000 --games 100000"
-check 978846999 sample "-g 1 --rounds 3 --practice 1 --games 1"
+check 3902674835 sample "-g 1 --rounds 3 --practice 1 --games 1"
 check 2237740879 sample "-g 7 --rounds 0 --games 2081 --seed=-5"
 check 4088115498 sample "-g 300 --rounds 2 --practice 3000 --games 20000 --seed 9"
 check 337929885 "falling 24 100 100" "-g 40 --rounds 5 --practice 2000 --games 10000"
@@ -33,5 +33,5 @@ check 989305913 "falling 63 100 100" "-g 9 --rounds 4 --practice 1000 --games 50
 check 1313456501 "falling 120 98 2" "-g 33 --rounds 6 --practice 9000 --games 40000"
 check 2585716111 "falling 254 100 100" "-g 5 --rounds 3 --practice 700 --games 3000"
 check 1613445348 "falling 255 100 0" "-g 5 --rounds 3 --practice 700 --games 3000"
-check 2975935792 "falling 3000 60 1" "-g 4 --rounds 2 --practice 600 --games 1000"
+check 2978627965 "falling 3000 60 1" "-g 4 --rounds 2 --practice 600 --games 1000"
 check 1468874771 five_likely "-g 50 --rounds 10 --practice 1024 --games 4000"
