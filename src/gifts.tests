@@ -43,3 +43,13 @@ test "a damaged list is read or refused, and never panics" (position: u16, byte:
   list = parse(input) catch _ { return }
   expect list.names.size == 24
 }
+
+test "a chance with a decimal comma is refused, and not read as its last digits" {
+  line = each("Diapers, 97,5%", "Diapers,97,5%", "Diapers;97,50 %", "Diapers\t97,5%")
+  expect parse_with(line) fails :bad_line(1, _)
+}
+
+test "two gifts on a line are refused, and not read as one" {
+  line = each("Diapers, 95%, Wipes, 90%", "Diapers, 95%\rWipes, 90%", "Diapers, 95%, 90%")
+  expect parse_with(line) fails :bad_line(1, _)
+}
