@@ -53,3 +53,47 @@ test "two gifts on a line are refused, and not read as one" {
   line = each("Diapers, 95%, Wipes, 90%", "Diapers, 95%\rWipes, 90%", "Diapers, 95%, 90%")
   expect parse_with(line) fails :bad_line(1, _)
 }
+
+// Ways that a host, or their spreadsheet, might lay out a list.
+table Separator | text: Str {
+  comma_space   | ", "
+  comma         | ","
+  semicolon     | ";"
+  tab           | "\t"
+}
+
+table Break      | text: Str {
+  line_feed      | "\n"
+  both           | "\r\n"
+  return_alone   | "\r"
+  next_line      | "\u{85}"
+  line_separator | "\u{2028}"
+  comma          | ", "
+  semicolon      | "; "
+  tab            | "\t"
+}
+
+table Name | text: Str {
+  plain    | "Bibs"
+  number   | "Diapers size 1"
+  comma    | "Socks, tiny"
+  percent  | "Blanket, 100% cotton"
+}
+
+test "a list is read as the host meant it, or else refused" (
+  name: Name,
+  first: Chance,
+  second: Chance,
+) {
+  (separator, mark, between) = (each(Separator.all), each(".", ","), each(Break.all))
+  written = [first, second].map(chance => "{chance / 100}{mark}{(chance % 100).zero_pad(2)}%")
+  lines = "{name.text}{separator.text}{written[0]}{between.text}Crib{separator.text}{written[1]}"
+  list = parse_with(lines) catch _ {
+    expect not (separator is :comma_space | :comma
+      and mark == "."
+      and between is :line_feed | :both)
+    return
+  }
+
+  expect list.names[..2] == [name.text, "Crib"] and list.chances[..2] == [first, second]
+}
