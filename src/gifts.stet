@@ -16,6 +16,8 @@ pub table Problem | message: Str {
   no_name         | "the gift has no name"
   unprintable     | "the gift's name has a character that can't be printed"
   bad_chance      | "expected a chance from 0% to 100%, with its % sign and at most two decimals"
+  decimal_comma   | "write decimals with a point, as in 12.5%, or put a space before the chance"
+  two_chances     | "expected just one gift and one chance on each line"
 }
 
 pub type ListError =
@@ -59,10 +61,23 @@ pub fn parse(input: [u8]) -> GiftList {
 
 fn parse_line(line: Str) -> (Text, Chance) {
   (before, some(after)) = line.cut_last(',') else fail Problem.no_comma
+  if before.chars.any(c => c != '\t' and c.is_unsafe_to_print()) { fail Problem.unprintable }
+  refuse_stray_chance(before, after)
+
   name = unicode.words(before).join(" ")
-  if name.chars.any(c => c.is_unsafe_to_print()) { fail Problem.unprintable }
   if name_key(name).is_empty() { fail Problem.no_name }
   (name, parse_chance(unicode.trim(after)) else fail Problem.bad_chance)
+}
+
+const separators = ascii_set(",;\t")
+
+// A name may have commas in it, so it could swallow another chance, or the 12 of "Bibs, 12,5%".
+fn refuse_stray_chance(before: Str, after: Str) {
+  fields = before.split_in(separators)[1..].map(field => unicode.trim(field))
+  if fields.any(field => parse_chance(field) is not none) { fail Problem.two_chances }
+
+  ends_in_number = fields.last()?.parse_digits(10) is not none
+  if ends_in_number and after.get(0) is some('0'..='9') { fail Problem.decimal_comma }
 }
 
 // The % sign is required, so that 0.9 can't be mistaken for 90%.

@@ -46,12 +46,18 @@ test "a damaged list is read or refused, and never panics" (position: u16, byte:
 
 test "a chance with a decimal comma is refused, and not read as its last digits" {
   line = each("Diapers, 97,5%", "Diapers,97,5%", "Diapers;97,50 %", "Diapers\t97,5%")
-  expect parse_with(line) fails :bad_line(1, _)
+  expect parse_with(line) fails :bad_line(1, :decimal_comma)
+}
+
+test "a name may end in a number" {
+  list = parse_with("Diapers size 1,5%\nBottles, 4, 50%")
+  expect list.names[..2] == ["Diapers size 1", "Bottles, 4"] and list.chances[..2] == [500, 5000]
 }
 
 test "two gifts on a line are refused, and not read as one" {
-  line = each("Diapers, 95%, Wipes, 90%", "Diapers, 95%\rWipes, 90%", "Diapers, 95%, 90%")
-  expect parse_with(line) fails :bad_line(1, _)
+  expect parse_with("Diapers, 95%, Wipes, 90%") fails :bad_line(1, :two_chances)
+  expect parse_with("Diapers, 95%, 90%") fails :bad_line(1, :two_chances)
+  expect parse_with("Diapers, 95%\rWipes, 90%") fails :bad_line(1, :unprintable)
 }
 
 // Ways that a host, or their spreadsheet, might lay out a list.
