@@ -31,6 +31,11 @@ test "a gift can't be listed twice, however it's typed" {
   expect parse_with("Bébé socks, 5%\n\n{again}, 9%") fails :repeated(3, 1)
 }
 
+test "nor can it be listed as one word and as two" {
+  expect parse_with("Washcloths, 65%\nWash cloths, 60%") fails :repeated(2, 1)
+  expect parse_with("Baby wipes, 95%\nBaby\u{200b}wipes, 90%") fails :repeated(2, 1)
+}
+
 test "a list has to fill a card" {
   expect parse("") fails :too_few(0)
   expect parse(numbered(23)) fails :too_few(23)
