@@ -36,6 +36,39 @@ test "nor can it be listed as one word and as two" {
   expect parse_with("Baby wipes, 95%\nBaby\u{200b}wipes, 90%") fails :repeated(2, 1)
 }
 
+table Gap    | text: Str {
+  nothing    | ""
+  space      | " "
+  tab        | "\t"
+  no_break   | "\u{a0}"
+  zero_width | "\u{200b}"
+  soft_break | "\u{ad}"
+}
+
+// How one letter was typed, and what came after it.
+data Keystroke { is_upper: Bool, is_accent_apart: Bool, gap: Gap }
+
+fn typed(letters: Str, strokes: [Keystroke]) -> Text {
+  var name = ""
+  for at, letter in letters.char_list() {
+    stroke = strokes[at]
+    text = if letter == 'é' and stroke.is_accent_apart { "e\u{301}" } else { "{letter}" }
+    name.add(if stroke.is_upper { unicode.upper(text) } else { text })
+    name.add(stroke.gap.text)
+  }
+
+  name
+}
+
+test "two names are the same gift just if they have the same letters" (
+  first: [Keystroke; 7],
+  second: [Keystroke; 7],
+) {
+  listed = "{typed("bébétoy", first)}, 5%"
+  expect parse_with("{listed}\n{typed("bébétoy", second)}, 9%") fails :repeated(2, 1)
+  expect parse_with("{listed}\n{typed("bébéboy", second)}, 9%").names.size == 26
+}
+
 test "a list has to fill a card" {
   expect parse("") fails :too_few(0)
   expect parse(numbered(23)) fails :too_few(23)
