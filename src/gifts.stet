@@ -90,8 +90,8 @@ fn parse_chance(text: Str) -> Chance? {
 fn name_key(name: Str) -> Text {
   var visible = ""
   for c in name.chars {
-    if not unicode.is_default_ignorable(c) { visible.push_char(c) }
+    if not c.is_space() and not unicode.is_default_ignorable(c) { visible.push_char(c) }
   }
 
-  unicode.name_key(unicode.words(visible).join(" "))
+  unicode.name_key(visible)
 }
