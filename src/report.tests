@@ -39,6 +39,15 @@ test "the odds are shown as shares of all the games" {
     """
 }
 
+// Returns the margin that's printed for this many games, in percentage points.
+fn printed_margin(games: GameCount) -> F64? {
+  total = Tally { ..Tally.new(1), endings: [0, 0, 0, games] }
+  rest = try odds_text(total, total).cut_text("give or take ").1
+  rest.cut(' ').0.to_float()
+}
+
+test "a billion games don't make the odds exact" { expect printed_margin(1_000_000_000) == 0.01 }
+
 test "there's no average if no game was won" {
   expect average_win(Tally { ..Tally.new(1), endings: [0, 0, 0, 9] }) == "none"
 }
