@@ -48,6 +48,12 @@ fn printed_margin(games: GameCount) -> F64? {
 
 test "a billion games don't make the odds exact" { expect printed_margin(1_000_000_000) == 0.01 }
 
+test "the margin is two standard errors, to its last digit, and never nothing" (games: GameCount) {
+  margin = printed_margin(games) else panic("the margin is printed")
+  two_errors = 2.0 * (50.0 * 50.0 / F64(games)).sqrt()
+  expect margin > 0.0 and (margin - two_errors).abs() < 0.01
+}
+
 test "there's no average if no game was won" {
   expect average_win(Tally { ..Tally.new(1), endings: [0, 0, 0, 9] }) == "none"
 }
