@@ -63,8 +63,9 @@ fn odds_text(total: Tally, baseline: Tally) -> Text {
   games = total.games().with_commas()
   noun = if total.games() == 1 { "game" } else { "games" }
 
-  // Two standard errors of a proportion are never more than this.
-  margin = 100.0 / F64(total.games()).sqrt()
+  // Two standard errors of a proportion are never more than the first of these. However many games
+  // there are, the figures are still rounded to the second.
+  margin = max(100.0 / F64(total.games()).sqrt(), 0.01)
   """
     Odds from {games} fresh {noun}, give or take {margin.to_fixed(2)} percentage points
 
