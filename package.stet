@@ -5,4 +5,5 @@ limits src/main.stet
   may read args
   // The printed odds come from games that played no part in choosing the cards.
   only src/report may use src/parties.fresh
+  only src/parties may use random.stream
   only src/main may use src/report.stet

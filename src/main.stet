@@ -27,10 +27,11 @@ Options is cli.Cli { file as "FILE", guests as "-g --guests" }
 
 fn make_cards(list: GiftList, options: Options) -> Text {
   // The cards that are printed are the search's, one for each guest, and not the random ones.
-  claim any search.improve(start, _, _, _) returned found {
+  claim any search.improve(start, chances, _, _) returned found {
     any report.write(chosen, dealt, listed, _, games) returned text {
       chosen == found
         and dealt == start
+        and chances == list.chances
         and listed == list
         and games == options.games
         and result == text
@@ -38,7 +39,6 @@ fn make_cards(list: GiftList, options: Options) -> Text {
     }
   }
 
-  // The fresh games are only played once, so no cards can be picked by how those turn out.
   claim report.write.calls.size == 1
 
   var rng = parties.arranging(options.seed, 0)
@@ -53,6 +53,9 @@ fn report_error(exit_code: u8, message: Str) -> u8 {
 }
 
 fn main() -> u8 {
+  // The fresh games are only played once, so no cards can be picked by how those turn out.
+  claim report.write.calls.size <= 1
+
   options = cli.read<Options>("gift-bingo") catch e { return cli.report(e) }
   input = io.reader_or_stdin(options.file?.path()).read_all() catch e {
     return report_error(2, "{e}")

@@ -37,6 +37,8 @@ pub fn fresh(seed: Int) -> Source {
 
 // Returns a generator for dealing cards or picking squares to swap.
 pub fn arranging(seed: Int, number: Size) -> Rng {
+  claim before random.stream(_, index) { index % Purpose.all.size == Int(Purpose.arranging) }
+
   random.stream(seed, stream_index(:arranging, number))
 }
 
