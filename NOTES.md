@@ -9,6 +9,15 @@
 - **What's early?** A win within the first half of that party's presents.
 - **What are even chances when guests tie?** A tie is taken to be settled by a draw, so each of the
   tied cards gets an equal part of that game's prize.
+- **What if the list can't give a good game?** With eight or fewer likely gifts and many guests, the
+  best set that's found may be tied in nearly every game, be very uneven, or leave a few cards with
+  no chance. Such a set is preferred to one that's rarely won, and it's printed with its odds and no
+  warning. The list could be refused instead.
+- **When are two cards the same?** It's taken to mean the same gifts on the same squares. Mirror
+  images count as different, as do cards that differ only in gifts that can't come, though both
+  always tie.
+- **Can a gift's name start with `#`?** No: `#1 Dad mug, 20%` is skipped as a comment, with no warning.
+  Refusing such lines would stop a host from commenting a gift out.
 - **How literally do lanes have to mark their cards?** Each lane plays one party, and is one bit
   wide, so a card's bitmask is the same bit of 24 vectors. The games that pick the final set, and
   those behind the printed odds, are marked until someone completes a line, but in strides of

@@ -49,7 +49,8 @@ likeliest gifts, and the better set is kept. That takes twice as long.
 | `--games N` | 1000000 | How many fresh games the odds come from |
 
 With no file, the list is read from standard input. The exit code is 1 for a mistake in the list, 2
-for a wrong option or a file that can't be read, and 3 if the output couldn't be written.
+for a wrong option or a file that can't be read, and 3 if the output couldn't be written. If the
+output's reader goes away, as `| head` does, it's 141.
 
 ## What's proved
 
@@ -58,7 +59,8 @@ work on several cores gives a plain loop's result.
 
 - **The cards.** No card repeats a gift, every gift on a card is on the host's list, and no two
   guests get the same card. The report has the search's cards, one for each guest and in order.
-  Drawing a card as text is only tested.
+  A gift here is a line of the list. Refusing two lines that name the same gift, and drawing a card
+  as text, are only tested.
 - **The games.** Every game that picks the final set, or is behind the printed odds, has exactly the
   winners and finishing turn of the plain version in src/plain.stet. Both follow the rules in
   src/rules.stet: a card wins when it has a whole row, column or diagonal, and never otherwise. A
