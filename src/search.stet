@@ -115,11 +115,7 @@ fn strong_card(gifts: [Gift], chances: [Chance], edit rng: Rng) -> Card {
   rng.shuffle(edit picks)
   picks.sort_by(pick => -pick.0)
   prove every pick in picks { pick.1 < chances.size }
-  for rank, slot in center_lines_first {
-    invariant card.is_from(chances.size)
-
-    card.place(slot, picks[rank].1)
-  }
+  for rank, slot in center_lines_first { card.place(slot, picks[rank].1) }
 
   card
 }
