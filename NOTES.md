@@ -1,28 +1,7 @@
 # Notes
 
 ## Open questions
-- **Which bingo?** The spec doesn't say. Cards are 5 by 5 with a free center, and a row, a column or
-  either diagonal wins. So the host has to list at least 24 gifts.
-- **What does a gift's probability mean?** It's taken as the chance that the gift is among the
-  presents at all. Gifts come independently of each other, at most once each, and are opened one a
-  turn in any order. Presents that aren't on the list aren't played.
-- **What's early?** A win within the first half of that party's presents.
-- **What are even chances when guests tie?** A tie is taken to be settled by a draw, so each of the
-  tied cards gets an equal part of that game's prize.
-- **What if the list can't give a good game?** With eight or fewer likely gifts and many guests, the
-  best set that's found may be tied in nearly every game, be very uneven, or leave a few cards with
-  no chance. Such a set is preferred to one that's rarely won, and it's printed with its odds and no
-  warning. The list could be refused instead.
-- **When are two cards the same?** It's taken to mean the same gifts on the same squares. Mirror
-  images count as different, as do cards that differ only in gifts that can't come, though both
-  always tie.
-- **Can a gift's name start with `#`?** No: `#1 Dad mug, 20%` is skipped as a comment, with no warning.
-  Refusing such lines would stop a host from commenting a gift out.
-- **How literally do lanes have to mark their cards?** Each lane plays one party, and is one bit
-  wide, so a card's bitmask is the same bit of 24 vectors. The games that pick the final set, and
-  those behind the printed odds, are marked until someone completes a line, but in strides of
-  presents that halve each time, and not one present at a time. A trial swap is only marked at the
-  three moments that decide how its game ends. Both give the plain version's answers, far quicker.
+None.
 
 ## Rules that must always hold
 1. No card repeats a gift, and every gift on a card is on the host's list.
@@ -32,8 +11,26 @@
 5. The printed odds are those of the printed cards, and come from fresh games that weren't used to
    choose them. Each of those games is counted once.
 6. The same list, options and seed always give the same cards, so a host can print them again.
+7. If four gifts can come and the cards were searched for, every guest's card has a line that can be
+   completed.
+8. A warning is given exactly when the printed odds call for it.
 
 ## Other rules
+- Cards are 5 by 5 with a free center, so the host has to list at least 24 gifts.
+- A gift's chance is the chance that it's among the presents at all. Gifts come independently of each
+  other, at most once each, and are opened one a turn in any order. Presents that aren't on the list
+  aren't played.
+- A win is early if it comes within the first half of that party's presents.
+- A tie is settled by a draw, so each of the tied cards gets an equal part of that game's prize.
+- Two cards are the same if they have the same gifts on the same squares. Mirror images count as
+  different, as do cards that differ only in gifts that can't come, though both always tie.
+- Each lane plays one party, and is one bit wide, so a card's bitmask is the same bit of 24 vectors.
+  The games that pick the final set, and those behind the printed odds, are marked until someone
+  completes a line, but in strides of presents that halve each time. A trial swap is only marked at
+  the three moments that decide how its game ends.
+- A list that can't give a good game isn't refused. With eight or fewer likely gifts and many guests,
+  the cards may be tied in nearly every game or be very uneven, and the host is warned. Such a set is
+  preferred to one that's rarely won.
 - When the aims conflict, a game with no winner counts as three ties, or three early wins.
 - Even chances never justify a set that has a winner less than two thirds as often as another
   finalist.
