@@ -132,6 +132,28 @@ test "someone usually wins, even if a search is too short to even out the chance
   expect outcome(chances, guests, seed, Effort { rounds, games: 512 }).won() > 600
 }
 
+type SureGifts = Int where 10 <= it <= 20
+type LongShotChance = Int where 0 <= it <= 300
+type ManyGuests = Int where 20 <= it <= 40
+
+test "with ten to twenty sure gifts, every card gets between half and twice an even share" (
+  sure: SureGifts,
+  long_shots: [LongShotChance; 24],
+  guests: ManyGuests,
+  rounds: FewRounds,
+  seed: Int,
+) {
+  set_time_limit(120s)
+  var chances = List<Chance>.filled(sure, 10_000), rng = random.new(seed)
+  for chance in long_shots { chances.push(chance) }
+  rng.shuffle(edit chances)
+  chosen = improve(dealt(chances.size, guests), chances, seed, Effort { rounds, games: 4096 })
+  total = odds.tallies([chosen], chances, parties.fresh(seed), 40_000)[0]
+  even_share = 40_000.0 / F64(guests)
+  expect total.prizes.all(prizes => even_share / 2.0 <= prizes <= 2.0 * even_share)
+  expect total.count(:no_winner) <= 2000
+}
+
 test "uneven cards are better than ones that hardly ever win" {
   uneven = Tally { ..Tally.new(2), endings: [0, 100, 0, 0], prizes: [90.0, 10.0] }
   weak = Tally { ..Tally.new(2), endings: [0, 2, 0, 98], prizes: [1.0, 1.0] }
