@@ -34,6 +34,9 @@ None.
 - When the aims conflict, a game with no winner counts as three ties, or three early wins.
 - Even chances never justify a set that has a winner less than two thirds as often as another
   finalist.
+- When simple cards are tried, a set in which no card has over twice another's chance comes first,
+  however early it's won, unless over half its games are tied. No set is taken that has a winner over
+  4 points less often than the uneven one.
 - A chance is from 0% to 100%, with at most two decimals, and needs its % sign.
 - A name may have commas in it, but no control characters other than tabs. A line is refused if it
   seems to have a second chance (`Bibs, 9%, Crib, 5%`) or a decimal comma (`Bibs, 12,5%`). With no

@@ -40,6 +40,10 @@ gifts. The odds are only as good as the chances in the list.
 If the search leaves over 5% of games without a winner, it's run again from cards that have just the
 likeliest gifts, and the better set is kept. That takes twice as long.
 
+If one card still has over twice another's chance, as happens when some gifts are sure, simple cards
+are tried, each with its own four likely gifts across the center. If those are better, there's another
+search from them, which takes as long again. It evens out the chances, at the price of earlier wins.
+
 | Option | Default | Meaning |
 |-|-|-|
 | `-g`, `--guests N` | required | How many cards to make |
@@ -82,7 +86,8 @@ work on several cores gives a plain loop's result.
   that playing it by the rules would (src/scores.stet). Which practice parties a round asks for, and
   what the search does with the scores, are only tested.
 - **The finalists.** When whole games pick one of several sets, it's a set that had a winner in at
-  least two thirds as many of them as any other. Which sets take part is only tested.
+  least two thirds as many of them as any other. Turning to simple cards loses a winner in at most
+  4% of those games. Which sets take part, and that a fair one is preferred, are only tested.
 
 src/proofs/ has the lemmas, and `stet prove --list-claims` lists the claims.
 
@@ -91,6 +96,8 @@ src/proofs/ has the lemmas, and `stet prove --list-claims` lists the claims.
 - The search chooses the cards that a plain version of it would.
 - On lists with a few likely gifts and many long shots, someone wins at least half as often as the
   four likeliest gifts all come.
+- With 10 to 20 sure gifts, 24 at up to 3% and 20 to 40 guests, every card gets between half and twice
+  an even share of the prizes, and at most 5% of games have no winner.
 - A list, options and seed give the output that's recorded for them (test/same_answers.sh and
   slow/big_showers.sh), and the same on one core as on several.
 - Gifts come as often as the list says, and in any order equally often.

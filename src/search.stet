@@ -5,7 +5,7 @@
 // two of the card's squares, or trades one for a gift that the card doesn't have.
 //
 // If that leaves many games without a winner, a second search starts from strong cards, and the
-// better result is kept.
+// better result is kept. If the chances are still very uneven, another starts from simple cards.
 import random { Rng }
 import ./cards { Card, CardSet, Gift, GiftCount, Slot, side, slot_count, square_of }
 import ./gifts { Chance }
@@ -13,6 +13,7 @@ import ./odds { GameCount, Tally }
 import ./blocks { batch_size }
 import ./parties { Source }
 import ./scores { Seats }
+import ./simple
 import ./trials { Practice, Score }
 import ./weights { Weights }
 
@@ -33,11 +34,17 @@ const no_winner_cost = 3.0
 const first_uneven_cost = 0.3
 const last_uneven_cost = 20.0
 
-// Strong cards start with a higher cost, which keeps them all in the game.
+// Strong and simple cards start with a higher cost, which keeps them all in the game.
 const strong_uneven_cost = 2.0
 
 // With enough likely gifts, a search leaves less than this share of the games without a winner.
 const usual_no_winner = 0.05
+
+// Simple cards' even chances may cost a winner in this many games out of a hundred.
+const most_wins_lost = 4
+
+// Luck alone moves the square root of a card's prizes by about a half, whatever their number.
+const luck_margin = 2.0
 
 // The slots of the middle row, the middle column and the two diagonals, and then the others.
 const center_lines_first: [Slot; slot_count] = [
@@ -76,13 +83,36 @@ pub fn improve(dealt: CardSet, chances: [Chance], seed: Int, effort: Effort) -> 
 
   last_batches = batch_count(effort.games, 1.0, bytes_per_batch(chances.size, dealt.cards.size))
   final_games = final_games_factor * batch_size * last_batches
-  (best, total) = best_finalist(finalists, chances, parties.finals(seed), final_games)
-  if effort.rounds == 0 or not may_be_stuck(total) { return best }
+  var best = best_finalist(finalists, chances, parties.finals(seed), final_games)
+  if effort.rounds == 0 { return best.0 }
 
-  strong = with_strong_cards(dealt, chances, edit rng)
-  finalists = [best, strong]
-  finalists.append(play_rounds(strong, strong_uneven_cost, chances, seed, effort, edit rng))
-  best_finalist(finalists, chances, parties.finals(seed), final_games).0
+  if may_be_stuck(best.1) {
+    strong = with_strong_cards(dealt, chances, edit rng)
+    finalists = [best.0, strong]
+    finalists.append(play_rounds(strong, strong_uneven_cost, chances, seed, effort, edit rng))
+    best = best_finalist(finalists, chances, parties.finals(seed), final_games)
+  }
+
+  if not is_uneven(best.1) { return best.0 }
+
+  // Simple cards are only worth a search if they're better already.
+  simple_set = simple.for_everyone(dealt, chances, edit rng)
+  finalists = [best.0, simple_set]
+  if fairest_finalist(finalists, chances, parties.finals(seed), final_games) == best.0 {
+    return best.0
+  }
+
+  finalists.append(play_rounds(simple_set, strong_uneven_cost, chances, seed, effort, edit rng))
+  fairest_finalist(finalists, chances, parties.finals(seed), final_games)
+}
+
+// True if one card has over twice another's chance, by more than luck would exsimple_set. With sure
+// gifts, a line that's made of them always wins in the end, and one with a long shot hardly ever
+// does. Swaps can't even that out.
+fn is_uneven(total: Tally) -> Bool {
+  most = total.prizes.max() else panic("there's a card")
+  least = total.prizes.min() else panic("there's a card")
+  most.sqrt() > (2.0 * least).sqrt() + luck_margin
 }
 
 // Weak cards have even chances, and no one of them can get much stronger without spoiling that. So
@@ -219,10 +249,46 @@ fn best_total(totals: [Tally]) -> Size {
   claim result < totals.size
   claim every total in totals { 3 * totals[result].won() >= 2 * total.won() }
 
-  most_won = totals.map(total => total.won()).max() else panic("there's a finalist")
-  often_won = List.filled_by(totals.size, i => i).filter(i => 3 * totals[i].won() >= 2 * most_won)
-  often_won.min_by(i => set_cost(totals[i])) else panic("some finalist won the most")
+  often_won(totals).min_by(i => set_cost(totals[i])) else panic("some finalist won the most")
 }
+
+fn often_won(totals: [Tally]) -> List<Int> {
+  most_won = totals.map(total => total.won()).max() else panic("there's a finalist")
+  List.filled_by(totals.size, i => i).filter(i => 3 * totals[i].won() >= 2 * most_won)
+}
+
+// Picks between the first finalist, which is uneven, and those that could replace it.
+fn fairest_finalist(
+  finalists: [CardSet],
+  chances: [Chance],
+  source: Source,
+  games: GameCount,
+) -> CardSet {
+  claim finalists.has(result)
+  claim any odds.tallies(sets, _, _, _) returned played {
+    sets == finalists and any fairest_total(judged) returned chosen {
+      identical(judged, played) and chosen < finalists.size and result == finalists[chosen]
+    }
+  }
+
+  finalists[fairest_total(odds.tallies(finalists, chances, source, games))]
+}
+
+// A few cards with no chance can cost less than earlier wins do, so a fair set comes first whatever
+// it costs. One that's mostly tied doesn't count, since a draw would be as good.
+fn fairest_total(totals: [Tally]) -> Size {
+  require totals.all(total => total.won() >= 0 and total.games() >= 0)
+  claim result < totals.size
+  claim every total in totals { 3 * totals[result].won() >= 2 * total.won() }
+  claim 100 * (totals[0].won() - totals[result].won()) <= 4 * totals[0].games()
+
+  often_won(totals)
+      .filter(i => 100 * (totals[0].won() - totals[i].won()) <= most_wins_lost * totals[0].games())
+      .min_by(i => (is_uneven(totals[i]) or is_mostly_tied(totals[i]), set_cost(totals[i])))
+    else panic("some finalist won the most")
+}
+
+fn is_mostly_tied(total: Tally) -> Bool { 2 * total.ties > total.games() }
 
 // The cards for a seed depend on this estimate, so it stays the same even if the layout changes.
 fn bytes_per_batch(gift_count: GiftCount, guests: Size) -> Int {

@@ -160,6 +160,32 @@ test "uneven cards are better than ones that hardly ever win" {
   expect best_total([uneven, weak]) == 0 and best_total([weak, uneven]) == 1
 }
 
+// A tally of 10,000 games, which are all won early or all won late, by cards with these shares.
+fn shared_out(shares: [Int], won: Int, is_early: Bool, ties: Int = 0) -> Tally {
+  Tally {
+    ..Tally.new(shares.size),
+    endings: if is_early { [won, 0, 0, 10_000 - won] } else { [0, won, 0, 10_000 - won] },
+    ties,
+    prizes: shares.map(share => F64(won * share) / F64(shares.sum())),
+  }
+}
+
+test "early wins are a price to pay for one guest's chance, but draws and lost games aren't" {
+  even = List.filled(40, 1)
+  one_left_out = shared_out([0] + even[1..], 10_000, false)
+  expect fairest_total([one_left_out, shared_out(even, 10_000, true)]) == 1
+  expect fairest_total([one_left_out, shared_out(even, 9600, true)]) == 1
+  expect fairest_total([one_left_out, shared_out(even, 9599, false)]) == 0
+  expect fairest_total([one_left_out, shared_out(even, 10_000, false, ties: 10_000)]) == 0
+}
+
+test "chances aren't called uneven when there were too few games to tell" {
+  expect not is_uneven(Tally { ..Tally.new(3), prizes: [4.0, 0.0, 1.0] })
+  expect is_uneven(Tally { ..Tally.new(3), prizes: [400.0, 0.0, 100.0] })
+  expect not is_uneven(Tally { ..Tally.new(2), prizes: [20_000.0, 10_000.0] })
+  expect is_uneven(Tally { ..Tally.new(2), prizes: [21_000.0, 10_000.0] })
+}
+
 test "strong cards have the likeliest gifts through the center, wherever the list has them" {
   var rng = random.new(1)
   chances = few_likely(40, 4, 9000, 0).reversed()
@@ -216,13 +242,36 @@ fn plain_improve(start: CardSet, chances: [Chance], seed: Int, rounds: Size) -> 
     _ = set.replace(guest, plain_likely_row(card, chances, edit rng))
   }
 
-  best =
+  var best =
     plain_best([start] + plain_rounds(set, 0.3, chances, seed, rounds, edit rng), chances, seed)
-  if 20 * plain_finals(best, chances, seed).count(:no_winner) <= 128 { return best }
+  if 20 * plain_finals(best, chances, seed).count(:no_winner) > 128 {
+    strong = with_strong_cards(start, chances, edit rng)
+    later = plain_rounds(strong, 2.0, chances, seed, rounds, edit rng)
+    best = plain_best([best, strong] + later, chances, seed)
+  }
 
-  strong = with_strong_cards(start, chances, edit rng)
-  later = plain_rounds(strong, 2.0, chances, seed, rounds, edit rng)
-  plain_best([best, strong] + later, chances, seed)
+  if plain_is_even(plain_finals(best, chances, seed)) { return best }
+  simple_set = simple.for_everyone(start, chances, edit rng)
+  if plain_fairest([best, simple_set], chances, seed) == best { return best }
+  later = plain_rounds(simple_set, 2.0, chances, seed, rounds, edit rng)
+  plain_fairest([best, simple_set] + later, chances, seed)
+}
+
+fn plain_is_even(total: Tally) -> Bool {
+  total.prizes.all(one => total.prizes.all(other => one.sqrt() <= (2.0 * other).sqrt() + 2.0))
+}
+
+// Four in a hundred of the 128 final games is five, rounded down.
+fn plain_fairest(finalists: [CardSet], chances: [Chance], seed: Int) -> CardSet {
+  played = finalists.map(set => (copy set, plain_finals(set, chances, seed)))
+  allowed = played.filter(one => {
+    one.1.won() >= played[0].1.won() - 5
+      and played.all(other => 3 * one.1.won() >= 2 * other.1.won())
+  })
+
+  fair = allowed.filter(one => plain_is_even(one.1) and one.1.ties <= 64)
+  choices = if fair.is_empty() { allowed } else { fair }
+  (choices.min_by(one => set_cost(one.1)) else panic("one set wins most often")).0
 }
 
 fn plain_rounds(
@@ -262,6 +311,15 @@ test "the search chooses the plain version's cards for the sample list" {
   start = dealt(chances.size, 3)
   expect improve(start, chances, 1, Effort { rounds: 2, games: 32 })
     == plain_improve(start, chances, 1, 2)
+}
+
+test "the search chooses the plain version's cards when some gifts are sure" {
+  set_time_limit(120s)
+  chances = few_likely(36, 12, 10_000, 300)
+  start = dealt(chances.size, 5)
+  seed = each(1, 2, 3)
+  expect improve(start, chances, seed, Effort { rounds: 1, games: 32 })
+    == plain_improve(start, chances, seed, 1)
 }
 
 type FewGifts = Int where 24 <= it <= 40

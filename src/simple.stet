@@ -1,0 +1,79 @@
+// Simple cards, which have four likely gifts across the center, and long shots everywhere else.
+// With one line each, they win about equally often, though early.
+import random { Rng }
+import ./cards { Card, CardSet, Gift, Slot, slot_count }
+import ./gifts { Chance }
+
+// A line through the free square needs this many gifts.
+const line_size = 4
+
+// Every other row, column and diagonal has one of this many slots.
+const blocker_count = 5
+
+// The slots of the middle row, then those that block the other lines, and then the rest.
+const middle_row_first: [Slot; slot_count] = [
+  10, 11, 12, 13, 0, 8, 16, 18, 20, 1, 2, 3, 4, 5, 6, 7, 9, 14, 15, 17, 19, 21, 22, 23,
+]
+
+// A guest's line is the best of this many, by how little it shares with those of the last guests.
+const lines_tried = 32
+const guests_compared = 64
+
+// Gives every guest a simple card.
+pub fn for_everyone(take set: CardSet, chances: [Chance], edit rng: Rng) -> CardSet {
+  proved require set.gift_count == chances.size
+  claim result.cards.size == (old set).cards.size, result.gift_count == chances.size
+
+  pool = Pool.of(chances)
+  var lines = List<List<Gift>>()
+  for guest in 0..set.cards.size {
+    line = pool.spare_line(lines.last_items(guests_compared), edit rng)
+    _ = set.replace(guest, pool.card(line, edit rng))
+    lines.push(line)
+  }
+
+  set
+}
+
+// The gifts that lines are made of, and a card's worth of the least likely, from the least up.
+data Pool { likely: List<Gift>, unlikely: List<Gift> }
+
+spec fn are_from(gifts: [Gift], gift_count: Int) -> Bool {
+  every gift in gifts { gift < gift_count }
+}
+
+// A gift is likely if its chance is at least three quarters of the fourth likeliest's.
+fn Pool.of(chances: [Chance]) -> Pool {
+  claim are_from(result.likely, chances.size), are_from(result.unlikely, chances.size)
+
+  ranked = List.filled_by(chances.size, gift => Gift(gift)).sorted_by(gift => -chances[gift])
+  Pool {
+    likely: ranked.filter(gift => 4 * chances[gift] >= 3 * chances[ranked[line_size - 1]]),
+    unlikely: ranked.last_items(slot_count).reversed(),
+  }
+}
+
+// Lines that have gifts in common take wins from each other, and far more so with each one.
+fn Pool.spare_line(self, taken: [List<Gift>], edit rng: Rng) -> List<Gift> {
+  claim every gift in result { @likely.has(gift) }
+
+  var tried = List<List<Gift>>()
+  for _ in 0..lines_tried { tried.push(rng.sample(@likely, line_size)) }
+  tried.min_by(line => taken.sum(other => 3.pow(line.count(gift => other.has(gift)))))
+    else panic("lines were tried")
+}
+
+fn Pool.card(self, line: [Gift], edit rng: Rng) -> Card {
+  claim every slot in 0..slot_count {
+    result.gifts[slot] < slot_count
+      or line.has(result.gifts[slot])
+      or @unlikely.has(result.gifts[slot])
+  }
+
+  var others = @unlikely.filter(gift => not line.has(gift)), card = Card.in_order()
+  rng.shuffle(edit others[..blocker_count])
+  rng.shuffle(edit others[blocker_count..slot_count - line_size])
+  picks = line + others
+  for rank, slot in middle_row_first { card.place(slot, picks[rank]) }
+  card
+}
