@@ -1,13 +1,20 @@
 #!/usr/bin/env python3
-"""Runs the built program's default search on lists that have some sure gifts, and some long shots."""
+"""Runs the built program on lists that have some sure gifts, and some long shots."""
 import os
 import re
 import subprocess
 
+FIVE = range(5)
+LINES = (
+    [[5 * row + column for column in FIVE] for row in FIVE]
+    + [[5 * row + column for row in FIVE] for column in FIVE]
+    + [[6 * i for i in FIVE], [4 * i + 4 for i in FIVE]]
+)
 
-def run(chances, guests):
+
+def run(chances, guests, *options):
     return subprocess.run(
-        [os.environ["PROGRAM"], "--guests", str(guests)],
+        [os.environ["PROGRAM"], "--guests", str(guests), *options],
         input="".join(f"Gift {gift}, {chance}%\n" for gift, chance in enumerate(chances, 1)),
         stdout=subprocess.PIPE,
         encoding="utf-8",
@@ -25,3 +32,11 @@ for chances, guests in [([100] * 12 + [3] * 24, 25), ([100] * 10 + [0] * 24, 40)
     best, worst = figure(output, "Best card's chance"), figure(output, "Worst card's chance")
     assert 50 / guests <= worst and best <= 200 / guests, (chances, guests, best, worst)
     assert figure(output, "No winner") <= 5, output
+
+# Only the first eight gifts can come, and every card has to have a line of them.
+for options in [[], ["--rounds", "1", "--practice", "1"]]:
+    squares = re.findall(r"Gift \d+|FREE", run([100] * 8 + [0] * 16, 100, *options))
+    can_come = [square == "FREE" or int(square.split()[1]) <= 8 for square in squares]
+    cards = [can_come[at : at + 25] for at in range(0, len(can_come), 25)]
+    can_win = sum(any(all(card[square] for square in line) for line in LINES) for card in cards)
+    assert can_win == 100, (options, can_win)
