@@ -10,6 +10,7 @@ import ./gifts { GiftList }
 import ./odds { GameCount }
 import ./parties
 import ./report
+import ./rules
 import ./search { Effort }
 
 // Chooses baby shower bingo cards. FILE, or standard input, has a line such as "Diapers, 95%" for
@@ -40,6 +41,11 @@ fn make_cards(list: GiftList, options: Options) -> Text {
   }
 
   claim report.write.calls.size == 1
+
+  // If four gifts can come and the cards were searched for, every guest can win.
+  claim before report.write(printed, _, _, _, _) {
+    if options.rounds > 0 { rules.leaves_nobody_out(printed.cards, list.chances) }
+  }
 
   var rng = parties.arranging(options.seed, 0)
   dealt = CardSet.random(list.names.size, options.guests, edit rng)

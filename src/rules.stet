@@ -1,6 +1,7 @@
 // The rules of bingo, for claims to use. The plain version and the vector code are both proved to
 // follow them. Nothing here is built into the program.
 import ./cards { Card, Gift, Slot }
+import ./gifts { Chance }
 
 // True if this gift is among the party's first `turn` presents.
 pub spec fn is_opened(party: [Gift], turn: Int, gift: Gift) -> Bool {
@@ -99,4 +100,14 @@ pub spec fn fills_a_line(on: fn(Slot) -> Bool) -> Bool {
 pub proof fn bingo_by_slots(card: Card, party: [Gift], turn: Int) {
   claim has_bingo(card, party, turn)
     == fills_a_line(slot => is_opened(party, turn, card.gifts[slot]))
+}
+
+// True if the card has a line with no gift at 0%.
+pub spec fn can_win(card: Card, chances: [Chance]) -> Bool {
+  card.is_from(chances.size) and fills_a_line(slot => chances[card.gifts[slot]] > 0)
+}
+
+// True if every card can win, or too few gifts can come for any card to.
+pub spec fn leaves_nobody_out(cards: [Card], chances: [Chance]) -> Bool {
+  chances.count(chance => chance > 0) < 4 or every card in cards { can_win(card, chances) }
 }

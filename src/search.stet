@@ -12,6 +12,7 @@ import ./gifts { Chance }
 import ./odds { GameCount, Tally }
 import ./blocks { batch_size }
 import ./parties { Source }
+import ./rules
 import ./scores { Seats }
 import ./simple
 import ./trials { Practice, Score }
@@ -70,6 +71,7 @@ const final_games_factor = 4
 pub fn improve(dealt: CardSet, chances: [Chance], seed: Int, effort: Effort) -> CardSet {
   proved require dealt.gift_count == chances.size
   claim result.cards.size == dealt.cards.size, result.gift_count == dealt.gift_count
+  claim if effort.rounds > 0 { rules.leaves_nobody_out(result.cards, chances) }
 
   var start = dealt, rng = parties.arranging(seed, 1)
   weights = Weights.of(chances)

@@ -76,6 +76,28 @@ test "every card gets a chance, even if only five gifts can come" {
   expect total.count(:no_winner) == 0 and total.prizes.all(prizes => prizes > 0.0)
 }
 
+type PossibleGifts = Int where 4 <= it <= 24
+type GiftsAtZero = Int where 0 <= it <= 60
+type Crowd = Int where 1 <= it <= 100
+type OneOrTwo = Int where 1 <= it <= 2
+
+test "if four gifts can come, every card wins a party that has all that can" (
+  possible: PossibleGifts,
+  at_zero: GiftsAtZero,
+  most_chance: Chance,
+  guests: Crowd,
+  rounds: OneOrTwo,
+  seed: Int,
+) {
+  set_time_limit(120s)
+  var rng = random.new(seed), chances = List<Chance>.filled(max(possible + at_zero, 24), 0)
+  for gift in 0..possible { chances[gift] = rng.between(1, max(most_chance, 1)) }
+  rng.shuffle(edit chances)
+  party = List.filled_by(chances.size, gift => Gift(gift)).filter(gift => chances[gift] > 0)
+  chosen = improve(dealt(chances.size, guests), chances, seed, Effort { rounds, games: 1 })
+  expect chosen.cards.all(card => plain.play([card], party).win is not none)
+}
+
 // The first gifts have one chance, and the rest another.
 fn few_likely(gift_count: Size, likely: Int, high: Chance, low: Chance) -> List<Chance> {
   List.filled_by(gift_count, gift => if gift < likely { high } else { low })
