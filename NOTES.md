@@ -48,5 +48,6 @@ None.
   trillion games.
 - `--practice` is rounded up to a multiple of 32, and is cut if a round would take over 512 MB at
   two bytes a game for each gift and four for each guest. Most rounds really take well under that.
-- With `--rounds 0`, or if the search does no better, the cards are the random ones.
+- With `--rounds 0`, the cards are the random ones, even if some can't win. They're also kept if the
+  search does no better, but then any with a gift at 0% on every line is replaced.
 - "Winning present, on average" leaves out the games that nobody wins.

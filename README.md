@@ -65,6 +65,9 @@ work on several cores gives a plain loop's result.
   guests get the same card. The report has the search's cards, one for each guest and in order.
   A gift here is a line of the list. Refusing two lines that name the same gift, and drawing a card
   as text, are only tested.
+- **A line for everyone.** If at least four gifts are above 0%, and `--rounds` isn't 0, every card in
+  the report has a line with no gift at 0%. Each finalist's cards are checked for one as the program
+  runs, and replaced until they have it. That the replacing comes to an end is only tested.
 - **The games.** Every game that picks the final set, or is behind the printed odds, has exactly the
   winners and finishing turn of the plain version in src/plain.stet. Both follow the rules in
   src/rules.stet: a card wins when it has a whole row, column or diagonal, and never otherwise. A

@@ -73,6 +73,8 @@ pub fn improve(dealt: CardSet, chances: [Chance], seed: Int, effort: Effort) -> 
   claim result.cards.size == dealt.cards.size, result.gift_count == dealt.gift_count
   claim if effort.rounds > 0 { rules.leaves_nobody_out(result.cards, chances) }
 
+  if effort.rounds == 0 { return dealt }
+
   var start = dealt, rng = parties.arranging(seed, 1)
   weights = Weights.of(chances)
   for guest, card in dealt.cards {
@@ -80,14 +82,12 @@ pub fn improve(dealt: CardSet, chances: [Chance], seed: Int, effort: Effort) -> 
   }
 
   // The cards as they were dealt are a finalist too, in case the search had too few games to go by.
-  var finalists: List<CardSet> = [dealt]
+  var finalists: List<CardSet> = [with_nobody_left_out(dealt, chances, seed)]
   finalists.append(play_rounds(start, first_uneven_cost, chances, seed, effort, edit rng))
 
   last_batches = batch_count(effort.games, 1.0, bytes_per_batch(chances.size, dealt.cards.size))
   final_games = final_games_factor * batch_size * last_batches
   var best = best_finalist(finalists, chances, parties.finals(seed), final_games)
-  if effort.rounds == 0 { return best.0 }
-
   if may_be_stuck(best.1) {
     strong = with_strong_cards(dealt, chances, edit rng)
     finalists = [best.0, strong]
@@ -127,13 +127,14 @@ fn may_be_stuck(total: Tally) -> Bool {
 fn with_strong_cards(take set: CardSet, chances: [Chance], edit rng: Rng) -> CardSet {
   proved require set.gift_count == chances.size
   claim result.cards.size == (old set).cards.size, result.gift_count == chances.size
+  claim rules.leaves_nobody_out(result.cards, chances)
 
   ranked = List.filled_by(chances.size, gift => Gift(gift)).sorted_by(gift => -chances[gift])
   for guest in 0..set.cards.size {
     _ = set.replace(guest, strong_card(ranked[..slot_count], chances, edit rng))
   }
 
-  set
+  simple.for_those_left_out(set, chances, edit rng)
 }
 
 // Puts the likeliest of these gifts on the lines that need just four. Gifts whose chances are close
@@ -163,7 +164,9 @@ fn play_rounds(
 ) -> List<CardSet> {
   proved require set.gift_count == chances.size
   claim every found in result {
-    found.cards.size == (old set).cards.size and found.gift_count == chances.size
+    found.cards.size == (old set).cards.size
+      and found.gift_count == chances.size
+      and rules.leaves_nobody_out(found.cards, chances)
   }
 
   var finalists = List<CardSet>(), batches_used = 0
@@ -186,10 +189,23 @@ fn play_rounds(
 
     uneven_cost = between(first_cost, last_uneven_cost, progress)
     swap_squares(edit set, weights, edit practice, uneven_cost, edit rng)
-    if effort.rounds - round <= final_rounds { finalists.push(set) }
+    if effort.rounds - round <= final_rounds {
+      finalists.push(with_nobody_left_out(set, chances, seed))
+    }
   }
 
   finalists
+}
+
+// A card with no chance can cost less than a tie, so swaps may leave one. Replacing it takes other
+// random numbers, so that the rest of the search goes the same way.
+fn with_nobody_left_out(set: CardSet, chances: [Chance], seed: Int) -> CardSet {
+  proved require set.gift_count == chances.size
+  claim result.cards.size == set.cards.size, result.gift_count == chances.size
+  claim rules.leaves_nobody_out(result.cards, chances)
+
+  var rng = parties.arranging(seed, 2)
+  simple.for_those_left_out(set, chances, edit rng)
 }
 
 // Gives each guest's card its turn.

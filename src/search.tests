@@ -264,8 +264,9 @@ fn plain_improve(start: CardSet, chances: [Chance], seed: Int, rounds: Size) -> 
     _ = set.replace(guest, plain_likely_row(card, chances, edit rng))
   }
 
+  first = with_nobody_left_out(start, chances, seed)
   var best =
-    plain_best([start] + plain_rounds(set, 0.3, chances, seed, rounds, edit rng), chances, seed)
+    plain_best([first] + plain_rounds(set, 0.3, chances, seed, rounds, edit rng), chances, seed)
   if 20 * plain_finals(best, chances, seed).count(:no_winner) > 128 {
     strong = with_strong_cards(start, chances, edit rng)
     later = plain_rounds(strong, 2.0, chances, seed, rounds, edit rng)
@@ -309,7 +310,7 @@ fn plain_rounds(
     uneven_cost = between(first_cost, 20.0, F64(round + 1) / F64(rounds))
     games = parties.practice(seed).batch(chances, round)
     plain_swap_squares(edit set, chances, games, uneven_cost, edit rng)
-    sets.push(set)
+    sets.push(with_nobody_left_out(set, chances, seed))
   }
 
   sets

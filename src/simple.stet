@@ -1,8 +1,12 @@
 // Simple cards, which have four likely gifts across the center, and long shots everywhere else.
 // With one line each, they win about equally often, though early.
+import arrays
 import random { Rng }
 import ./cards { Card, CardSet, Gift, Slot, slot_count }
 import ./gifts { Chance }
+import ./lanes { all_lanes, no_lanes }
+import ./marks
+import ./rules
 
 // A line through the free square needs this many gifts.
 const line_size = 4
@@ -23,6 +27,7 @@ const guests_compared = 64
 pub fn for_everyone(take set: CardSet, chances: [Chance], edit rng: Rng) -> CardSet {
   proved require set.gift_count == chances.size
   claim result.cards.size == (old set).cards.size, result.gift_count == chances.size
+  claim rules.leaves_nobody_out(result.cards, chances)
 
   pool = Pool.of(chances)
   var lines = List<List<Gift>>()
@@ -32,7 +37,35 @@ pub fn for_everyone(take set: CardSet, chances: [Chance], edit rng: Rng) -> Card
     lines.push(line)
   }
 
+  // A guest keeps their old card if the new one was taken.
+  for_those_left_out(set, chances, edit rng)
+}
+
+// Gives a simple card to each guest whose own has a gift at 0% on every line.
+pub fn for_those_left_out(take set: CardSet, chances: [Chance], edit rng: Rng) -> CardSet {
+  proved require set.gift_count == chances.size
+  claim result.cards.size == (old set).cards.size, result.gift_count == chances.size
+  claim rules.leaves_nobody_out(result.cards, chances)
+
+  if chances.count(chance => chance > 0) < line_size { return set }
+  pool = Pool.of(chances)
+  for guest in 0..set.cards.size {
+    // The new card always has a line, so this only repeats if another guest has that very card.
+    while not has_possible_line(set.cards[guest], chances) {
+      _ = set.replace(guest, pool.card(rng.sample(pool.likely, line_size), edit rng))
+    }
+  }
+
   set
+}
+
+fn has_possible_line(card: Card, chances: [Chance]) -> Bool {
+  proved require card.is_from(chances.size)
+  claim result == rules.can_win(card, chances)
+
+  // Every lane has the same party, with all the gifts that can come.
+  marked = arrays.map(card.gifts, gift => if chances[gift] > 0 { all_lanes } else { no_lanes })
+  marks.has_line(marked)[0] & 1 == 1
 }
 
 // The gifts that lines are made of, and a card's worth of the least likely, from the least up.

@@ -1,8 +1,14 @@
 #!/usr/bin/env python3
-"""Runs the built program on lists that have some sure gifts, and some long shots."""
+"""Runs the built program on lists that have some sure gifts, and some long shots.
+
+The search is short, unless the argument is "full", as in slow/sure_gifts.sh.
+"""
 import os
 import re
 import subprocess
+import sys
+
+SEARCH = [] if sys.argv[1:] == ["full"] else "--rounds 10 --practice 4096 --games 40000".split()
 
 FIVE = range(5)
 LINES = (
@@ -28,13 +34,13 @@ def figure(output, label):
 
 
 for chances, guests in [([100] * 12 + [3] * 24, 25), ([100] * 10 + [0] * 24, 40)]:
-    output = run(chances, guests)
+    output = run(chances, guests, *SEARCH)
     best, worst = figure(output, "Best card's chance"), figure(output, "Worst card's chance")
     assert 50 / guests <= worst and best <= 200 / guests, (chances, guests, best, worst)
     assert figure(output, "No winner") <= 5, output
 
 # Only the first eight gifts can come, and every card has to have a line of them.
-for options in [[], ["--rounds", "1", "--practice", "1"]]:
+for options in [SEARCH, ["--rounds", "1", "--practice", "1"]]:
     squares = re.findall(r"Gift \d+|FREE", run([100] * 8 + [0] * 16, 100, *options))
     can_come = [square == "FREE" or int(square.split()[1]) <= 8 for square in squares]
     cards = [can_come[at : at + 25] for at in range(0, len(can_come), 25)]
