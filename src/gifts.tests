@@ -141,3 +141,10 @@ test "a list is read as the host meant it, or else refused" (
 
   expect list.names[..2] == [name.text, "Crib"] and list.chances[..2] == [first, second]
 }
+
+test "a name may start with # and a digit" {
+  list = parse_with("#1 Dad mug, 20%\n# 1 Mom mug, 20%\n#Crib, 5%")
+  expect list.names[..2] == ["#1 Dad mug", "Gift 0"] and list.chances[0] == 2000
+  expect parse_with("#1 on our list") fails :bad_line(1, :no_comma)
+  expect parse("# 1 Dad mug, 20%\n#Crib, 5%\n{numbered(23)}") fails :too_few(23)
+}
