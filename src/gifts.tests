@@ -148,3 +148,16 @@ test "a name may start with # and a digit" {
   expect parse_with("#1 on our list") fails :bad_line(1, :no_comma)
   expect parse("# 1 Dad mug, 20%\n#Crib, 5%\n{numbered(23)}") fails :too_few(23)
 }
+
+test "a line that starts with # is a gift just if a digit from 0 to 9 comes next" (other: Char) {
+  indent = each("", " \t")
+  for next in "0123456789/:#-a \t١１²{other}".chars {
+    if next == '\n' { continue }
+    list = parse_with("{indent}#{next} mug, 20%")
+    if "0123456789".contains("{next}") {
+      expect list.names.size == 25 and list.names[0] == "#{next} mug"
+    } else {
+      expect list.names.size == 24
+    }
+  }
+}
