@@ -7,7 +7,8 @@ until the games end well. Then it prints a 5 by 5 card for each guest, and the o
 ## Running it
 
 List at least 24 gifts, each with the chance that it's among the presents. Blank lines and lines
-that start with `#` are skipped. samples/gifts.txt has a list to start from, with lines like these:
+that start with `#` are skipped, unless a digit comes directly after it, as in `#1 Dad mug, 20%`.
+samples/gifts.txt has a list to start from, with lines like these:
 
     Diapers, 98%
     Hooded towel, 75%

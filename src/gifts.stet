@@ -39,13 +39,13 @@ type Percent = Decimal(2)
 
 const byte_order_mark = "\u{feff}"
 
-// Blank lines, and lines that start with #, are skipped.
+// Blank lines and comments are skipped.
 pub fn parse(input: [u8]) -> GiftList {
   var names = List<Text>(), chances = List<Chance>(), first_lines = Map<Text, Int>(), line = 0
   for bytes in (input.strip_prefix(byte_order_mark) else input).split('\n') {
     line += 1
     text = unicode.trim(bytes.utf8() else fail ListError.bad_line(line, :not_utf8))
-    if text.is_empty() or text.starts_with("#") { continue }
+    if text.is_empty() or is_comment(text) { continue }
 
     (name, chance) = parse_line(text) catch problem { fail ListError.bad_line(line, problem) }
     first_line = first_lines.get_or_insert(name_key(name), line)
@@ -58,6 +58,9 @@ pub fn parse(input: [u8]) -> GiftList {
   if names.size > max_gifts { fail ListError.too_many }
   GiftList { names, chances }
 }
+
+// A # that's directly followed by a digit starts a name, as in "#1 Dad mug".
+fn is_comment(line: Str) -> Bool { line.starts_with("#") and line.get(1) is not some('0'..='9') }
 
 fn parse_line(line: Str) -> (Text, Chance) {
   (before, some(after)) = line.cut_last(',') else fail Problem.no_comma
