@@ -161,3 +161,9 @@ test "a line that starts with # is a gift just if a digit from 0 to 9 comes next
     }
   }
 }
+
+test "a gift can't be named like the free square, but it can be named Free" {
+  expect parse_with("Bibs, 9%\n* FREE *, 20%") fails :bad_line(2, _)
+  expect parse("{numbered(24)}*free*, 20%") fails :bad_line(25, _)
+  expect parse_with("Free, 50%").names[0] == "Free"
+}
