@@ -1,3 +1,6 @@
+import ./cards { Card }
+import ./drawing
+
 fn numbered(count: Size) -> Text { List.filled_by(count, i => "Gift {i}, 50%\n").join("") }
 
 // Reads these lines, followed by enough others to fill a card.
@@ -166,4 +169,13 @@ test "a gift can't be named like the free square, but it can be named Free" {
   expect parse_with("Bibs, 9%\n* FREE *, 20%") fails :bad_line(2, _)
   expect parse("{numbered(24)}*free*, 20%") fails :bad_line(25, _)
   expect parse_with("Free, 50%").names[0] == "Free"
+}
+
+test "what's drawn in a card's center is refused as a name, however it's typed" (
+  strokes: [Keystroke; 12],
+) {
+  drawn = drawing.draw(Card.in_order(), List.filled(24, "x"))
+  center = drawn.lines()[7].split_text("│")[3].trim().lower_ascii()
+  expect parse_with("{typed(center, strokes)}, 5%") fails :bad_line(1, _)
+  expect parse_with("{typed("{center}s", strokes)}, 5%").names.size == 25
 }
