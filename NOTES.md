@@ -42,7 +42,8 @@ None.
   seems to have a second chance (`Bibs, 9%, Crib, 5%`) or a decimal comma (`Bibs, 12,5%`). With no
   comma, semicolon or tab before it, a number is part of the name, as in `Diapers size 1,5%`.
 - Two names that differ only in case, spacing, invisible characters or how an accent was typed are
-  the same gift, and the list is refused.
+  the same gift, and the list is refused. So is a name that's the same as `* FREE *` in that way,
+  though "Free" is allowed.
 - A name is wrapped but never cut short. A card gets wider if one of its words needs the room.
 - There can be up to 65,534 gifts and 65,535 guests, since both are numbered in 16 bits, and up to a
   trillion games.

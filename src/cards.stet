@@ -7,6 +7,7 @@ pub const side = 5
 // Squares are numbered row by row from the top left.
 pub const square_count = side * side
 pub const free_square = square_count / 2
+pub const free_label = "* FREE *"
 
 // A slot is a square that holds a gift, which is any but the free one.
 pub const slot_count = square_count - 1

@@ -1,7 +1,7 @@
 // Draws cards as text.
 import unicode
 import unicode/wrapping
-import ./cards { Card, side }
+import ./cards { Card, free_label, side }
 
 // With squares this wide, a card fits an 80-column terminal.
 const usual_width = 12
@@ -23,7 +23,7 @@ pub fn draw(card: Card, names: [Text]) -> Text {
 }
 
 fn label(card: Card, square: Int, names: [Text]) -> Text {
-  if card.gift_at(square) is some(gift) { names[gift] } else { "* FREE *" }
+  if card.gift_at(square) is some(gift) { names[gift] } else { free_label }
 }
 
 fn widest_word(text: Str) -> Int {

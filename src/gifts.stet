@@ -1,6 +1,6 @@
 // Reads the host's list, which has a line such as `Diapers, 95%` for each gift.
 import unicode
-import ./cards { max_gifts, slot_count }
+import ./cards { free_label, max_gifts, slot_count }
 
 // The chance that a gift is among the presents, in hundredths of a percent.
 pub const certain = 10_000
@@ -15,6 +15,7 @@ pub table Problem | message: Str {
   no_comma        | "expected a gift, a comma and its chance, as in: Diapers, 95%"
   no_name         | "the gift has no name"
   unprintable     | "the gift's name has a character that can't be printed"
+  named_free      | "the gift's name would look like the free square"
   bad_chance      | "expected a chance from 0% to 100%, with its % sign and at most two decimals"
   decimal_comma   | "write decimals with a point, as in 12.5%, or put a space before the chance"
   two_chances     | "expected just one gift and one chance on each line"
@@ -68,7 +69,9 @@ fn parse_line(line: Str) -> (Text, Chance) {
   refuse_stray_chance(before, after)
 
   name = unicode.words(before).join(" ")
-  if name_key(name).is_empty() { fail Problem.no_name }
+  key = name_key(name)
+  if key.is_empty() { fail Problem.no_name }
+  if key == name_key(free_label) { fail Problem.named_free }
   (name, parse_chance(unicode.trim(after)) else fail Problem.bad_chance)
 }
 

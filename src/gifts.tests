@@ -166,8 +166,8 @@ test "a line that starts with # is a gift just if a digit from 0 to 9 comes next
 }
 
 test "a gift can't be named like the free square, but it can be named Free" {
-  expect parse_with("Bibs, 9%\n* FREE *, 20%") fails :bad_line(2, _)
-  expect parse("{numbered(24)}*free*, 20%") fails :bad_line(25, _)
+  expect parse_with("Bibs, 9%\n* FREE *, 20%") fails :bad_line(2, :named_free)
+  expect parse("{numbered(24)}*free*, 20%") fails :bad_line(25, :named_free)
   expect parse_with("Free, 50%").names[0] == "Free"
 }
 
@@ -176,6 +176,6 @@ test "what's drawn in a card's center is refused as a name, however it's typed" 
 ) {
   drawn = drawing.draw(Card.in_order(), List.filled(24, "x"))
   center = drawn.lines()[7].split_text("│")[3].trim().lower_ascii()
-  expect parse_with("{typed(center, strokes)}, 5%") fails :bad_line(1, _)
+  expect parse_with("{typed(center, strokes)}, 5%") fails :bad_line(1, :named_free)
   expect parse_with("{typed("{center}s", strokes)}, 5%").names.size == 25
 }
