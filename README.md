@@ -14,6 +14,10 @@ samples/gifts.txt has a list to start from, with lines like these:
     Hooded towel, 75%
     Rocking horse, 3%
 
+The chance is what follows the last comma, so write decimals with a point. `Diapers, 97,5%` is refused,
+but `Diapers 97,5%` is read as a gift named "Diapers 97" at 5%, since it can't be told from
+`Diapers size 1,5%`.
+
 Then build the program and run it. For 20 guests it takes about half a second on four cores with
 AVX-512, or a second with AVX2, and the time grows with the guests.
 
@@ -44,6 +48,14 @@ likeliest gifts, and the better set is kept. That takes twice as long.
 If one card still has over twice another's chance, as happens when some gifts are sure, simple cards
 are tried, each with its own four likely gifts across the center. If those are better, there's another
 search from them, which takes as long again. It evens out the chances, at the price of earlier wins.
+
+A list that can't give a good game isn't refused. The cards and odds are printed as usual, and the
+exit code is 0. Then standard error gets a line that begins `gift-bingo: warning: ` for each of these
+that's true of the figures under "These cards", as they're printed:
+
+- "No winner" is over 20%.
+- "A tie" is over 50%.
+- The best card's chance is over twice the worst's.
 
 | Option | Default | Meaning |
 |-|-|-|
@@ -82,6 +94,9 @@ work on several cores gives a plain loop's result.
   cards" and for each card are made from the printed cards' counts, and those for "Random cards"
   from the cards that were first dealt. Turning a count into a percentage, giving it the right
   row's label and laying out the text are only tested.
+- **The warnings.** A report has each warning exactly when its figures for "These cards", read back
+  from their text, call for it, and in the order above. A run that succeeds passes on just those.
+  Reading a figure back, and the lines that are written to standard error, are only tested.
 - **Fresh games.** The odds use other random streams than anything that chooses the cards, and each
   batch of 32 games has a stream of its own. They're played once, and the build refuses a search
   that asks for them. Two games can still be alike by chance.
@@ -117,4 +132,5 @@ The tests also still compare the games, the parties, the scores and the counts w
 
 Indexes and sums that the compiler couldn't prove safe are checked as the program runs. So is the
 random number that picks a likely gift, which has to be under the chances' total. The proof that a
-card's gifts are on the list relies on that check.
+card's gifts are on the list relies on that check. A figure that's read back for a warning has to be
+from 0% to 100%.

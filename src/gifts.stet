@@ -87,7 +87,7 @@ fn refuse_stray_chance(before: Str, after: Str) {
 }
 
 // The % sign is required, so that 0.9 can't be mistaken for 90%.
-fn parse_chance(text: Str) -> Chance? {
+pub fn parse_chance(text: Str) -> Chance? {
   percent = try Percent.read(unicode.trim(try text.strip_suffix("%")))
   Chance.of(percent.units)
 }

@@ -9,7 +9,7 @@ import ./cards { CardSet, GuestCount }
 import ./gifts { GiftList }
 import ./odds { GameCount }
 import ./parties
-import ./report
+import ./report { Report, Warning }
 import ./rules
 import ./search { Effort }
 
@@ -26,16 +26,16 @@ data Options {
 
 Options is cli.Cli { file as "FILE", guests as "-g --guests" }
 
-fn make_cards(list: GiftList, options: Options) -> Text {
+fn make_cards(list: GiftList, options: Options) -> Report {
   // The cards that are printed are the search's, one for each guest, and not the random ones.
   claim any search.improve(start, chances, _, _) returned found {
-    any report.write(chosen, dealt, listed, _, games) returned text {
+    any report.write(chosen, dealt, listed, _, games) returned written {
       chosen == found
         and dealt == start
         and chances == list.chances
         and listed == list
         and games == options.games
-        and result == text
+        and result == written
         and chosen.cards.size == options.guests
     }
   }
@@ -58,9 +58,19 @@ fn report_error(exit_code: u8, message: Str) -> u8 {
   io.report(exit_code, "gift-bingo: {system.unquoted_line(message)}")
 }
 
+fn warn(warnings: [Warning]) {
+  for warning in warnings { io.print_error("gift-bingo: warning: {warning.message}") }
+}
+
 fn main() -> u8 {
   // The fresh games are only played once, so no cards can be picked by how those turn out.
   claim report.write.calls.size <= 1
+
+  // A run that prints a report gives that report's warnings, and no others.
+  claim if result == 0 { warn.calls.size == report.write.calls.size }
+  claim before warn(given) {
+    any make_cards(_, _) returned made { given == made.warnings }
+  }
 
   options = cli.read<Options>("gift-bingo") catch e { return cli.report(e) }
   input = io.reader_or_stdin(options.file?.path()).read_all() catch e {
@@ -69,9 +79,10 @@ fn main() -> u8 {
 
   list = gifts.parse(input) catch e { return report_error(1, e.message()) }
   output = make_cards(list, options)
-  io.with_stdout(add => add(output)) catch e {
+  io.with_stdout(add => add(output.text)) catch e {
     return report_error(3, "the output is incomplete: {e}")
   }
 
+  warn(output.warnings)
   0
 }

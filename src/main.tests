@@ -1,4 +1,5 @@
 // These tests run the real main on a simulated machine.
+import random
 import server/scenarios { CommandResult, run_command, start_command }
 
 const sample: Str = embed "../samples/gifts.txt"
@@ -68,5 +69,64 @@ test "a reader that goes away ends the tool with 141" with scenarios {
     process = start_command("gifts.txt -g 1 {quick}")
     process.close_output()
     expect process.wait_for_exit(1m) == 141
+  })
+}
+
+// A list whose first gifts have one chance, and the rest another.
+fn list_of(gift_count: Size, likely: Int, high: Int, low: Int) -> Text {
+  List.filled_by(gift_count, i => "Gift {i + 1}, {if i < likely { high } else { low }}%\n").join("")
+}
+
+test "a poor game is printed as usual, and then the host is warned" with scenarios {
+  (options, list, warning) = each(
+    (
+      "-g 1 --games 1000",
+      list_of(24, 0, 0, 0),
+      "over 20% of games have no winner, so try adding likely gifts",
+    ),
+    (
+      "-g 2 --games 1 --seed 8",
+      list_of(24, 24, 100, 0),
+      "over 50% of games are tied, so try adding likely gifts",
+    ),
+    (
+      "-g 2 --games 1000 --seed 2",
+      list_of(24, 16, 100, 3),
+      "the chances are uneven, since the best card's is over twice the worst's",
+    ),
+  )
+
+  with_tool(() => {
+    run = run_command("{options} --rounds 0", input: list)
+    expect run.exit_code == 0 and run.stdout.contains("Each card's chance")
+    expect run.stderr == "gift-bingo: warning: {warning}\n"
+  })
+}
+
+// Returns a figure for the printed cards, in hundredths of a percent.
+fn printed(output: Str, label: Str) -> Int {
+  rest = output.cut_text(label).1 else panic("the figure is printed")
+  rest.cut('%').0.trim().replace(".", "").to_int() else panic("it's a percentage")
+}
+
+test "the warnings are just those that the printed odds call for, in order" (seed: u16)
+    with scenarios {
+  var rng = random.new(seed)
+  list = list_of(rng.between(24, 30), rng.between(0, 24), rng.between(60, 100), rng.between(0, 20))
+  options =
+    "-g {rng.between(1, 30)} --rounds {rng.below(2)} --practice 32 --games {rng.between(1, 20)}"
+  with_tool(() => {
+    run = run_command(options, input: list)
+    var due = List<Text>()
+    if printed(run.stdout, "No winner") > 2000 { due.push("no winner") }
+    if printed(run.stdout, "A tie") > 5000 { due.push("tied") }
+    if printed(run.stdout, "Best card's chance") > 2 * printed(run.stdout, "Worst card's chance") {
+      due.push("uneven")
+    }
+
+    expect run.exit_code == 0 and run.stderr.count("\n") == due.size
+    for at, line in run.stderr.lines() {
+      expect line.starts_with("gift-bingo: warning: ") and line.contains(due[at])
+    }
   })
 }

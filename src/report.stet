@@ -1,15 +1,30 @@
-// Writes what the host sees: the cards, and then their odds.
+// Writes what the host sees: the cards, their odds, and any warnings about those.
 import unicode
 import ./cards { Card, CardSet }
 import ./drawing
-import ./gifts { GiftList }
+import ./gifts { Chance, GiftList }
 import ./odds { GameCount, Tally }
 import ./parties
 import ./totals { Series }
 
+pub data Report { text: Text, warnings: List<Warning> }
+
+// The ways in which a game can be a poor one, in the order that the host is told.
+pub table Warning | message: Str {
+  no_winner       | "over 20% of games have no winner, so try adding likely gifts"
+  tied            | "over 50% of games are tied, so try adding likely gifts"
+  uneven          | "the chances are uneven, since the best card's is over twice the worst's"
+}
+
 // It plays the games itself, so that the odds can only be those of the cards that it draws. The
 // random cards that the search began with play the same parties, to show what it gained.
-pub fn write(chosen: CardSet, dealt: CardSet, list: GiftList, seed: Int, games: GameCount) -> Text {
+pub fn write(
+  chosen: CardSet,
+  dealt: CardSet,
+  list: GiftList,
+  seed: Int,
+  games: GameCount,
+) -> Report {
   // Every gift on a printed card is on the host's list.
   proved require chosen.gift_count == list.names.size
   claim before drawing.draw(card, names) { names == list.names and card.is_from(names.size) }
@@ -21,7 +36,8 @@ pub fn write(chosen: CardSet, dealt: CardSet, list: GiftList, seed: Int, games: 
   // The chosen cards are printed. The first tally is theirs, and the second is the random cards'.
   claim any cards_text(set, names) returned drawn {
     set == chosen and names == list.names and any odds_text(total, baseline) returned text {
-      result == drawn + text
+      result.text == drawn + text
+        and result.warnings == warnings(total)
         and is_fresh_tally(total, chosen, list, seed, games)
         and is_fresh_tally(baseline, dealt, list, seed, games)
     }
@@ -29,7 +45,7 @@ pub fn write(chosen: CardSet, dealt: CardSet, list: GiftList, seed: Int, games: 
 
   drawn = cards_text(chosen, list.names)
   tallies = odds.tallies([chosen, dealt], list.chances, parties.fresh(seed), games)
-  drawn + odds_text(tallies[0], tallies[1])
+  Report { text: drawn + odds_text(tallies[0], tallies[1]), warnings: warnings(tallies[0]) }
 }
 
 spec fn is_fresh_tally(
@@ -116,6 +132,29 @@ fn Figure.value(self, total: Tally) -> Text {
     :best_card => percent(total, total.prizes.max() else panic("there's a card"))
     :worst_card => percent(total, total.prizes.min() else panic("there's a card"))
   }
+}
+
+fn warnings(total: Tally) -> List<Warning> {
+  // A warning is given exactly when the printed odds call for it.
+  claim result.has(:no_winner) == (Figure.no_winner.as_printed(total) > 20_00)
+  claim result.has(:tied) == (Figure.tie.as_printed(total) > 50_00)
+  claim result.has(:uneven)
+    == (Figure.best_card.as_printed(total) > 2 * Figure.worst_card.as_printed(total))
+  claim every i in 1..result.size { Int(result[i - 1]) < Int(result[i]) }
+
+  var due = List<Warning>()
+  if Figure.no_winner.as_printed(total) > 20_00 { due.push(:no_winner) }
+  if Figure.tie.as_printed(total) > 50_00 { due.push(:tied) }
+  if Figure.best_card.as_printed(total) > 2 * Figure.worst_card.as_printed(total) {
+    due.push(:uneven)
+  }
+
+  due
+}
+
+// Reads a percentage back from its text, so that no rounding can set a warning against the table.
+fn Figure.as_printed(self, total: Tally) -> Chance {
+  gifts.parse_chance(@value(total)) else panic("the figure is a share of the games")
 }
 
 fn average_win(total: Tally) -> Text {

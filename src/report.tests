@@ -69,6 +69,27 @@ test "the odds that are printed are those of the printed cards, on fresh parties
   dealt = CardSet.random(30, 2, edit rng)
   drawings = chosen.cards.map(card => drawing.draw(card, list.names))
   tallies = [chosen, dealt].map(set => plain.tally(set.cards, list.chances, parties.fresh(5), 100))
-  expect write(chosen, dealt, list, 5, 100)
+  expect write(chosen, dealt, list, 5, 100).text
     == "Card 1\n{drawings[0]}\nCard 2\n{drawings[1]}\n{odds_text(tallies[0], tallies[1])}"
+}
+
+// The warnings for a million games, in which two cards won this many prizes each.
+fn warnings_for(no_winner: Int, ties: Int, best: F64, worst: F64) -> List<Warning> {
+  endings = [0, 1_000_000 - no_winner, 0, no_winner]
+  warnings(Tally { ..Tally.new(2), endings, ties, prizes: [worst, best] })
+}
+
+// Each limit is tried at the last count that's printed as the limit, and at one that's printed
+// over.
+test warnings_for {
+  200_049, 0, 1.0, 1.0                   => []
+  200_051, 0, 1.0, 1.0                   => [:no_winner]
+  0, 500_049, 1.0, 1.0                   => []
+  0, 500_051, 1.0, 1.0                   => [:tied]
+  0, 0, 200_049.0, 99_951.0              => []
+  0, 0, 200_051.0, 100_049.0             => [:uneven]
+  0, 0, 49.0, 0.0                        => []
+  0, 0, 51.0, 49.0                       => [:uneven]
+  1_000_000, 0, 0.0, 0.0                 => [:no_winner]
+  300_000, 600_000, 500_000.0, 200_000.0 => [:no_winner, :tied, :uneven]
 }
