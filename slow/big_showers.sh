@@ -14,6 +14,8 @@ check() {
 }
 
 check 1640495934 sample "-g 20"
+check 420439869 sample "-g 40"
 check 891487823 sample "-g 60"
+check 2159072188 sample "-g 100"
 check 2873642266 registry "-g 100"
 check 2866037142 sample "-g 30 --games 20000000"

@@ -35,3 +35,16 @@ check 2585716111 "falling 254 100 100" "-g 5 --rounds 3 --practice 700 --games 3
 check 1613445348 "falling 255 100 0" "-g 5 --rounds 3 --practice 700 --games 3000"
 check 2978627965 "falling 3000 60 1" "-g 4 --rounds 2 --practice 600 --games 1000"
 check 1468874771 five_likely "-g 50 --rounds 10 --practice 1024 --games 4000"
+
+# Prints gifts $1 to $2, each with a chance of $3 percent.
+gifts() { seq "$1" "$2" | sed "s/.*/Gift &, $3%/"; }
+
+dad_mug() { echo "#1 Dad mug, 20%"; gifts 1 23 90; }
+odd_names() { echo "Free, 50%"; echo "Diapers size 1,5%"; gifts 1 22 90; }
+sixteen_sure() { gifts 1 16 100; gifts 17 24 3; }
+
+check 3312050766 dad_mug "-g 1 --rounds 0 --games 1000"
+check 4046033982 odd_names "-g 1 --rounds 0 --games 1000"
+check 1344197526 "gifts 1 24 0" "-g 1 --rounds 0 --games 1000"
+check 557957594 "gifts 1 24 100" "-g 2 --rounds 0 --games 1 --seed 8"
+check 4138206705 sixteen_sure "-g 2 --rounds 0 --games 1000 --seed 2"
