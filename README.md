@@ -45,9 +45,10 @@ gifts. The odds are only as good as the chances in the list.
 If the search leaves over 5% of games without a winner, it's run again from cards that have just the
 likeliest gifts, and the better set is kept. That takes twice as long.
 
-If one card still has over twice another's chance, as happens when some gifts are sure, simple cards
-are tried, each with its own four likely gifts across the center. If those are better, there's another
-search from them, which takes as long again. It evens out the chances, at the price of earlier wins.
+If one card still has over twice another's chance, as happens when some gifts are sure, or has a gift
+at 0% on every line, simple cards are tried. Each has its own four likely gifts across the center. If
+those are better, there's another search from them, which takes as long again. It evens out the
+chances, at the price of earlier wins.
 
 A list that can't give a good game isn't refused. The cards and odds are printed as usual, and the
 exit code is 0. Then standard error gets a line that begins `gift-bingo: warning: ` for each of these
@@ -79,7 +80,7 @@ work on several cores gives a plain loop's result.
   A gift here is a line of the list. Refusing two lines that name the same gift, and drawing a card
   as text, are only tested.
 - **A line for everyone.** If at least four gifts are above 0%, and `--rounds` isn't 0, every card in
-  the report has a line with no gift at 0%. Each finalist's cards are checked for one as the program
+  the report has a line with no gift at 0%. The chosen cards are checked for one as the program
   runs, and replaced until they have it. That the replacing comes to an end is only tested.
 - **The games.** Every game that picks the final set, or is behind the printed odds, has exactly the
   winners and finishing turn of the plain version in src/plain.stet. Both follow the rules in

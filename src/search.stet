@@ -82,7 +82,7 @@ pub fn improve(dealt: CardSet, chances: [Chance], seed: Int, effort: Effort) -> 
   }
 
   // The cards as they were dealt are a finalist too, in case the search had too few games to go by.
-  var finalists: List<CardSet> = [with_nobody_left_out(dealt, chances, seed)]
+  var finalists: List<CardSet> = [dealt]
   finalists.append(play_rounds(start, first_uneven_cost, chances, seed, effort, edit rng))
 
   last_batches = batch_count(effort.games, 1.0, bytes_per_batch(chances.size, dealt.cards.size))
@@ -95,16 +95,21 @@ pub fn improve(dealt: CardSet, chances: [Chance], seed: Int, effort: Effort) -> 
     best = best_finalist(finalists, chances, parties.finals(seed), final_games)
   }
 
-  if not is_uneven(best.1) { return best.0 }
+  // A card with no chance can cost less than a tie, so swaps may leave one.
+  mended = simple.for_those_left_out(best.0, chances, edit rng)
+  if mended == best.0 and not is_uneven(best.1) { return mended }
 
   // Simple cards are only worth a search if they're better already.
   simple_set = simple.for_everyone(dealt, chances, edit rng)
-  finalists = [best.0, simple_set]
-  if fairest_finalist(finalists, chances, parties.finals(seed), final_games) == best.0 {
-    return best.0
+  finalists = [mended, simple_set]
+  if fairest_finalist(finalists, chances, parties.finals(seed), final_games) == mended {
+    return mended
   }
 
-  finalists.append(play_rounds(simple_set, strong_uneven_cost, chances, seed, effort, edit rng))
+  for found in play_rounds(simple_set, strong_uneven_cost, chances, seed, effort, edit rng) {
+    finalists.push(simple.for_those_left_out(found, chances, edit rng))
+  }
+
   fairest_finalist(finalists, chances, parties.finals(seed), final_games)
 }
 
@@ -127,14 +132,13 @@ fn may_be_stuck(total: Tally) -> Bool {
 fn with_strong_cards(take set: CardSet, chances: [Chance], edit rng: Rng) -> CardSet {
   proved require set.gift_count == chances.size
   claim result.cards.size == (old set).cards.size, result.gift_count == chances.size
-  claim rules.leaves_nobody_out(result.cards, chances)
 
   ranked = List.filled_by(chances.size, gift => Gift(gift)).sorted_by(gift => -chances[gift])
   for guest in 0..set.cards.size {
     _ = set.replace(guest, strong_card(ranked[..slot_count], chances, edit rng))
   }
 
-  simple.for_those_left_out(set, chances, edit rng)
+  set
 }
 
 // Puts the likeliest of these gifts on the lines that need just four. Gifts whose chances are close
@@ -164,9 +168,7 @@ fn play_rounds(
 ) -> List<CardSet> {
   proved require set.gift_count == chances.size
   claim every found in result {
-    found.cards.size == (old set).cards.size
-      and found.gift_count == chances.size
-      and rules.leaves_nobody_out(found.cards, chances)
+    found.cards.size == (old set).cards.size and found.gift_count == chances.size
   }
 
   var finalists = List<CardSet>(), batches_used = 0
@@ -189,23 +191,10 @@ fn play_rounds(
 
     uneven_cost = between(first_cost, last_uneven_cost, progress)
     swap_squares(edit set, weights, edit practice, uneven_cost, edit rng)
-    if effort.rounds - round <= final_rounds {
-      finalists.push(with_nobody_left_out(set, chances, seed))
-    }
+    if effort.rounds - round <= final_rounds { finalists.push(set) }
   }
 
   finalists
-}
-
-// A card with no chance can cost less than a tie, so swaps may leave one. Replacing it takes other
-// random numbers, so that the rest of the search goes the same way.
-fn with_nobody_left_out(set: CardSet, chances: [Chance], seed: Int) -> CardSet {
-  proved require set.gift_count == chances.size
-  claim result.cards.size == set.cards.size, result.gift_count == chances.size
-  claim rules.leaves_nobody_out(result.cards, chances)
-
-  var rng = parties.arranging(seed, 2)
-  simple.for_those_left_out(set, chances, edit rng)
 }
 
 // Gives each guest's card its turn.
@@ -275,7 +264,7 @@ fn often_won(totals: [Tally]) -> List<Int> {
   List.filled_by(totals.size, i => i).filter(i => 3 * totals[i].won() >= 2 * most_won)
 }
 
-// Picks between the first finalist, which is uneven, and those that could replace it.
+// Picks between the first finalist, from the earlier searches, and those that could replace it.
 fn fairest_finalist(
   finalists: [CardSet],
   chances: [Chance],

@@ -264,20 +264,23 @@ fn plain_improve(start: CardSet, chances: [Chance], seed: Int, rounds: Size) -> 
     _ = set.replace(guest, plain_likely_row(card, chances, edit rng))
   }
 
-  first = with_nobody_left_out(start, chances, seed)
   var best =
-    plain_best([first] + plain_rounds(set, 0.3, chances, seed, rounds, edit rng), chances, seed)
+    plain_best([start] + plain_rounds(set, 0.3, chances, seed, rounds, edit rng), chances, seed)
   if 20 * plain_finals(best, chances, seed).count(:no_winner) > 128 {
     strong = with_strong_cards(start, chances, edit rng)
     later = plain_rounds(strong, 2.0, chances, seed, rounds, edit rng)
     best = plain_best([best, strong] + later, chances, seed)
   }
 
-  if plain_is_even(plain_finals(best, chances, seed)) { return best }
-  simple_set = simple.for_everyone(start, chances, edit rng)
-  if plain_fairest([best, simple_set], chances, seed) == best { return best }
-  later = plain_rounds(simple_set, 2.0, chances, seed, rounds, edit rng)
-  plain_fairest([best, simple_set] + later, chances, seed)
+  mended = simple.for_those_left_out(best, chances, edit rng)
+  if mended == best and plain_is_even(plain_finals(best, chances, seed)) { return best }
+  var finalists: List<CardSet> = [mended, simple.for_everyone(start, chances, edit rng)]
+  if plain_fairest(finalists, chances, seed) == mended { return mended }
+  for found in plain_rounds(finalists[1], 2.0, chances, seed, rounds, edit rng) {
+    finalists.push(simple.for_those_left_out(found, chances, edit rng))
+  }
+
+  plain_fairest(finalists, chances, seed)
 }
 
 fn plain_is_even(total: Tally) -> Bool {
@@ -310,7 +313,7 @@ fn plain_rounds(
     uneven_cost = between(first_cost, 20.0, F64(round + 1) / F64(rounds))
     games = parties.practice(seed).batch(chances, round)
     plain_swap_squares(edit set, chances, games, uneven_cost, edit rng)
-    sets.push(with_nobody_left_out(set, chances, seed))
+    sets.push(set)
   }
 
   sets
@@ -338,7 +341,7 @@ test "the search chooses the plain version's cards for the sample list" {
 
 test "the search chooses the plain version's cards when some gifts are sure" {
   set_time_limit(120s)
-  chances = few_likely(36, 12, 10_000, 300)
+  chances = few_likely(36, 12, 10_000, each(0, 300))
   start = dealt(chances.size, 5)
   seed = each(1, 2, 3)
   expect improve(start, chances, seed, Effort { rounds: 1, games: 32 })
