@@ -17,9 +17,9 @@ None.
 
 ## Other rules
 - Cards are 5 by 5 with a free center, so the host has to list at least 24 gifts.
-- A gift's chance is the chance that it's among the presents at all. Gifts come independently of each
-  other, at most once each, and are opened one a turn in any order. Presents that aren't on the list
-  aren't played.
+- A gift's chance is the chance that it's among the presents at all. Gifts come independently of
+  each other, at most once each, and are opened one a turn in any order. Presents that aren't on the
+  list aren't played.
 - A win is early if it comes within the first half of that party's presents.
 - A tie is settled by a draw, so each of the tied cards gets an equal part of that game's prize.
 - Two cards are the same if they have the same gifts on the same squares. Mirror images count as
@@ -28,15 +28,15 @@ None.
   The games that pick the final set, and those behind the printed odds, are marked until someone
   completes a line, but in strides of presents that halve each time. A trial swap is only marked at
   the three moments that decide how its game ends.
-- A list that can't give a good game isn't refused. With eight or fewer likely gifts and many guests,
-  the cards may be tied in nearly every game or be very uneven, and the host is warned. Such a set is
-  preferred to one that's rarely won.
+- A list that can't give a good game isn't refused. With eight or fewer likely gifts and many
+  guests, the cards may be tied in nearly every game or be very uneven, and the host is warned. Such
+  a set is preferred to one that's rarely won.
 - When the aims conflict, a game with no winner counts as three ties, or three early wins.
 - Even chances never justify a set that has a winner less than two thirds as often as another
   finalist.
 - When simple cards are tried, a set in which no card has over twice another's chance comes first,
-  however early it's won, unless over half its games are tied. No set is taken that has a winner over
-  4 points less often than the uneven one.
+  however early it's won, unless over half its games are tied. No set is taken that has a winner
+  over 4 points less often than the uneven one.
 - A chance is from 0% to 100%, with at most two decimals, and needs its % sign.
 - A name may have commas in it, but no control characters other than tabs. A line is refused if it
   seems to have a second chance (`Bibs, 9%, Crib, 5%`) or a decimal comma (`Bibs, 12,5%`). With no

@@ -14,8 +14,8 @@ samples/gifts.txt has a list to start from, with lines like these:
     Hooded towel, 75%
     Rocking horse, 3%
 
-The chance is what follows the last comma, so write decimals with a point. `Diapers, 97,5%` is refused,
-but `Diapers 97,5%` is read as a gift named "Diapers 97" at 5%, since it can't be told from
+The chance is what follows the last comma, so write decimals with a point. `Diapers, 97,5%` is
+refused, but `Diapers 97,5%` is read as a gift named "Diapers 97" at 5%, since it can't be told from
 `Diapers size 1,5%`.
 
 Then build the program and run it. For 20 guests it takes about half a second on four cores with
@@ -45,26 +45,24 @@ gifts. The odds are only as good as the chances in the list.
 If the search leaves over 5% of games without a winner, it's run again from cards that have just the
 likeliest gifts, and the better set is kept. That takes twice as long.
 
-If one card still has over twice another's chance, as happens when some gifts are sure, or has a gift
-at 0% on every line, simple cards are tried. Each has its own four likely gifts across the center. If
-those are better, there's another search from them, which takes as long again. It evens out the
-chances, at the price of earlier wins.
+If one card still has over twice another's chance, as happens when some gifts are sure, or has a
+gift at 0% on every line, simple cards are tried. Each has its own four likely gifts across the
+center. If those are better, there's another search from them, which takes as long again. It evens
+out the chances, at the price of earlier wins.
 
 A list that can't give a good game isn't refused. The cards and odds are printed as usual, and the
-exit code is 0. Then standard error gets a line that begins `gift-bingo: warning: ` for each of these
-that's true of the figures under "These cards", as they're printed:
+exit code is 0. Then standard error gets a line that begins `gift-bingo: warning: ` for each of
+these that's true of the figures under "These cards", as they're printed:
 
 - "No winner" is over 20%.
 - "A tie" is over 50%.
 - The best card's chance is over twice the worst's.
 
-| Option | Default | Meaning |
-|-|-|-|
-| `-g`, `--guests N` | required | How many cards to make |
-| `--seed N` | 1 | Another number gives other cards |
-| `--rounds N` | 150 | How many times to go through the cards, swapping squares |
-| `--practice N` | 131072 | How many practice games the last round has. More makes the chances more even |
-| `--games N` | 1000000 | How many fresh games the odds come from |
+| Option | Default | Meaning | |-|-|-| | `-g`, `--guests N` | required | How many cards to make | |
+`--seed N` | 1 | Another number gives other cards | | `--rounds N` | 150 | How many times to go
+through the cards, swapping squares | | `--practice N` | 131072 | How many practice games the last
+round has. More makes the chances more even | | `--games N` | 1000000 | How many fresh games the
+odds come from |
 
 With no file, the list is read from standard input. The exit code is 1 for a mistake in the list, 2
 for a wrong option or a file that can't be read, and 3 if the output couldn't be written. If the
@@ -79,8 +77,8 @@ work on several cores gives a plain loop's result.
   guests get the same card. The report has the search's cards, one for each guest and in order.
   A gift here is a line of the list. Refusing two lines that name the same gift, and drawing a card
   as text, are only tested.
-- **A line for everyone.** If at least four gifts are above 0%, and `--rounds` isn't 0, every card in
-  the report has a line with no gift at 0%. The chosen cards are checked for one as the program
+- **A line for everyone.** If at least four gifts are above 0%, and `--rounds` isn't 0, every card
+  in the report has a line with no gift at 0%. The chosen cards are checked for one as the program
   runs, and replaced until they have it. That the replacing comes to an end is only tested.
 - **The games.** Every game that picks the final set, or is behind the printed odds, has exactly the
   winners and finishing turn of the plain version in src/plain.stet. Both follow the rules in
@@ -116,8 +114,8 @@ src/proofs/ has the lemmas, and `stet prove --list-claims` lists the claims.
 - The search chooses the cards that a plain version of it would.
 - On lists with a few likely gifts and many long shots, someone wins at least half as often as the
   four likeliest gifts all come.
-- With 10 to 20 sure gifts, 24 at up to 3% and 20 to 40 guests, every card gets between half and twice
-  an even share of the prizes, and at most 5% of games have no winner.
+- With 10 to 20 sure gifts, 24 at up to 3% and 20 to 40 guests, every card gets between half and
+  twice an even share of the prizes, and at most 5% of games have no winner.
 - A list, options and seed give the output that's recorded for them (test/same_answers.sh and
   slow/big_showers.sh), and the same on one core as on several.
 - Gifts come as often as the list says, and in any order equally often.

@@ -113,7 +113,7 @@ pub fn improve(dealt: CardSet, chances: [Chance], seed: Int, effort: Effort) -> 
   fairest_finalist(finalists, chances, parties.finals(seed), final_games)
 }
 
-// True if one card has over twice another's chance, by more than luck would exsimple_set. With sure
+// True if one card has over twice another's chance, by more than luck would explain. With sure
 // gifts, a line that's made of them always wins in the end, and one with a long shot hardly ever
 // does. Swaps can't even that out.
 fn is_uneven(total: Tally) -> Bool {
