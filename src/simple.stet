@@ -1,6 +1,5 @@
 // Simple cards, which have four likely gifts across the center, and long shots everywhere else.
 // With one line each, they win about equally often, though early.
-import arrays
 import random { Rng }
 import ./cards { Card, CardSet, Gift, Slot, slot_count }
 import ./gifts { Chance }
@@ -64,7 +63,11 @@ fn has_possible_line(card: Card, chances: [Chance]) -> Bool {
   claim result == rules.can_win(card, chances)
 
   // Every lane has the same party, with all the gifts that can come.
-  marked = arrays.map(card.gifts, gift => if chances[gift] > 0 { all_lanes } else { no_lanes })
+  var marked = [no_lanes; slot_count]
+  for slot, gift in card.gifts {
+    if chances[gift] > 0 { marked[slot] = all_lanes }
+  }
+
   marks.has_line(marked)[0] & 1 == 1
 }
 
