@@ -1,7 +1,9 @@
 # Notes
 
 ## Open questions
-None.
+- Does "a failed write" include the printout that follows a save? It's taken to, so exit code 3
+  always means that there's no game to call, and the same command can be run again. The folder stays
+  if the printout's reader just goes away, as `| head` does.
 
 ## Rules that must always hold
 1. No card repeats a gift, and every gift on a card is on the host's list.
@@ -14,6 +16,11 @@ None.
 7. If four gifts can come and the cards were searched for, every guest's card has a line that can be
    completed.
 8. A warning is given exactly when the printed odds call for it.
+9. A guest's page, the printout and the called game all have the same card.
+10. The called winners and winning present are exactly those of a simulated game with the same
+    presents.
+11. Saving never overwrites anything, and a failed write leaves nothing that can be called.
+12. Calling changes nothing in the saved folder.
 
 ## Other rules
 - Cards are 5 by 5 with a free center, so the host has to list at least 24 gifts.
@@ -52,3 +59,13 @@ None.
 - With `--rounds 0`, the cards are the random ones, even if some can't win. They're also kept if the
   search does no better, but then any with a gift at 0% on every line is replaced.
 - "Winning present, on average" leaves out the games that nobody wins.
+- The cards and odds for a file of names are exactly those for that many guests.
+- A guest's whole line is their name, so it may have commas or a % in it, or even be `* FREE *`.
+- `--save` makes just the one folder, so it's a failed write if the folder above is missing. Anything
+  that has DIR's name counts as existing, even an empty folder, a file or a broken link.
+- A saved game that has been changed in any way is refused, since it might not match the pages.
+  Calling doesn't need the pages themselves.
+- `--call` refuses another option even if it has its default value.
+- `#undo` has to be in lower case and alone on its line, apart from spaces around it. So `#Undo` and
+  `# undo` are comments.
+- A called line that isn't UTF-8 is "not on the list", even if it starts with `#`.
