@@ -1,6 +1,7 @@
 // Reads the host's list, which has a line such as `Diapers, 95%` for each gift.
 import unicode
 import ./cards { free_label, max_gifts, slot_count }
+import ./naming
 
 // The chance that a gift is among the presents, in hundredths of a percent.
 pub const certain = 10_000
@@ -38,18 +39,16 @@ pub fn ListError.message(self) -> Text {
 
 type Percent = Decimal(2)
 
-const byte_order_mark = "\u{feff}"
-
 // Blank lines and comments are skipped.
 pub fn parse(input: [u8]) -> GiftList {
   var names = List<Text>(), chances = List<Chance>(), first_lines = Map<Text, Int>(), line = 0
-  for bytes in (input.strip_prefix(byte_order_mark) else input).split('\n') {
+  for bytes in naming.lines(input) {
     line += 1
     text = unicode.trim(bytes.utf8() else fail ListError.bad_line(line, :not_utf8))
-    if text.is_empty() or is_comment(text) { continue }
+    if naming.is_skipped(text) { continue }
 
     (name, chance) = parse_line(text) catch problem { fail ListError.bad_line(line, problem) }
-    first_line = first_lines.get_or_insert(name_key(name), line)
+    first_line = first_lines.get_or_insert(naming.key(name), line)
     if first_line != line { fail ListError.repeated(line, first_line) }
     names.push(name)
     chances.push(chance)
@@ -60,18 +59,15 @@ pub fn parse(input: [u8]) -> GiftList {
   GiftList { names, chances }
 }
 
-// A # that's directly followed by a digit starts a name, as in "#1 Dad mug".
-fn is_comment(line: Str) -> Bool { line.starts_with("#") and line.get(1) is not some('0'..='9') }
-
 fn parse_line(line: Str) -> (Text, Chance) {
   (before, some(after)) = line.cut_last(',') else fail Problem.no_comma
-  if before.chars.any(c => c != '\t' and c.is_unsafe_to_print()) { fail Problem.unprintable }
+  if not naming.is_printable(before) { fail Problem.unprintable }
   refuse_stray_chance(before, after)
 
-  name = unicode.words(before).join(" ")
-  key = name_key(name)
+  name = naming.tidy(before)
+  key = naming.key(name)
   if key.is_empty() { fail Problem.no_name }
-  if key == name_key(free_label) { fail Problem.named_free }
+  if key == naming.key(free_label) { fail Problem.named_free }
   (name, parse_chance(unicode.trim(after)) else fail Problem.bad_chance)
 }
 
@@ -90,14 +86,4 @@ fn refuse_stray_chance(before: Str, after: Str) {
 pub fn parse_chance(text: Str) -> Chance? {
   percent = try Percent.read(unicode.trim(try text.strip_suffix("%")))
   Chance.of(percent.units)
-}
-
-// Names that a guest would read as the same gift have the same key.
-fn name_key(name: Str) -> Text {
-  var visible = ""
-  for c in name.chars {
-    if not c.is_space() and not unicode.is_default_ignorable(c) { visible.push_char(c) }
-  }
-
-  unicode.name_key(visible)
 }
