@@ -17,8 +17,9 @@ pub type Slot = Int where 0 <= it < slot_count
 // 16 bits, which sets these limits. One number is kept back to mean "never".
 pub type Gift = u16
 pub const max_gifts = 65_534
+pub const max_guests = 65_535
 pub type GiftCount = Int where slot_count <= it <= max_gifts
-pub type GuestCount = Int where 1 <= it <= 65_535
+pub type GuestCount = Int where 1 <= it <= max_guests
 
 pub inline fn square_of(slot: Slot) -> Int {
   if slot < free_square { slot } else { slot + 1 }

@@ -1,6 +1,6 @@
 // These tests run the real main on a simulated machine.
 import random
-import server/scenarios { CommandResult, run_command, start_command }
+import server/scenarios { CommandResult, run_command, start_command, write_file }
 
 const sample: Str = embed "../samples/gifts.txt"
 const quick = "--rounds 1 --practice 32 --games 100"
@@ -128,5 +128,37 @@ test "the warnings are just those that the printed odds call for, in order" (see
     for at, line in run.stderr.lines() {
       expect line.starts_with("gift-bingo: warning: ") and line.contains(due[at])
     }
+  })
+}
+
+test "names change only the titles of the cards" with scenarios {
+  with_tool(() => {
+    write_file("guests.txt", "# Who's coming\nAnn Lee\n\n  Zoë   Kay\n")
+    numbered = run_command("gifts.txt -g 2 {quick}")
+    titled =
+      numbered.stdout.replace("Card 1", "Card 1 (Ann Lee)").replace("Card 2", "Card 2 (Zoë Kay)")
+    expect run_command("gifts.txt --names guests.txt {quick}")
+      == CommandResult { ..numbered, stdout: titled }
+  })
+}
+
+test "a mistake in the names exits with 1, and names their file" with scenarios {
+  (names, message) = each(
+    ("Ann Lee\nBo\n\nann  lee\n", "line 4: this guest is already on line 1"),
+    ("# Nobody yet\n", "the list has no guests"),
+  )
+
+  with_tool(() => {
+    write_file("guests.txt", names)
+    expect run_command("gifts.txt --names guests.txt {quick}")
+      == CommandResult { exit_code: 1, stderr: "gift-bingo: guests.txt: {message}\n" }
+  })
+}
+
+test "names that can't be read, or that come with --guests, exit with 2" with scenarios {
+  with_tool(() => {
+    write_file("guests.txt", "Ann Lee\nBo\n")
+    refusal = run_command("gifts.txt {each("--names guests.txt -g 2", "--names x")} {quick}")
+    expect refusal.exit_code == 2 and refusal.stdout == ""
   })
 }

@@ -3,6 +3,7 @@ import unicode
 import ./cards { Card, CardSet }
 import ./drawing
 import ./gifts { Chance, GiftList }
+import ./guests { Guests }
 import ./odds { GameCount, Tally }
 import ./parties
 import ./totals { Series }
@@ -22,6 +23,7 @@ pub fn write(
   chosen: CardSet,
   dealt: CardSet,
   list: GiftList,
+  guests: Guests,
   seed: Int,
   games: GameCount,
 ) -> Report {
@@ -34,18 +36,20 @@ pub fn write(
   claim odds.tallies(sets: [chosen, dealt], count: games) returned _
 
   // The chosen cards are printed. The first tally is theirs, and the second is the random cards'.
-  claim any cards_text(set, names) returned drawn {
-    set == chosen and names == list.names and any odds_text(total, baseline) returned text {
+  claim any cards_text(set, names, owners) returned drawn {
+    set == chosen and names == list.names and any odds_text(total, baseline, listed) returned text {
       result.text == drawn + text
+        and owners == guests
+        and listed == guests
         and result.warnings == warnings(total)
         and is_fresh_tally(total, chosen, list, seed, games)
         and is_fresh_tally(baseline, dealt, list, seed, games)
     }
   }
 
-  drawn = cards_text(chosen, list.names)
+  drawn = cards_text(chosen, list.names, guests)
   tallies = odds.tallies([chosen, dealt], list.chances, parties.fresh(seed), games)
-  Report { text: drawn + odds_text(tallies[0], tallies[1]), warnings: warnings(tallies[0]) }
+  Report { text: drawn + odds_text(tallies[0], tallies[1], guests), warnings: warnings(tallies[0]) }
 }
 
 spec fn is_fresh_tally(
@@ -59,22 +63,22 @@ spec fn is_fresh_tally(
   series.is_tally(tally, games)
 }
 
-fn cards_text(set: CardSet, names: [Text]) -> Text {
+fn cards_text(set: CardSet, names: [Text], guests: Guests) -> Text {
   claim result == range_list(0, set.cards.size)
-    .flat_map(guest => card_text(guest, set.cards[guest], names).bytes)
+    .flat_map(guest => card_text(guests, guest, set.cards[guest], names).bytes)
 
   var output = ""
-  for guest, card in set.cards { output.add(card_text(guest, card, names)) }
+  for guest, card in set.cards { output.add(card_text(guests, guest, card, names)) }
   output
 }
 
-fn card_text(guest: Size, card: Card, names: [Text]) -> Text {
-  "Card {guest + 1}\n{drawing.draw(card, names)}\n"
+fn card_text(guests: Guests, guest: Size, card: Card, names: [Text]) -> Text {
+  "{guests.title(guest)}\n{drawing.draw(card, names)}\n"
 }
 
-fn odds_text(total: Tally, baseline: Tally) -> Text {
+fn odds_text(total: Tally, baseline: Tally, guests: Guests) -> Text {
   claim before summary(these, random) { identical(these, total) and identical(random, baseline) }
-  claim before card_chances(these) { identical(these, total) }
+  claim before card_chances(these, listed) { identical(these, total) and listed == guests }
 
   games = total.games().with_commas()
   noun = if total.games() == 1 { "game" } else { "games" }
@@ -88,7 +92,7 @@ fn odds_text(total: Tally, baseline: Tally) -> Text {
     {summary(total, baseline)}
     Each card's chance of the prize, if a tie is settled by a draw
 
-    {card_chances(total)}
+    {card_chances(total, guests)}
     """
 }
 
@@ -163,16 +167,16 @@ fn average_win(total: Tally) -> Text {
   "{(F64(total.winning_turns) / won).to_fixed(1)} of {(F64(total.presents) / won).to_fixed(1)}"
 }
 
-fn card_chances(total: Tally) -> Text {
-  // Each guest's chance goes beside the number on their card.
+fn card_chances(total: Tally, guests: Guests) -> Text {
+  // Each guest's chance goes beside the title of their card.
   claim before unicode.format_table(rows, _) {
     rows.size == total.prizes.size and every guest, prizes in total.prizes {
-      rows[guest] == ["Card {guest + 1}", percent(total, prizes)]
+      rows[guest] == [guests.title(guest), percent(total, prizes)]
     }
   }
 
   var rows = List<List<Text>>()
-  for guest, prizes in total.prizes { rows.push(["Card {guest + 1}", percent(total, prizes)]) }
+  for guest, prizes in total.prizes { rows.push([guests.title(guest), percent(total, prizes)]) }
   unicode.format_table(rows, [:left, :right])
 }
 

@@ -18,7 +18,7 @@ test "the odds are shown as shares of all the games" {
     prizes: [8000.0, 2000.0],
   }
 
-  expect odds_text(total, baseline) == """
+  expect odds_text(total, baseline, Guests { count: 2 }) == """
     Odds from 10,000 fresh games, give or take 1.00 percentage points
 
                                    These cards  Random cards
@@ -42,7 +42,7 @@ test "the odds are shown as shares of all the games" {
 // Returns the margin that's printed for this many games, in percentage points.
 fn printed_margin(games: GameCount) -> F64? {
   total = Tally { ..Tally.new(1), endings: [0, 0, 0, games] }
-  rest = try odds_text(total, total).cut_text("give or take ").1
+  rest = try odds_text(total, total, Guests { count: 1 }).cut_text("give or take ").1
   rest.cut(' ').0.to_float()
 }
 
@@ -69,8 +69,9 @@ test "the odds that are printed are those of the printed cards, on fresh parties
   dealt = CardSet.random(30, 2, edit rng)
   drawings = chosen.cards.map(card => drawing.draw(card, list.names))
   tallies = [chosen, dealt].map(set => plain.tally(set.cards, list.chances, parties.fresh(5), 100))
-  expect write(chosen, dealt, list, 5, 100).text
-    == "Card 1\n{drawings[0]}\nCard 2\n{drawings[1]}\n{odds_text(tallies[0], tallies[1])}"
+  guests = Guests { count: 2 }
+  expect write(chosen, dealt, list, guests, 5, 100).text
+    == "Card 1\n{drawings[0]}\nCard 2\n{drawings[1]}\n{odds_text(tallies[0], tallies[1], guests)}"
 }
 
 // The warnings for a million games, in which two cards won this many prizes each.

@@ -12,3 +12,9 @@ code=0
 gifts 65535 | "$PROGRAM" --guests 2 > out 2> err || code=$?
 test "$code" = 1
 grep -q 'at most 65,534 gifts' err
+
+seq 65536 | sed 's/^/Guest /' > guests.txt
+code=0
+gifts 24 | "$PROGRAM" --names guests.txt > out 2> err || code=$?
+test "$code" = 1
+grep -q 'guests.txt: .*at most 65,535 guests' err
