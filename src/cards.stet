@@ -45,6 +45,15 @@ pub fn Card.in_order() -> Card {
   Card { gifts }
 }
 
+// Returns the card that has these gifts, or none if one is repeated.
+fn Card.of(gifts: [Gift; slot_count]) -> Card? {
+  for slot in 0..slot_count {
+    if gifts[..slot].has(gifts[slot]) { return none }
+  }
+
+  Card { gifts }
+}
+
 pub fn Card.random(gift_count: GiftCount, edit rng: Rng) -> Card {
   claim result.is_from(gift_count)
 
@@ -121,4 +130,16 @@ pub fn CardSet.replace(edit self, guest: Size, card: Card) -> Bool {
   if @cards.has(card) { return false }
   @cards[guest] = card
   true
+}
+
+// Returns the cards that have these gifts, or none if they break a rule.
+pub fn CardSet.of(rows: [[Gift; slot_count]], gift_count: GiftCount) -> CardSet? {
+  var cards = List<Card>(), seen = Set<[Gift; slot_count]>()
+  for gifts in rows {
+    if seen.has(gifts) or gifts.any(gift => gift >= gift_count) { return none }
+    seen.add(gifts)
+    cards.push(try Card.of(gifts))
+  }
+
+  CardSet { cards, gift_count }
 }
