@@ -1,6 +1,11 @@
 // These tests run the real main on a simulated machine.
+import io
 import random
-import server/scenarios { CommandResult, run_command, start_command, write_file }
+import server/scenarios {
+  CommandResult, check_concurrent, main_host, read_file, read_file_bytes, run_command,
+  start_command, write_file,
+}
+import ./drawing
 
 const sample: Str = embed "../samples/gifts.txt"
 const quick = "--rounds 1 --practice 32 --games 100"
@@ -160,5 +165,71 @@ test "names that can't be read, or that come with --guests, exit with 2" with sc
     write_file("guests.txt", "Ann Lee\nBo\n")
     refusal = run_command("gifts.txt {each("--names guests.txt -g 2", "--names x")} {quick}")
     expect refusal.exit_code == 2 and refusal.stdout == ""
+  })
+}
+
+fn exists(path: Path) -> Bool { main_host().run_function(() => io.exists(path)) }
+
+test "saving prints as usual, and keeps the printed cards" with scenarios {
+  with_tool(() => {
+    run = run_command("gifts.txt -g 2 --save {each("shower", "./shower/")} {quick}")
+    expect run == run_command("gifts.txt -g 2 {quick}")
+
+    saved = shower.decode(read_file_bytes("shower/game.bingo") else []) else panic("it's saved")
+    drawn = saved.set.cards.map(card => drawing.draw(card, saved.gifts))
+    expect run.stdout.starts_with("Card 1\n{drawn[0]}\nCard 2\n{drawn[1]}\nOdds")
+  })
+}
+
+test "saving to a name that's taken exits with 2, and changes nothing" with scenarios {
+  with_tool(() => {
+    expect run_command("gifts.txt -g 2 --save shower {quick}").exit_code == 0
+    main_host().run_function(() => io.make_folders("empty"))
+    before = main_host().edit_disk(disk => copy disk.files)
+
+    dir = each("shower", "empty", "gifts.txt", ".")
+    expect run_command("gifts.txt -g 3 --save {dir} {quick}") == CommandResult {
+      exit_code: 2,
+      stderr: "gift-bingo: {dir} already exists, and its cards may have been sent\n",
+    }
+
+    expect main_host().edit_disk(disk => copy disk.files) == before
+  })
+}
+
+test "of two runs that save to one folder at once, one is refused" with scenarios {
+  with_tool(() => {
+    check_concurrent(
+      "gifts.txt -g 1 --save shower --rounds 0 --games 1",
+      "gifts.txt -g 2 --save shower --rounds 0 --games 1",
+    )
+  })
+}
+
+test "a refused run makes no folder" with scenarios {
+  with_tool(() => {
+    write_file("empty.txt", "")
+    options = each("empty.txt -g 2", "gifts.txt --names empty.txt", "x -g 2", "gifts.txt -g 0")
+    expect run_command("{options} --save shower").exit_code is 1 | 2
+    expect not exists("shower")
+  })
+}
+
+test "a folder that can't be made exits with 3" with scenarios {
+  with_tool(() => {
+    run = run_command("gifts.txt -g 2 --save {each("missing", "gifts.txt")}/shower {quick}")
+    expect run.exit_code == 3 and run.stdout == "" and not exists("missing")
+  })
+}
+
+test "whichever write fails, the run exits with 3 and leaves no folder" with scenarios {
+  command = "gifts.txt -g 2 --rounds 0 --games 1 --save"
+  with_tool(() => {
+    expect run_command("{command} whole").exit_code == 0
+    for change in 0..main_host().edit_disk(disk => disk.changes_tried) {
+      main_host().edit_disk(disk => disk.failing_changes = [change])
+      run = run_command("{command} shower")
+      expect run.exit_code == 3 and run.stdout == "" and not exists("shower")
+    }
   })
 }

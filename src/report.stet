@@ -8,7 +8,7 @@ import ./odds { GameCount, Tally }
 import ./parties
 import ./totals { Series }
 
-pub data Report { text: Text, warnings: List<Warning> }
+pub data Report { set: CardSet, text: Text, warnings: List<Warning> }
 
 // The ways in which a game can be a poor one, in the order that the host is told.
 pub table Warning | message: Str {
@@ -39,6 +39,7 @@ pub fn write(
   claim any cards_text(set, names, owners) returned drawn {
     set == chosen and names == list.names and any odds_text(total, baseline, listed) returned text {
       result.text == drawn + text
+        and result.set == chosen
         and owners == guests
         and listed == guests
         and result.warnings == warnings(total)
@@ -49,7 +50,11 @@ pub fn write(
 
   drawn = cards_text(chosen, list.names, guests)
   tallies = odds.tallies([chosen, dealt], list.chances, parties.fresh(seed), games)
-  Report { text: drawn + odds_text(tallies[0], tallies[1], guests), warnings: warnings(tallies[0]) }
+  Report {
+    set: chosen,
+    text: drawn + odds_text(tallies[0], tallies[1], guests),
+    warnings: warnings(tallies[0]),
+  }
 }
 
 spec fn is_fresh_tally(

@@ -14,4 +14,10 @@ if [ -w /dev/full ]; then
   "$PROGRAM" gifts.txt --guests 2 --rounds 0 --games 1 > /dev/full 2> err || code=$?
   test "$code" = 3
   grep -q 'the output is incomplete' err
+
+  # Exit code 3 never leaves a game to call, so the same command can be run again.
+  code=0
+  "$PROGRAM" gifts.txt --guests 2 --rounds 0 --games 1 --save shower > /dev/full 2> err || code=$?
+  test "$code" = 3
+  test ! -e shower
 fi

@@ -1,0 +1,34 @@
+// The folder that --save makes and --call reads.
+import file_details
+import io
+import ./shower { Shower }
+
+const game_file = "game.bingo"
+
+pub data AlreadyExists {}
+
+// Only one run can make the folder, so whatever is in it afterward is that run's to remove.
+pub fn save(dir: Path, saved: Shower) {
+  file_details.make_folder(dir, 0o777, durable: false) catch io.Error { reason: :exists, .. } {
+    fail AlreadyExists {}
+  }
+
+  fill(dir, saved) catch e {
+    discard(dir)
+    fail e
+  }
+}
+
+fn fill(dir: Path, saved: Shower) {
+  io.sync_parent(dir)
+  io.save_new("{dir}/{game_file}", saved.encode())
+}
+
+// Takes back a save. The game goes first, so that it can't outlast the rest. The host is told of
+// the failure that led here, and this only adds to that if something is left.
+pub fn discard(dir: Path) {
+  io.remove("{dir}/{game_file}") catch _ {}  // It's tried again with the rest.
+  io.remove_tree(dir) catch e {
+    io.print_error("gift-bingo: remove the unfinished folder: {e}")
+  }
+}
