@@ -1,6 +1,7 @@
 // The folder that --save makes and --call reads.
 import file_details
 import io
+import ./page
 import ./shower { Shower }
 
 const game_file = "game.bingo"
@@ -19,7 +20,15 @@ pub fn save(dir: Path, saved: Shower) {
   }
 }
 
+// The game comes last, so that a save that's interrupted can't be called.
 fn fill(dir: Path, saved: Shower) {
+  for guest, card in saved.set.cards {
+    file = io.create_new("{dir}/card-{guest + 1}.html", replacing: none)
+    file.add(page.draw(saved.guests.title(guest), card, saved.gifts).text())
+    file.close()
+  }
+
+  io.sync_tree(dir)
   io.sync_parent(dir)
   io.save_new("{dir}/{game_file}", saved.encode())
 }

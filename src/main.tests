@@ -6,6 +6,7 @@ import server/scenarios {
   start_command, write_file,
 }
 import ./drawing
+import ./page
 
 const sample: Str = embed "../samples/gifts.txt"
 const quick = "--rounds 1 --practice 32 --games 100"
@@ -170,7 +171,7 @@ test "names that can't be read, or that come with --guests, exit with 2" with sc
 
 fn exists(path: Path) -> Bool { main_host().run_function(() => io.exists(path)) }
 
-test "saving prints as usual, and keeps the printed cards" with scenarios {
+test "saving prints as usual, and the game and the pages have the printed cards" with scenarios {
   with_tool(() => {
     run = run_command("gifts.txt -g 2 --save {each("shower", "./shower/")} {quick}")
     expect run == run_command("gifts.txt -g 2 {quick}")
@@ -178,6 +179,10 @@ test "saving prints as usual, and keeps the printed cards" with scenarios {
     saved = shower.decode(read_file_bytes("shower/game.bingo") else []) else panic("it's saved")
     drawn = saved.set.cards.map(card => drawing.draw(card, saved.gifts))
     expect run.stdout.starts_with("Card 1\n{drawn[0]}\nCard 2\n{drawn[1]}\nOdds")
+    for guest, card in saved.set.cards {
+      expect read_file("shower/card-{guest + 1}.html")
+        == page.draw("Card {guest + 1}", card, saved.gifts).into_text()
+    }
   })
 }
 
