@@ -1,0 +1,114 @@
+// A real game, whose presents are opened one at a time and can be taken back.
+import ./cards { Card, CardSet, Gift, Slot }
+
+// The lines of a card, in the order that they're announced. The center is no slot, so the lines
+// through it have only four.
+pub table Line   | label: Str                | slots: [Slot] {
+  row_1          | "row 1"                   | [0, 1, 2, 3, 4]
+  row_2          | "row 2"                   | [5, 6, 7, 8, 9]
+  row_3          | "row 3"                   | [10, 11, 12, 13]
+  row_4          | "row 4"                   | [14, 15, 16, 17, 18]
+  row_5          | "row 5"                   | [19, 20, 21, 22, 23]
+  column_1       | "column 1"                | [0, 5, 10, 14, 19]
+  column_2       | "column 2"                | [1, 6, 11, 15, 20]
+  column_3       | "column 3"                | [2, 7, 16, 21]
+  column_4       | "column 4"                | [3, 8, 12, 17, 22]
+  column_5       | "column 5"                | [4, 9, 13, 18, 23]
+  from_top_left  | "diagonal from top left"  | [0, 6, 17, 23]
+  from_top_right | "diagonal from top right" | [4, 8, 15, 19]
+}
+
+// A guest whose card has just got its first line, and all the lines that it now has.
+pub data Bingo { guest: Int, lines: List<Line> }
+
+pub type Ending = won(turn: Int, winners: List<Int>) | unwon(to_go: Int, closest: List<Int>)
+
+// No bingo is stored, so there's none to forget when a present is taken back.
+pub type Game {
+  pub readonly set: CardSet,
+  pub readonly party: List<Gift>,  // the presents so far, in order
+  turns: List<Int>,                // by gift, the turn on which it was opened, or 0
+  holders: List<List<Int>>,        // by gift, the guests who have it, in order
+}
+
+pub fn Game.new(take set: CardSet) -> Game {
+  var holders = List.filled(set.gift_count, List<Int>())
+  for guest, card in set.cards {
+    for gift in card.gifts { holders[gift].push(guest) }
+  }
+
+  Game { party: [], turns: List.filled(set.gift_count, 0), holders, set }
+}
+
+// Returns the new bingos in card order, or none if the gift is already opened.
+pub fn Game.open(edit self, gift: Gift) -> List<Bingo>? {
+  require gift < @set.gift_count
+
+  if @turns[gift] > 0 { return none }
+  @party.push(gift)
+  @turns[gift] = @party.size
+  @holders[gift]
+    .filter(guest => @gets_first_line(guest))
+    .map(guest => Bingo { guest, lines: @lines_by(@party.size, @set.cards[guest]) })
+}
+
+// Takes back the last present, and returns it.
+pub fn Game.undo(edit self) -> Gift? {
+  gift = try @party.pop()
+  @turns[gift] = 0
+  gift
+}
+
+pub fn Game.ending(self) -> Ending {
+  if not @anyone_has_line_by(@party.size) {
+    to_go = @set.cards.map(card => @to_go(card)).min() else panic("there's a card")
+    return :unwon(to_go, @guests_whose(card => @to_go(card) == to_go))
+  }
+
+  // Nobody had a line on the first of these turns, and somebody had on the second.
+  var before = 0, turn = @party.size
+  while before + 1 < turn {
+    middle = (before + turn) / 2
+    if @anyone_has_line_by(middle) { turn = middle } else { before = middle }
+  }
+
+  :won(turn, @guests_whose(card => @has_line_by(turn, card)))
+}
+
+fn Game.is_opened_by(self, turn: Int, gift: Gift) -> Bool { 0 < @turns[gift] <= turn }
+
+fn Game.fills_by(self, turn: Int, card: Card, line: Line) -> Bool {
+  line.slots.all(slot => @is_opened_by(turn, card.gifts[slot]))
+}
+
+fn Game.lines_by(self, turn: Int, card: Card) -> List<Line> {
+  Line.all.filter(line => @fills_by(turn, card, line))
+}
+
+fn Game.has_line_by(self, turn: Int, card: Card) -> Bool {
+  Line.all.any(line => @fills_by(turn, card, line))
+}
+
+fn Game.anyone_has_line_by(self, turn: Int) -> Bool {
+  @set.cards.any(card => @has_line_by(turn, card))
+}
+
+fn Game.gets_first_line(self, guest: Int) -> Bool {
+  card = @set.cards[guest]
+  @has_line_by(@party.size, card) and not @has_line_by(@party.size - 1, card)
+}
+
+// Returns how many more squares the card needs for a line.
+fn Game.to_go(self, card: Card) -> Int {
+  Line.all.map(line => line.slots.count(slot => @turns[card.gifts[slot]] == 0)).min()
+    else panic("there's a line")
+}
+
+fn Game.guests_whose(self, is_wanted: fn(Card) -> Bool) -> List<Int> {
+  var guests = List<Int>()
+  for guest, card in @set.cards {
+    if is_wanted(card) { guests.push(guest) }
+  }
+
+  guests
+}
