@@ -1,0 +1,62 @@
+// Answers the lines that the host types while the presents are opened.
+import unicode
+import ./calling { Game }
+import ./cards { Gift }
+import ./guests { Guests }
+import ./naming
+import ./shower { Shower }
+
+pub type Caller {
+  game: Game,
+  guests: Guests,
+  names: List<Text>,
+  gifts_by_key: Map<Text, Gift>,
+  line_number: Int = 0,
+}
+
+pub fn Caller.new(saved: Shower) -> Caller {
+  var gifts_by_key = Map<Text, Gift>()
+  for gift, name in saved.gifts { gifts_by_key[naming.key(name)] = Gift(gift) }
+  Caller { game: Game.new(saved.set), guests: saved.guests, names: saved.gifts, gifts_by_key }
+}
+
+// Returns the whole lines to print, of which there may be none.
+pub fn Caller.answer(edit self, line: [u8]) -> Text {
+  @line_number += 1
+  not_listed = "Line {@line_number} is not on the list\n"
+  text = unicode.trim(line.utf8() else return not_listed)
+  if text == "#undo" { return @undo() }
+  if naming.is_skipped(text) { return "" }
+  gift = @gifts_by_key.get(naming.key(text)) else return not_listed
+  @open(gift)
+}
+
+fn Caller.open(edit self, gift: Gift) -> Text {
+  bingos = @game.open(gift) else return "Already opened: {@names[gift]}\n"
+  var answer = "Present {@game.party.size}: {@names[gift]}\n"
+  for bingo in bingos {
+    lines = bingo.lines.map(line => line.label).join(", ")
+    answer.add("Bingo! {@guests.title(bingo.guest)}: {lines}\n")
+  }
+
+  answer
+}
+
+fn Caller.undo(edit self) -> Text {
+  gift = @game.undo() else return "Nothing to take back\n"
+  "Took back: {@names[gift]}\n"
+}
+
+pub fn Caller.last_line(self) -> Text {
+  match @game.ending() {
+    :won(turn, winners) => {
+      outcome = if winners.size == 1 { "Winner" } else { "Tie" }
+      "{outcome} at present {turn}: {@titles(winners)}\n"
+    }
+    :unwon(to_go, closest) => "No winner. Closest, with {to_go} to go: {@titles(closest)}\n"
+  }
+}
+
+fn Caller.titles(self, chosen: [Int]) -> Text {
+  chosen.map(guest => @guests.title(guest)).join(", ")
+}
