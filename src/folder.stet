@@ -41,3 +41,6 @@ pub fn discard(dir: Path) {
     io.print_error("gift-bingo: remove the unfinished folder: {e}")
   }
 }
+
+// Returns none if the game is damaged.
+pub fn load(dir: Path) -> Shower? { shower.decode(io.read("{dir}/{game_file}")) }

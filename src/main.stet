@@ -1,10 +1,13 @@
 // gift-bingo [FILE] (--guests N | --names FILE) [--save DIR]
+// gift-bingo --call DIR [FILE]
 //
 // Reads a list of likely gifts, and prints a bingo card for each guest and the odds for the set.
+// On the day, it reads the presents as they're opened, and announces the bingos.
 import cli
 import cores
 import io
 import system
+import ./caller { Caller }
 import ./cards { CardSet, GuestCount }
 import ./folder { AlreadyExists }
 import ./gifts { GiftList }
@@ -27,12 +30,28 @@ data Options {
   rounds: Size = 150,             // how many times to go through the cards, swapping squares
   practice: GameCount = 131_072,  // how many practice games the last round has
   games: GameCount = 1_000_000,   // how many fresh games the odds come from
+  call: cli.File?,                // with no other option, call the saved game, from FILE's presents
 }
   where guests is none or names is none, "--guests and --names can't both be given",
-    guests is not none or names is not none, "--guests or --names is needed"
+    guests is not none or names is not none or call is not none, "--guests or --names is needed"
 
 Options is cli.Cli {
-  file as "FILE", guests as "-g --guests", save as "--save DIR"
+  file as "FILE",
+  guests as "-g --guests",
+  names as "--names FILE",
+  save as "--save DIR",
+  call as "--call DIR"
+}
+
+// Options can't tell a default from an option that was given, so this looks at the words. Until a
+// `--`, no file's name starts with a dash.
+fn has_option_besides_call() -> Bool {
+  for word in Env.args() {
+    if word == "--" { break }
+    if word.starts_with("-") and word.cut('=').0 != "--call" { return true }
+  }
+
+  false
 }
 
 fn make_cards(list: GiftList, invited: Guests, options: Options) -> Report {
@@ -68,6 +87,11 @@ fn report_error(exit_code: u8, message: Str) -> u8 {
   io.report(exit_code, "gift-bingo: {system.unquoted_line(message)}")
 }
 
+// The text is written before this returns, so that a typed line gets its answer at once.
+fn print(text: Str) { io.with_stdout(add => add(text)) }
+
+fn report_lost_output(e: io.Error) -> u8 { report_error(3, "the output is incomplete: {e}") }
+
 fn refuse_existing(dir: cli.File) -> u8 {
   report_error(2, "{dir.text()} already exists, and its cards may have been sent")
 }
@@ -76,18 +100,7 @@ fn warn(warnings: [Warning]) {
   for warning in warnings { io.print_error("gift-bingo: warning: {warning.message}") }
 }
 
-fn main() -> u8 {
-  // The fresh games are only played once, so no cards can be picked by how those turn out.
-  claim report.write.calls.size <= 1
-
-  // A run that prints a report gives that report's warnings, and no others.
-  claim if result == 0 { warn.calls.size == report.write.calls.size }
-  claim before warn(given) {
-    any make_cards(_, _, _) returned made { given == made.warnings }
-  }
-
-  options = cli.read<Options>("gift-bingo") catch e { return cli.report(e) }
-
+fn deal(options: Options) -> u8 {
   // This spares the host a search. It's the save itself that makes sure, and reports other faults.
   if options.save is some(dir) and (io.exists(dir.path()) catch _ { false }) {
     return refuse_existing(dir)
@@ -97,7 +110,7 @@ fn main() -> u8 {
     names = io.reader(file.path()).read_all() catch e { return report_error(2, "{e}") }
     guests.parse(names) catch e { return report_error(1, "{file.text()}: {e.message()}") }
   } else {
-    Guests { count: options.guests else panic("one of the two options is given") }
+    Guests { count: options.guests else panic("a run that deals has names or a number") }
   }
 
   input = io.reader_or_stdin(options.file?.path()).read_all() catch e {
@@ -119,11 +132,45 @@ fn main() -> u8 {
     }
   }
 
-  io.with_stdout(add => add(output.text)) catch e {
+  print(output.text) catch e {
     if options.save is some(dir) { folder.discard(dir.path()) }
-    return report_error(3, "the output is incomplete: {e}")
+    return report_lost_output(e)
   }
 
   warn(output.warnings)
   0
+}
+
+fn call_game(dir: Path, presents: Path?) -> u8 {
+  loaded = folder.load(dir) catch e { return report_error(2, "there's no game to call: {e}") }
+  saved = loaded else return report_error(2, "the game that's saved in {dir} is damaged")
+  var input = io.reader_or_stdin(presents) catch e { return report_error(2, "{e}") }
+  var game = Caller.new(saved)
+  loop {
+    next = input.read_line() catch e { return report_error(2, "{e}") }
+    line = next else break
+    print(game.answer(line)) catch e { return report_lost_output(e) }
+  }
+
+  print(game.last_line()) catch e { return report_lost_output(e) }
+  0
+}
+
+fn main() -> u8 {
+  // The fresh games are only played once, so no cards can be picked by how those turn out.
+  claim report.write.calls.size <= 1
+
+  // A run that prints a report gives that report's warnings, and no others.
+  claim if result == 0 { warn.calls.size == report.write.calls.size }
+  claim before warn(given) {
+    any make_cards(_, _, _) returned made { given == made.warnings }
+  }
+
+  options = cli.read<Options>("gift-bingo") catch e { return cli.report(e) }
+  dir = options.call else return deal(options)
+  if has_option_besides_call() {
+    return cli.report(cli.invalid("gift-bingo", "--call takes no other option"))
+  }
+
+  call_game(dir.path(), options.file?.path())
 }
