@@ -1,5 +1,6 @@
 // A real game, whose presents are opened one at a time and can be taken back.
 import ./cards { Card, CardSet, Gift, Slot }
+import ./rules
 
 // The lines of a card, in the order that they're announced. The center is no slot, so the lines
 // through it have only four.
@@ -30,8 +31,15 @@ pub type Game {
   turns: List<Int>,                // by gift, the turn on which it was opened, or 0
   holders: List<List<Int>>,        // by gift, the guests who have it, in order
 }
+  claim @turns.size == @set.gift_count
+  claim every at, gift in @party { gift < @turns.size and @turns[gift] == at + 1 }
+  claim every gift, turn in @turns {
+    turn == 0 or (0 < turn <= @party.size and @party[turn - 1] == gift)
+  }
 
 pub fn Game.new(take set: CardSet) -> Game {
+  claim result.set == set, result.party.is_empty()
+
   var holders = List.filled(set.gift_count, List<Int>())
   for guest, card in set.cards {
     for gift in card.gifts { holders[gift].push(guest) }
@@ -43,6 +51,9 @@ pub fn Game.new(take set: CardSet) -> Game {
 // Returns the new bingos in card order, or none if the gift is already opened.
 pub fn Game.open(edit self, gift: Gift) -> List<Bingo>? {
   require gift < @set.gift_count
+  claim (result is none) == (old @party).has(gift)
+  claim @party == if result is none { old @party } else { old @party + [gift] }
+  claim @set == old @set
 
   if @turns[gift] > 0 { return none }
   @party.push(gift)
@@ -54,28 +65,50 @@ pub fn Game.open(edit self, gift: Gift) -> List<Bingo>? {
 
 // Takes back the last present, and returns it.
 pub fn Game.undo(edit self) -> Gift? {
+  claim result == (old @party).last()
+  claim old @party == if result is some(gift) { @party + [gift] } else { @party }
+  claim @set == old @set
+
   gift = try @party.pop()
   @turns[gift] = 0
   gift
 }
 
 pub fn Game.ending(self) -> Ending {
-  if not @anyone_has_line_by(@party.size) {
-    to_go = @set.cards.map(card => @to_go(card)).min() else panic("there's a card")
-    return :unwon(to_go, @guests_whose(card => @to_go(card) == to_go))
+  // The winners and the winning present are those that the rules give, as a simulated game's are.
+  claim match result {
+    :won(turn, winners) => turn > 0
+      and turn == rules.finishing_turn(@set.cards, @party)
+      and winners == rules.winners(@set.cards, @party)
+    :unwon(_, _) => rules.finishing_turn(@set.cards, @party) == 0
   }
 
-  // Nobody had a line on the first of these turns, and somebody had on the second.
+  if not @anyone_has_line_by(@party.size) {
+    proof rules.no_turn_means_no_winner(@set.cards, @party)
+    to_go = @set.cards.map(card => @to_go(card)).min() else panic("there's a card")
+    guests = List.filled_by(@set.cards.size, guest => guest)
+    return :unwon(to_go, guests.filter(guest => @to_go(@set.cards[guest]) == to_go))
+  }
+
   var before = 0, turn = @party.size
   while before + 1 < turn {
+    invariant 0 <= before < turn <= @party.size
+    invariant not rules.anyone_has_bingo(@set.cards, @party, before)
+    invariant rules.anyone_has_bingo(@set.cards, @party, turn)
+
     middle = (before + turn) / 2
     if @anyone_has_line_by(middle) { turn = middle } else { before = middle }
   }
 
-  :won(turn, @guests_whose(card => @has_line_by(turn, card)))
+  proof rules.first_line_finishes(@set.cards, @party, turn)
+  :won(turn, @guests_with_line_by(turn))
 }
 
-fn Game.is_opened_by(self, turn: Int, gift: Gift) -> Bool { 0 < @turns[gift] <= turn }
+fn Game.is_opened_by(self, turn: Int, gift: Gift) -> Bool {
+  claim result == rules.is_opened(@party, turn, gift)
+
+  0 < @turns[gift] <= turn
+}
 
 fn Game.fills_by(self, turn: Int, card: Card, line: Line) -> Bool {
   line.slots.all(slot => @is_opened_by(turn, card.gifts[slot]))
@@ -86,11 +119,28 @@ fn Game.lines_by(self, turn: Int, card: Card) -> List<Line> {
 }
 
 fn Game.has_line_by(self, turn: Int, card: Card) -> Bool {
+  claim result == rules.has_bingo(card, @party, turn)
+
+  proof rules.bingo_by_slots(card, @party, turn)
   Line.all.any(line => @fills_by(turn, card, line))
 }
 
 fn Game.anyone_has_line_by(self, turn: Int) -> Bool {
+  claim result == rules.anyone_has_bingo(@set.cards, @party, turn)
+
   @set.cards.any(card => @has_line_by(turn, card))
+}
+
+fn Game.guests_with_line_by(self, turn: Int) -> List<Int> {
+  claim result == range_list(0, @set.cards.size)
+    .filter(guest => rules.has_bingo(@set.cards[guest], @party, turn))
+
+  var guests = List<Int>()
+  for guest, card in @set.cards {
+    if @has_line_by(turn, card) { guests.push(guest) }
+  }
+
+  guests
 }
 
 fn Game.gets_first_line(self, guest: Int) -> Bool {
@@ -102,13 +152,4 @@ fn Game.gets_first_line(self, guest: Int) -> Bool {
 fn Game.to_go(self, card: Card) -> Int {
   Line.all.map(line => line.slots.count(slot => @turns[card.gifts[slot]] == 0)).min()
     else panic("there's a line")
-}
-
-fn Game.guests_whose(self, is_wanted: fn(Card) -> Bool) -> List<Int> {
-  var guests = List<Int>()
-  for guest, card in @set.cards {
-    if is_wanted(card) { guests.push(guest) }
-  }
-
-  guests
 }

@@ -134,6 +134,10 @@ pub fn CardSet.replace(edit self, guest: Size, card: Card) -> Bool {
 
 // Returns the cards that have these gifts, or none if they break a rule.
 pub fn CardSet.of(rows: [[Gift; slot_count]], gift_count: GiftCount) -> CardSet? {
+  claim if result is some(set) {
+    set.gift_count == gift_count and set.cards.map(card => card.gifts) == rows
+  }
+
   var cards = List<Card>(), seen = Set<[Gift; slot_count]>()
   for gifts in rows {
     if seen.has(gifts) or gifts.any(gift => gift >= gift_count) { return none }

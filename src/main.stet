@@ -5,6 +5,7 @@
 // On the day, it reads the presents as they're opened, and announces the bingos.
 import cli
 import cores
+import file_details
 import io
 import system
 import ./caller { Caller }
@@ -101,6 +102,17 @@ fn warn(warnings: [Warning]) {
 }
 
 fn deal(options: Options) -> u8 {
+  // The cards that are saved are the printed ones, with the same names.
+  claim before folder.save(_, saved) {
+    any report.write(chosen, _, list, owners, _, _) returned _ {
+      saved.set == chosen and saved.gifts == list.names and saved.guests == owners
+    }
+  }
+
+  // Only a save writes files, and a folder is only ever removed by the run that made it.
+  claim never uses files except [files.read, folder.save, folder.discard]
+  claim before folder.discard(removed) { file_details.make_folder(path: removed) returned _ }
+
   // This spares the host a search. It's the save itself that makes sure, and reports other faults.
   if options.save is some(dir) and (io.exists(dir.path()) catch _ { false }) {
     return refuse_existing(dir)
@@ -142,6 +154,9 @@ fn deal(options: Options) -> u8 {
 }
 
 fn call_game(dir: Path, presents: Path?) -> u8 {
+  // Calling changes no file.
+  claim never uses files except [files.read]
+
   loaded = folder.load(dir) catch e { return report_error(2, "there's no game to call: {e}") }
   saved = loaded else return report_error(2, "the game that's saved in {dir} is damaged")
   var input = io.reader_or_stdin(presents) catch e { return report_error(2, "{e}") }

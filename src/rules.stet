@@ -81,6 +81,21 @@ pub proof fn no_turn_means_no_winner(cards: [Card], party: [Gift]) {
   }
 }
 
+// A line stays complete, so the game finishes on a turn that has one if the turn before has none.
+pub proof fn first_line_finishes(cards: [Card], party: [Gift], turn: Int) {
+  require 0 < turn <= party.size
+  require anyone_has_bingo(cards, party, turn), not anyone_has_bingo(cards, party, turn - 1)
+  claim finishing_turn(cards, party) == turn
+
+  spec first = finishing_turn(cards, party)
+  prove every card in cards {
+    if first < turn and has_bingo(card, party, first) { has_bingo(card, party, turn - 1) }
+  } by {
+    bingo_by_slots(card, party, first)
+    bingo_by_slots(card, party, turn - 1)
+  }
+}
+
 // The twelve lines, spelled out by their slots, which is quicker to reason about.
 pub spec fn fills_a_line(on: fn(Slot) -> Bool) -> Bool {
   (on(0) and on(1) and on(2) and on(3) and on(4))

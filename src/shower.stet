@@ -46,3 +46,8 @@ fn are_distinct_names(names: [Text]) -> Bool {
   keys = Set.of(names.map(name => naming.key(name)))
   keys.size == names.size and not keys.has("") and names.all(name => naming.is_printable(name))
 }
+
+// The game that's called is the one that was saved.
+pub proof fn reads_back(saved: Shower) {
+  claim if decode(saved.encode()) is some(loaded) { loaded == saved }
+}
