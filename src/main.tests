@@ -2,8 +2,8 @@
 import io
 import random
 import server/scenarios {
-  CommandResult, becomes_true, check_concurrent, remove_file, main_host, read_file, read_file_bytes,
-  run_command, start_command, write_file,
+  CommandResult, becomes_true, check_concurrent, power_loss, remove_file, main_host, read_file,
+  read_file_bytes, run_command, start_command, write_file,
 }
 import ./drawing
 import ./page
@@ -215,9 +215,16 @@ test "of two runs that save to one folder at once, one is refused" with scenario
 test "a refused run makes no folder" with scenarios {
   with_tool(() => {
     write_file("empty.txt", "")
-    options = each("empty.txt -g 2", "gifts.txt --names empty.txt", "x -g 2", "gifts.txt -g 0")
-    expect run_command("{options} --save shower").exit_code is 1 | 2
-    expect not exists("shower")
+    write_file("twice.txt", "Ann Lee\nBo\n\nann  lee\n")
+    (options, exit_code) = each(
+      ("empty.txt -g 2", 1),
+      ("gifts.txt --names twice.txt", 1),
+      ("x -g 2", 2),
+      ("gifts.txt -g 0", 2),
+    )
+
+    expect run_command("{options} --save shower").exit_code == exit_code
+    expect not exists("shower") and run_command("--call shower", input: "Bibs\n").exit_code == 2
   })
 }
 
@@ -236,6 +243,20 @@ test "whichever write fails, the run exits with 3 and leaves no folder" with sce
       main_host().edit_disk(disk => disk.failing_changes = [change])
       run = run_command("{command} shower")
       expect run.exit_code == 3 and run.stdout == "" and not exists("shower")
+    }
+  })
+}
+
+test "whatever interrupts a save, a game that can be called has all its pages" with scenarios {
+  with_tool(() => {
+    run = simulate(() => run_command("gifts.txt -g 2 --rounds 0 --games 1 --save shower"))
+    power_loss()
+    can_call = run_command("--call shower").exit_code == 0
+    expect can_call or run.exit_code != 0
+    if can_call {
+      for card in 1..=2 {
+        expect (read_file("shower/card-{card}.html") else "").ends_with("</html>\n")
+      }
     }
   })
 }

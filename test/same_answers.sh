@@ -48,3 +48,8 @@ check 4046033982 odd_names "-g 1 --rounds 0 --games 1000"
 check 1344197526 "gifts 1 24 0" "-g 1 --rounds 0 --games 1000"
 check 557957594 "gifts 1 24 100" "-g 2 --rounds 0 --games 1 --seed 8"
 check 4138206705 sixteen_sure "-g 2 --rounds 0 --games 1000 --seed 2"
+
+small_shower() { cat "$(dirname "$0")/../samples/small_shower.txt"; }
+
+printf '%s\n' "# Who's coming" "Grandma Jo" "" "  Zoë   O'Neil" "Ann Lee" > guests.txt
+check 860622280 small_shower "--names guests.txt --save shower --rounds 0 --games 1000 --seed 3"
