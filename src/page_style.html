@@ -34,6 +34,7 @@ h1 {
   color: #8a2b62;
   font: italic 700 clamp(24px, 7vw, 40px) / 1.2 Georgia, serif;
   text-align: center;
+  word-break: break-word;
   overflow-wrap: anywhere;
 }
 
@@ -63,6 +64,7 @@ span {
   background: #fff;
   line-height: 1.2;
   text-align: center;
+  word-break: break-word;
   overflow-wrap: anywhere;
 }
 
