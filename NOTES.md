@@ -69,3 +69,6 @@
 - `#undo` has to be in lower case and alone on its line, apart from spaces around it. So `#Undo` and
   `# undo` are comments.
 - A called line that isn't UTF-8 is "not on the list", even if it starts with `#`.
+- A page never cuts a name short. On a phone, a long word is a little smaller, and is broken if it
+  still doesn't fit. On paper, a name of over 40 letters is smaller, to keep the card on one sheet.
+- A save that's killed can leave a folder with some pages and no game. It has to be removed by hand.

@@ -2,7 +2,8 @@
 
 `gift-bingo` chooses baby shower bingo cards with even chances, few ties and a winner late in the
 party. It plays millions of random gift-opening orders, one in each SIMD lane, and swaps squares
-until the games end well. Then it prints a 5 by 5 card for each guest, and the odds for the set.
+until the games end well. Then it prints a 5 by 5 card for each guest, and the odds for the set. It
+can also make a web page for each guest, and call the game on the day.
 
 ## Running it
 
@@ -58,15 +59,77 @@ these that's true of the figures under "These cards", as they're printed:
 - "A tie" is over 50%.
 - The best card's chance is over twice the worst's.
 
-| Option | Default | Meaning | |-|-|-| | `-g`, `--guests N` | required | How many cards to make | |
-`--seed N` | 1 | Another number gives other cards | | `--rounds N` | 150 | How many times to go
-through the cards, swapping squares | | `--practice N` | 131072 | How many practice games the last
-round has. More makes the chances more even | | `--games N` | 1000000 | How many fresh games the
-odds come from |
+## A whole shower
 
-With no file, the list is read from standard input. The exit code is 1 for a mistake in the list, 2
-for a wrong option or a file that can't be read, and 3 if the output couldn't be written. If the
-output's reader goes away, as `| head` does, it's 141.
+**1. List the guests,** one on each line of guests.txt. Blank lines, comments, spacing and repeats
+are treated as in the gift list.
+
+    # Who's coming
+    Grandma Jo
+    Zoë O'Neil
+    Ann Lee
+
+**2. Make the cards and save them.** This prints the cards and odds for three guests, with titles
+such as "Card 3 (Ann Lee)". To try other lists or seeds first, leave out `--save`.
+
+    tmp/gift-bingo samples/gifts.txt --names guests.txt --save shower
+
+The folder has to be a new one, since the cards in an old one may have been sent.
+
+**3. Send each guest their page.** Ann's is shower/card-3.html. It needs no other file and no
+network. She can tap a square to mark or unmark it, or print it on one sheet. The marks aren't saved,
+so she should keep it open during the game. Keep shower/game.bingo, which is all that calling needs.
+The folder can be moved, and the lists can be thrown away.
+
+**4. Call the game.** Type each present as it's opened, without minding case or spacing. Here, what
+you type is on the left, and the answers are on the right.
+
+    tmp/gift-bingo --call shower
+
+    diapers           Present 1: Diapers
+    bibs              Present 2: Bibs
+    sox               Line 3 is not on the list
+    socks             Present 3: Socks
+    Diapers           Already opened: Diapers
+    crib              Present 4: Crib
+    #undo             Took back: Crib
+    stuffed animal    Present 4: Stuffed animal
+    board books       Present 5: Board books
+                      Bingo! Card 3 (Ann Lee): row 4
+
+`#undo` takes back the last numbered present and its bingos, and can be repeated. Blank lines and
+other comments get no answer. Each card is announced when it gets its first line, so you can play on
+for the runner-up prizes.
+
+**5. End the input** with Ctrl-D, to see who had the earliest bingo.
+
+    Winner at present 5: Card 3 (Ann Lee)
+
+A tie names all its cards, and if nobody won, it names those that were closest. Calling changes
+nothing in the folder, so each call starts a new game. To play one from a file of presents, run
+`tmp/gift-bingo --call shower presents.txt`.
+
+## Options
+
+| Option | Default | Meaning |
+|-|-|-|
+| `-g`, `--guests N` | this or `--names` | How many cards to make |
+| `--names FILE` | this or `--guests` | A file with one guest on each line, who each get a card |
+| `--save DIR` | none | A new folder for the guests' pages and the game |
+| `--seed N` | 1 | Another number gives other cards |
+| `--rounds N` | 150 | How many times to go through the cards, swapping squares |
+| `--practice N` | 131072 | How many practice games the last round has. More makes the chances more even |
+| `--games N` | 1000000 | How many fresh games the odds come from |
+| `--call DIR` | none | Calls the game that's saved in DIR. It takes no other option |
+
+With no file, the gift list or the presents are read from standard input.
+
+| Exit code | Meaning |
+|-|-|
+| 1 | There's a mistake in the gift list or the names |
+| 2 | An option is wrong, a file can't be read, the folder to save already exists, or the saved game is missing or damaged |
+| 3 | The folder or the output couldn't be written. Anything that this run saved is removed |
+| 141 | The output's reader went away, as `\| head` does |
 
 ## What's proved
 
@@ -84,6 +147,16 @@ work on several cores gives a plain loop's result.
   winners and finishing turn of the plain version in src/plain.stet. Both follow the rules in
   src/rules.stet: a card wins when it has a whole row, column or diagonal, and never otherwise. A
   game has no finishing turn just when no card ever has a line.
+- **The called game.** Its winners and winning present are those that src/rules.stet gives for the
+  presents that were opened and not taken back, so they're a simulated game's too. Finding the gift
+  that a line names, the bingo announcements, the closest cards and the wording are only tested.
+- **The saved game.** The cards, gifts and guests that are saved are the printed ones. If the saved
+  bytes are accepted, they read back as just those, and any cards that are read keep the rules
+  above. That a whole game is accepted and a damaged one refused, and what the pages show, are only
+  tested.
+- **The folder.** A run only saves to a folder, or removes one, after making it itself, and only
+  creates files by calls that fail if the name is taken. Calling only reads files. That those files
+  are inside the folder, and that a failed write leaves no game, are only tested.
 - **The parties.** Those that are drawn in SIMD lanes are the ones that would be drawn one at a time
   (src/luck.stet), and each lane has its party's gifts at the right turns. That the parties are
   fair ones is only tested.
@@ -122,10 +195,17 @@ src/proofs/ has the lemmas, and `stet prove --list-claims` lists the claims.
 - The printed odds agree with a separate program's replay of the printed cards (test/replay.py).
   On its list, the cards beat random ones for even chances, ties and early wins. Nothing says that
   they're the best cards possible.
-- The list is read as it was written, a bad one is refused, and the exit codes are right.
+- The gifts and the names are read as they were written, a bad list is refused, and the exit codes
+  are right.
+- A separate program reads the same cards from the pages as from the printout, and gives the same
+  answers when it calls games with them (test/whole_shower.py).
+- A save that meets a failing disk, a kill or a power cut never leaves a game without its pages. Of
+  two that are made to one folder at once, one is refused.
 - The program finishes without a panic, up to the largest lists and numbers of guests.
 
 The tests also still compare the games, the parties, the scores and the counts with plain versions.
+
+No test opens a page in a browser, so how it looks, marks and prints isn't tested.
 
 ## What's checked at run time
 
