@@ -61,8 +61,8 @@
 - "Winning present, on average" leaves out the games that nobody wins.
 - The cards and odds for a file of names are exactly those for that many guests.
 - A guest's whole line is their name, so it may have commas or a % in it, or even be `* FREE *`.
-- `--save` makes just the one folder, so it's a failed write if the folder above is missing. Anything
-  that has DIR's name counts as existing, even an empty folder, a file or a broken link.
+- `--save` makes just the one folder, so it's a failed write if the folder above is missing.
+  Anything that has DIR's name counts as existing, even an empty folder, a file or a broken link.
 - A saved game that has been changed in any way is refused, since it might not match the pages.
   Calling doesn't need the pages themselves.
 - `--call` refuses another option even if it has its default value.
@@ -71,4 +71,4 @@
 - A called line that isn't UTF-8 is "not on the list", even if it starts with `#`.
 - A page never cuts a name short. On a phone, a long word is a little smaller, and is broken if it
   still doesn't fit. On paper, a name of over 40 letters is smaller, to keep the card on one sheet.
-- A save that's killed can leave a folder with some pages and no game. It has to be removed by hand.
+- A save that's killed can leave a folder with some pages and no game, for the host to remove.

@@ -77,9 +77,9 @@ such as "Card 3 (Ann Lee)". To try other lists or seeds first, leave out `--save
 The folder has to be a new one, since the cards in an old one may have been sent.
 
 **3. Send each guest their page.** Ann's is shower/card-3.html. It needs no other file and no
-network. She can tap a square to mark or unmark it, or print it on one sheet. The marks aren't saved,
-so she should keep it open during the game. Keep shower/game.bingo, which is all that calling needs.
-The folder can be moved, and the lists can be thrown away.
+network. She can tap a square to mark or unmark it, or print it on one sheet. The marks aren't
+saved, so she should keep it open during the game. Keep shower/game.bingo, which is all that calling
+needs. The folder can be moved, and the lists can be thrown away.
 
 **4. Call the game.** Type each present as it's opened, without minding case or spacing. Here, what
 you type is on the left, and the answers are on the right.
@@ -151,9 +151,9 @@ work on several cores gives a plain loop's result.
   presents that were opened and not taken back, so they're a simulated game's too. Finding the gift
   that a line names, the bingo announcements, the closest cards and the wording are only tested.
 - **The saved game.** The cards, gifts and guests that are saved are the printed ones. If the saved
-  bytes are accepted, they read back as just those, and any cards that are read keep the rules
-  above. That a whole game is accepted and a damaged one refused, and what the pages show, are only
-  tested.
+  bytes are accepted, they read back as just those. No game is read that has a repeated card, or a
+  card with a repeated or unlisted gift. That a whole game is accepted and a damaged one refused,
+  and what the pages show, are only tested.
 - **The folder.** A run only saves to a folder, or removes one, after making it itself, and only
   creates files by calls that fail if the name is taken. Calling only reads files. That those files
   are inside the folder, and that a failed write leaves no game, are only tested.
