@@ -1,9 +1,9 @@
 # Notes
 
 ## Open questions
-- Does "a failed write" include the printout that follows a save? It's taken to, so exit code 3
-  always means that there's no game to call, and the same command can be run again. The folder stays
-  if the printout's reader just goes away, as `| head` does.
+- What should `--short` do with `Bibs (small)` and `Bibs (large)`? Showing both as "Bibs" would
+  repeat a gift on a card (rule 1), and the host couldn't call them apart. Refusing the list would
+  break rule 13. So those names stay whole, with no warning, and the others are still shortened.
 
 ## Rules that must always hold
 1. No card repeats a gift, and every gift on a card is on the host's list.
@@ -21,6 +21,8 @@
     presents.
 11. Saving never overwrites anything, and a failed write leaves nothing that can be called.
 12. Calling changes nothing in the saved folder.
+13. With `--short`, each guest gets the same gifts on the same squares, with the same odds.
+14. A game that an earlier release saved can still be called.
 
 ## Other rules
 - Cards are 5 by 5 with a free center, so the host has to list at least 24 gifts.
@@ -51,7 +53,13 @@
 - Two names that differ only in case, spacing, invisible characters or how an accent was typed are
   the same gift, and the list is refused. So is a name that's the same as `* FREE *` in that way,
   though "Free" is allowed.
-- A name is wrapped but never cut short. A card gets wider if one of its words needs the room.
+- With `--short`, a name stays whole if its short form would be the same, in that way, as `* FREE *`
+  or as another gift's short form or shown name. That goes for gifts on no card too, since any can
+  be called. So `Hat (wool) (red)` and `Hat (wool)` become "Hat (wool)" and "Hat", but both stay
+  whole if `Hat` is listed too.
+- `--short` only knows the plain `(` and `)`, and the `)` has to be the name's very last character,
+  with not even an invisible one after it.
+- Drawing a card wraps a name but never cuts it. A card gets wider if a word needs the room.
 - There can be up to 65,534 gifts and 65,535 guests, since both are numbered in 16 bits, and up to a
   trillion games.
 - `--practice` is rounded up to a multiple of 32, and is cut if a round would take over 512 MB at
@@ -63,6 +71,8 @@
 - A guest's whole line is their name, so it may have commas or a % in it, or even be `* FREE *`.
 - `--save` makes just the one folder, so it's a failed write if the folder above is missing.
   Anything that has DIR's name counts as existing, even an empty folder, a file or a broken link.
+- A printout that fails after a save is a failed write, so the folder is removed. It stays if the
+  printout's reader just goes away, as `| head` does.
 - A saved game that has been changed in any way is refused, since it might not match the pages.
   Calling doesn't need the pages themselves.
 - `--call` refuses another option even if it has its default value.
