@@ -59,3 +59,63 @@ test "any name is shortened as a plain version would" (pieces: List<Piece>) {
   name = naming.tidy(pieces.map(piece => piece.text).join("") + each("", ")"))
   expect without_note(name) == plainly_without_note(name)
 }
+
+test "names that would look alike stay whole, and the others are still shortened" {
+  alike: List<Text> = each(
+    ["Bibs (small)", "Bibs (large)"],
+    ["Bibs (small)", "Bibs (medium)", "Bibs (large)"],
+    ["Bibs", "Bibs (large)"],
+    ["Bibs (large)", "Bibs"],
+    ["Bébé cloths (white)", "BE\u{301}BÉ\u{200b}cloths(blue)"],
+    ["* FREE * (sample)"],
+    ["*free*(sample)", "* FREE * (sample) (big)"],
+    ["Hat (wool) (red) (big)", "Hat (wool) (red)", "Hat (wool)", "Hat"],
+  )
+
+  expect shorten(alike + ["Free (sample)"]) == alike + ["Free"]
+}
+
+test "a short name may be what another gift was listed as, if that's shortened too" {
+  expect shorten(["Hat (wool) (red)", "Hat (wool)"]) == ["Hat (wool)", "Hat"]
+}
+
+table Stem | text: Str {
+  hat      | "Hat"
+  loud_hat | "H AT"
+  bibs     | "Bibs"
+  free     | "*free*"
+}
+
+// With so few names to draw from, a list often has some that clash.
+data Listed { stem: Stem, notes: [Bool?; 3] }
+
+// Returns the names that a host's list could have.
+fn accepted(lines: [Listed]) -> List<Text> {
+  var names = List<Text>(), keys = Set.of([naming.key(free_label)])
+  for line in lines {
+    notes =
+      line.notes.filter_map(note => note.map(is_red => if is_red { "(red)" } else { "(big)" }))
+    name = line.stem.text + notes.join(" ")
+    if keys.add(naming.key(name)) { names.push(name) }
+  }
+
+  names
+}
+
+// Returns the gifts that could be mistaken for another, or for the free square.
+fn mistakable(shown: [Text]) -> List<Int> {
+  keys = shown.map(name => naming.key(name)) + [naming.key(free_label)]
+  List.filled_by(shown.size, gift => gift).filter(gift => keys.count(key => key == keys[gift]) > 1)
+}
+
+test "a list is shortened as it would be by putting names back until none look alike" (
+  lines: List<Listed>,
+) {
+  names = accepted(lines)
+  var expected: List<Text> = names.map(name => "{plainly_without_note(name)}")
+  for _ in names {
+    for gift in mistakable(expected) { expected[gift] = names[gift] }
+  }
+
+  expect shorten(names) == expected and mistakable(expected).is_empty()
+}
