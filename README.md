@@ -59,6 +59,27 @@ these that's true of the figures under "These cards", as they're printed:
 - "A tie" is over 50%.
 - The best card's chance is over twice the worst's.
 
+## Notes in brackets
+
+With `--short`, a gift's name that ends in a part in round brackets loses that part, and any space
+before it. So you can paste a list from the registry, like samples/registry.txt, and keep its
+details off the cards. Each guest gets the same gifts on the same squares, with the same odds.
+
+| Listed | Shown |
+|-|-|
+| Baby carrier (sage green, from the registry) | Baby carrier |
+| Bottles (glass (4 oz)) | Bottles |
+| Hat (wool) (red) | Hat (wool) |
+| Socks(6 pairs) | Socks |
+
+A name stays whole if it doesn't end in `)`, if that bracket has no match, or if nothing visible
+would be left. It also stays whole if it could then be mistaken for another gift or for the free
+square, so a list with both `Bibs (small)` and `Bibs (large)` shows both in full. Guests' names are
+never shortened.
+
+The printout and the pages show the same names, and a saved game is called by those alone. So type
+`baby carrier`, without its note, and leave `--short` off the `--call`.
+
 ## A whole shower
 
 **1. List the guests,** one on each line of guests.txt. Blank lines, comments, spacing and repeats
@@ -116,6 +137,7 @@ nothing in the folder, so each call starts a new game. To play one from a file o
 | `-g`, `--guests N` | this or `--names` | How many cards to make |
 | `--names FILE` | this or `--guests` | A file with one guest on each line, who each get a card |
 | `--save DIR` | none | A new folder for the guests' pages and the game |
+| `--short` | off | Leaves off the part in round brackets that ends a gift's name |
 | `--seed N` | 1 | Another number gives other cards |
 | `--rounds N` | 150 | How many times to go through the cards, swapping squares |
 | `--practice N` | 131072 | How many practice games the last round has. More makes the chances more even |

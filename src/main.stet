@@ -1,4 +1,4 @@
-// gift-bingo [FILE] (--guests N | --names FILE) [--save DIR]
+// gift-bingo [FILE] (--guests N | --names FILE) [--save DIR] [--short]
 // gift-bingo --call DIR [FILE]
 //
 // Reads a list of likely gifts, and prints a bingo card for each guest and the odds for the set.
@@ -18,6 +18,7 @@ import ./parties
 import ./report { Report, Warning }
 import ./rules
 import ./search { Effort }
+import ./shortening
 import ./shower { Shower }
 
 // Chooses baby shower bingo cards. FILE, or standard input, has a line such as "Diapers, 95%" for
@@ -27,6 +28,7 @@ data Options {
   guests: GuestCount?,            // how many cards to make
   names: cli.File?,               // in place of --guests, a file with one guest on each line
   save: cli.File?,                // a new folder for the guests' pages and the game
+  short: Bool,                    // leave off the (note in brackets) that ends a gift's name
   seed: Int = 1,                  // another number gives other cards
   rounds: Size = 150,             // how many times to go through the cards, swapping squares
   practice: GameCount = 131_072,  // how many practice games the last round has
@@ -129,7 +131,13 @@ fn deal(options: Options) -> u8 {
     return report_error(2, "{e}")
   }
 
-  list = gifts.parse(input) catch e { return report_error(1, e.message()) }
+  listed = gifts.parse(input) catch e { return report_error(1, e.message()) }
+  list = if options.short {
+    GiftList { ..listed, names: shortening.shorten(listed.names) }
+  } else {
+    listed
+  }
+
   output = make_cards(list, invited, options)
   if options.save is some(dir) {
     folder.save(dir.path(), Shower {

@@ -53,3 +53,25 @@ small_shower() { cat "$(dirname "$0")/../samples/small_shower.txt"; }
 
 printf '%s\n' "# Who's coming" "Grandma Jo" "" "  Zoë   O'Neil" "Ann Lee" > guests.txt
 check 860622280 small_shower "--names guests.txt --save shower --rounds 0 --games 1000 --seed 3"
+
+registry() { cat "$(dirname "$0")/../samples/registry.txt"; }
+
+odd_brackets() {
+  printf '%s\n' \
+    "Diapers, 98%" "Onesies, 97%" "Baby wipes, 95%" "Board books, 95%" "Blanket (knitted, 92%" \
+    "Stuffed animal, 90%" "Smiley bib :), 88%" "Burp cloths, 85%" "Swaddles (), 85%" \
+    "Socks(6 pairs), 82%" "Pajamas [cotton], 80%" "Bottles (glass (4 oz)), 80%" "Pacifiers, 78%" \
+    "Hooded towel, 75%" "(Surprise), 75%" "Baby (or toddler) spoons, 72%" \
+    "#1 Dad mug   ( blue )  , 70%" "Baby lotion, 68%" "Washcloths, 65%" "Crib sheets, 62%" \
+    "Diaper cream, 60%" "Bath toys, 58%" "Hat (wool) (red), 55%" "Sleep sack, 55%"
+}
+
+printf '%s\n' "Jo (Grandma)" "Ann Lee" > guests.txt
+check 2166962533 registry "--short --save short --names guests.txt --rounds 0 --games 1000 --seed 4"
+check 1298254323 registry "--save long --names guests.txt --rounds 0 --games 1000 --seed 4"
+check 1004130041 registry "-g 2 --rounds 5 --practice 1024 --games 1000 --short"
+check 2167509804 odd_brackets "--short -g 1 --rounds 0 --games 1000"
+
+# A release from before --short saved these same bytes, so its games can still be called.
+test "$(cksum < long/game.bingo | cut -d ' ' -f 1)" = 3717460388
+test "$(echo 'bibs (set of 3)' | "$PROGRAM" --call long | head -n 1)" = "Present 1: Bibs (set of 3)"
