@@ -176,6 +176,12 @@ work on several cores gives a plain loop's result.
   bytes are accepted, they read back as just those. No game is read that has a repeated card, or a
   card with a repeated or unlisted gift. That a whole game is accepted and a damaged one refused,
   and what the pages show, are only tested.
+- **Short names.** The cards are chosen from the listed chances, with or without `--short`, and
+  without it they have the listed names. With it, each gift has its own name or that name's short
+  form. It has the short form unless that looks like the free square, or like either form of another
+  gift's name. Shortening never makes two gifts look alike, or one look like the free square.
+  Finding the part in brackets, telling which names look alike, and just which of the similar ones
+  stay whole are only tested.
 - **The folder.** A run only saves to a folder, or removes one, after making it itself, and only
   creates files by calls that fail if the name is taken. Calling only reads files. That those files
   are inside the folder, and that a failed write leaves no game, are only tested.
@@ -213,6 +219,7 @@ src/proofs/ has the lemmas, and `stet prove --list-claims` lists the claims.
   twice an even share of the prizes, and at most 5% of games have no winner.
 - A list, options and seed give the output that's recorded for them (test/same_answers.sh and
   slow/big_showers.sh), and the same on one core as on several.
+- A run with `--short` has the same squares and odds as one without.
 - Gifts come as often as the list says, and in any order equally often.
 - The printed odds agree with a separate program's replay of the printed cards (test/replay.py).
   On its list, the cards beat random ones for even chances, ties and early wins. Nothing says that

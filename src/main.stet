@@ -104,6 +104,15 @@ fn warn(warnings: [Warning]) {
 }
 
 fn deal(options: Options) -> u8 {
+  // Only the names depend on --short, and without it they're the listed ones.
+  claim before make_cards(shown, _, _) {
+    any gifts.parse(_) returned parsed {
+      shown.chances == parsed.chances
+        and shown.names
+          == if options.short { shortening.shorten(parsed.names) } else { parsed.names }
+    }
+  }
+
   // The cards that are saved are the printed ones, with the same names.
   claim before folder.save(_, saved) {
     any report.write(chosen, _, list, owners, _, _) returned _ {
