@@ -156,57 +156,63 @@ With no file, the gift list or the presents are read from standard input.
 ## What's proved
 
 The proofs are about runs that finish. They take the `random` library's claims on trust, and that
-work on several cores gives a plain loop's result.
+work on several cores gives a plain loop's result. They don't say how good the cards are.
+
+They also stop short of what you type and what you see. So for every rule below, these are only
+tested: reading the lists, telling which names look alike, putting the right guest's name to a card,
+and the text of the printout, the pages and the messages.
 
 - **The cards.** No card repeats a gift, every gift on a card is on the host's list, and no two
-  guests get the same card. The report has the search's cards, one for each guest and in order.
-  A gift here is a line of the list. Refusing two lines that name the same gift, and drawing a card
-  as text, are only tested.
+  guests get the same card. The printout is made from the cards that the search chose, one for each
+  guest and in order. A gift here is a line of the list, so refusing two lines that name the same
+  gift is only tested.
 - **A line for everyone.** If at least four gifts are above 0%, and `--rounds` isn't 0, every card
-  in the report has a line with no gift at 0%. The chosen cards are checked for one as the program
-  runs, and replaced until they have it. That the replacing comes to an end is only tested.
+  has a line with no gift at 0%. The chosen cards are checked for one as the program runs, and
+  replaced until they have it. That the replacing comes to an end is only tested.
 - **The games.** Every game that picks the final set, or is behind the printed odds, has exactly the
   winners and finishing turn of the plain version in src/plain.stet. Both follow the rules in
   src/rules.stet: a card wins when it has a whole row, column or diagonal, and never otherwise. A
-  game has no finishing turn just when no card ever has a line.
-- **The called game.** Its winners and winning present are those that src/rules.stet gives for the
-  presents that were opened and not taken back, so they're a simulated game's too. Finding the gift
-  that a line names, the bingo announcements, the closest cards and the wording are only tested.
-- **The saved game.** The cards, gifts and guests that are saved are the printed ones. If the saved
-  bytes are accepted, they read back as just those. No game is read that has a repeated card, or a
-  card with a repeated or unlisted gift. That a whole game is accepted and a damaged one refused,
-  and what the pages show, are only tested.
-- **Short names.** The cards are chosen from the listed chances, with or without `--short`, and
-  without it they have the listed names. With it, each gift has its own name or that name's short
-  form. It has the short form unless that looks like the free square, or like either form of another
-  gift's name. Shortening never makes two gifts look alike, or one look like the free square.
-  Finding the part in brackets, telling which names look alike, and just which of the similar ones
-  stay whole are only tested.
-- **The folder.** A run only saves to a folder, or removes one, after making it itself, and only
-  creates files by calls that fail if the name is taken. Calling only reads files. That those files
-  are inside the folder, and that a failed write leaves no game, are only tested.
-- **The parties.** Those that are drawn in SIMD lanes are the ones that would be drawn one at a time
-  (src/luck.stet), and each lane has its party's gifts at the right turns. That the parties are
-  fair ones is only tested.
-- **The odds.** They count the first `--games` fresh parties, with none skipped or played twice, for
-  any number of guests (src/totals.stet). That covers the endings, the ties, the winning presents
-  and each card's prizes, which are floats that are added in a fixed order. The figures for "These
-  cards" and for each card are made from the printed cards' counts, and those for "Random cards"
-  from the cards that were first dealt. Turning a count into a percentage, giving it the right
-  row's label and laying out the text are only tested.
-- **The warnings.** A report has each warning exactly when its figures for "These cards", read back
-  from their text, call for it, and in the order above. A run that succeeds passes on just those.
-  Reading a figure back, and the lines that are written to standard error, are only tested.
-- **Fresh games.** The odds use other random streams than anything that chooses the cards, and each
-  batch of 32 games has a stream of its own. They're played once, and the build refuses a search
-  that asks for them. Two games can still be alike by chance.
-- **The trial swaps.** A tried card's score adds up each practice game once, against the other
-  guests' cards as they are then, on any number of cores. Its three moments give each game the score
-  that playing it by the rules would (src/scores.stet). Which practice parties a round asks for, and
-  what the search does with the scores, are only tested.
-- **The finalists.** When whole games pick one of several sets, it's a set that had a winner in at
-  least two thirds as many of them as any other. Turning to simple cards loses a winner in at most
-  4% of those games. Which sets take part, and that a fair one is preferred, are only tested.
+  game has no winner just when no card ever has a line.
+- **The called game.** Given the cards, and the presents that were opened and not taken back, its
+  winners and winning present follow those same rules. That a call uses the saved cards, and that
+  each typed line opens the right gift or takes one back, are only tested. So are the "Bingo!"
+  announcements and the closest cards.
+- **The saved game.** It's made from the same cards, gifts and guests as the printout. Its bytes
+  either read back as just those, or are refused. No game is accepted that has a repeated card, or a
+  card with a repeated or unlisted gift. Writing those bytes to game.bingo and reading them from it
+  are only tested, as is that a whole game is accepted and a damaged one refused.
+- **Short names.** `--short` changes no gift's chance, and without it every gift has its listed
+  name. With it, a gift has either its listed name or its short form. It always has the short form
+  if that looks like neither the free square nor another gift's listed or short name. Shortening
+  never makes two gifts look alike, or one look like the free square. Finding the part in brackets,
+  and just which of the similar names stay whole, are only tested.
+- **The folder.** A run only starts to fill a folder, or to remove one, after making it itself.
+  Filling it overwrites no file, and calling only reads files. That filling and removing touch
+  nothing outside that folder, and that a failed write leaves no game, are only tested.
+- **The parties.** A party is one game's presents, in the order that they're opened. Drawing many at
+  once in SIMD lanes gives the same parties as drawing them one at a time (src/luck.stet). That
+  gifts come as often as the list says, and in a fair order, is only tested.
+- **The odds.** They count as many fresh games as `--games` asks for, with none skipped or counted
+  twice (src/totals.stet). That covers when each game ends, the ties, the winning presents and each
+  card's prizes, apart from rounding where a prize is split. The figures for "These cards" and for
+  each card come from the printed cards' counts, and those for "Random cards" from the cards that
+  were first dealt. Working out each row's figure from the counts is only tested, and that includes
+  the average, the best and worst card, and the "give or take".
+- **The warnings.** A run that succeeds has each warning exactly when the figures for "These cards"
+  call for it, and in the order above. It goes by the rounded figures, and reading those back from
+  their text is only tested.
+- **Fresh games.** The games behind the odds use separate random numbers from anything that chooses
+  the cards, and no two batches of them share a stream of numbers. They're played once, and the
+  build refuses a search that asks for them. Two games can still be alike by chance.
+- **The trial swaps.** When the search tries a card, its score counts each practice game once, as
+  the rules would play it against the other guests' current cards (src/scores.stet). Which practice
+  games a round asks for, and what the search does with the scores, are only tested.
+- **The finalists.** Each time that the search picks among finished sets, they all play the same
+  games. The one that's picked has a winner at least two thirds as often as any of the others. When
+  simple cards are tried, it also has a winner at most 4 points less often than the first set in
+  that pick. Those limits are for one pick and its games, and not for the printed odds. That the
+  first set is the earlier searches' best, which others take part, and that even chances are
+  preferred, are only tested.
 
 src/proofs/ has the lemmas, and `stet prove --list-claims` lists the claims.
 
