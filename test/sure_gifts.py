@@ -7,6 +7,7 @@ import os
 import re
 import subprocess
 import sys
+from pathlib import Path
 
 SEARCH = [] if sys.argv[1:] == ["full"] else "--rounds 10 --practice 4096 --games 40000".split()
 
@@ -46,3 +47,15 @@ for options in [SEARCH, ["--rounds", "1", "--practice", "1"]]:
     cards = [can_come[at : at + 25] for at in range(0, len(can_come), 25)]
     can_win = sum(any(all(card[square] for square in line) for line in LINES) for card in cards)
     assert can_win == 100, (options, can_win)
+
+# With many sure gifts, the game is still even, and isn't nearly always won early.
+sample = re.findall(r"(\d+)%", (Path(__file__).parent / "../samples/gifts.txt").read_text())
+half_sure, mostly_bought = [100] * 25 + [5] * 25, [100] * 36 + sample[36:]
+for chances, guests in [(half_sure, 30), (half_sure, 40), (mostly_bought, 40)]:
+    for seed in range(1, 6):
+        output = run(chances, guests, "--seed", str(seed), *SEARCH)
+        case = (len(chances), guests, seed, output[output.index("Odds from") :][:600])
+        assert figure(output, "Won early, in the first half") <= 65, case
+        assert figure(output, "A tie") <= 35 and figure(output, "No winner") <= 5, case
+        best, worst = figure(output, "Best card's chance"), figure(output, "Worst card's chance")
+        assert best <= 2 * worst, case
