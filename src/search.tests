@@ -176,6 +176,30 @@ test "with ten to twenty sure gifts, every card gets between half and twice an e
   expect total.count(:no_winner) <= 2000
 }
 
+type ManySureGifts = Int where 20 <= it <= 36
+type SomeLongShots = Int where 12 <= it <= 25
+type SmallChance = Int where 0 <= it <= 1000
+
+// A host could give each card one line of five sure gifts, and block the others with long shots.
+// About one such line in forty comes in the first half.
+test "with many sure gifts and a dozen long shots, at most 65% of games are won early" (
+  sure: ManySureGifts,
+  long_shots: SomeLongShots,
+  most_chance: SmallChance,
+  guests: ManyGuests,
+  rounds: FewRounds,
+  seed: Int,
+) {
+  set_time_limit(120s)
+  var chances = List<Chance>.filled(sure, 10_000), rng = random.new(seed)
+  for _ in 0..long_shots { chances.push(rng.between(0, most_chance)) }
+  rng.shuffle(edit chances)
+  chosen = improve(dealt(chances.size, guests), chances, seed, Effort { rounds, games: 4096 })
+  total = odds.tallies([chosen], chances, parties.fresh(seed), 40_000)[0]
+  expect total.count(:early) <= 26_000
+  expect total.count(:no_winner) <= 2000 and not is_uneven(total)
+}
+
 test "uneven cards are better than ones that hardly ever win" {
   uneven = Tally { ..Tally.new(2), endings: [0, 100, 0, 0], prizes: [90.0, 10.0] }
   weak = Tally { ..Tally.new(2), endings: [0, 2, 0, 98], prizes: [1.0, 1.0] }
