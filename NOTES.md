@@ -45,7 +45,9 @@
   finalist.
 - When simple cards are tried, a set in which no card has over twice another's chance comes first,
   however early it's won, unless over half its games are tied. No set is taken that has a winner
-  over 4 points less often than the uneven one.
+  over 4 points less often than the one that it would replace.
+- Early wins are only searched again if they're over 60% of games. They can stay that common if the
+  list has too few long shots for its guests, and there's no warning.
 - A chance is from 0% to 100%, with at most two decimals, and needs its % sign.
 - A name may have commas in it, but no control characters other than tabs. A line is refused if it
   seems to have a second chance (`Bibs, 9%, Crib, 5%`) or a decimal comma (`Bibs, 12,5%`). With no

@@ -51,6 +51,10 @@ gift at 0% on every line, simple cards are tried. Each has its own four likely g
 center. If those are better, there's another search from them, which takes as long again. It evens
 out the chances, at the price of earlier wins.
 
+If over 60% of games are then won early, as happens when many gifts are sure, simple cards are tried
+with five likely gifts across the top, and long shots on every other line. If those are better,
+there's a last search from them.
+
 A list that can't give a good game isn't refused. The cards and odds are printed as usual, and the
 exit code is 0. Then standard error gets a line that begins `gift-bingo: warning: ` for each of
 these that's true of the figures under "These cards", as they're printed:
@@ -223,6 +227,8 @@ src/proofs/ has the lemmas, and `stet prove --list-claims` lists the claims.
   four likeliest gifts all come.
 - With 10 to 20 sure gifts, 24 at up to 3% and 20 to 40 guests, every card gets between half and
   twice an even share of the prizes, and at most 5% of games have no winner.
+- With 20 to 36 sure gifts, 12 to 25 at up to 10% and 20 to 40 guests, at least 35% of games are won
+  in the second half, and every card gets between half and twice an even share of the prizes.
 - A list, options and seed give the output that's recorded for them (test/same_answers.sh and
   slow/big_showers.sh), and the same on one core as on several.
 - A run with `--short` has the same squares and odds as one without.

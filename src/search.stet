@@ -5,7 +5,8 @@
 // two of the card's squares, or trades one for a gift that the card doesn't have.
 //
 // If that leaves many games without a winner, a second search starts from strong cards, and the
-// better result is kept. If the chances are still very uneven, another starts from simple cards.
+// better result is kept. If the chances are still very uneven, another starts from simple cards. So
+// does a last one if too many games are won early, with five gifts in each card's line.
 import random { Rng }
 import ./cards { Card, CardSet, Gift, GiftCount, Slot, side, slot_count, square_of }
 import ./gifts { Chance }
@@ -41,7 +42,10 @@ const strong_uneven_cost = 2.0
 // With enough likely gifts, a search leaves less than this share of the games without a winner.
 const usual_no_winner = 0.05
 
-// Simple cards' even chances may cost a winner in this many games out of a hundred.
+// A search that leaves more than this share of the games won early may have been stuck.
+const usual_early = 0.6
+
+// Simple cards' even chances or later wins may cost a winner in this many games out of a hundred.
 const most_wins_lost = 4
 
 // Luck alone moves the square root of a card's prizes by about a half, whatever their number.
@@ -97,20 +101,51 @@ pub fn improve(dealt: CardSet, chances: [Chance], seed: Int, effort: Effort) -> 
 
   // A card with no chance can cost less than a tie, so swaps may leave one.
   mended = simple.for_those_left_out(best.0, chances, edit rng)
-  if mended == best.0 and not is_uneven(best.1) { return mended }
+  if mended != best.0 or is_uneven(best.1) {
+    best = try_simple_cards(mended, dealt, :middle, chances, seed, effort, final_games, edit rng)
+  }
+
+  if is_won_too_early(best.1) {
+    best = try_simple_cards(best.0, dealt, :top, chances, seed, effort, final_games, edit rng)
+  }
+
+  best.0
+}
+
+// Returns the result of a search from simple cards, or the earlier searches' set if that's better.
+fn try_simple_cards(
+  earlier: CardSet,
+  dealt: CardSet,
+  row: simple.Row,
+  chances: [Chance],
+  seed: Int,
+  effort: Effort,
+  final_games: GameCount,
+  edit rng: Rng,
+) -> (CardSet, Tally) {
+  proved require dealt.gift_count == chances.size, earlier.gift_count == chances.size
+  proved require earlier.cards.size == dealt.cards.size
+  proved require rules.leaves_nobody_out(earlier.cards, chances)
+  claim result.0.cards.size == dealt.cards.size, result.0.gift_count == chances.size
+  claim rules.leaves_nobody_out(result.0.cards, chances)
 
   // Simple cards are only worth a search if they're better already.
-  simple_set = simple.for_everyone(dealt, chances, edit rng)
-  finalists = [mended, simple_set]
-  if fairest_finalist(finalists, chances, parties.finals(seed), final_games) == mended {
-    return mended
-  }
+  simple_set = simple.for_everyone(dealt, row, chances, edit rng)
+  var finalists: List<CardSet> = [earlier, simple_set]
+  better = fairest_finalist(finalists, chances, parties.finals(seed), final_games)
+  if better.0 == earlier { return better }
 
   for found in play_rounds(simple_set, strong_uneven_cost, chances, seed, effort, edit rng) {
     finalists.push(simple.for_those_left_out(found, chances, edit rng))
   }
 
   fairest_finalist(finalists, chances, parties.finals(seed), final_games)
+}
+
+// When cards have many likely lines, blocking one hardly ever saves a game, since another wins it
+// early. So no swap shows a gain, and the search settles for early wins.
+fn is_won_too_early(total: Tally) -> Bool {
+  F64(total.count(:early)) > usual_early * F64(total.games())
 }
 
 // True if one card has over twice another's chance, by more than luck would explain. With sure
@@ -270,15 +305,17 @@ fn fairest_finalist(
   chances: [Chance],
   source: Source,
   games: GameCount,
-) -> CardSet {
-  claim finalists.has(result)
+) -> (CardSet, Tally) {
+  claim finalists.has(result.0)
   claim any odds.tallies(sets, _, _, _) returned played {
     sets == finalists and any fairest_total(judged) returned chosen {
-      identical(judged, played) and chosen < finalists.size and result == finalists[chosen]
+      identical(judged, played) and chosen < finalists.size and result.0 == finalists[chosen]
     }
   }
 
-  finalists[fairest_total(odds.tallies(finalists, chances, source, games))]
+  totals = odds.tallies(finalists, chances, source, games)
+  fairest = fairest_total(totals)
+  (finalists[fairest], totals[fairest])
 }
 
 // A few cards with no chance can cost less than earlier wins do, so a fair set comes first whatever

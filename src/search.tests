@@ -182,7 +182,7 @@ type SmallChance = Int where 0 <= it <= 1000
 
 // A host could give each card one line of five sure gifts, and block the others with long shots.
 // About one such line in forty comes in the first half.
-test "with many sure gifts and a dozen long shots, at most 65% of games are won early" (
+test "with many sure gifts and a dozen long shots, at least 35% of games are won late" (
   sure: ManySureGifts,
   long_shots: SomeLongShots,
   most_chance: SmallChance,
@@ -196,8 +196,9 @@ test "with many sure gifts and a dozen long shots, at most 65% of games are won 
   rng.shuffle(edit chances)
   chosen = improve(dealt(chances.size, guests), chances, seed, Effort { rounds, games: 4096 })
   total = odds.tallies([chosen], chances, parties.fresh(seed), 40_000)[0]
-  expect total.count(:early) <= 26_000
-  expect total.count(:no_winner) <= 2000 and not is_uneven(total)
+  expect total.count(:early) + total.count(:no_winner) <= 26_000
+  even_share = F64(total.won()) / F64(guests)
+  expect total.prizes.all(prizes => even_share / 2.0 <= prizes <= 2.0 * even_share)
 }
 
 test "uneven cards are better than ones that hardly ever win" {
@@ -297,10 +298,27 @@ fn plain_improve(start: CardSet, chances: [Chance], seed: Int, rounds: Size) -> 
   }
 
   mended = simple.for_those_left_out(best, chances, edit rng)
-  if mended == best and plain_is_even(plain_finals(best, chances, seed)) { return best }
-  var finalists: List<CardSet> = [mended, simple.for_everyone(start, chances, edit rng)]
-  if plain_fairest(finalists, chances, seed) == mended { return mended }
-  for found in plain_rounds(finalists[1], 2.0, chances, seed, rounds, edit rng) {
+  if mended != best or not plain_is_even(plain_finals(best, chances, seed)) {
+    simple_set = simple.for_everyone(start, :middle, chances, edit rng)
+    best = plain_from_simple(mended, simple_set, chances, seed, rounds, edit rng)
+  }
+
+  if 5 * plain_finals(best, chances, seed).count(:early) <= 3 * 128 { return best }
+  late_set = simple.for_everyone(start, :top, chances, edit rng)
+  plain_from_simple(best, late_set, chances, seed, rounds, edit rng)
+}
+
+fn plain_from_simple(
+  earlier: CardSet,
+  simple_set: CardSet,
+  chances: [Chance],
+  seed: Int,
+  rounds: Size,
+  edit rng: Rng,
+) -> CardSet {
+  var finalists: List<CardSet> = [earlier, simple_set]
+  if plain_fairest(finalists, chances, seed) == earlier { return earlier }
+  for found in plain_rounds(simple_set, 2.0, chances, seed, rounds, edit rng) {
     finalists.push(simple.for_those_left_out(found, chances, edit rng))
   }
 
@@ -368,6 +386,15 @@ test "the search chooses the plain version's cards when some gifts are sure" {
   chances = few_likely(36, 12, 10_000, each(0, 300))
   start = dealt(chances.size, 5)
   seed = each(1, 2, 3)
+  expect improve(start, chances, seed, Effort { rounds: 1, games: 32 })
+    == plain_improve(start, chances, seed, 1)
+}
+
+test "the search chooses the plain version's cards when most gifts are sure" {
+  set_time_limit(120s)
+  chances = few_likely(36, 30, 10_000, 300)
+  start = dealt(chances.size, 5)
+  seed = each(1, 2)
   expect improve(start, chances, seed, Effort { rounds: 1, games: 32 })
     == plain_improve(start, chances, seed, 1)
 }

@@ -1,5 +1,5 @@
-// Simple cards, which have four likely gifts across the center, and long shots everywhere else.
-// With one line each, they win about equally often, though early.
+// Simple cards, which have one row of likely gifts, and long shots everywhere else. With one line
+// each, they win about equally often.
 import random { Rng }
 import ./cards { Card, CardSet, Gift, Slot, slot_count }
 import ./gifts { Chance }
@@ -7,8 +7,13 @@ import ./lanes { all_lanes, no_lanes }
 import ./marks
 import ./rules
 
-// A line through the free square needs this many gifts.
-const line_size = 4
+// Where the likely gifts go. The middle row needs just four, so it's completed more often, and the
+// top row needs five, so it's completed later. The other slots are filled from the least likely
+// gift up, and the first `shuffled` of those gifts vary from card to card.
+pub table Row | size: Size | slots: [Slot; slot_count] | shuffled: Size {
+  middle      | 4          | middle_row_first          | 20
+  top         | 5          | top_row_first             | 10
+}
 
 // Every other row, column and diagonal has one of this many slots.
 const blocker_count = 5
@@ -18,17 +23,23 @@ const middle_row_first: [Slot; slot_count] = [
   10, 11, 12, 13, 0, 8, 16, 18, 20, 1, 2, 3, 4, 5, 6, 7, 9, 14, 15, 17, 19, 21, 22, 23,
 ]
 
+// The same for the top row. A long shot does come now and then, so the next five slots give each
+// line a second one.
+const top_row_first: [Slot; slot_count] = [
+  0, 1, 2, 3, 4, 6, 12, 16, 19, 23, 7, 10, 13, 15, 17, 11, 21, 8, 5, 9, 14, 18, 20, 22,
+]
+
 // A guest's line is the best of this many, by how little it shares with those of the last guests.
 const lines_tried = 32
 const guests_compared = 64
 
 // Gives every guest a simple card.
-pub fn for_everyone(take set: CardSet, chances: [Chance], edit rng: Rng) -> CardSet {
+pub fn for_everyone(take set: CardSet, row: Row, chances: [Chance], edit rng: Rng) -> CardSet {
   proved require set.gift_count == chances.size
   claim result.cards.size == (old set).cards.size, result.gift_count == chances.size
   claim rules.leaves_nobody_out(result.cards, chances)
 
-  pool = Pool.of(chances)
+  pool = Pool.of(row, chances)
   var lines = List<List<Gift>>()
   for guest in 0..set.cards.size {
     line = pool.spare_line(lines.last_items(guests_compared), edit rng)
@@ -46,12 +57,12 @@ pub fn for_those_left_out(take set: CardSet, chances: [Chance], edit rng: Rng) -
   claim result.cards.size == (old set).cards.size, result.gift_count == chances.size
   claim rules.leaves_nobody_out(result.cards, chances)
 
-  if chances.count(chance => chance > 0) < line_size { return set }
-  pool = Pool.of(chances)
+  if chances.count(chance => chance > 0) < Row.middle.size { return set }
+  pool = Pool.of(:middle, chances)
   for guest in 0..set.cards.size {
     // The new card always has a line, so this only repeats if another guest has that very card.
     while not has_possible_line(set.cards[guest], chances) {
-      _ = set.replace(guest, pool.card(rng.sample(pool.likely, line_size), edit rng))
+      _ = set.replace(guest, pool.card(rng.sample(pool.likely, pool.row.size), edit rng))
     }
   }
 
@@ -72,19 +83,20 @@ fn has_possible_line(card: Card, chances: [Chance]) -> Bool {
 }
 
 // The gifts that lines are made of, and a card's worth of the least likely, from the least up.
-data Pool { likely: List<Gift>, unlikely: List<Gift> }
+data Pool { row: Row, likely: List<Gift>, unlikely: List<Gift> }
 
 spec fn are_from(gifts: [Gift], gift_count: Int) -> Bool {
   every gift in gifts { gift < gift_count }
 }
 
-// A gift is likely if its chance is at least three quarters of the fourth likeliest's.
-fn Pool.of(chances: [Chance]) -> Pool {
+// A gift is likely if its chance is at least three quarters of the lowest in the likeliest row.
+fn Pool.of(row: Row, chances: [Chance]) -> Pool {
   claim are_from(result.likely, chances.size), are_from(result.unlikely, chances.size)
 
   ranked = List.filled_by(chances.size, gift => Gift(gift)).sorted_by(gift => -chances[gift])
   Pool {
-    likely: ranked.filter(gift => 4 * chances[gift] >= 3 * chances[ranked[line_size - 1]]),
+    row,
+    likely: ranked.filter(gift => 4 * chances[gift] >= 3 * chances[ranked[row.size - 1]]),
     unlikely: ranked.last_items(slot_count).reversed(),
   }
 }
@@ -94,7 +106,7 @@ fn Pool.spare_line(self, taken: [List<Gift>], edit rng: Rng) -> List<Gift> {
   claim every gift in result { @likely.has(gift) }
 
   var tried = List<List<Gift>>()
-  for _ in 0..lines_tried { tried.push(rng.sample(@likely, line_size)) }
+  for _ in 0..lines_tried { tried.push(rng.sample(@likely, @row.size)) }
   tried.min_by(line => taken.sum(other => 3.pow(line.count(gift => other.has(gift)))))
     else panic("lines were tried")
 }
@@ -108,8 +120,8 @@ fn Pool.card(self, line: [Gift], edit rng: Rng) -> Card {
 
   var others = @unlikely.filter(gift => not line.has(gift)), card = Card.in_order()
   rng.shuffle(edit others[..blocker_count])
-  rng.shuffle(edit others[blocker_count..slot_count - line_size])
+  rng.shuffle(edit others[blocker_count..@row.shuffled])
   picks = line + others
-  for rank, slot in middle_row_first { card.place(slot, picks[rank]) }
+  for rank, slot in @row.slots { card.place(slot, picks[rank]) }
   card
 }

@@ -25,7 +25,7 @@ check() {
 check 3176612362 sample "-g 20 --rounds 20 --practice 20000 --games 100000"
 check 3902674835 sample "-g 1 --rounds 3 --practice 1 --games 1"
 check 2237740879 sample "-g 7 --rounds 0 --games 2081 --seed=-5"
-check 4088115498 sample "-g 300 --rounds 2 --practice 3000 --games 20000 --seed 9"
+check 3998889706 sample "-g 300 --rounds 2 --practice 3000 --games 20000 --seed 9"
 check 337929885 "falling 24 100 100" "-g 40 --rounds 5 --practice 2000 --games 10000"
 check 1783018911 "falling 24 0 0" "-g 3 --rounds 2 --practice 100 --games 100"
 check 2268938256 "falling 62 100 95" "-g 9 --rounds 4 --practice 1000 --games 5000"
