@@ -584,3 +584,49 @@ test "a mistake in the list is reported the same with --short, even inside a not
     expect run == run_command("-g 1", input: list)
   })
 }
+
+test "a name that was pasted from a registry is called as a keyboard types it" with scenarios {
+  pasted = """
+    Mom’s robe, 40%
+    Onesies 0–3 months, 50%
+    Boppy® pillow, 50%
+    Snoo™ sheets — white, 30%
+    “Goodnight Moon” book, 60%
+
+    """
+
+  presents = """
+    Mom's robe
+    Mom’s robe
+    Moms robe
+    onesies 0-3 months
+    Boppy pillow
+    snoo sheets - white
+    "Goodnight Moon" book
+
+    """
+
+  with_tool(() => {
+    list = pasted + list_of(19, 0, 0, 50)
+    expect run_command("-g 1 --save shower {quick}", input: list).exit_code == 0
+    expect run_command("--call shower", input: presents).stdout.lines()[..7] == [
+      "Present 1: Mom’s robe",
+      "Already opened: Mom’s robe",
+      "Line 3 is not on the list",
+      "Present 2: Onesies 0–3 months",
+      "Present 3: Boppy® pillow",
+      "Present 4: Snoo™ sheets — white",
+      "Present 5: “Goodnight Moon” book",
+    ]
+  })
+}
+
+test "a gift can't be listed both as it was pasted and as it's typed" with scenarios {
+  with_tool(() => {
+    list = "{list_of(24, 0, 0, 50)}Mom’s robe, 40%\nMom's robe, 30%\n"
+    expect run_command("-g 1 {quick}", input: list) == CommandResult {
+      exit_code: 1,
+      stderr: "gift-bingo: line 26: this gift is already on line 25\n",
+    }
+  })
+}
