@@ -1,0 +1,70 @@
+// These tests follow a name through each place that reads or compares it.
+import ./caller { Caller }
+import ./cards { Card, CardSet }
+import ./gifts
+import ./guests { Guests }
+import ./shortening
+import ./shower { Shower }
+
+// A gift list that starts with these lines, and has a card's worth of others.
+fn gift_names(lines: Str) -> List<Text> {
+  names = gifts.parse(lines + "\n" + List.filled_by(24, i => "Gift {i}, 5%\n").join("")).names
+  copy names[..names.size - 24]
+}
+
+// Saves a game that has these gifts, whatever a list would make of them, and loads it.
+fn saved_game(first_gifts: [Text]) -> Caller {
+  names = first_gifts + List.filled_by(24, i => "Gift {i}")
+  set = CardSet.of([Card.in_order().gifts], names.size) else panic("it's a card")
+  saved = Shower { gifts: names, guests: Guests { count: 1 }, set }
+  Caller.new(shower.decode(saved.encode()) else panic("a saved game can be called"))
+}
+
+table Mark     | text: Str | counts_as: Str {
+  nothing      | ""        | ""
+  registered   | "®"       | ""
+  trademark    | "™"       | ""
+  copyright    | "©"       | ""
+  single       | "'"       | "'"
+  left_single  | "‘"       | "'"
+  right_single | "’"       | "'"
+  double       | "\""      | "\""
+  left_double  | "“"       | "\""
+  right_double | "”"       | "\""
+  hyphen       | "-"       | "-"
+  en_dash      | "–"       | "-"
+  em_dash      | "—"       | "-"
+  minus        | "−"       | "−"
+  backtick     | "`"       | "`"
+  low_double   | "„"       | "„"
+  service_mark | "℠"       | "℠"
+  point        | "."       | "."
+  letters      | "tm"      | "tm"
+}
+
+fn marked(marks: [Mark]) -> Text { marks.map(mark => mark.text).join("é") }
+
+fn counts_as(marks: [Mark]) -> Text { marks.map(mark => mark.counts_as).join("é") }
+
+test "wherever names are compared, they're the same just if their marks count as the same" (
+  marks: [Mark; 4],
+  place: u8,
+) {
+  for mark in Mark.all {
+    var changed = marks
+    changed[place % 4] = mark
+    (one, other) = ("A{marked(marks)}", "A{marked(changed)}")
+    noted: List<Text> = ["{one} (red)", "{other} (big)"]
+    if counts_as(marks) == counts_as(changed) {
+      expect gift_names("{one}, 5%\n{other}, 5%") fails :repeated(2, 1)
+      expect guests.parse("{one}\n{other}") fails :repeated(2, 1)
+      expect shortening.shorten(noted) == noted
+      expect saved_game([one]).answer(other) == "Present 1: {one}\n"
+    } else {
+      expect gift_names("{one}, 5%\n{other}, 5%") == [one, other]
+      expect guests.parse("{one}\n{other}").names == [one, other]
+      expect shortening.shorten(noted) == [one, other]
+      expect saved_game([one]).answer(other) == "Line 1 is not on the list\n"
+    }
+  }
+}
