@@ -1,10 +1,5 @@
 # Notes
 
-## Open questions
-- What should `--short` do with `Bibs (small)` and `Bibs (large)`? Showing both as "Bibs" would
-  repeat a gift on a card (rule 1), and the host couldn't call them apart. Refusing the list would
-  break rule 13. So those names stay whole, with no warning, and the others are still shortened.
-
 ## Rules that must always hold
 1. No card repeats a gift, and every gift on a card is on the host's list.
 2. No two guests get the same card.
@@ -22,7 +17,8 @@
 11. Saving never overwrites anything, and a failed write leaves nothing that can be called.
 12. Calling changes nothing in the saved folder.
 13. With `--short`, each guest gets the same gifts on the same squares, with the same odds.
-14. A game that an earlier release saved can still be called.
+14. A game that an earlier release saved can still be called. If two of its names now count as the
+    same, each is called as it was then, with punctuation that has to match.
 
 ## Other rules
 - Cards are 5 by 5 with a free center, so the host has to list at least 24 gifts.
@@ -52,13 +48,14 @@
 - A name may have commas in it, but no control characters other than tabs. A line is refused if it
   seems to have a second chance (`Bibs, 9%, Crib, 5%`) or a decimal comma (`Bibs, 12,5%`). With no
   comma, semicolon or tab before it, a number is part of the name, as in `Diapers size 1,5%`.
-- Two names that differ only in case, spacing, invisible characters or how an accent was typed are
-  the same gift, and the list is refused. So is a name that's the same as `* FREE *` in that way,
-  though "Free" is allowed.
+- Two names that differ only in case, spacing, invisible characters, how an accent was typed or the
+  marks that README.md gives are the same gift, and the list is refused. So is a name that's the
+  same as `* FREE *` in that way, though "Free" is allowed.
+- `®`, `™` and `©` aren't ignored in a name that has nothing else.
 - With `--short`, a name stays whole if its short form would be the same, in that way, as `* FREE *`
   or as another gift's short form or shown name. That goes for gifts on no card too, since any can
   be called. So `Hat (wool) (red)` and `Hat (wool)` become "Hat (wool)" and "Hat", but both stay
-  whole if `Hat` is listed too.
+  whole if `Hat` is listed too. There's no warning.
 - `--short` only knows the plain `(` and `)`, and the `)` has to be the name's very last character,
   with not even an invisible one after it.
 - Drawing a card wraps a name but never cuts it. A card gets wider if a word needs the room.

@@ -19,6 +19,11 @@ The chance is what follows the last comma, so write decimals with a point. `Diap
 refused, but `Diapers 97,5%` is read as a gift named "Diapers 97" at 5%, since it can't be told from
 `Diapers size 1,5%`.
 
+You can paste names from a registry. Wherever names are compared, `‘` and `’` count as `'`, `“` and
+`”` as `"`, and `–` and `—` as `-`, and the signs `®`, `™` and `©` are ignored. Other punctuation has
+to match. So `Mom’s robe` can be called as `Mom's robe`, but not as `Moms robe`, and a list can't
+have it both ways. Names are still shown as they're listed.
+
 Then build the program and run it. For 20 guests it takes about half a second on four cores with
 AVX-512, or a second with AVX2, and the time grows with the guests.
 

@@ -10,13 +10,16 @@ pub type Caller {
   game: Game,
   guests: Guests,
   names: List<Text>,
-  gifts_by_key: Map<Text, Gift>,
+  gifts_by_key: Map<Text, List<Gift>>,
   line_number: Int = 0,
 }
 
 pub fn Caller.new(saved: Shower) -> Caller {
-  var gifts_by_key = Map<Text, Gift>()
-  for gift, name in saved.gifts { gifts_by_key[naming.key(name)] = Gift(gift) }
+  var gifts_by_key = Map<Text, List<Gift>>()
+  for gift, name in saved.gifts {
+    gifts_by_key.get_or_insert(naming.key(name), []).push(Gift(gift))
+  }
+
   Caller { game: Game.new(saved.set), guests: saved.guests, names: saved.gifts, gifts_by_key }
 }
 
@@ -27,8 +30,15 @@ pub fn Caller.answer(edit self, line: [u8]) -> Text {
   text = unicode.trim(line.utf8() else return not_listed)
   if text == "#undo" { return @undo() }
   if naming.is_skipped(text) { return "" }
-  gift = @gifts_by_key.get(naming.key(text)) else return not_listed
+  gift = @gift_named(text) else return not_listed
   @open(gift)
+}
+
+// Gifts only share a key in a game that an earlier release saved, and are then called as it did.
+fn Caller.gift_named(self, text: Str) -> Gift? {
+  alike = try @gifts_by_key.get(naming.key(text))
+  if alike.size == 1 { return alike[0] }
+  alike.first_where(gift => naming.strict_key(@names[gift]) == naming.strict_key(text))
 }
 
 fn Caller.open(edit self, gift: Gift) -> Text {

@@ -22,6 +22,28 @@ pub fn tidy(name: Str) -> Text { unicode.words(name).join(" ") }
 
 // Names that a guest would read as the same have the same key. An invisible name's is empty.
 pub fn key(name: Str) -> Text {
+  var typed = ""
+  for c in name.chars {
+    if c is not '®' | '™' | '©' { typed.push_char(on_keyboard(c)) }
+  }
+
+  // A name that's nothing but those signs can still be seen, so it keeps them.
+  without_signs = strict_key(typed)
+  if without_signs.is_empty() { strict_key(name) } else { without_signs }
+}
+
+fn on_keyboard(c: Char) -> Char {
+  match c {
+    '‘' | '’' => '\''
+    '“' | '”' => '"'
+    '–' | '—' => '-'
+    else => c
+  }
+}
+
+// A key in which all punctuation has to match. A game that an earlier release saved may have names
+// that only this tells apart, so it can't change.
+pub fn strict_key(name: Str) -> Text {
   var visible = ""
   for c in name.chars {
     if not c.is_space() and not unicode.is_default_ignorable(c) { visible.push_char(c) }

@@ -12,9 +12,9 @@ fn gift_names(lines: Str) -> List<Text> {
   copy names[..names.size - 24]
 }
 
-// Saves a game that has these gifts, whatever a list would make of them, and loads it.
-fn saved_game(first_gifts: [Text]) -> Caller {
-  names = first_gifts + List.filled_by(24, i => "Gift {i}")
+// Saves a game that has these gifts on no card, whatever a list would make of them, and loads it.
+fn saved_game(extra_gifts: [Text]) -> Caller {
+  names = List.filled_by(24, i => "Gift {i}") + extra_gifts
   set = CardSet.of([Card.in_order().gifts], names.size) else panic("it's a card")
   saved = Shower { gifts: names, guests: Guests { count: 1 }, set }
   Caller.new(shower.decode(saved.encode()) else panic("a saved game can be called"))
@@ -67,4 +67,25 @@ test "wherever names are compared, they're the same just if their marks count as
       expect saved_game([one]).answer(other) == "Line 1 is not on the list\n"
     }
   }
+}
+
+test "if two names in a saved game count as the same, each is called by its own marks" {
+  var game = saved_game(["Mom’s robe", "Mom's robe", "Boppy®", "Boppy™", "Dad’s hat"])
+  expect game.answer("Mom‘s robe") == "Line 1 is not on the list\n"
+  expect game.answer("Boppy") == "Line 2 is not on the list\n"
+  expect game.answer("mom'srobe") == "Present 1: Mom's robe\n"
+  expect game.answer("MOM’S ROBE") == "Present 2: Mom’s robe\n"
+  expect game.answer("boppy ™") == "Present 3: Boppy™\n"
+  expect game.answer("boppy®") == "Present 4: Boppy®\n"
+  expect game.answer("Dad's hat") == "Present 5: Dad’s hat\n"
+}
+
+test "a name may be nothing but signs, but they don't tell it from the free square" {
+  expect gift_names("®, 5%\n™, 5%") == ["®", "™"]
+  expect shortening.shorten(["© (sign)"]) == ["©"]
+  expect gift_names("* FREE™ *, 5%") fails :bad_line(1, :named_free)
+
+  var game = saved_game(["®"])
+  expect game.answer("\u{200b}") == "Line 1 is not on the list\n"
+  expect game.answer("®") == "Present 1: ®\n"
 }

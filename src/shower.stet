@@ -43,7 +43,7 @@ pub fn decode(input: [u8]) -> Shower? {
 }
 
 fn are_distinct_names(names: [Text]) -> Bool {
-  keys = Set.of(names.map(name => naming.key(name)))
+  keys = Set.of(names.map(name => naming.strict_key(name)))
   keys.size == names.size and not keys.has("") and names.all(name => naming.is_printable(name))
 }
 

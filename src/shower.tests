@@ -43,6 +43,7 @@ fn is_accepted(saved: Saved) -> Bool { decode(with_checksum(bytes.encode(saved))
 test "one that breaks a rule is refused, even with the right checksum" {
   good = Saved { gifts: numbered("Gift", 25), guests: [], cards: [ending_in(23), ending_in(24)] }
   expect is_accepted(good) and is_accepted(Saved { ..good, guests: ["Ann", "Bo"] })
+  expect is_accepted(Saved { ..good, guests: ["O'Neil", "O’Neil"] })
 
   expect not is_accepted(
     each(
