@@ -27,7 +27,7 @@ test "a gift is found however it's typed, even if it's on no card" {
 test "blank lines and comments get no answer, but are counted" {
   var caller = two_cards()
   expect caller.answer("G1") == "Present 1: G1\n"
-  for line in ["", " \t", "#", "#G2", "# undo", "#undo that", "#Undo"] {
+  for line in ["", " \t", "#", "#G2", "# und", "# don't undo that", "##undo"] {
     expect caller.answer(line) == ""
   }
 
@@ -63,6 +63,13 @@ test "a win that's taken back doesn't count" {
     "Took back: G4",
     "No winner. Closest, with 1 to go: Card 1 (Ann Lee), Card 2 (Bo)",
   ]
+}
+
+test "a slip in typing #undo never leaves a wrong winner standing unanswered" {
+  expect last_answers("G0;G1;G2;G3;G4;{each("#Undo", "# undo")}", 2)
+    == ["Took back: G4", "No winner. Closest, with 1 to go: Card 1 (Ann Lee), Card 2 (Bo)"]
+  expect last_answers("G0;G1;G2;G3;G4;#undo G4", 2)
+    == ["Line 6 took nothing back: type #undo alone", "Winner at present 5: Card 1 (Ann Lee)"]
 }
 
 test "with no presents, everyone has four to go" {
