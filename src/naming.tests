@@ -89,3 +89,33 @@ test "a name may be nothing but signs, but they don't tell it from the free squa
   expect game.answer("\u{200b}") == "Line 1 is not on the list\n"
   expect game.answer("®") == "Present 1: ®\n"
 }
+
+table Gap    | text: Str {
+  nothing    | ""
+  space      | " "
+  tab        | "\t"
+  no_break   | "\u{a0}"
+  zero_width | "\u{200b}"
+  sign       | "™"
+}
+
+// What came before one letter, and how it was typed.
+data Keystroke { gap: Gap, is_upper: Bool }
+
+test "#undo takes a present back however it's typed, and with more after it the host is told" (
+  strokes: [Keystroke; 5],
+  last_gap: Gap,
+) {
+  var typed = "", game = saved_game(["Bibs"])
+  for at, letter in "#undo".char_list() {
+    typed.add(strokes[at].gap.text)
+    typed.add(if strokes[at].is_upper { "{letter}".upper_ascii() } else { "{letter}" })
+  }
+
+  typed.add(last_gap.text)
+  expect game.answer("Bibs") == "Present 1: Bibs\n"
+  more = each("Bibs", "2", "!", "ne", "#undo")
+  expect game.answer(typed + more) == "Line 2 took nothing back: type #undo alone\n"
+  expect game.answer(typed) == "Took back: Bibs\n"
+  expect game.answer(typed) == "Nothing to take back\n"
+}
