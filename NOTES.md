@@ -75,8 +75,7 @@
 - A saved game that has been changed in any way is refused, since it might not match the pages.
   Calling doesn't need the pages themselves.
 - `--call` refuses another option even if it has its default value.
-- `#undo` has to be in lower case and alone on its line, apart from spaces around it. So `#Undo` and
-  `# undo` are comments.
+- Spacing doesn't count in `#undo`, so `# Undone` is told that it took nothing back too.
 - A called line that isn't UTF-8 is "not on the list", even if it starts with `#`.
 - A page never cuts a name short. On a phone, a long word is a little smaller, and is broken if it
   still doesn't fit. On paper, a name of over 40 letters is smaller, to keep the card on one sheet.

@@ -127,7 +127,9 @@ you type is on the left, and the answers are on the right.
     board books       Present 5: Board books
                       Bingo! Card 3 (Ann Lee): row 4
 
-`#undo` takes back the last numbered present and its bingos, and can be repeated. Blank lines and
+`#undo` takes back the last numbered present and its bingos, and can be repeated. It's compared as
+names are, so `#Undo` and `# undo` work too. A line that starts that way and has more changes
+nothing, and gets an answer such as `Line 7 took nothing back: type #undo alone`. Blank lines and
 other comments get no answer. Each card is announced when it gets its first line, so you can play on
 for the runner-up prizes.
 

@@ -28,10 +28,17 @@ pub fn Caller.answer(edit self, line: [u8]) -> Text {
   @line_number += 1
   not_listed = "Line {@line_number} is not on the list\n"
   text = unicode.trim(line.utf8() else return not_listed)
-  if text == "#undo" { return @undo() }
-  if naming.is_skipped(text) { return "" }
-  gift = @gift_named(text) else return not_listed
-  @open(gift)
+
+  // Gifts come first, since one may be named like "™#undo kit".
+  if not naming.is_skipped(text) and @gift_named(text) is some(gift) { return @open(gift) }
+
+  key = naming.key(text)
+  if key == "#undo" { return @undo() }
+  if key.starts_with("#undo") {
+    return "Line {@line_number} took nothing back: type #undo alone\n"
+  }
+
+  if naming.is_skipped(text) { "" } else { not_listed }
 }
 
 // Gifts only share a key in a game that an earlier release saved, and are then called as it did.

@@ -119,3 +119,11 @@ test "#undo takes a present back however it's typed, and with more after it the 
   expect game.answer(typed) == "Took back: Bibs\n"
   expect game.answer(typed) == "Nothing to take back\n"
 }
+
+test "a gift that's named like #undo can be called, and taken back" {
+  name = each("™#undo", "™#undo kit")
+  var game = saved_game(gift_names("{name}, 5%"))
+  expect game.answer(name) == "Present 1: {name}\n"
+  expect game.answer("#undó") == ""
+  expect game.answer("#undo") == "Took back: {name}\n"
+}
