@@ -630,3 +630,18 @@ test "a gift can't be listed both as it was pasted and as it's typed" with scena
     }
   })
 }
+
+test "a comment that starts the second of two joined files is still a comment" with scenarios {
+  with_tool(() => {
+    write_file("plain.txt", "Ann\nBo\n")
+    write_file("joined.txt", "\u{feff}# Family\nAnn\n\u{feff}# Friends\nBo\n")
+    expect run_command("gifts.txt --names joined.txt {quick}")
+      == run_command("gifts.txt --names plain.txt {quick}")
+
+    expect run_command("-g 1 {quick}", input: "{list_of(23, 0, 0, 50)}\u{feff}# Swing, 90%\n")
+      == CommandResult {
+        exit_code: 1,
+        stderr: "gift-bingo: a card needs 24 different gifts, and the list has 23\n",
+      }
+  })
+}
