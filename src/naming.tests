@@ -127,3 +127,61 @@ test "a gift that's named like #undo can be called, and taken back" {
   expect game.answer("#undó") == ""
   expect game.answer("#undo") == "Took back: {name}\n"
 }
+
+table Listed | text: Str {
+  name       | "Bibs"
+  other_name | " Crib"
+  numbered   | "#1 Dad mug"
+  comment    | "# Swing"
+  indented   | " #Crib"
+  undo       | "#undo"
+  blank      | ""
+}
+
+// A line has two byte-order marks if it's joined to a file that has nothing but one.
+type MarkCount = Int where 0 <= it <= 2
+data JoinedLine { marks: MarkCount, listed: Listed }
+
+// Returns what's made of the lines as gifts, as guests and as presents.
+fn readings(lines: [JoinedLine]) -> List<Text> {
+  texts = lines.map(line => "\u{feff}".repeat(line.marks) + line.listed.text)
+  with_chances = texts.map(text => if text.chars.any(c => c < '~') { "{text}, 5%" } else { text })
+  var game = saved_game(["Bibs", "#1 Dad mug"])
+  var answers: List<Text> = [
+    gift_names(with_chances.join("\n")).join("\n") catch e { e.message() },
+    guests.parse(texts.join("\n")).names.join("\n") catch e { e.message() },
+  ]
+
+  for text in texts { answers.push(game.answer(text)) }
+  answers
+}
+
+test "byte-order marks that start lines change nothing in gifts, guests or presents" (
+  lines: List<JoinedLine>,
+) {
+  expect readings(lines) == readings(lines.map(line => JoinedLine { ..line, marks: 0 }))
+}
+
+table Scrap | text: Str {
+  hash      | "#"
+  undo      | "undo"
+  digit     | "1"
+  space     | " "
+  mark      | "\u{feff}"
+  invisible | "\u{200b}"
+  sign      | "®"
+  quote     | "\""
+  curly     | "’"
+  note      | "(red)"
+}
+
+test "every gift is called by typing what can be seen of its name" (scraps: [Scrap?; 6]) {
+  listed = scraps.filter_map(scrap => scrap?.text).join("")
+  names = gift_names("{listed}, 5%") catch _ { return }
+  for name in names + shortening.shorten(names) {
+    // A plain #undo has to take back a present, so a gift that looks like it needs a capital.
+    seen = name.replace("\u{feff}", "").replace("\u{200b}", "")
+    typed = if seen.trim() == "#undo" { "#Undo" } else { seen }
+    expect saved_game([name]).answer(typed) == "Present 1: {name}\n"
+  }
+}
