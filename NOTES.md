@@ -1,5 +1,10 @@
 # Notes
 
+## Open questions
+- What should `#undo` do if a gift is shown as just "#undo", which takes an invisible character
+  before it in the list? Rule 15 says to open the gift, but the host has to be able to take back a
+  present. So a plain `#undo` takes one back, and any other spelling, such as `#Undo`, opens it.
+
 ## Rules that must always hold
 1. No card repeats a gift, and every gift on a card is on the host's list.
 2. No two guests get the same card.
@@ -19,6 +24,7 @@
 13. With `--short`, each guest gets the same gifts on the same squares, with the same odds.
 14. A game that an earlier release saved can still be called. If two of its names now count as the
     same, each is called as it was then, with punctuation that has to match.
+15. Every gift can be called by typing its name as it's shown.
 
 ## Other rules
 - Cards are 5 by 5 with a free center, so the host has to list at least 24 gifts.
@@ -76,6 +82,9 @@
   Calling doesn't need the pages themselves.
 - `--call` refuses another option even if it has its default value.
 - Spacing doesn't count in `#undo`, so `# Undone` is told that it took nothing back too.
+- Byte-order marks are ignored at the very start of any line of gifts, guests or presents.
+- A comment calls a gift if that's how the gift is shown, as when an invisible character came before
+  its `#` in the list. No other comment does, so `# 1 Dad mug` doesn't call `#1 Dad mug`.
 - A called line that isn't UTF-8 is "not on the list", even if it starts with `#`.
 - A page never cuts a name short. On a phone, a long word is a little smaller, and is broken if it
   still doesn't fit. On paper, a name of over 40 letters is smaller, to keep the card on one sheet.

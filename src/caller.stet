@@ -1,5 +1,4 @@
 // Answers the lines that the host types while the presents are opened.
-import unicode
 import ./calling { Game }
 import ./cards { Gift }
 import ./guests { Guests }
@@ -27,10 +26,10 @@ pub fn Caller.new(saved: Shower) -> Caller {
 pub fn Caller.answer(edit self, line: [u8]) -> Text {
   @line_number += 1
   not_listed = "Line {@line_number} is not on the list\n"
-  text = unicode.trim(line.utf8() else return not_listed)
+  text = naming.trim_line(line.utf8() else return not_listed)
 
   // Gifts come first, since one may be named like "™#undo kit".
-  if not naming.is_skipped(text) and @gift_named(text) is some(gift) { return @open(gift) }
+  if @gift_named(text) is some(gift) and can_call(text, @names[gift]) { return @open(gift) }
 
   key = naming.key(text)
   if key == "#undo" { return @undo() }
@@ -46,6 +45,11 @@ fn Caller.gift_named(self, text: Str) -> Gift? {
   alike = try @gifts_by_key.get(naming.key(text))
   if alike.size == 1 { return alike[0] }
   alike.first_where(gift => naming.strict_key(@names[gift]) == naming.strict_key(text))
+}
+
+// A comment only calls a gift whose name is shown as one, and a plain #undo never does.
+fn can_call(text: Str, name: Str) -> Bool {
+  not naming.is_skipped(text) or (naming.looks_like_comment(name) and text != "#undo")
 }
 
 fn Caller.open(edit self, gift: Gift) -> Text {

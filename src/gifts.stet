@@ -42,9 +42,9 @@ type Percent = Decimal(2)
 // Blank lines and comments are skipped.
 pub fn parse(input: [u8]) -> GiftList {
   var names = List<Text>(), chances = List<Chance>(), first_lines = Map<Text, Int>(), line = 0
-  for bytes in naming.lines(input) {
+  for bytes in input.split('\n') {
     line += 1
-    text = unicode.trim(bytes.utf8() else fail ListError.bad_line(line, :not_utf8))
+    text = naming.trim_line(bytes.utf8() else fail ListError.bad_line(line, :not_utf8))
     if naming.is_skipped(text) { continue }
 
     (name, chance) = parse_line(text) catch problem { fail ListError.bad_line(line, problem) }

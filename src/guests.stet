@@ -1,5 +1,4 @@
 // The guests, who are either just numbered or named in a file with one on each line.
-import unicode
 import ./cards { GuestCount, max_guests }
 import ./naming
 
@@ -36,9 +35,9 @@ pub fn NamesError.message(self) -> Text {
 // Blank lines and comments are skipped.
 pub fn parse(input: [u8]) -> Guests {
   var names = List<Text>(), first_lines = Map<Text, Int>()
-  for at, bytes in naming.lines(input) {
+  for at, bytes in input.split('\n').list() {
     line = at + 1
-    text = unicode.trim(bytes.utf8() else fail NamesError.not_utf8(line))
+    text = naming.trim_line(bytes.utf8() else fail NamesError.not_utf8(line))
     if naming.is_skipped(text) { continue }
     if not naming.is_printable(text) { fail NamesError.unprintable(line) }
 

@@ -1,9 +1,12 @@
 // How the host types names, which is the same for gifts, guests and presents.
 import unicode
 
-// Returns the lines of a file, without the byte-order mark that some editors put first.
-pub fn lines(input: [u8]) -> List<[u8]> {
-  (input.strip_prefix("\u{feff}") else input).split('\n').list()
+// Returns a line without the space around it, or the byte-order mark that some editors start a file
+// with. If files were joined, any line may have one, or even several.
+pub fn trim_line(line: Str) -> Str {
+  var rest = line
+  while rest.strip_prefix("\u{feff}") is some(after) { rest = after }
+  unicode.trim(rest)
 }
 
 // True if a trimmed line is blank or a comment. A # that's directly followed by a digit starts a
@@ -11,6 +14,9 @@ pub fn lines(input: [u8]) -> List<[u8]> {
 pub fn is_skipped(line: Str) -> Bool {
   line.is_empty() or (line.starts_with("#") and line.get(1) is not some('0'..='9'))
 }
+
+// True if a name would be taken for a comment, but for an invisible character.
+pub fn looks_like_comment(name: Str) -> Bool { is_skipped(unicode.trim(visible(name))) }
 
 // A tab is allowed, since `tidy` turns it into a space.
 pub fn is_printable(name: Str) -> Bool {
@@ -43,11 +49,13 @@ fn on_keyboard(c: Char) -> Char {
 
 // A key in which all punctuation has to match. A game that an earlier release saved may have names
 // that only this tells apart, so it can't change.
-pub fn strict_key(name: Str) -> Text {
-  var visible = ""
+pub fn strict_key(name: Str) -> Text { unicode.name_key(unicode.words(visible(name)).join("")) }
+
+fn visible(name: Str) -> Text {
+  var seen = ""
   for c in name.chars {
-    if not c.is_space() and not unicode.is_default_ignorable(c) { visible.push_char(c) }
+    if not unicode.is_default_ignorable(c) { seen.push_char(c) }
   }
 
-  unicode.name_key(visible)
+  seen
 }

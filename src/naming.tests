@@ -185,3 +185,11 @@ test "every gift is called by typing what can be seen of its name" (scraps: [Scr
     expect saved_game([name]).answer(typed) == "Present 1: {name}\n"
   }
 }
+
+test "a comment that an earlier release saved as a gift can be called, but others call nothing" {
+  var game = saved_game(["\u{feff}# Swing", "\u{feff}#undo", "#1 Dad mug"])
+  expect game.answer("# 1 Dad mug") == ""
+  expect game.answer("\u{feff}# Swing") == "Present 1: \u{feff}# Swing\n"
+  expect game.answer("#undo") == "Took back: \u{feff}# Swing\n"
+  expect game.answer("# swing") == "Present 1: \u{feff}# Swing\n"
+}
