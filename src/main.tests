@@ -645,3 +645,14 @@ test "a comment that starts the second of two joined files is still a comment" w
       }
   })
 }
+
+test "a spreadsheet's quotation marks aren't shown, and aren't typed" with scenarios {
+  with_tool(() => {
+    write_file("guests.txt", "\"O’Neil, Bo\"\n")
+    list = "{list_of(23, 0, 0, 50)}\"Baby swing (sage green, from the registry)\",38%\n"
+    run = run_command("--names guests.txt --short --save shower {quick}", input: list)
+    expect run.stdout.starts_with("Card 1 (O’Neil, Bo)\n") and not run.stdout.contains("\"")
+    expect run_command("--call shower", input: "\"Baby swing\"\nbaby swing\n").stdout.lines()[..2]
+      == ["Line 1 is not on the list", "Present 1: Baby swing"]
+  })
+}
