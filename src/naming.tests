@@ -193,3 +193,29 @@ test "a comment that an earlier release saved as a gift can be called, but other
   expect game.answer("#undo") == "Took back: \u{feff}# Swing\n"
   expect game.answer("# swing") == "Present 1: \u{feff}# Swing\n"
 }
+
+// Returns a cell as a spreadsheet saves it.
+fn quoted(cell: Str) -> Text { "\"" + cell.replace("\"", "\"\"") + "\"" }
+
+test "a name that a spreadsheet quoted is what was in its cell, unless that would be skipped" (
+  scraps: [Scrap?; 5],
+) {
+  cell = scraps.filter_map(scrap => scrap?.text).join("") + each("", "Socks, tiny", "Bottles, 4")
+  listed = guests.parse("Ann\n{cell}").names[1..].size catch _ { return }
+  expected: List<Text> = [tidy(if listed == 0 { quoted(cell) } else { cell })]
+  expect gift_names("{quoted(cell)},38%") == expected
+  expect guests.parse(" {quoted(cell)}\r\n").names == expected
+}
+
+test "other quotation marks are part of the name" {
+  name =
+    each(`"Hop" and "Pop"`, `"`, `"""`, `"12" teddy"`, `12"" teddy`, `"Bibs`, "“Bibs”", "'Bibs'")
+  expect gift_names("{name}, 5%") == [name] and guests.parse(name).names == [name]
+}
+
+test "a name is unquoted before it's compared" {
+  expect gift_names("Bibs, 88%\n\"Bibs\",5%") fails :repeated(2, 1)
+  expect guests.parse("Zoë O’Neil\nAnn\n\"Zoë O'Neil\"\n") fails :repeated(3, 1)
+  expect gift_names(`"* FREE *",5%`) fails :bad_line(1, :named_free)
+  expect gift_names("\"\u{200b}\",5%") fails :bad_line(1, :no_name)
+}
