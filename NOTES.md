@@ -54,6 +54,7 @@
 - A name may have commas in it, but no control characters other than tabs. A line is refused if it
   seems to have a second chance (`Bibs, 9%, Crib, 5%`) or a decimal comma (`Bibs, 12,5%`). With no
   comma, semicolon or tab before it, a number is part of the name, as in `Diapers size 1,5%`.
+  That goes by the line as it's written, with any quotation marks, so `"Bottles, 4",50%` is allowed.
 - Two names that differ only in case, spacing, invisible characters, how an accent was typed or the
   marks that README.md gives are the same gift, and the list is refused. So is a name that's the
   same as `* FREE *` in that way, though "Free" is allowed.
@@ -73,7 +74,8 @@
   search does no better, but then any with a gift at 0% on every line is replaced.
 - "Winning present, on average" leaves out the games that nobody wins.
 - The cards and odds for a file of names are exactly those for that many guests.
-- A guest's whole line is their name, so it may have commas or a % in it, or even be `* FREE *`.
+- A guest's whole line, once it's unquoted, is their name. So it may have commas or a % in it, or
+  even be `* FREE *`.
 - `--save` makes just the one folder, so it's a failed write if the folder above is missing.
   Anything that has DIR's name counts as existing, even an empty folder, a file or a broken link.
 - A printout that fails after a save is a failed write, so the folder is removed. It stays if the

@@ -24,6 +24,12 @@ You can paste names from a registry. Wherever names are compared, `‘` and `’
 to match. So `Mom’s robe` can be called as `Mom's robe`, but not as `Moms robe`, and a list can't
 have it both ways. Names are still shown as they're listed.
 
+A list can also be saved from a spreadsheet. If a gift's or guest's name starts and ends with a plain
+`"`, and any others inside come in adjacent pairs, the outer two are dropped and each pair becomes
+one. So `"12"" teddy"` is `12" teddy`. That's done once, before the name is compared or shortened.
+The marks stay if what's inside would be a blank line or a comment. Other names, such as
+`"Hop" and "Pop"`, don't change, and the presents that you type are never unquoted.
+
 Then build the program and run it. For 20 guests it takes about half a second on four cores with
 AVX-512, or a second with AVX2, and the time grows with the guests.
 
@@ -91,8 +97,8 @@ The printout and the pages show the same names, and a saved game is called by th
 
 ## A whole shower
 
-**1. List the guests,** one on each line of guests.txt. Blank lines, comments, spacing and repeats
-are treated as in the gift list.
+**1. List the guests,** one on each line of guests.txt. Blank lines, comments, spacing, quotation
+marks and repeats are treated as in the gift list.
 
     # Who's coming
     Grandma Jo

@@ -64,7 +64,7 @@ fn parse_line(line: Str) -> (Text, Chance) {
   if not naming.is_printable(before) { fail Problem.unprintable }
   refuse_stray_chance(before, after)
 
-  name = naming.tidy(before)
+  name = naming.tidy(naming.unquote(before))
   key = naming.key(name)
   if key.is_empty() { fail Problem.no_name }
   if key == naming.key(free_label) { fail Problem.named_free }

@@ -41,11 +41,12 @@ pub fn parse(input: [u8]) -> Guests {
     if naming.is_skipped(text) { continue }
     if not naming.is_printable(text) { fail NamesError.unprintable(line) }
 
-    key = naming.key(text)
+    name = naming.tidy(naming.unquote(text))
+    key = naming.key(name)
     if key.is_empty() { fail NamesError.no_name(line) }
     first_line = first_lines.get_or_insert(key, line)
     if first_line != line { fail NamesError.repeated(line, first_line) }
-    names.push(naming.tidy(text))
+    names.push(name)
   }
 
   if names.is_empty() { fail NamesError.nobody }

@@ -26,6 +26,14 @@ pub fn is_printable(name: Str) -> Bool {
 // Returns the name as it's printed, with one space between its words.
 pub fn tidy(name: Str) -> Text { unicode.words(name).join(" ") }
 
+// Returns a listed name without the quotation marks that a spreadsheet adds. They stay if the name
+// would then be a blank line or a comment, since typing it wouldn't call it.
+pub fn unquote(listed: Str) -> Text {
+  inside = unicode.trim(listed).strip_prefix(`"`)?.strip_suffix(`"`) else return listed
+  has_lone_mark = inside.replace(`""`, "").contains(`"`)
+  if has_lone_mark or is_skipped(trim_line(inside)) { listed } else { inside.replace(`""`, `"`) }
+}
+
 // Names that a guest would read as the same have the same key. An invisible name's is empty.
 pub fn key(name: Str) -> Text {
   var typed = ""

@@ -4,6 +4,7 @@
 The cards here come from the pages alone, so this checks that the pages, the printout and the called
 game all have the same ones.
 """
+import csv
 import os
 import random
 import subprocess
@@ -79,7 +80,8 @@ def expected_answers(cards, presents):
     return answers + [f"{outcome} at present {least}: {', '.join(best)}"]
 
 
-Path("gifts").write_text("".join(f"{gift}, 70%\n" for gift in GIFTS), "utf-8")
+with open("gifts", "w", encoding="utf-8", newline="") as sheet:
+    csv.writer(sheet).writerows((gift, "70%") for gift in GIFTS)
 Path("guests").write_text("\n".join(GUESTS), "utf-8")
 printout = run("gifts --names guests --save shower --rounds 2 --practice 512 --games 100").stdout
 
