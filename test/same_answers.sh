@@ -75,3 +75,38 @@ check 2167509804 odd_brackets "--short -g 1 --rounds 0 --games 1000"
 # A release from before --short saved these same bytes, so its games can still be called.
 test "$(cksum < long/game.bingo | cut -d ' ' -f 1)" = 3717460388
 test "$(echo 'bibs (set of 3)' | "$PROGRAM" --call long | head -n 1)" = "Present 1: Bibs (set of 3)"
+
+mark=$(printf '\357\273\277')
+likeliest() { sample | grep -v '^#' | head -n "$1"; }
+
+pasted() {
+  echo "$mark# Likely"
+  likeliest 21
+  printf '%s\n' "$mark# Swing, 90%" "Mom’s robe, 40%" "Onesies 0–3 months, 50%" \
+    "Boppy® pillow, 50%" "Snoo™ sheets — white, 30%" "“Goodnight Moon” book, 60%" \
+    '"Baby swing (sage green, from the registry)",38%'
+}
+
+spreadsheet() {
+  likeliest 18
+  printf '%s\n' '"12"" teddy",50%' '"Hop" and "Pop", 45%' '"#BoyMom mug",40%' '"Cups, bowls",35%' \
+    '"#1 Dad mug", 30%' '"Say ""Hi""",25%'
+}
+
+printf '%s\n' "$mark# Family" Ann "$mark# Friends" '"O’Neil, Bo"' "$mark" "${mark}Cy" > guests.txt
+check 3429327337 pasted "--names guests.txt --short --save pasted --rounds 0 --games 1000"
+check 2715972243 spreadsheet "-g 1 --rounds 0 --games 1000"
+
+pasted_presents() {
+  printf '%s\n' "Mom's robe" "Mom’s robe" "Moms robe" "onesies 0-3 months" "Boppy pillow" \
+    "snoo sheets - white" '"Goodnight Moon" book' "$mark# after the cake" '"Baby swing"' \
+    "baby swing" Swing
+}
+
+undos() {
+  printf '%s\n' "#UNDO" Diapers Pajamas "Crib sheets" "Baby lotion" "#undo Baby lotion" \
+    "# cake break" "#Undo" "# undo" "Crib sheets" "$mark#undo" "# Undo that"
+}
+
+check 3422738461 pasted_presents "--call pasted"
+check 1083673234 undos "--call pasted"
