@@ -20,14 +20,14 @@ refused, but `Diapers 97,5%` is read as a gift named "Diapers 97" at 5%, since i
 `Diapers size 1,5%`.
 
 You can paste names from a registry. Wherever names are compared, `‘` and `’` count as `'`, `“` and
-`”` as `"`, and `–` and `—` as `-`, and the signs `®`, `™` and `©` are ignored. Other punctuation has
-to match. So `Mom’s robe` can be called as `Mom's robe`, but not as `Moms robe`, and a list can't
-have it both ways. Names are still shown as they're listed.
+`”` as `"`, and `–` and `—` as `-`, and the signs `®`, `™` and `©` are ignored. Other punctuation
+has to match. So `Mom’s robe` can be called as `Mom's robe`, but not as `Moms robe`. A list that has
+both of the first two is refused. Names are still shown as they're listed.
 
-A list can also be saved from a spreadsheet. If a gift's or guest's name starts and ends with a plain
-`"`, and any others inside come in adjacent pairs, the outer two are dropped and each pair becomes
-one. So `"12"" teddy"` is `12" teddy`. That's done once, before the name is compared or shortened.
-The marks stay if what's inside would be a blank line or a comment. Other names, such as
+A list can also be saved from a spreadsheet. If a gift's or guest's name starts and ends with a
+plain `"`, and any others inside come in adjacent pairs, the outer two are dropped and each pair
+becomes one. So `"12"" teddy"` is `12" teddy`. That's done once, before the name is compared or
+shortened. The marks stay if what's inside would be a blank line or a comment. Other names, such as
 `"Hop" and "Pop"`, don't change, and the presents that you type are never unquoted.
 
 Then build the program and run it. For 20 guests it takes about half a second on four cores with
@@ -242,6 +242,9 @@ src/proofs/ has the lemmas, and `stet prove --list-claims` lists the claims.
   twice an even share of the prizes, and at most 5% of games have no winner.
 - With 20 to 36 sure gifts, 12 to 25 at up to 10% and 20 to 40 guests, at least 35% of games are won
   in the second half, and every card gets between half and twice an even share of the prizes.
+- On two lists that are mostly or half sure gifts, for 30 or 40 guests and five seeds, at most 65%
+  of games are won early, 35% tied and 5% not won, and no card has over twice another's chance
+  (test/sure_gifts.py, and slow/sure_gifts.sh with the default search).
 - A list, options and seed give the output that's recorded for them (test/same_answers.sh and
   slow/big_showers.sh), and the same on one core as on several.
 - A run with `--short` has the same squares and odds as one without.
@@ -251,6 +254,8 @@ src/proofs/ has the lemmas, and `stet prove --list-claims` lists the claims.
   they're the best cards possible.
 - The gifts and the names are read as they were written, a bad list is refused, and the exit codes
   are right.
+- Every gift is called by typing its name as it's shown, apart from the one case in NOTES.md's open
+  question. In a game that was saved with two names that now count as the same, each can be called.
 - A separate program reads the same cards from the pages as from the printout, and gives the same
   answers when it calls games with them (test/whole_shower.py).
 - A save that meets a failing disk, a kill or a power cut never leaves a game without its pages. Of

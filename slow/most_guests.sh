@@ -1,5 +1,5 @@
 #!/bin/sh
-# Runs the built program, $PROGRAM, with the most guests and the shortest list. It takes half a
+# Runs the built program, $PROGRAM, with the most guests and the shortest list. It takes about a
 # minute when optimized, and far longer in a development build.
 set -e
 
