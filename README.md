@@ -254,8 +254,8 @@ src/proofs/ has the lemmas, and `stet prove --list-claims` lists the claims.
   they're the best cards possible.
 - The gifts and the names are read as they were written, a bad list is refused, and the exit codes
   are right.
-- Every gift is called by typing its name as it's shown, apart from the one case in NOTES.md's open
-  question. In a game that was saved with two names that now count as the same, each can be called.
+- Every gift is called by typing its name as it's shown, apart from one that's shown as "#undo". In
+  a game that was saved with two names that now count as the same, each can be called.
 - A separate program reads the same cards from the pages as from the printout, and gives the same
   answers when it calls games with them (test/whole_shower.py).
 - A save that meets a failing disk, a kill or a power cut never leaves a game without its pages. Of
