@@ -2,7 +2,7 @@ import random
 import ./plain
 import ./blocks { Party }
 import ./parties
-import ./rigged
+import ./tests/rigged
 
 type ShortList = Int where 24 <= it <= max_gifts
 type PartyCount = Int where 0 <= it <= lane_count

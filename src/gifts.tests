@@ -1,14 +1,14 @@
 import ./cards { Card }
 import ./drawing
-
-fn numbered(count: Size) -> Text { List.filled_by(count, i => "Gift {i}, 50%\n").join("") }
+import ./tests/gift_lists { numbered_gifts }
+import ./tests/keystrokes { Keystroke, typed }
 
 // Reads these lines, followed by enough others to fill a card.
-fn parse_with(lines: Str) -> GiftList { parse("{lines}\n{numbered(24)}") }
+fn parse_with(lines: Str) -> GiftList { parse("{lines}\n{numbered_gifts(24)}") }
 
 test "a list may have comments, blank lines, loose spacing and commas in its names" {
   list = parse_with("\u{feff}# Ours\r\n\r\n  Baby \t wipes ,95%\r\nSocks, tiny, 0.25 %\nCrib,0%")
-  expect list.names[..4] == ["Baby wipes", "Socks, tiny", "Crib", "Gift 0"]
+  expect list.names[..4] == ["Baby wipes", "Socks, tiny", "Crib", "Gift 1"]
   expect list.chances[..4] == [9500, 25, 0, 5000]
 }
 
@@ -39,30 +39,6 @@ test "nor can it be listed as one word and as two" {
   expect parse_with("Baby wipes, 95%\nBaby\u{200b}wipes, 90%") fails :repeated(2, 1)
 }
 
-table Gap    | text: Str {
-  nothing    | ""
-  space      | " "
-  tab        | "\t"
-  no_break   | "\u{a0}"
-  zero_width | "\u{200b}"
-  soft_break | "\u{ad}"
-}
-
-// How one letter was typed, and what came after it.
-data Keystroke { is_upper: Bool, is_accent_apart: Bool, gap: Gap }
-
-fn typed(letters: Str, strokes: [Keystroke]) -> Text {
-  var name = ""
-  for at, letter in letters.char_list() {
-    stroke = strokes[at]
-    text = if letter == 'é' and stroke.is_accent_apart { "e\u{301}" } else { "{letter}" }
-    name.add(if stroke.is_upper { unicode.upper(text) } else { text })
-    name.add(stroke.gap.text)
-  }
-
-  name
-}
-
 test "two names are the same gift just if they have the same letters" (
   first: [Keystroke; 7],
   second: [Keystroke; 7],
@@ -74,12 +50,12 @@ test "two names are the same gift just if they have the same letters" (
 
 test "a list has to fill a card" {
   expect parse("") fails :too_few(0)
-  expect parse(numbered(23)) fails :too_few(23)
-  expect parse(numbered(24)).names.size == 24
+  expect parse(numbered_gifts(23)) fails :too_few(23)
+  expect parse(numbered_gifts(24)).names.size == 24
 }
 
 test "a damaged list is read or refused, and never panics" (position: u16, byte: u8) {
-  var input = numbered(24).into_bytes()
+  var input = numbered_gifts(24).into_bytes()
   input[position % input.size] = byte
   list = parse(input) catch _ { return }
   expect list.names.size == 24
@@ -147,9 +123,9 @@ test "a list is read as the host meant it, or else refused" (
 
 test "a name may start with # and a digit" {
   list = parse_with("#1 Dad mug, 20%\n# 1 Mom mug, 20%\n#Crib, 5%")
-  expect list.names[..2] == ["#1 Dad mug", "Gift 0"] and list.chances[0] == 2000
+  expect list.names[..2] == ["#1 Dad mug", "Gift 1"] and list.chances[0] == 2000
   expect parse_with("#1 on our list") fails :bad_line(1, :no_comma)
-  expect parse("# 1 Dad mug, 20%\n#Crib, 5%\n{numbered(23)}") fails :too_few(23)
+  expect parse("# 1 Dad mug, 20%\n#Crib, 5%\n{numbered_gifts(23)}") fails :too_few(23)
 }
 
 test "a line that starts with # is a gift just if a digit from 0 to 9 comes next" (other: Char) {
@@ -167,7 +143,7 @@ test "a line that starts with # is a gift just if a digit from 0 to 9 comes next
 
 test "a gift can't be named like the free square, but it can be named Free" {
   expect parse_with("Bibs, 9%\n* FREE *, 20%") fails :bad_line(2, :named_free)
-  expect parse("{numbered(24)}*free*, 20%") fails :bad_line(25, :named_free)
+  expect parse("{numbered_gifts(24)}*free*, 20%") fails :bad_line(25, :named_free)
   expect parse_with("Free, 50%").names[0] == "Free"
 }
 

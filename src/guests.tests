@@ -1,4 +1,5 @@
 import ./gifts
+import ./tests/gift_lists { numbered_gifts }
 
 test "a title has the card's number, and the guest's name if there is one" {
   expect Guests { count: 3 }.title(2) == "Card 3"
@@ -25,7 +26,7 @@ test "a guest can't be listed twice, however they're typed" {
 test "there has to be a guest" { expect parse(each("", "\n", "# Nobody yet\n")) fails :nobody }
 
 test "a line is skipped, read or refused just as it is in the gift list" (other: Char) {
-  others = List.filled_by(24, gift => "Gift number {gift}, 50%\n").join("")
+  others = numbered_gifts(24)
   for c in "#1 \t\r\u{85}\u{a0}\u{200b}\u{202e}é{other}".chars {
     if c == '\n' { continue }
     for line in ["A{c}b", "{c}Ab", "#{c}b"] {

@@ -7,6 +7,7 @@ import server/scenarios {
 }
 import ./drawing
 import ./page
+import ./tests/gift_lists { numbered_gifts }
 
 const sample: Str = embed "../samples/gifts.txt"
 const small_shower: Str = embed "../samples/small_shower.txt"
@@ -81,26 +82,21 @@ test "a reader that goes away ends the tool with 141" with scenarios {
   })
 }
 
-// A list whose first gifts have one chance, and the rest another.
-fn list_of(gift_count: Size, likely: Int, high: Int, low: Int) -> Text {
-  List.filled_by(gift_count, i => "Gift {i + 1}, {if i < likely { high } else { low }}%\n").join("")
-}
-
 test "a poor game is printed as usual, and then the host is warned" with scenarios {
   (options, list, warning) = each(
     (
       "-g 1 --games 1000",
-      list_of(24, 0, 0, 0),
+      numbered_gifts(24, percent: 0),
       "over 20% of games have no winner, so try adding likely gifts",
     ),
     (
       "-g 2 --games 1 --seed 8",
-      list_of(24, 24, 100, 0),
+      numbered_gifts(24, percent: 100),
       "over 50% of games are tied, so try adding likely gifts",
     ),
     (
       "-g 2 --games 1000 --seed 2",
-      list_of(24, 16, 100, 3),
+      numbered_gifts(16, percent: 100) + numbered_gifts(8, percent: 3, first: 17),
       "the chances are uneven, since the best card's is over twice the worst's",
     ),
   )
@@ -121,7 +117,9 @@ fn printed(output: Str, label: Str) -> Int {
 test "the warnings are just those that the printed odds call for, in order" (seed: u16)
     with scenarios {
   var rng = random.new(seed)
-  list = list_of(rng.between(24, 30), rng.between(0, 24), rng.between(60, 100), rng.between(0, 20))
+  (count, likely) = (rng.between(24, 30), rng.between(0, 24))
+  list = numbered_gifts(likely, percent: rng.between(60, 100))
+    + numbered_gifts(count - likely, percent: rng.between(0, 20), first: likely + 1)
   options =
     "-g {rng.between(1, 30)} --rounds {rng.below(2)} --practice 32 --games {rng.between(1, 20)}"
   with_tool(() => {
@@ -555,7 +553,7 @@ test "a game is called by the names that it was saved with" with scenarios {
 
 test "gifts that only their notes tell apart keep them, and can each be called" with scenarios {
   with_tool(() => {
-    list = "Bibs (small), 50%\nBibs (large), 50%\nHat (red), 50%\n{list_of(21, 0, 0, 50)}"
+    list = "Bibs (small), 50%\nBibs (large), 50%\nHat (red), 50%\n{numbered_gifts(21)}"
     run = run_command("-g 1 --short --save shower {quick}", input: list)
     expect run.stdout.contains("Bibs (small)") and run.stdout.contains("Bibs (large)")
 
@@ -607,7 +605,7 @@ test "a name that was pasted from a registry is called as a keyboard types it" w
     """
 
   with_tool(() => {
-    list = pasted + list_of(19, 0, 0, 50)
+    list = pasted + numbered_gifts(19)
     expect run_command("-g 1 --save shower {quick}", input: list).exit_code == 0
     expect run_command("--call shower", input: presents).stdout.lines()[..7] == [
       "Present 1: Mom’s robe",
@@ -623,7 +621,7 @@ test "a name that was pasted from a registry is called as a keyboard types it" w
 
 test "a gift can't be listed both as it was pasted and as it's typed" with scenarios {
   with_tool(() => {
-    list = "{list_of(24, 0, 0, 50)}Mom’s robe, 40%\nMom's robe, 30%\n"
+    list = "{numbered_gifts(24)}Mom’s robe, 40%\nMom's robe, 30%\n"
     expect run_command("-g 1 {quick}", input: list) == CommandResult {
       exit_code: 1,
       stderr: "gift-bingo: line 26: this gift is already on line 25\n",
@@ -638,7 +636,7 @@ test "a comment that starts the second of two joined files is still a comment" w
     expect run_command("gifts.txt --names joined.txt {quick}")
       == run_command("gifts.txt --names plain.txt {quick}")
 
-    expect run_command("-g 1 {quick}", input: "{list_of(23, 0, 0, 50)}\u{feff}# Swing, 90%\n")
+    expect run_command("-g 1 {quick}", input: "{numbered_gifts(23)}\u{feff}# Swing, 90%\n")
       == CommandResult {
         exit_code: 1,
         stderr: "gift-bingo: a card needs 24 different gifts, and the list has 23\n",
@@ -649,7 +647,7 @@ test "a comment that starts the second of two joined files is still a comment" w
 test "a spreadsheet's quotation marks aren't shown, and aren't typed" with scenarios {
   with_tool(() => {
     write_file("guests.txt", "\"O’Neil, Bo\"\n")
-    list = "{list_of(23, 0, 0, 50)}\"Baby swing (sage green, from the registry)\",38%\n"
+    list = "{numbered_gifts(23)}\"Baby swing (sage green, from the registry)\",38%\n"
     run = run_command("--names guests.txt --short --save shower {quick}", input: list)
     expect run.stdout.starts_with("Card 1 (O’Neil, Bo)\n") and not run.stdout.contains("\"")
     expect run_command("--call shower", input: "\"Baby swing\"\nbaby swing\n").stdout.lines()[..2]

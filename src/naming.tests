@@ -5,10 +5,12 @@ import ./gifts
 import ./guests { Guests }
 import ./shortening
 import ./shower { Shower }
+import ./tests/gift_lists { numbered_gifts }
+import ./tests/keystrokes { Gap, Keystroke, typed }
 
 // A gift list that starts with these lines, and has a card's worth of others.
 fn gift_names(lines: Str) -> List<Text> {
-  names = gifts.parse(lines + "\n" + List.filled_by(24, i => "Gift {i}, 5%\n").join("")).names
+  names = gifts.parse("{lines}\n{numbered_gifts(24)}").names
   copy names[..names.size - 24]
 }
 
@@ -90,34 +92,17 @@ test "a name may be nothing but signs, but they don't tell it from the free squa
   expect game.answer("®") == "Present 1: ®\n"
 }
 
-table Gap    | text: Str {
-  nothing    | ""
-  space      | " "
-  tab        | "\t"
-  no_break   | "\u{a0}"
-  zero_width | "\u{200b}"
-  sign       | "™"
-}
-
-// What came before one letter, and how it was typed.
-data Keystroke { gap: Gap, is_upper: Bool }
-
 test "#undo takes a present back however it's typed, and with more after it the host is told" (
+  first_gap: Gap,
   strokes: [Keystroke; 5],
-  last_gap: Gap,
 ) {
-  var typed = "", game = saved_game(["Bibs"])
-  for at, letter in "#undo".char_list() {
-    typed.add(strokes[at].gap.text)
-    typed.add(if strokes[at].is_upper { "{letter}".upper_ascii() } else { "{letter}" })
-  }
-
-  typed.add(last_gap.text)
+  undo = first_gap.text + typed("#undo", strokes)
+  var game = saved_game(["Bibs"])
   expect game.answer("Bibs") == "Present 1: Bibs\n"
   more = each("Bibs", "2", "!", "ne", "#undo")
-  expect game.answer(typed + more) == "Line 2 took nothing back: type #undo alone\n"
-  expect game.answer(typed) == "Took back: Bibs\n"
-  expect game.answer(typed) == "Nothing to take back\n"
+  expect game.answer(undo + more) == "Line 2 took nothing back: type #undo alone\n"
+  expect game.answer(undo) == "Took back: Bibs\n"
+  expect game.answer(undo) == "Nothing to take back\n"
 }
 
 test "a gift that's named like #undo can be called, and taken back" {
@@ -181,8 +166,8 @@ test "every gift is called by typing what can be seen of its name" (scraps: [Scr
   for name in names + shortening.shorten(names) {
     // A plain #undo has to take back a present, so a gift that looks like it needs a capital.
     seen = name.replace("\u{feff}", "").replace("\u{200b}", "")
-    typed = if seen.trim() == "#undo" { "#Undo" } else { seen }
-    expect saved_game([name]).answer(typed) == "Present 1: {name}\n"
+    line = if seen.trim() == "#undo" { "#Undo" } else { seen }
+    expect saved_game([name]).answer(line) == "Present 1: {name}\n"
   }
 }
 

@@ -1,5 +1,5 @@
 import random
-import ./rigged
+import ./tests/rigged
 
 fn expect_plain_picks(chances: [Chance], start: Rng) {
   var rng = copy start, plain_rng = copy start, taken = List<Gift>()
