@@ -4,7 +4,8 @@ import ./games { Players }
 import ./lanes
 import ./plain
 
-// Returns the name of each line and how many of its squares are unmarked, from the ticket's words.
+// Returns the name of each line and how many of its squares are unmarked. It goes by rows and
+// columns, so that it shares nothing with the table of lines that it checks.
 fn lines_of(card: Card, party: [Gift]) -> List<(Text, Int)> {
   marks = List.filled_by(25, square => card.gift_at(square).map(gift => party.has(gift)) else true)
   five = [0, 1, 2, 3, 4]
