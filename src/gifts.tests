@@ -29,6 +29,14 @@ test "a bad name is refused" {
   expect parse([0xff]) fails :bad_line(1, :not_utf8)
 }
 
+test "a line with several mistakes is refused for its name, then its chance, then as a repeat" {
+  expect parse_with("Bibs\u{1b}, 9%, 5") fails :bad_line(1, :unprintable)
+  expect parse_with("\u{200b}, 5") fails :bad_line(1, :no_name)
+  expect parse_with("* FREE *, 5") fails :bad_line(1, :named_free)
+  expect parse_with("Bibs, 9%, 5") fails :bad_line(1, :two_chances)
+  expect parse_with("Bibs, 9%\nBibs, 5") fails :bad_line(2, :bad_chance)
+}
+
 test "a gift can't be listed twice, however it's typed" {
   again = each("Bébé socks", "BÉBÉ  SOCKS", "Be\u{301}be\u{301} socks", "Bébé \u{200b} socks")
   expect parse_with("Bébé socks, 5%\n\n{again}, 9%") fails :repeated(3, 1)

@@ -38,9 +38,22 @@ test "a mistake in the list exits with 1, and prints no cards" with scenarios {
 }
 
 test "a bad line is named, with what's wrong with it" with scenarios {
+  (line, problem) = each(
+    (", 5%", "the gift has no name"),
+    ("Crib\u{1b}, 5%", "the gift's name has a character that can't be printed"),
+    ("Crib 5%", "expected a gift, a comma and its chance, as in: Diapers, 95%"),
+    ("* FREE *, 5%", "the gift's name would look like the free square"),
+    ("Crib, 5", "expected a chance from 0% to 100%, with its % sign and at most two decimals"),
+    (
+      "Diapers, 97,5%",
+      "write decimals with a point, as in 12.5%, or put a space before the chance",
+    ),
+    ("Crib, 5%, Hat, 9%", "expected just one gift and one chance on each line"),
+  )
+
   with_tool(() => {
-    expect run_command("-g 3", input: "Bibs, 9%\n, 5%")
-      == CommandResult { exit_code: 1, stderr: "gift-bingo: line 2: the gift has no name\n" }
+    expect run_command("-g 3", input: "{numbered_gifts(24)}{line}\n")
+      == CommandResult { exit_code: 1, stderr: "gift-bingo: line 25: {problem}\n" }
   })
 }
 
@@ -148,6 +161,8 @@ test "names change only the titles of the cards" with scenarios {
 test "a mistake in the names exits with 1, and names their file" with scenarios {
   (names, message) = each(
     ("Ann Lee\nBo\n\nann  lee\n", "line 4: this guest is already on line 1"),
+    ("Bo\n\u{200b}\n", "line 2: the guest has no name"),
+    ("Bo\u{1b}\n", "line 1: the guest's name has a character that can't be printed"),
     ("# Nobody yet\n", "the list has no guests"),
   )
 
@@ -163,5 +178,19 @@ test "names that can't be read, or that come with --guests, exit with 2" with sc
     write_file("guests.txt", "Ann Lee\nBo\n")
     refusal = run_command("gifts.txt {each("--names guests.txt -g 2", "--names x")} {quick}")
     expect refusal.exit_code == 2 and refusal.stdout == ""
+  })
+}
+
+test "a folder that exists is reported first, then the names, and then the gifts" with scenarios {
+  with_tool(() => {
+    write_file("gifts.txt", "Bibs 50%\n")
+    write_file("guests.txt", "# Nobody yet\n")
+    expect run_command("gifts.txt --names guests.txt --save gifts.txt") == CommandResult {
+      exit_code: 2,
+      stderr: "gift-bingo: gifts.txt already exists, and its cards may have been sent\n",
+    }
+
+    expect run_command("{each("gifts.txt", "missing.txt")} --names guests.txt")
+      == CommandResult { exit_code: 1, stderr: "gift-bingo: guests.txt: the list has no guests\n" }
   })
 }

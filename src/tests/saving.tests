@@ -71,6 +71,7 @@ test "a folder that can't be made exits with 3" with scenarios {
   with_tool(() => {
     run = run_command("gifts.txt -g 2 --save {each("missing", "gifts.txt")}/shower {quick}")
     expect run.exit_code == 3 and run.stdout == "" and not exists("missing")
+    expect run.stderr.starts_with("gift-bingo: the cards weren't saved: ")
   })
 }
 
