@@ -1,5 +1,5 @@
 import ./cards { Card }
-import ./drawing
+import ./printed_card
 import ./tests/gift_lists { numbered_gifts }
 import ./tests/keystrokes { Keystroke, typed }
 
@@ -158,7 +158,7 @@ test "a gift can't be named like the free square, but it can be named Free" {
 test "what's drawn in a card's center is refused as a name, however it's typed" (
   strokes: [Keystroke; 12],
 ) {
-  drawn = drawing.draw(Card.in_order(), List.filled(24, "x"))
+  drawn = printed_card.draw(Card.in_order(), List.filled(24, "x"))
   center = drawn.lines()[7].split_text("│")[3].trim().lower_ascii()
   expect parse_with("{typed(center, strokes)}, 5%") fails :bad_line(1, :named_free)
   expect parse_with("{typed("{center}s", strokes)}, 5%").names.size == 25

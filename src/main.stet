@@ -8,7 +8,7 @@ import cores
 import file_details
 import io
 import system
-import ./caller { Caller }
+import ./announcer { Announcer }
 import ./cards { CardSet, GuestCount }
 import ./folder { AlreadyExists }
 import ./gifts { GiftList }
@@ -177,7 +177,7 @@ fn call_game(dir: Path, presents: Path?) -> u8 {
   loaded = folder.load(dir) catch e { return report_error(2, "there's no game to call: {e}") }
   saved = loaded else return report_error(2, "the game that's saved in {dir} is damaged")
   var input = io.reader_or_stdin(presents) catch e { return report_error(2, "{e}") }
-  var game = Caller.new(saved)
+  var game = Announcer.new(saved)
   loop {
     next = input.read_line() catch e { return report_error(2, "{e}") }
     line = next else break

@@ -1,5 +1,5 @@
 // These tests follow a name through each place that reads or compares it.
-import ./caller { Caller }
+import ./announcer { Announcer }
 import ./cards { Card, CardSet }
 import ./gifts
 import ./guests { Guests }
@@ -15,11 +15,11 @@ fn gift_names(lines: Str) -> List<Text> {
 }
 
 // Saves a game that has these gifts on no card, whatever a list would make of them, and loads it.
-fn saved_game(extra_gifts: [Text]) -> Caller {
+fn saved_game(extra_gifts: [Text]) -> Announcer {
   names = List.filled_by(24, i => "Gift {i}") + extra_gifts
   set = CardSet.of([Card.in_order().gifts], names.size) else panic("it's a card")
   saved = Shower { gifts: names, guests: Guests { count: 1 }, set }
-  Caller.new(shower.decode(saved.encode()) else panic("a saved game can be called"))
+  Announcer.new(shower.decode(saved.encode()) else panic("a saved game can be called"))
 }
 
 table Mark     | text: Str | counts_as: Str {

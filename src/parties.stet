@@ -2,7 +2,7 @@
 import random { Rng }
 import ./blocks { Block, Party, batch_size, batches_per_block }
 import ./cards { Gift }
-import ./draws
+import ./lane_parties
 import ./gifts { Chance, certain }
 import ./lanes { Lane, Word, lane_count, word_count }
 import ./luck
@@ -93,7 +93,8 @@ pub fn Source.block(self, chances: [Chance], first: Size, count: Int) -> Block {
     luck.in_lane(chances, rngs, count, lane) == @in_lane(chances, first, count, lane)
   }
 
-  if chances.size <= draws.max_gifts and draws.block(chances, rngs, count) is some(drawn) {
+  if chances.size <= lane_parties.max_gifts
+      and lane_parties.block(chances, rngs, count) is some(drawn) {
     return drawn
   }
 

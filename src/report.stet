@@ -1,7 +1,7 @@
 // Writes what the host sees: the cards, their odds, and any warnings about those.
 import unicode
 import ./cards { Card, CardSet }
-import ./drawing
+import ./printed_card
 import ./gifts { Chance, GiftList }
 import ./guests { Guests }
 import ./odds { GameCount, Tally }
@@ -29,7 +29,7 @@ pub fn write(
 ) -> Report {
   // Every gift on a printed card is on the host's list.
   proved require chosen.gift_count == list.names.size
-  claim before drawing.draw(card, names) { names == list.names and card.is_from(names.size) }
+  claim before printed_card.draw(card, names) { names == list.names and card.is_from(names.size) }
 
   // The printed odds come from fresh games.
   claim before odds.tallies(_, _, source, _) { source == parties.fresh(seed) }
@@ -78,7 +78,7 @@ fn cards_text(set: CardSet, names: [Text], guests: Guests) -> Text {
 }
 
 fn card_text(guests: Guests, guest: Size, card: Card, names: [Text]) -> Text {
-  "{guests.title(guest)}\n{drawing.draw(card, names)}\n"
+  "{guests.title(guest)}\n{printed_card.draw(card, names)}\n"
 }
 
 fn odds_text(total: Tally, baseline: Tally, guests: Guests) -> Text {

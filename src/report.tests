@@ -67,11 +67,11 @@ test "the odds that are printed are those of the printed cards, on fresh parties
   var rng = random.new(1)
   chosen = CardSet.random(30, 2, edit rng)
   dealt = CardSet.random(30, 2, edit rng)
-  drawings = chosen.cards.map(card => drawing.draw(card, list.names))
+  drawn = chosen.cards.map(card => printed_card.draw(card, list.names))
   tallies = [chosen, dealt].map(set => plain.tally(set.cards, list.chances, parties.fresh(5), 100))
   guests = Guests { count: 2 }
   expect write(chosen, dealt, list, guests, 5, 100).text
-    == "Card 1\n{drawings[0]}\nCard 2\n{drawings[1]}\n{odds_text(tallies[0], tallies[1], guests)}"
+    == "Card 1\n{drawn[0]}\nCard 2\n{drawn[1]}\n{odds_text(tallies[0], tallies[1], guests)}"
 }
 
 // The warnings for a million games, in which two cards won this many prizes each.

@@ -1,5 +1,5 @@
 import random
-import ./calling { Line }
+import ./live_game { Line }
 import ./plain
 
 type SureGifts = Int where 4 <= it <= 19

@@ -4,7 +4,7 @@ import server/scenarios {
   CommandResult, check_concurrent, main_host, power_loss, read_file, read_file_bytes, run_command,
   write_file,
 }
-import ../drawing
+import ../printed_card
 import ../main { quick, with_tool }
 import ../page
 import ../shower
@@ -17,7 +17,7 @@ test "saving prints as usual, and the game and the pages have the printed cards"
     expect run == run_command("gifts.txt -g 2 {quick}")
 
     saved = shower.decode(read_file_bytes("shower/game.bingo") else []) else panic("it's saved")
-    drawn = saved.set.cards.map(card => drawing.draw(card, saved.gifts))
+    drawn = saved.set.cards.map(card => printed_card.draw(card, saved.gifts))
     expect run.stdout.starts_with("Card 1\n{drawn[0]}\nCard 2\n{drawn[1]}\nOdds")
     for guest, card in saved.set.cards {
       expect read_file("shower/card-{guest + 1}.html")

@@ -25,7 +25,7 @@ pub data Bingo { guest: Int, lines: List<Line> }
 pub type Ending = won(turn: Int, winners: List<Int>) | unwon(to_go: Int, closest: List<Int>)
 
 // No bingo is stored, so there's none to forget when a present is taken back.
-pub type Game {
+pub type LiveGame {
   pub readonly set: CardSet,
   pub readonly party: List<Gift>,  // the presents so far, in order
   turns: List<Int>,                // by gift, the turn on which it was opened, or 0
@@ -37,7 +37,7 @@ pub type Game {
     turn == 0 or (0 < turn <= @party.size and @party[turn - 1] == gift)
   }
 
-pub fn Game.new(take set: CardSet) -> Game {
+pub fn LiveGame.new(take set: CardSet) -> LiveGame {
   claim result.set == set, result.party.is_empty()
 
   var holders = List.filled(set.gift_count, List<Int>())
@@ -45,11 +45,11 @@ pub fn Game.new(take set: CardSet) -> Game {
     for gift in card.gifts { holders[gift].push(guest) }
   }
 
-  Game { party: [], turns: List.filled(set.gift_count, 0), holders, set }
+  LiveGame { party: [], turns: List.filled(set.gift_count, 0), holders, set }
 }
 
 // Returns the new bingos in card order, or none if the gift is already opened.
-pub fn Game.open(edit self, gift: Gift) -> List<Bingo>? {
+pub fn LiveGame.open(edit self, gift: Gift) -> List<Bingo>? {
   require gift < @set.gift_count
   claim (result is none) == (old @party).has(gift)
   claim @party == if result is none { old @party } else { old @party + [gift] }
@@ -64,7 +64,7 @@ pub fn Game.open(edit self, gift: Gift) -> List<Bingo>? {
 }
 
 // Takes back the last present, and returns it.
-pub fn Game.undo(edit self) -> Gift? {
+pub fn LiveGame.undo(edit self) -> Gift? {
   claim result == (old @party).last()
   claim old @party == if result is some(gift) { @party + [gift] } else { @party }
   claim @set == old @set
@@ -74,7 +74,7 @@ pub fn Game.undo(edit self) -> Gift? {
   gift
 }
 
-pub fn Game.ending(self) -> Ending {
+pub fn LiveGame.ending(self) -> Ending {
   // The winners and the winning present are those that the rules give, as a simulated game's are.
   claim match result {
     :won(turn, winners) => turn > 0
@@ -104,34 +104,34 @@ pub fn Game.ending(self) -> Ending {
   :won(turn, @guests_with_line_by(turn))
 }
 
-fn Game.is_opened_by(self, turn: Int, gift: Gift) -> Bool {
+fn LiveGame.is_opened_by(self, turn: Int, gift: Gift) -> Bool {
   claim result == rules.is_opened(@party, turn, gift)
 
   0 < @turns[gift] <= turn
 }
 
-fn Game.fills_by(self, turn: Int, card: Card, line: Line) -> Bool {
+fn LiveGame.fills_by(self, turn: Int, card: Card, line: Line) -> Bool {
   line.slots.all(slot => @is_opened_by(turn, card.gifts[slot]))
 }
 
-fn Game.lines_by(self, turn: Int, card: Card) -> List<Line> {
+fn LiveGame.lines_by(self, turn: Int, card: Card) -> List<Line> {
   Line.all.filter(line => @fills_by(turn, card, line))
 }
 
-fn Game.has_line_by(self, turn: Int, card: Card) -> Bool {
+fn LiveGame.has_line_by(self, turn: Int, card: Card) -> Bool {
   claim result == rules.has_bingo(card, @party, turn)
 
   proof rules.bingo_by_slots(card, @party, turn)
   Line.all.any(line => @fills_by(turn, card, line))
 }
 
-fn Game.anyone_has_line_by(self, turn: Int) -> Bool {
+fn LiveGame.anyone_has_line_by(self, turn: Int) -> Bool {
   claim result == rules.anyone_has_bingo(@set.cards, @party, turn)
 
   @set.cards.any(card => @has_line_by(turn, card))
 }
 
-fn Game.guests_with_line_by(self, turn: Int) -> List<Int> {
+fn LiveGame.guests_with_line_by(self, turn: Int) -> List<Int> {
   claim result == range_list(0, @set.cards.size)
     .filter(guest => rules.has_bingo(@set.cards[guest], @party, turn))
 
@@ -143,13 +143,13 @@ fn Game.guests_with_line_by(self, turn: Int) -> List<Int> {
   guests
 }
 
-fn Game.gets_first_line(self, guest: Int) -> Bool {
+fn LiveGame.gets_first_line(self, guest: Int) -> Bool {
   card = @set.cards[guest]
   @has_line_by(@party.size, card) and not @has_line_by(@party.size - 1, card)
 }
 
 // Returns how many more squares the card needs for a line.
-fn Game.to_go(self, card: Card) -> Int {
+fn LiveGame.to_go(self, card: Card) -> Int {
   Line.all.map(line => line.slots.count(slot => @turns[card.gifts[slot]] == 0)).min()
     else panic("there's a line")
 }

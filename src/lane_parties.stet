@@ -4,7 +4,7 @@
 // Each of the block's 16 batches has a generator in a lane of its own. Four parties from each then
 // make a row of 64, which are shuffled side by side. A lane can't index an array by itself, so a
 // swap is done by comparing its pick with every position.
-part proofs/draws
+part proofs/lane_parties
 
 import masks
 import random { Rng }

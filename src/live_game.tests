@@ -42,7 +42,7 @@ fn expected_ending(cards: [Card], party: [Gift]) -> Ending {
 test "the bingos and the ending are those of the presents that weren't taken back" (seed: Int) {
   var rng = random.new(seed), party = List<Gift>()
   set = CardSet.random(rng.between(24, 30), rng.between(1, 5), edit rng)
-  var game = Game.new(set)
+  var game = LiveGame.new(set)
   expect game.ending() == expected_ending(set.cards, party)
   for _ in 0..60 {
     gift = Gift(rng.below(set.gift_count))
@@ -67,7 +67,7 @@ test "a called game ends as one that's simulated in a lane does" (seed: Int) {
   rng.shuffle(edit party)
   party.truncate(rng.between(0, 30))
 
-  var game = Game.new(set)
+  var game = LiveGame.new(set)
   for gift in party { _ = game.open(gift) }
 
   played = Players.new(set.cards, 30).play(plain.block_of([party], 30))
@@ -81,7 +81,7 @@ test "a called game ends as one that's simulated in a lane does" (seed: Int) {
 }
 
 test "one present can complete three lines, and a card is only announced once" {
-  var game = Game.new(CardSet.of([Card.in_order().gifts], 24) else panic("it's a card"))
+  var game = LiveGame.new(CardSet.of([Card.in_order().gifts], 24) else panic("it's a card"))
   for gift in [1, 2, 3, 4, 5, 10, 14, 19, 6, 17, 23] { expect game.open(Gift(gift)) == some([]) }
   expect game.open(0) == some([Bingo { guest: 0, lines: [:row_1, :column_1, :from_top_left] }])
   for gift in [8, 15] { expect game.open(Gift(gift)) == some([]) }

@@ -1,29 +1,34 @@
 // Answers the lines that the host types while the presents are opened.
-import ./calling { Game }
+import ./live_game { LiveGame }
 import ./cards { Gift }
 import ./guests { Guests }
 import ./naming
 import ./shower { Shower }
 
-pub type Caller {
-  game: Game,
+pub type Announcer {
+  game: LiveGame,
   guests: Guests,
   names: List<Text>,
   gifts_by_key: Map<Text, List<Gift>>,
   line_number: Int = 0,
 }
 
-pub fn Caller.new(saved: Shower) -> Caller {
+pub fn Announcer.new(saved: Shower) -> Announcer {
   var gifts_by_key = Map<Text, List<Gift>>()
   for gift, name in saved.gifts {
     gifts_by_key.get_or_insert(naming.key(name), []).push(Gift(gift))
   }
 
-  Caller { game: Game.new(saved.set), guests: saved.guests, names: saved.gifts, gifts_by_key }
+  Announcer {
+    game: LiveGame.new(saved.set),
+    guests: saved.guests,
+    names: saved.gifts,
+    gifts_by_key,
+  }
 }
 
 // Returns the whole lines to print, of which there may be none.
-pub fn Caller.answer(edit self, line: [u8]) -> Text {
+pub fn Announcer.answer(edit self, line: [u8]) -> Text {
   @line_number += 1
   not_listed = "Line {@line_number} is not on the list\n"
   text = naming.trim_line(line.utf8() else return not_listed)
@@ -41,7 +46,7 @@ pub fn Caller.answer(edit self, line: [u8]) -> Text {
 }
 
 // Gifts only share a key in a game that an earlier release saved, and are then called as it did.
-fn Caller.gift_named(self, text: Str) -> Gift? {
+fn Announcer.gift_named(self, text: Str) -> Gift? {
   alike = try @gifts_by_key.get(naming.key(text))
   if alike.size == 1 { return alike[0] }
   alike.first_where(gift => naming.strict_key(@names[gift]) == naming.strict_key(text))
@@ -52,7 +57,7 @@ fn can_call(text: Str, name: Str) -> Bool {
   not naming.is_skipped(text) or (naming.looks_like_comment(name) and text != "#undo")
 }
 
-fn Caller.open(edit self, gift: Gift) -> Text {
+fn Announcer.open(edit self, gift: Gift) -> Text {
   bingos = @game.open(gift) else return "Already opened: {@names[gift]}\n"
   var answer = "Present {@game.party.size}: {@names[gift]}\n"
   for bingo in bingos {
@@ -63,12 +68,12 @@ fn Caller.open(edit self, gift: Gift) -> Text {
   answer
 }
 
-fn Caller.undo(edit self) -> Text {
+fn Announcer.undo(edit self) -> Text {
   gift = @game.undo() else return "Nothing to take back\n"
   "Took back: {@names[gift]}\n"
 }
 
-pub fn Caller.last_line(self) -> Text {
+pub fn Announcer.last_line(self) -> Text {
   match @game.ending() {
     :won(turn, winners) => {
       outcome = if winners.size == 1 { "Winner" } else { "Tie" }
@@ -78,6 +83,6 @@ pub fn Caller.last_line(self) -> Text {
   }
 }
 
-fn Caller.titles(self, chosen: [Int]) -> Text {
+fn Announcer.titles(self, chosen: [Int]) -> Text {
   chosen.map(guest => @guests.title(guest)).join(", ")
 }

@@ -1,42 +1,42 @@
 import ./cards { Card, CardSet }
 
 // The first card has gifts 0 to 23 in order. The second has gift 24 in place of gift 4.
-fn two_cards() -> Caller {
+fn two_cards() -> Announcer {
   var other = Card.in_order()
   other.place(4, 24)
   set = CardSet.of([Card.in_order().gifts, other.gifts], 27) else panic("they keep the rules")
   gifts = List.filled_by(25, gift => "G{gift}") + ["Bébé robe", "#1 Dad mug"]
-  Caller.new(Shower { gifts, guests: Guests { count: 2, names: ["Ann Lee", "Bo"] }, set })
+  Announcer.new(Shower { gifts, guests: Guests { count: 2, names: ["Ann Lee", "Bo"] }, set })
 }
 
 // Types the lines that are between the semicolons, and returns the last few that are printed.
 fn last_answers(typed: Str, shown: Int) -> List<Text> {
-  var caller = two_cards(), output = ""
-  for line in typed.split(';') { output.add(caller.answer(line)) }
-  output.add(caller.last_line())
+  var announcer = two_cards(), output = ""
+  for line in typed.split(';') { output.add(announcer.answer(line)) }
+  output.add(announcer.last_line())
   output.lines().last_items(shown).map(line => "{line}")
 }
 
 test "a gift is found however it's typed, even if it's on no card" {
-  var caller = two_cards()
-  expect caller.answer(" BE\u{301}BÉ\trobe ") == "Present 1: Bébé robe\n"
-  expect caller.answer("bébé\u{200b}robe") == "Already opened: Bébé robe\n"
-  expect caller.answer("#1 dad mug") == "Present 2: #1 Dad mug\n"
+  var announcer = two_cards()
+  expect announcer.answer(" BE\u{301}BÉ\trobe ") == "Present 1: Bébé robe\n"
+  expect announcer.answer("bébé\u{200b}robe") == "Already opened: Bébé robe\n"
+  expect announcer.answer("#1 dad mug") == "Present 2: #1 Dad mug\n"
 }
 
 test "blank lines and comments get no answer, but are counted" {
-  var caller = two_cards()
-  expect caller.answer("G1") == "Present 1: G1\n"
+  var announcer = two_cards()
+  expect announcer.answer("G1") == "Present 1: G1\n"
   for line in ["", " \t", "#", "#G2", "# und", "# don't undo that", "##undo"] {
-    expect caller.answer(line) == ""
+    expect announcer.answer(line) == ""
   }
 
-  expect caller.answer("Bebe robe") == "Line 9 is not on the list\n"
-  expect caller.answer([0xff]) == "Line 10 is not on the list\n"
-  expect caller.answer("\u{200b}") == "Line 11 is not on the list\n"
-  expect caller.answer("G2\u{1b}") == "Line 12 is not on the list\n"
-  expect caller.answer(" #undo ") == "Took back: G1\n"
-  expect caller.answer("#undo") == "Nothing to take back\n"
+  expect announcer.answer("Bebe robe") == "Line 9 is not on the list\n"
+  expect announcer.answer([0xff]) == "Line 10 is not on the list\n"
+  expect announcer.answer("\u{200b}") == "Line 11 is not on the list\n"
+  expect announcer.answer("G2\u{1b}") == "Line 12 is not on the list\n"
+  expect announcer.answer(" #undo ") == "Took back: G1\n"
+  expect announcer.answer("#undo") == "Nothing to take back\n"
 }
 
 test "the earliest bingo wins, and play goes on" {

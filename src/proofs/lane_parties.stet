@@ -1,6 +1,6 @@
 // What the stages of drawing parties in lanes each work out, and why that's the plain way's
 // parties.
-part of draws
+part of lane_parties
 
 spec data State { a: u64, b: u64, c: u64, d: u64 }
 
