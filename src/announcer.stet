@@ -74,7 +74,7 @@ fn Announcer.undo(edit self) -> Text {
 }
 
 pub fn Announcer.last_line(self) -> Text {
-  match @game.ending() {
+  match @game.verdict() {
     :won(turn, winners) => {
       outcome = if winners.size == 1 { "Winner" } else { "Tie" }
       "{outcome} at present {turn}: {@titles(winners)}\n"

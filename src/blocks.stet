@@ -78,11 +78,11 @@ pub inline fn party_in(lane: Lane) -> Lane {
 }
 
 // Returns the last turn on which a win is early.
-pub inline fn halfway(presents: u16) -> u16 { presents / 2 }
+pub inline fn last_early_turn(presents: u16) -> u16 { presents / 2 }
 
 // Returns the time of turn 0 in a party with this many presents.
 pub inline fn start_time(width: Width, presents: u16) -> u16 {
-  u16((1 << (width - 1)) - 1) - halfway(presents)
+  u16((1 << (width - 1)) - 1) - last_early_turn(presents)
 }
 
 pub inline fn never_time(width: Width) -> u16 { u16((1 << width) - 1) }

@@ -16,18 +16,19 @@ import ./lanes { Lane, Lanes, Word, lane_count, word_count }
 import ./luck
 
 // Positions and times are kept in bytes. A longer list's parties are drawn one at a time.
-pub const max_gifts = 254
+pub const max_gifts_in_lanes = 254
 
 const stream_count = batches_per_block
 const parties_per_row = 64 / stream_count
 
-type Part = Int where 0 <= it < parties_per_row
+// Each part of a row has one party from every stream.
+type RowPart = Int where 0 <= it < parties_per_row
 
 // A number for each stream.
-type Numbers = [u64; stream_count]
+type StreamNumbers = [u64; stream_count]
 
 // A byte for each of 64 parties.
-type Row = [u8; 64]
+type ByteRow = [u8; 64]
 
 // A bit for each of 64 parties, which says whether a gift comes.
 type Comes = [u16; parties_per_row]
@@ -36,13 +37,13 @@ type Comes = [u16; parties_per_row]
 const swaps_per_pass = 4
 
 // The states of some xoshiro256** generators, which is what an Rng is.
-data Streams { a: Numbers, b: Numbers, c: Numbers, d: Numbers }
+data Streams { a: StreamNumbers, b: StreamNumbers, c: StreamNumbers, d: StreamNumbers }
 
 // The random choices behind a row of parties.
 data Choices {
-  comes: List<Comes>,  // by gift, a bit for each party
-  picks: List<Row>,    // by position, the position that the shuffle swaps it with
-  presents: Row,
+  comes: List<Comes>,    // by gift, a bit for each party
+  picks: List<ByteRow>,  // by position, the position that the shuffle swaps it with
+  presents: ByteRow,
 }
 
 // Returns the first `count` parties of these generators' batches.
@@ -50,7 +51,7 @@ data Choices {
 // Rng.below throws a number away about once in 10^16 draws, to stay unbiased. Lanes can't do that,
 // so this returns none if any number might be one of those, which is about one block in a thousand.
 pub fn block(chances: [Chance], rngs: [Rng], count: Int) -> Block? {
-  require chances.size <= max_gifts, rngs.size == stream_count, 0 <= count <= lane_count
+  require chances.size <= max_gifts_in_lanes, rngs.size == stream_count, 0 <= count <= lane_count
   claim if result is some(drawn) {
     drawn.gift_count == chances.size and every lane in 0..lane_count {
       drawn.holds(lane, luck.in_lane(chances, rngs, count, lane))
@@ -149,7 +150,7 @@ inline fn Streams.in_registers(self) -> Streams {
 }
 
 // Returns the number that each stream would give next.
-inline fn Streams.peek(self) -> Numbers {
+inline fn Streams.peek(self) -> StreamNumbers {
   claim every k in 0..stream_count { result[k] == @state(k).number() }
 
   var numbers = [u64(0); stream_count]
@@ -178,12 +179,12 @@ simd fn choose(
   edit saved: Streams,
   limits: [u64],
   used: u16,
-  part: Part,
+  part: RowPart,
   edit choices: Choices,
   chances: ProofOnly<List<Chance>>,
   rngs: ProofOnly<List<Rng>>,
 ) -> Bool {
-  require choices.comes.size == limits.size, limits.size <= max_gifts
+  require choices.comes.size == limits.size, limits.size <= max_gifts_in_lanes
   proved require saved.are(rngs), are_limits(limits, chances)
   claim choices.is_like(old choices, part)
   claim if result {
@@ -232,7 +233,7 @@ simd fn choose(
 inline fn choose_gifts(
   edit streams: Streams,
   limits: [u64],
-  part: Part,
+  part: RowPart,
   edit comes: [Comes],
   edit presents: [u32; stream_count],
   chances: ProofOnly<List<Chance>>,
@@ -285,7 +286,7 @@ inline fn choose_gifts(
 }
 
 // Takes the gifts away from the streams that aren't used.
-inline fn leave_out(used: u16, part: Part, edit comes: [Comes]) {
+inline fn leave_out(used: u16, part: RowPart, edit comes: [Comes]) {
   claim same_comes(comes, old comes, part)
   claim every gift in 0..comes.size { comes[gift][part] == (old comes)[gift][part] & used }
 
@@ -296,11 +297,11 @@ inline fn leave_out(used: u16, part: Part, edit comes: [Comes]) {
 inline fn choose_picks(
   edit streams: Streams,
   presents: [u32; stream_count],
-  part: Part,
-  edit picks: [Row],
+  part: RowPart,
+  edit picks: [ByteRow],
   rngs: ProofOnly<List<Rng>>,
 ) -> Bool {
-  proved require streams.are(rngs), every count in presents { count <= max_gifts }
+  proved require streams.are(rngs), every count in presents { count <= max_gifts_in_lanes }
   claim same_picks(picks, old picks, part)
   claim if result {
     every k in 0..stream_count {
@@ -308,11 +309,11 @@ inline fn choose_picks(
     }
   }
 
-  var fewest: u32 = max_gifts, most: u32 = 0, sizes = [u64(0); stream_count]
+  var fewest: u32 = max_gifts_in_lanes, most: u32 = 0, sizes = [u64(0); stream_count]
   for k in 0..stream_count { fewest = min(fewest, presents[k]) }
   for k in 0..stream_count { most = max(most, presents[k]) }
   for k in 0..stream_count { sizes[k] = presents[k] }
-  prove most <= max_gifts
+  prove most <= max_gifts_in_lanes
     and every k in 0..stream_count { fewest <= presents[k] <= most and sizes[k] == presents[k] }
 
   var least_room = [u32.max_value(); stream_count]
@@ -380,13 +381,13 @@ inline fn choose_picks(
 // `at` to the product. They only matter, and a number is only thrown away, if the product's own low
 // half is that close to wrapping around, or is 0. `least_room` keeps track of how close it comes.
 inline fn pick(
-  numbers: Numbers,
+  numbers: StreamNumbers,
   at: u32,
-  edit picks: Row,
-  part: Part,
+  edit picks: ByteRow,
+  part: RowPart,
   edit least_room: [u32; stream_count],
 ) {
-  proved require at < max_gifts
+  proved require at < max_gifts_in_lanes
   claim every column in 0..64 {
     column / stream_count == part or picks[column] == (old picks)[column]
   }
@@ -408,7 +409,7 @@ inline fn pick(
 
 // Sets places[n] to the position that each party's nth present is shuffled to. That's the shuffle's
 // inverse, so it makes the same swaps from the first position up.
-simd fn shuffle(picks: [Row], presents: Row, edit places: [Row]) {
+simd fn shuffle(picks: [ByteRow], presents: ByteRow, edit places: [ByteRow]) {
   require picks.size == places.size, places.size <= 256
   proved require picks_go_back(picks, presents)
   claim every k in 0..64 {
@@ -437,7 +438,7 @@ simd fn shuffle(picks: [Row], presents: Row, edit places: [Row]) {
 }
 
 // Makes one pass's swaps, which are those of the positions from `first` on.
-inline fn swap_some(picks: [Row], presents: Row, first: Int, edit places: [Row]) {
+inline fn swap_some(picks: [ByteRow], presents: ByteRow, first: Int, edit places: [ByteRow]) {
   spec end = first + swaps_per_pass
   proved require 0 <= first, end <= 256, picks_go_back(picks, presents)
   proved require are_placed(places, picks, presents, 0, first, first)
@@ -497,7 +498,7 @@ inline fn swap_some(picks: [Row], presents: Row, first: Int, edit places: [Row])
 }
 
 // The lanes that picked this position give it their own number, and receive the one that it had.
-inline fn trade(edit row: Row, at: u8, picked: Row, own: Row, edit received: Row) {
+inline fn trade(edit row: ByteRow, at: u8, picked: ByteRow, own: ByteRow, edit received: ByteRow) {
   claim every k in 0..64 {
     received[k] == (if picked[k] == at { (old row)[k] } else { (old received)[k] })
       and row[k] == (if picked[k] == at { own[k] } else { (old row)[k] })
@@ -517,8 +518,8 @@ inline fn party_bits(parts: Comes) -> u64 {
 
 // Takes places by present, and leaves them by gift. Each has to move up by the number of earlier
 // gifts that are missing, and does so one bit of that number at a time, starting with the highest.
-simd fn spread(comes: [Comes], edit missing: [Row], edit places: [Row]) {
-  require missing.size == comes.size, places.size == comes.size, comes.size <= max_gifts
+simd fn spread(comes: [Comes], edit missing: [ByteRow], edit places: [ByteRow]) {
+  require missing.size == comes.size, places.size == comes.size, comes.size <= max_gifts_in_lanes
   claim every gift, row in places {
     every k in 0..64 {
       row[k] == (old places)[gift - missing_before(comes, k, gift)][k]
@@ -554,7 +555,7 @@ simd fn spread(comes: [Comes], edit missing: [Row], edit places: [Row]) {
 }
 
 // Moves up the places whose gifts have this bit in their number of missing ones.
-inline fn move_up(missing: [Row], distance: u8, edit places: [Row]) {
+inline fn move_up(missing: [ByteRow], distance: u8, edit places: [ByteRow]) {
   proved require missing.size == places.size, distance > 0
   claim every gift, row in places {
     every k in 0..64 {
@@ -579,7 +580,7 @@ inline fn move_up(missing: [Row], distance: u8, edit places: [Row]) {
 // Writes a row of parties into one word of the block's lanes.
 simd fn pack(
   choices: Choices,
-  places: [Row],
+  places: [ByteRow],
   word: Word,
   edit drawn: Block,
   row: ProofOnly<List<Party>>,
@@ -626,7 +627,7 @@ simd fn pack(
 }
 
 // A time of 255 becomes never, however many bits that has.
-inline fn set_bits(edit time: [Lanes], word: Word, times: Row) {
+inline fn set_bits(edit time: [Lanes], word: Word, times: ByteRow) {
   spec highest = (1 << min(old time.size, 8)) - 1
   proved require time.size <= 8,
     every each_time in times { each_time == 255 or each_time <= highest }

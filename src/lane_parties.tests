@@ -4,7 +4,7 @@ import ./blocks { Party }
 import ./parties
 import ./tests/rigged
 
-type ShortList = Int where 24 <= it <= max_gifts
+type ShortList = Int where 24 <= it <= max_gifts_in_lanes
 type PartyCount = Int where 0 <= it <= lane_count
 
 fn streams_for(seed: Int) -> List<Rng> {
@@ -37,7 +37,8 @@ test "lanes draw the parties that are drawn one at a time, or give up" (
 
 test "they don't give up on ordinary numbers, for the shortest and longest parties" {
   set_time_limit(120s)
-  (gift_count, chance) = each((24, 0), (24, 300), (30, 10_000), (63, 5000), (max_gifts, 10_000))
+  (gift_count, chance) =
+    each((24, 0), (24, 300), (30, 10_000), (63, 5000), (max_gifts_in_lanes, 10_000))
   chances = List<Chance>.filled(gift_count, chance)
   expect block(chances, streams_for(1), lane_count)
     == plain_block(chances, streams_for(1), lane_count)

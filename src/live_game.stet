@@ -22,7 +22,7 @@ pub table Line   | label: Str                | slots: [Slot] {
 // A guest whose card has just got its first line, and all the lines that it now has.
 pub data Bingo { guest: Int, lines: List<Line> }
 
-pub type Ending = won(turn: Int, winners: List<Int>) | unwon(to_go: Int, closest: List<Int>)
+pub type Verdict = won(turn: Int, winners: List<Int>) | unwon(to_go: Int, closest: List<Int>)
 
 // No bingo is stored, so there's none to forget when a present is taken back.
 pub type LiveGame {
@@ -74,7 +74,7 @@ pub fn LiveGame.undo(edit self) -> Gift? {
   gift
 }
 
-pub fn LiveGame.ending(self) -> Ending {
+pub fn LiveGame.verdict(self) -> Verdict {
   // The winners and the winning present are those that the rules give, as a simulated game's are.
   claim match result {
     :won(turn, winners) => turn > 0

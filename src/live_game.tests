@@ -31,7 +31,7 @@ fn expected_bingos(cards: [Card], party: [Gift]) -> List<(Int, List<Text>)> {
     )
 }
 
-fn expected_ending(cards: [Card], party: [Gift]) -> Ending {
+fn expected_verdict(cards: [Card], party: [Gift]) -> Verdict {
   if plain.play(cards, copy party).win is some(win) { return :won(win.turn, win.winners) }
 
   needs = cards.map(card => lines_of(card, party).map(line => line.1).min() else panic("no lines"))
@@ -39,11 +39,11 @@ fn expected_ending(cards: [Card], party: [Gift]) -> Ending {
   :unwon(least, List.filled_by(cards.size, guest => guest).filter(guest => needs[guest] == least))
 }
 
-test "the bingos and the ending are those of the presents that weren't taken back" (seed: Int) {
+test "the bingos and the verdict are those of the presents that weren't taken back" (seed: Int) {
   var rng = random.new(seed), party = List<Gift>()
   set = CardSet.random(rng.between(24, 30), rng.between(1, 5), edit rng)
   var game = LiveGame.new(set)
-  expect game.ending() == expected_ending(set.cards, party)
+  expect game.verdict() == expected_verdict(set.cards, party)
   for _ in 0..60 {
     gift = Gift(rng.below(set.gift_count))
     if rng.below(5) == 0 {
@@ -57,7 +57,7 @@ test "the bingos and the ending are those of the presents that weren't taken bac
         == expected_bingos(set.cards, party)
     }
 
-    expect game.party == party and game.ending() == expected_ending(set.cards, party)
+    expect game.party == party and game.verdict() == expected_verdict(set.cards, party)
   }
 }
 
@@ -74,7 +74,7 @@ test "a called game ends as one that's simulated in a lane does" (seed: Int) {
   winners = List
     .filled_by(set.cards.size, guest => guest)
     .filter(guest => lanes.has(played.wins[guest], lane_of(0)))
-  match game.ending() {
+  match game.verdict() {
     :won(turn, called) => expect turn == played.turns[lane_of(0)] and called == winners
     :unwon(_, _) => expect winners.is_empty()
   }
@@ -85,5 +85,5 @@ test "one present can complete three lines, and a card is only announced once" {
   for gift in [1, 2, 3, 4, 5, 10, 14, 19, 6, 17, 23] { expect game.open(Gift(gift)) == some([]) }
   expect game.open(0) == some([Bingo { guest: 0, lines: [:row_1, :column_1, :from_top_left] }])
   for gift in [8, 15] { expect game.open(Gift(gift)) == some([]) }
-  expect game.ending() == :won(12, [0])
+  expect game.verdict() == :won(12, [0])
 }

@@ -4,7 +4,7 @@ part proofs/odds, proofs/parts
 import masks
 import parallel
 import cpu/simd512
-import ./blocks { batch_size, batches_per_block, halfway, lane_of, Block }
+import ./blocks { batch_size, batches_per_block, last_early_turn, lane_of, Block }
 import ./cards { Card, CardSet, Gift }
 import ./games { Games, Players }
 import ./gifts { Chance }
@@ -27,7 +27,7 @@ inline fn ending(turn: u16, presents: u16) -> Ending {
 
   if turn == 0 {
     :no_winner
-  } else if turn <= halfway(presents) {
+  } else if turn <= last_early_turn(presents) {
     :early
   } else if u32(turn) <= u32(presents) * 3 / 4 {
     :third_quarter

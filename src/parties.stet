@@ -93,7 +93,7 @@ pub fn Source.block(self, chances: [Chance], first: Size, count: Int) -> Block {
     luck.in_lane(chances, rngs, count, lane) == @in_lane(chances, first, count, lane)
   }
 
-  if chances.size <= lane_parties.max_gifts
+  if chances.size <= lane_parties.max_gifts_in_lanes
       and lane_parties.block(chances, rngs, count) is some(drawn) {
     return drawn
   }

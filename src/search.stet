@@ -116,7 +116,7 @@ pub fn improve(dealt: CardSet, chances: [Chance], seed: Int, effort: Effort) -> 
 fn try_simple_cards(
   earlier: CardSet,
   dealt: CardSet,
-  row: simple.Row,
+  row: simple.LikelyRow,
   chances: [Chance],
   seed: Int,
   effort: Effort,

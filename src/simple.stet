@@ -10,9 +10,9 @@ import ./rules
 // Where the likely gifts go. The middle row needs just four, so it's completed more often, and the
 // top row needs five, so it's completed later. The other slots are filled from the least likely
 // gift up, and the first `shuffled` of those gifts vary from card to card.
-pub table Row | size: Size | slots: [Slot; slot_count] | shuffled: Size {
-  middle      | 4          | middle_row_first          | 20
-  top         | 5          | top_row_first             | 10
+pub table LikelyRow | size: Size | slots: [Slot; slot_count] | shuffled: Size {
+  middle            | 4          | middle_row_first          | 20
+  top               | 5          | top_row_first             | 10
 }
 
 // Every other row, column and diagonal has one of this many slots.
@@ -34,7 +34,12 @@ const lines_tried = 32
 const guests_compared = 64
 
 // Gives every guest a simple card.
-pub fn for_everyone(take set: CardSet, row: Row, chances: [Chance], edit rng: Rng) -> CardSet {
+pub fn for_everyone(
+  take set: CardSet,
+  row: LikelyRow,
+  chances: [Chance],
+  edit rng: Rng,
+) -> CardSet {
   proved require set.gift_count == chances.size
   claim result.cards.size == (old set).cards.size, result.gift_count == chances.size
   claim rules.leaves_nobody_out(result.cards, chances)
@@ -57,7 +62,7 @@ pub fn for_those_left_out(take set: CardSet, chances: [Chance], edit rng: Rng) -
   claim result.cards.size == (old set).cards.size, result.gift_count == chances.size
   claim rules.leaves_nobody_out(result.cards, chances)
 
-  if chances.count(chance => chance > 0) < Row.middle.size { return set }
+  if chances.count(chance => chance > 0) < LikelyRow.middle.size { return set }
   pool = Pool.of(:middle, chances)
   for guest in 0..set.cards.size {
     // The new card always has a line, so this only repeats if another guest has that very card.
@@ -83,14 +88,14 @@ fn has_possible_line(card: Card, chances: [Chance]) -> Bool {
 }
 
 // The gifts that lines are made of, and a card's worth of the least likely, from the least up.
-data Pool { row: Row, likely: List<Gift>, unlikely: List<Gift> }
+data Pool { row: LikelyRow, likely: List<Gift>, unlikely: List<Gift> }
 
 spec fn are_from(gifts: [Gift], gift_count: Int) -> Bool {
   every gift in gifts { gift < gift_count }
 }
 
 // A gift is likely if its chance is at least three quarters of the lowest in the likeliest row.
-fn Pool.of(row: Row, chances: [Chance]) -> Pool {
+fn Pool.of(row: LikelyRow, chances: [Chance]) -> Pool {
   claim are_from(result.likely, chances.size), are_from(result.unlikely, chances.size)
 
   ranked = List.filled_by(chances.size, gift => Gift(gift)).sorted_by(gift => -chances[gift])

@@ -29,7 +29,7 @@ pub data Score { no_winner: Int = 0, spoiled: Int = 0, prize: Int = 0 }
 // A round's practice games. It starts with the first guest, and goes through them in order.
 pub type Practice {
   pub readonly games: Size,
-  parts: List<Part>,
+  parts: List<CorePart>,
   is_listed: List<Bool>,  // by Gift, for distinct_gifts, which leaves them all false
   settled: Card? = none,  // the last guest's card, until the views have been given it
   pub readonly blocks: ProofOnly<List<Block>>,
@@ -42,7 +42,7 @@ pub type Practice {
 pub spec fn Practice.seats(self) -> Seats { @seen.after(@settled) }
 
 // The views that one core works on, its scratch space, and its latest results.
-type Part {
+type CorePart {
   views: List<Box<View>>,
   opened: List<Moments>,  // by Gift
   pieces: Box<Pieces>,
@@ -103,7 +103,7 @@ pub inline fn Practice.new(
   block_count = games.ceil_div(lane_count)
   part_count = min(cores, block_count)
   parts = parallel.filled_by(part_count, part => {
-    Part.new(
+    CorePart.new(
       part * block_count / part_count,
       (part + 1) * block_count / part_count,
       games,
@@ -124,14 +124,14 @@ pub inline fn Practice.new(
 }
 
 // Returns the part that has the blocks in first..end.
-inline fn Part.new(
+inline fn CorePart.new(
   first: Size,
   end: Size,
   games: Size,
   cards: [Card],
   gift_count: GiftCount,
   draw: pure fn(Size, Size) -> Block,
-) -> Part {
+) -> CorePart {
   require first <= end <= games.ceil_div(lane_count), cards.size > 0
   claim result.is_for(Seats { earlier: [], later: cards[1..] })
   claim result.blocks.size == end - first,
@@ -148,7 +148,7 @@ inline fn Part.new(
     views.push(Box.of(View.new(draw(game, min(lane_count, games - game)), cards)))
   }
 
-  Part {
+  CorePart {
     blocks: proof_only(views.map(view => view.block)),
     views,
     pieces: Pieces.new(),
@@ -205,7 +205,7 @@ pub fn Practice.scores(edit self, cards: [Card]) -> List<Score> {
 }
 
 inline fn try_on_cores(
-  edit parts: [Part],
+  edit parts: [CorePart],
   settled: Card?,
   gifts: [Gift],
   tried: Variants,
@@ -266,16 +266,16 @@ const views_per_sum = ((1 << count_bits) - 1) / 64
 type Counts = [u64; word_count]
 const no_counts: Counts = [0; word_count]
 
-table Count | shift: Int {
-  won       | 0
-  only_line | 12
-  spoiled   | 24
-  half      | 36
-  third     | 48
+table Counter | shift: Int {
+  won         | 0
+  only_line   | 12
+  spoiled     | 24
+  half        | 36
+  third       | 48
 }
 
 // Sets the part's scores. Their `no_winner` is negative, since it only takes off the games won.
-simd fn Part.try_cards(
+simd fn CorePart.try_cards(
   edit self,
   settled: Card?,
   gifts: [Gift],
@@ -387,7 +387,7 @@ inline fn unpack(counts: Counts) -> Score {
   }
 }
 
-inline fn total(counts: Counts, count: Count) -> Int {
+inline fn total(counts: Counts, count: Counter) -> Int {
   claim result == count.of_counts(counts)
 
   var sum: u64 = 0
@@ -605,13 +605,13 @@ inline fn View.count(
     == old score.prize + whole_prize / 4 * size_of(quarter) + shares_of(smaller, @rivals.cards)
 }
 
-// The lanes that each Count takes in.
+// The lanes that each Counter takes in.
 data Outcomes { won: Lanes, only_line: Lanes, spoiled: Lanes, half: Lanes, third: Lanes }
 
 inline fn Outcomes.add_to(self, edit counts: Counts, views: ProofOnly<Int>) {
   proved require 0 <= views < views_per_sum, have_room(counts, views)
   claim have_room(counts, views + 1),
-    every count: Count {
+    every count: Counter {
       count.of_counts(counts) == count.of_counts(old counts) + size_of(@lanes_for(count))
     }
 
@@ -637,7 +637,7 @@ inline fn Outcomes.add_to(self, edit counts: Counts, views: ProofOnly<Int>) {
   counts = sums
 }
 
-inline fn pack(edit counts: Counts, count: Count, lanes: Lanes) {
+inline fn pack(edit counts: Counts, count: Counter, lanes: Lanes) {
   claim every k in 0..word_count {
     counts[k] == (old counts)[k] | (u64(lanes[k].count_ones()) << count.shift)
   }

@@ -38,7 +38,7 @@ pub spec fn are_lines(won: Moments, card: Card, opened: [Moments]) -> Bool {
 }
 
 const line_count = 12
-type Line = Int where 0 <= it < line_count
+type LineNumber = Int where 0 <= it < line_count
 
 // Each line's slots. One that goes through the free square has its last slot twice.
 const lines: [[Slot; side]; line_count] = [
@@ -249,7 +249,7 @@ inline fn add_new_lines(card: Card, redone: u16, edit new_lines: List<[Gift; sid
   }
 }
 
-inline fn gifts_on(card: Card, line: Line) -> [Gift; side] {
+inline fn gifts_on(card: Card, line: LineNumber) -> [Gift; side] {
   claim every i in 0..side { result[i] == card.gifts[lines[line][i]] }
 
   var gifts = [Gift(0); side]
@@ -428,7 +428,7 @@ inline fn union_of(wholes: [Lanes; group_size], members: Int) -> Lanes {
 // to come first, since they start the pieces afresh.
 inline fn Pieces.cut_line(
   edit self,
-  line: Line,
+  line: LineNumber,
   marks: Marks,
   moment: MomentNumber,
   card: ProofOnly<Card>,

@@ -68,14 +68,17 @@ spec fn room(number: u64, at: Int) -> Int {
 
 proof fn one_more_pick(
   state: State,
-  earlier: [Row],
-  picks: [Row],
+  earlier: [ByteRow],
+  picks: [ByteRow],
   column: Int,
   rng: Rng,
   size: Int,
   at: Int,
 ) {
-  require 0 <= column < 64, 1 <= at < picks.size, size <= max_gifts, picks.size == earlier.size
+  require 0 <= column < 64,
+    1 <= at < picks.size,
+    size <= max_gifts_in_lanes,
+    picks.size == earlier.size
   require has_picks(state, earlier, column, rng, size, at + 1), room(state.number(), at) > at
   require picks[at][column] == picked_by(state.number(), at)
   require every later in at + 1..picks.size { picks[later] == earlier[later] }
@@ -88,7 +91,7 @@ proof fn one_more_pick(
 }
 
 proof fn high_half_decides(number: u64, at: Int) {
-  require 1 <= at < max_gifts, room(number, at) > at
+  require 1 <= at < max_gifts_in_lanes, room(number, at) > at
   claim random.is_unbiased_draw(at + 1, number)
   claim random.scale_to_range(at + 1, number) == picked_by(number, at)
 
@@ -102,7 +105,7 @@ spec fn Streams.are(self, rngs: [Rng]) -> Bool {
 
 spec fn are_limits(limits: [u64], chances: [Chance]) -> Bool {
   limits.size == chances.size
-    and limits.size <= max_gifts
+    and limits.size <= max_gifts_in_lanes
     and every gift, chance in chances { limits[gift] == highest_draw(chance) }
 }
 
@@ -111,7 +114,7 @@ spec fn has_gifts(
   state: State,
   presents: Int,
   comes: [Comes],
-  part: Part,
+  part: RowPart,
   k: Int,
   chances: [Chance],
   rng: Rng,
@@ -126,11 +129,18 @@ spec fn has_gifts(
 }
 
 // True if the stream has made its generator's picks for all but the first `left` positions.
-spec fn has_picks(state: State, picks: [Row], column: Int, rng: Rng, size: Int, left: Int) -> Bool {
+spec fn has_picks(
+  state: State,
+  picks: [ByteRow],
+  column: Int,
+  rng: Rng,
+  size: Int,
+  left: Int,
+) -> Bool {
   state == state_of(luck.after_picks(rng, size, left)) and are_picks(picks, column, rng, size, left)
 }
 
-spec fn are_picks(picks: [Row], column: Int, rng: Rng, size: Int, left: Int) -> Bool {
+spec fn are_picks(picks: [ByteRow], column: Int, rng: Rng, size: Int, left: Int) -> Bool {
   0 <= column < 64 and 0 <= left and every at in left..size {
     at < picks.size and picks[at][column] == luck.pick(rng, size, at)
   }
@@ -157,7 +167,7 @@ spec fn same_comes(a: [Comes], b: [Comes], part: Int) -> Bool {
   }
 }
 
-spec fn same_picks(a: [Row], b: [Row], part: Int) -> Bool {
+spec fn same_picks(a: [ByteRow], b: [ByteRow], part: Int) -> Bool {
   a.size == b.size and every at in 0..a.size {
     every column in 0..64 {
       column / stream_count == part or a[at][column] == b[at][column]
@@ -174,11 +184,11 @@ spec fn Choices.is_like(self, other: Choices, part: Int) -> Bool {
 }
 
 // Returns the position that `at` is swapped with, which is its own if it's the first or isn't used.
-spec fn swap_of(picks: [Row], presents: Row, k: Int, at: Int) -> Int {
+spec fn swap_of(picks: [ByteRow], presents: ByteRow, k: Int, at: Int) -> Int {
   if 0 <= k < 64 and 0 <= at < min(presents[k], picks.size) { picks[at][k] } else { at }
 }
 
-spec fn picks_go_back(picks: [Row], presents: Row) -> Bool {
+spec fn picks_go_back(picks: [ByteRow], presents: ByteRow) -> Bool {
   every k in 0..64 {
     every at in 1..256 { swap_of(picks, presents, k, at) <= at }
   }
@@ -186,7 +196,7 @@ spec fn picks_go_back(picks: [Row], presents: Row) -> Bool {
 
 // Returns where the present at position n ends up, if just the first `left` positions' swaps are
 // left.
-spec fn place_of(picks: [Row], presents: Row, k: Int, left: Int, n: Int) -> Int {
+spec fn place_of(picks: [ByteRow], presents: ByteRow, k: Int, left: Int, n: Int) -> Int {
   decreases left
 
   if left <= 1 or n >= left { return n }
@@ -198,7 +208,7 @@ spec fn place_of(picks: [Row], presents: Row, k: Int, left: Int, n: Int) -> Int 
   }
 }
 
-proof fn no_more_swaps(picks: [Row], presents: Row, k: Int, left: Int, n: Int) {
+proof fn no_more_swaps(picks: [ByteRow], presents: ByteRow, k: Int, left: Int, n: Int) {
   require 0 <= k < 64, 0 <= n < presents[k] <= left
   decreases left
   claim place_of(picks, presents, k, left, n) == place_of(picks, presents, k, presents[k], n)
@@ -206,14 +216,14 @@ proof fn no_more_swaps(picks: [Row], presents: Row, k: Int, left: Int, n: Int) {
   if left > presents[k] { no_more_swaps(picks, presents, k, left - 1, n) }
 }
 
-spec fn is_placed(row: Row, picks: [Row], presents: Row, n: Int, left: Int) -> Bool {
+spec fn is_placed(row: ByteRow, picks: [ByteRow], presents: ByteRow, n: Int, left: Int) -> Bool {
   every k in 0..64 { row[k] == place_of(picks, presents, k, left, n) }
 }
 
 spec fn are_placed(
-  places: [Row],
-  picks: [Row],
-  presents: Row,
+  places: [ByteRow],
+  picks: [ByteRow],
+  presents: ByteRow,
   from: Int,
   to: Int,
   left: Int,
@@ -224,7 +234,7 @@ spec fn are_placed(
 }
 
 // True if position `at` has taken the place of the one that it picked, if that's before `end`.
-spec fn has_received(row: Row, picks: [Row], presents: Row, at: Int, end: Int) -> Bool {
+spec fn has_received(row: ByteRow, picks: [ByteRow], presents: ByteRow, at: Int, end: Int) -> Bool {
   every k in 0..64 {
     picked = swap_of(picks, presents, k, at)
     row[k] == if picked < end { place_of(picks, presents, k, at, picked) } else { at }
@@ -254,7 +264,7 @@ spec fn without_low_bits(number: Int, bit: Int) -> Int {
 
 // True if each place has moved up by its number of missing gifts, apart from the bits below this
 // one.
-spec fn have_moved(places: [Row], start: [Row], comes: [Comes], bit: Int) -> Bool {
+spec fn have_moved(places: [ByteRow], start: [ByteRow], comes: [Comes], bit: Int) -> Bool {
   places.size == start.size and every gift, row in places {
     every k in 0..64 {
       row[k] == start[gift - without_low_bits(missing_before(comes, k, gift), bit)][k]
@@ -262,7 +272,7 @@ spec fn have_moved(places: [Row], start: [Row], comes: [Comes], bit: Int) -> Boo
   }
 }
 
-proof fn none_has_moved(places: [Row], comes: [Comes], bit: Int) {
+proof fn none_has_moved(places: [ByteRow], comes: [Comes], bit: Int) {
   require 0 <= bit <= 8, places.size == comes.size
   require every k in 0..64 { missing_before(comes, k, comes.size) < 1 << bit }
   claim have_moved(places, places, comes, bit)
@@ -272,8 +282,17 @@ proof fn none_has_moved(places: [Row], comes: [Comes], bit: Int) {
   }
 }
 
-proof fn one_more_move(before: [Row], after: [Row], start: [Row], comes: [Comes], bit: Int) {
-  require 0 <= bit < 8, before.size == comes.size, after.size == comes.size, comes.size <= max_gifts
+proof fn one_more_move(
+  before: [ByteRow],
+  after: [ByteRow],
+  start: [ByteRow],
+  comes: [Comes],
+  bit: Int,
+) {
+  require 0 <= bit < 8,
+    before.size == comes.size,
+    after.size == comes.size,
+    comes.size <= max_gifts_in_lanes
   require have_moved(before, start, comes, bit + 1)
 
   spec distance = u8(1) << bit
@@ -336,10 +355,10 @@ spec fn Choices.are_for_lane(self, lane: Lane, chances: [Chance], rngs: [Rng], c
 }
 
 // True if this column has the party's size, its gifts, and each one's position.
-spec fn is_party(party: [Gift], choices: Choices, places: [Row], k: Int) -> Bool {
+spec fn is_party(party: [Gift], choices: Choices, places: [ByteRow], k: Int) -> Bool {
   0 <= k < 64
     and choices.presents[k] == party.size
-    and party.size <= places.size <= max_gifts
+    and party.size <= places.size <= max_gifts_in_lanes
     and places.size == choices.comes.size
     and every gift, parts in choices.comes {
       if is_coming(parts, k) {
@@ -361,7 +380,7 @@ proof fn is_found_there(presents: [Gift], gift: Gift, at: Int) {
 }
 
 proof fn place_in_arrivals(chances: [Chance], rng: Rng, count: Int, gift: Gift) {
-  require 0 <= count <= max_gifts
+  require 0 <= count <= max_gifts_in_lanes
   decreases count
   claim is_only_at(
     luck.arrivals(chances, rng, count),
@@ -409,8 +428,8 @@ proof fn place_in_shuffle(
 
 proof fn stages_make_the_party(
   choices: Choices,
-  by_present: [Row],
-  by_gift: [Row],
+  by_present: [ByteRow],
+  by_gift: [ByteRow],
   lane: Lane,
   chances: [Chance],
   rngs: [Rng],
@@ -419,7 +438,7 @@ proof fn stages_make_the_party(
   spec k = lane % 64
 
   require choices.are_for_lane(lane, chances, rngs, count)
-  require chances.size <= max_gifts,
+  require chances.size <= max_gifts_in_lanes,
     choices.comes.size == chances.size,
     by_gift.size == chances.size,
     by_present.size >= chances.size

@@ -13,7 +13,7 @@ spec fn row_of(slot: Int) -> Int {
   (if slot < 12 { slot } else { slot + 1 }) / side
 }
 
-proof fn slots_differ(line: Line) {
+proof fn slots_differ(line: LineNumber) {
   claim every i in 0..side {
     every j in 0..i { lines[line][i] != lines[line][j] or (i == 4 and j == 3) }
   }

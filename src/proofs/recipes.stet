@@ -240,7 +240,14 @@ proof fn twelve_lines(card: Card, opened: [Moments], m: Int, lane: Int) {
 }
 
 // Each of a recipe's three ways tells whether its line is whole.
-proof fn three_ways(first: Card, card: Card, line: Line, opened: [Moments], m: Int, lane: Int) {
+proof fn three_ways(
+  first: Card,
+  card: Card,
+  line: LineNumber,
+  opened: [Moments],
+  m: Int,
+  lane: Int,
+) {
   spec whole = is_whole(card, line, opened, m, lane)
   claim if is_same(first, card, line) { is_whole(first, line, opened, m, lane) == whole }
   claim are_open(gifts_on(card, line), opened, m, lane) == whole
@@ -298,7 +305,7 @@ proof fn finds_each_line(
   opened: [Moments],
   m: MomentNumber,
   lane: lanes.Lane,
-  line: Line,
+  line: LineNumber,
 ) {
   require is_recipe(shared, swaps, new_lines, first, card),
     are_pieces(pieces, first, opened, m, group_count)

@@ -7,7 +7,7 @@ spec fn Score.is_sum(self, a: Score, b: Score) -> Bool {
     and @prize == a.prize + b.prize
 }
 
-spec fn Outcomes.lanes_for(self, count: Count) -> Lanes {
+spec fn Outcomes.lanes_for(self, count: Counter) -> Lanes {
   match count {
     :won => @won
     :only_line => @only_line
@@ -17,13 +17,13 @@ spec fn Outcomes.lanes_for(self, count: Count) -> Lanes {
   }
 }
 
-spec fn Count.of_word(self, word: u64) -> Int {
+spec fn Counter.of_word(self, word: u64) -> Int {
   opaque
 
   (word >> @shift) & ((1 << count_bits) - 1)
 }
 
-spec fn Count.of_counts(self, counts: Counts) -> Int {
+spec fn Counter.of_counts(self, counts: Counts) -> Int {
   opaque
 
   claim if counts == no_counts { result == 0 }
@@ -38,7 +38,7 @@ spec fn have_room(counts: Counts, views: Int) -> Bool {
   claim if counts == no_counts and views >= 0 { result }
 
   every k in 0..word_count {
-    every count: Count { count.of_word(counts[k]) <= 64 * views }
+    every count: Counter { count.of_word(counts[k]) <= 64 * views }
   }
 }
 
@@ -56,17 +56,17 @@ proof fn word_adds_up(
   third: u8,
 ) {
   require won <= 64, only_line <= 64, spoiled <= 64, half <= 64, third <= 64
-  require Count.won.of_word(before) < 4000,
-    Count.only_line.of_word(before) < 4000,
-    Count.spoiled.of_word(before) < 4000,
-    Count.half.of_word(before) < 4000,
-    Count.third.of_word(before) < 4000
+  require Counter.won.of_word(before) < 4000,
+    Counter.only_line.of_word(before) < 4000,
+    Counter.spoiled.of_word(before) < 4000,
+    Counter.half.of_word(before) < 4000,
+    Counter.third.of_word(before) < 4000
   require after == before + packed_word(won, only_line, spoiled, half, third)
-  claim Count.won.of_word(after) == Count.won.of_word(before) + won
-  claim Count.only_line.of_word(after) == Count.only_line.of_word(before) + only_line
-  claim Count.spoiled.of_word(after) == Count.spoiled.of_word(before) + spoiled
-  claim Count.half.of_word(after) == Count.half.of_word(before) + half
-  claim Count.third.of_word(after) == Count.third.of_word(before) + third
+  claim Counter.won.of_word(after) == Counter.won.of_word(before) + won
+  claim Counter.only_line.of_word(after) == Counter.only_line.of_word(before) + only_line
+  claim Counter.spoiled.of_word(after) == Counter.spoiled.of_word(before) + spoiled
+  claim Counter.half.of_word(after) == Counter.half.of_word(before) + half
+  claim Counter.third.of_word(after) == Counter.third.of_word(before) + third
 }
 
 proof fn fields_add_up(before: Counts, after: Counts, outcomes: Outcomes, views: Int) {
@@ -83,14 +83,14 @@ proof fn fields_add_up(before: Counts, after: Counts, outcomes: Outcomes, views:
   }
 
   claim have_room(after, views + 1)
-  claim every count: Count {
+  claim every count: Counter {
     count.of_counts(after) == count.of_counts(before) + size_of(outcomes.lanes_for(count))
   } by {
     lanes.size_by_words(outcomes.lanes_for(count))
   }
 
   prove every k in 0..word_count {
-    every count: Count {
+    every count: Counter {
       count.of_word(after[k])
         == count.of_word(before[k]) + outcomes.lanes_for(count)[k].count_ones()
     }
@@ -107,7 +107,7 @@ proof fn fields_add_up(before: Counts, after: Counts, outcomes: Outcomes, views:
   }
 }
 
-spec fn of_counted(measure: Measure, lanes_in: fn(Count) -> Int) -> Int {
+spec fn of_counted(measure: Measure, lanes_in: fn(Counter) -> Int) -> Int {
   match measure {
     :no_winner => -lanes_in(:only_line)
     :spoiled => lanes_in(:spoiled)
@@ -221,12 +221,12 @@ spec fn add_up(
   }
 }
 
-spec fn Part.is_for(self, seats: Seats) -> Bool {
+spec fn CorePart.is_for(self, seats: Seats) -> Bool {
   is_permutation(@views.map(view => view.block), @blocks)
     and every view in @views { view.is_for(seats.earlier, seats.later) }
 }
 
-spec fn Part.has_scores(self, cards: [Card], seats: Seats) -> Bool {
+spec fn CorePart.has_scores(self, cards: [Card], seats: Seats) -> Bool {
   @scores.size == cards.size and every i, card in cards {
     every measure: Measure {
       measure.of_score(@scores[i]) == measure.of_blocks(@blocks, seats.rivals(), card)
@@ -234,12 +234,12 @@ spec fn Part.has_scores(self, cards: [Card], seats: Seats) -> Bool {
   }
 }
 
-spec fn blocks_of(parts: [Part]) -> [Block] {
+spec fn blocks_of(parts: [CorePart]) -> [Block] {
   last = parts.last() else return []
   blocks_of(parts[..parts.size - 1]) + last.blocks
 }
 
-proof fn same_blocks(a: [Part], b: [Part]) {
+proof fn same_blocks(a: [CorePart], b: [CorePart]) {
   require a.size == b.size, every i in 0..a.size { a[i].blocks == b[i].blocks }
   decreases a.size
   claim blocks_of(a) == blocks_of(b)
@@ -249,7 +249,7 @@ proof fn same_blocks(a: [Part], b: [Part]) {
 
 // Each part's blocks start where the one before it left off.
 proof fn parts_have_each_block(
-  parts: [Part],
+  parts: [CorePart],
   games: Size,
   end: Int,
   draw: fn(Size, Size) -> Block,
