@@ -187,8 +187,8 @@ and the text of the printout, the pages and the messages.
   has a line with no gift at 0%. The chosen cards are checked for one as the program runs, and
   replaced until they have it. That the replacing comes to an end is only tested.
 - **The games.** Every game that picks the final set, or is behind the printed odds, has exactly the
-  winners and finishing turn of the plain version in src/plain.stet. Both follow the rules in
-  src/rules.stet: a card wins when it has a whole row, column or diagonal, and never otherwise. A
+  winners and finishing turn of the plain version in src/specs/plain.stet. Both follow the rules in
+  src/specs/rules.stet: a card wins when it has a whole row, column or diagonal, and never otherwise. A
   game has no winner just when no card ever has a line.
 - **The called game.** Given the cards, and the presents that were opened and not taken back, its
   winners and winning present follow those same rules. That a call uses the saved cards, and that
@@ -207,10 +207,10 @@ and the text of the printout, the pages and the messages.
   Filling it overwrites no file, and calling only reads files. That filling and removing touch
   nothing outside that folder, and that a failed write leaves no game, are only tested.
 - **The parties.** A party is one game's presents, in the order that they're opened. Drawing many at
-  once in SIMD lanes gives the same parties as drawing them one at a time (src/luck.stet). That
+  once in SIMD lanes gives the same parties as drawing them one at a time (src/specs/luck.stet). That
   gifts come as often as the list says, and in a fair order, is only tested.
 - **The odds.** They count as many fresh games as `--games` asks for, with none skipped or counted
-  twice (src/totals.stet). That covers when each game ends, the ties, the winning presents and each
+  twice (src/specs/totals.stet). That covers when each game ends, the ties, the winning presents and each
   card's prizes, apart from rounding where a prize is split. The figures for "These cards" and for
   each card come from the printed cards' counts, and those for "Random cards" from the cards that
   were first dealt. Working out each row's figure from the counts is only tested, and that includes
@@ -222,7 +222,7 @@ and the text of the printout, the pages and the messages.
   the cards, and no two batches of them share a stream of numbers. They're played once, and the
   build refuses a search that asks for them. Two games can still be alike by chance.
 - **The trial swaps.** When the search tries a card, its score counts each practice game once, as
-  the rules would play it against the other guests' current cards (src/scores.stet). Which practice
+  the rules would play it against the other guests' current cards (src/specs/scores.stet). Which practice
   games a round asks for, and what the search does with the scores, are only tested.
 - **The finalists.** Each time that the search picks among finished sets, they all play the same
   games. The one that's picked has a winner at least two thirds as often as any of the others. When

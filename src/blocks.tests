@@ -1,5 +1,5 @@
 import random
-import ./plain
+import ./specs/plain
 
 fn times_of(block: Block, gift: Int) -> [u16; lane_count] {
   lanes.unpack(block.time_of(Gift(gift), block.width))

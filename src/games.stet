@@ -1,4 +1,4 @@
-// Plays bingo with one party in each SIMD lane. plain.stet has the version that it has to match.
+// Plays bingo with one party in each SIMD lane. It has to match the version in specs/plain.stet.
 //
 // Every lane marks its presents on the cards until someone completes a line. It does so in strides
 // that halve each time: it marks a stride of presents, and takes them back if anyone then has a
@@ -8,14 +8,14 @@ part proofs/games
 import cpu/simd512
 import ./blocks { Block, Party, Width, never_time }
 import ./cards { Card, Gift, GiftCount, slot_count }
-import ./finishes { finish, finishes_at, first_finish }
+import ./specs/finishes { finish, finishes_at, first_finish }
 import ./lanes {
   Lane, Lanes, Numbers, all_lanes, below, either, is_in, is_set, lane_count, no_lanes, number_in,
   others,
 }
 import ./marks { has_line }
-import ./plain
-import ./rules
+import ./specs/plain
+import ./specs/rules
 import ./proofs/strides
 
 // How a block's games ended. The winners are the guests who complete a line on the first turn that

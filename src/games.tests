@@ -2,7 +2,7 @@ import random
 import ./blocks { Party, batch_size, lane_of }
 import ./cards { CardSet, Gift, GiftCount }
 import ./gifts { Chance }
-import ./plain { Game, Win }
+import ./specs/plain { Game, Win }
 import ./parties
 
 type FewGifts = Int where 24 <= it <= 70

@@ -13,7 +13,7 @@ import ./blocks { Block, Party, batch_size, batches_per_block, never_time }
 import ./cards { Gift }
 import ./gifts { Chance, certain }
 import ./lanes { Lane, Lanes, Word, lane_count, word_count }
-import ./luck
+import ./specs/luck
 
 // Positions and times are kept in bytes. A longer list's parties are drawn one at a time.
 pub const max_gifts_in_lanes = 254

@@ -1,5 +1,5 @@
 import random
-import ./plain
+import ./specs/plain
 import ./blocks { Party }
 import ./parties
 import ./tests/rigged

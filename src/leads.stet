@@ -5,7 +5,7 @@ part proofs/leads
 import cpu/simd512
 import ./blocks { Block, Width }
 import ./cards { Card, slot_count }
-import ./finishes { finish, first_finish, leaders }
+import ./specs/finishes { finish, first_finish, leaders }
 import ./lanes {
   Lanes, Numbers, all_lanes, below, below_by_bit, either, is_in, is_set, lane_count, no_lanes,
   number_in, others,

@@ -3,7 +3,7 @@ import ./blocks { Party, lane_of }
 import ./cards { CardSet }
 import ./gifts { Chance }
 import ./parties
-import ./plain
+import ./specs/plain
 
 type FewGifts = Int where 24 <= it <= 70
 

@@ -1,6 +1,6 @@
 // A real game, whose presents are opened one at a time and can be taken back.
 import ./cards { Card, CardSet, Gift, Slot }
-import ./rules
+import ./specs/rules
 
 // The lines of a card, in the order that they're announced. The center is no slot, so the lines
 // through it have only four.

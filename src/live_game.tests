@@ -2,7 +2,7 @@ import random
 import ./blocks { lane_of }
 import ./games { Players }
 import ./lanes
-import ./plain
+import ./specs/plain
 
 // Returns the name of each line and how many of its squares are unmarked. It goes by rows and
 // columns, so that it shares nothing with the table of lines that it checks.

@@ -16,7 +16,7 @@ import ./guests { Guests }
 import ./odds { GameCount }
 import ./parties
 import ./report { Report, Warning }
-import ./rules
+import ./specs/rules
 import ./search { Effort }
 import ./shortening
 import ./shower { Shower }

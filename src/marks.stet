@@ -1,7 +1,7 @@
 // A card's marked squares, as bitmasks.
 import ./cards { Slot, slot_count }
 import ./lanes { Lanes, Word, is_in, lane_count, no_lanes, word_count }
-import ./rules { fills_a_line }
+import ./specs/rules { fills_a_line }
 
 // For each slot, the lanes in which it's marked. So a lane's bitmask for the card is the same bit
 // of each of these.

@@ -10,8 +10,8 @@ import ./games { Games, Players }
 import ./gifts { Chance }
 import ./lanes { Lane, Lanes, both, either, is_in, is_set, lane_count, no_lanes, number_in, others }
 import ./parties { Source }
-import ./rules
-import ./totals { Count, Series }
+import ./specs/rules
+import ./specs/totals { Count, Series }
 
 // The limit keeps a tally's sums of turns from overflowing.
 pub type GameCount = Int where 1 <= it <= 1_000_000_000_000

@@ -1,6 +1,6 @@
 import random
 import ./cards { Card }
-import ./plain
+import ./specs/plain
 
 test "a game's ending goes by the share of its own party's presents" {
   expect [10, 11, 15, 16, 20].map(turn => ending(u16(turn), 20))

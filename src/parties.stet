@@ -5,7 +5,7 @@ import ./cards { Gift }
 import ./lane_parties
 import ./gifts { Chance, certain }
 import ./lanes { Lane, Word, lane_count, word_count }
-import ./luck
+import ./specs/luck
 
 // What some random numbers are for. Each purpose has its own streams of them.
 pub type Purpose = arranging | practice | finals | fresh

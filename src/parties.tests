@@ -1,4 +1,4 @@
-import ./plain
+import ./specs/plain
 
 fn many(chances: [Chance], source: Source, batches: Size) -> List<Party> {
   List.filled_by(batches, number => source.batch(chances, number)).flat_map(parties => parties)

@@ -6,7 +6,7 @@ import ./gifts { Chance, GiftList }
 import ./guests { Guests }
 import ./odds { GameCount, Tally }
 import ./parties
-import ./totals { Series }
+import ./specs/totals { Series }
 
 pub data Report { set: CardSet, text: Text, warnings: List<Warning> }
 

@@ -1,5 +1,5 @@
 import random
-import ./plain
+import ./specs/plain
 
 test "the odds are shown as shares of all the games" {
   total = Tally {

@@ -13,8 +13,8 @@ import ./gifts { Chance }
 import ./odds { GameCount, Tally }
 import ./blocks { batch_size }
 import ./parties { Source }
-import ./rules
-import ./scores { Seats }
+import ./specs/rules
+import ./specs/scores { Seats }
 import ./simple
 import ./trials { Practice, Score }
 import ./weights { Weights }

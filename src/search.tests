@@ -1,7 +1,7 @@
 import random
 import ./gifts
 import ./blocks { Party }
-import ./plain
+import ./specs/plain
 
 fn falling_chances() -> List<Chance> { List.filled_by(40, gift => 9800 - 240 * gift) }
 

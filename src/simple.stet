@@ -5,7 +5,7 @@ import ./cards { Card, CardSet, Gift, Slot, slot_count }
 import ./gifts { Chance }
 import ./lanes { all_lanes, no_lanes }
 import ./marks
-import ./rules
+import ./specs/rules
 
 // Where the likely gifts go. The middle row needs just four, so it's completed more often, and the
 // top row needs five, so it's completed later. The other slots are filled from the least likely

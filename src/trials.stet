@@ -10,13 +10,13 @@ import parallel
 import cpu/simd512
 import ./blocks { Block, Width, never_time }
 import ./cards { Card, Gift, GiftCount }
-import ./finishes { finish, first_finish, leaders }
+import ./specs/finishes { finish, first_finish, leaders }
 import ./lanes {
   Lanes, all_lanes, below, both, choose, either, is_in, is_set, lane_count, no_lanes, number_in,
   others, size_of, word_count,
 }
 import ./leads { LaterLeads, Lead }
-import ./scores { Measure, Seats }
+import ./specs/scores { Measure, Seats }
 import ./variants { Moments, Pieces, Variants, moment_count }
 
 // A game's prize, in units that up to eight tied guests can split exactly.

@@ -2,7 +2,7 @@ import random
 import ./blocks { Party, batch_size }
 import ./cards { CardSet }
 import ./gifts { Chance }
-import ./plain
+import ./specs/plain
 import ./parties
 
 type FewGifts = Int where 24 <= it <= 60

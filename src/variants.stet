@@ -10,7 +10,7 @@ import cpu/simd512
 import ./cards { Card, Gift, Slot, side, slot_count }
 import ./lanes { Lanes, both, either, is_in, lane_count, no_lanes }
 import ./marks { Marks }
-import ./rules { fills_a_line }
+import ./specs/rules { fills_a_line }
 
 // Cards are marked at this many moments of each game at once.
 pub const moment_count = 3

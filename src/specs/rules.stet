@@ -1,7 +1,7 @@
 // The rules of bingo, for claims to use. The plain version and the vector code are both proved to
 // follow them. Nothing here is built into the program.
-import ./cards { Card, Gift, Slot }
-import ./gifts { Chance }
+import ../cards { Card, Gift, Slot }
+import ../gifts { Chance }
 
 // True if this gift is among the party's first `turn` presents.
 pub spec fn is_opened(party: [Gift], turn: Int, gift: Gift) -> Bool {

@@ -1,13 +1,13 @@
 // The plain version: bingo as guests play it, one party and one square at a time. It shares no
 // logic with the vector code, so don't merge the two. Only tests and proofs use it.
 import parallel
-import ./cards { Card, Gift, GiftCount, square_of }
-import ./gifts { Chance }
-import ./odds { Tally }
-import ./blocks { Block, Party }
-import ./parties { Source }
+import ../cards { Card, Gift, GiftCount, square_of }
+import ../gifts { Chance }
+import ../odds { Tally }
+import ../blocks { Block, Party }
+import ../parties { Source }
 import ./rules
-import ./trials { Score }
+import ../trials { Score }
 
 // The winners are the guests who complete a line on the first turn that anyone does, in order.
 pub data Win { turn: Int, winners: List<Int> }

@@ -1,8 +1,8 @@
 // The times at which cards finish in a block's lanes, for claims to use. The vector code is proved
 // to find these times, and the lemmas here show that they decide a game as the rules do.
-import ./blocks { Block, never_time, start_time }
-import ./cards { Card, Gift, Slot }
-import ./lanes { Lane }
+import ../blocks { Block, never_time, start_time }
+import ../cards { Card, Gift, Slot }
+import ../lanes { Lane }
 import ./rules { fills_a_line }
 
 // Returns the time at which the card first has a line, which may be never.

@@ -1,10 +1,10 @@
 // What a trial's score has to count, for claims to use.
-import ./blocks { Block, never_time }
-import ./cards { Card, Gift }
+import ../blocks { Block, never_time }
+import ../cards { Card, Gift }
 import ./finishes { finish, first_finish, leaders }
-import ./lanes { Lane, lane_count }
+import ../lanes { Lane, lane_count }
 import ./rules
-import ./trials { Score, whole_prize }
+import ../trials { Score, whole_prize }
 
 // The numbers in a score. The games with no winner are counted by taking off those that are won.
 pub spec type Measure = no_winner | spoiled | prize

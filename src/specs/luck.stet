@@ -1,10 +1,10 @@
 // The parties that a generator's numbers make, for claims to use. Both ways of drawing parties are
 // proved to give these.
 import random { Rng }
-import ./blocks { batch_size, batches_per_block }
-import ./cards { Gift }
-import ./gifts { Chance, certain }
-import ./lanes { Lane }
+import ../blocks { batch_size, batches_per_block }
+import ../cards { Gift }
+import ../gifts { Chance, certain }
+import ../lanes { Lane }
 
 // Returns the generator's next number below n.
 pub spec fn number_below(rng: Rng, n: Int) -> Int {

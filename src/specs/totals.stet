@@ -1,9 +1,9 @@
 // What the odds have to count, for claims to use. It goes by the rules, one game at a time.
-import ./blocks { batch_size }
-import ./cards { Card, Gift }
-import ./gifts { Chance }
-import ./odds { Ending, GameCount, Tally }
-import ./parties { Source }
+import ../blocks { batch_size }
+import ../cards { Card, Gift }
+import ../gifts { Chance }
+import ../odds { Ending, GameCount, Tally }
+import ../parties { Source }
 import ./rules
 
 // The games that some cards have at a source's parties, numbered from 0.
