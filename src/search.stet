@@ -164,7 +164,7 @@ fn may_be_stuck(total: Tally) -> Bool {
 }
 
 // Gives every guest a card that has just the likeliest gifts.
-fn with_strong_cards(take set: CardSet, chances: [Chance], edit rng: Rng) -> CardSet {
+pub fn with_strong_cards(take set: CardSet, chances: [Chance], edit rng: Rng) -> CardSet {
   proved require set.gift_count == chances.size
   claim result.cards.size == (old set).cards.size, result.gift_count == chances.size
 
@@ -346,7 +346,7 @@ fn batch_count(last_games: GameCount, progress: F64, batch_bytes: Int) -> Int {
 }
 
 // Goes from `first` to `last` by equal factors, as progress goes from 0 to 1.
-fn between(first: F64, last: F64, progress: F64) -> F64 { first * (last / first).pow(progress) }
+pub fn between(first: F64, last: F64, progress: F64) -> F64 { first * (last / first).pow(progress) }
 
 // Returns the best of some cards that are a few swaps from this one, or this one if none is
 // better.
@@ -391,16 +391,16 @@ fn with_likely_row(take card: Card, weights: Weights, edit rng: Rng) -> Card {
   card
 }
 
-data Judge { games: Int, guests: Int, uneven_cost: F64 }
+pub data Judge { games: Int, guests: Int, uneven_cost: F64 }
 
 // The set's cost, apart from how uneven the other guests' chances are. Those are evened out in
 // their own turns.
-fn Judge.cost(self, score: Score) -> F64 {
+pub fn Judge.cost(self, score: Score) -> F64 {
   prizes = F64(score.prize) / F64(trials.whole_prize)
   @endings_cost(score.no_winner, score.spoiled) + @chance_cost(prizes, @games - score.no_winner)
 }
 
-fn set_cost(total: Tally) -> F64 {
+pub fn set_cost(total: Tally) -> F64 {
   judge = Judge { games: total.games(), guests: total.prizes.size, uneven_cost: last_uneven_cost }
   judge.endings_cost(total.count(:no_winner), total.count(:early) + total.ties)
     + total.prizes.sum(prizes => judge.chance_cost(prizes, total.won()))
