@@ -17,7 +17,8 @@ import ./odds { GameCount }
 import ./parties
 import ./report { Report, Warning }
 import ./specs/rules
-import ./search { Effort }
+import ./search
+import ./search/rounds { Effort }
 import ./shortening
 import ./shower { Shower }
 

@@ -4,7 +4,8 @@ import ../cards
 import ../gifts { Chance }
 import ../odds { Tally }
 import ../parties
-import ../search { Effort, dealt, falling_chances, few_likely, improve }
+import ../search { dealt, falling_chances, few_likely, improve }
+import ../search/rounds { Effort }
 
 // Chooses cards with a short search, and plays a thousand fresh games with them.
 fn outcome(chances: [Chance], guests: cards.GuestCount, seed: Int, effort: Effort) -> Tally {

@@ -6,8 +6,11 @@ import ../cards { Card, CardSet, Gift, square_of }
 import ../gifts { Chance }
 import ../odds { Tally }
 import ../parties
-import ../search { Effort, Judge, between, dealt, few_likely, improve, set_cost, with_strong_cards }
-import ../simple
+import ../search { dealt, few_likely, improve }
+import ../search/costs { Judge, set_cost }
+import ../search/rounds { Effort, between }
+import ../search/simple
+import ../search/strong { with_strong_cards }
 import ../specs/plain
 
 // The plain version of a round, which plays whole games for each card that it tries.

@@ -1,11 +1,11 @@
 // Simple cards, which have one row of likely gifts, and long shots everywhere else. With one line
 // each, they win about equally often.
 import random { Rng }
-import ./cards { Card, CardSet, Gift, Slot, slot_count }
-import ./gifts { Chance }
-import ./lanes { all_lanes, no_lanes }
-import ./marks
-import ./specs/rules
+import ../cards { Card, CardSet, Gift, Slot, slot_count }
+import ../gifts { Chance }
+import ../lanes { all_lanes, no_lanes }
+import ../marks
+import ../specs/rules
 
 // Where the likely gifts go. The middle row needs just four, so it's completed more often, and the
 // top row needs five, so it's completed later. The other slots are filled from the least likely

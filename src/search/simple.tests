@@ -1,6 +1,6 @@
 import random
-import ./live_game { Line }
-import ./specs/plain
+import ../live_game { Line }
+import ../specs/plain
 
 type SureGifts = Int where 4 <= it <= 19
 
