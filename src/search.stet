@@ -10,7 +10,7 @@ import ./gifts { Chance }
 import ./odds { GameCount, Tally }
 import ./parties
 import ./search/costs { first_uneven_cost, rescue_uneven_cost }
-import ./search/finalists { best_finalist, fairest_finalist, is_uneven }
+import ./search/finalists { Finalist, is_uneven, pick }
 import ./search/rounds { Effort, batch_count, bytes_per_batch, play_rounds, with_likely_row }
 import ./search/simple
 import ./search/strong { with_strong_cards }
@@ -45,25 +45,25 @@ pub fn improve(dealt: CardSet, chances: [Chance], seed: Int, effort: Effort) -> 
 
   last_batches = batch_count(effort.games, 1.0, bytes_per_batch(chances.size, dealt.cards.size))
   final_games = final_games_factor * batch_size * last_batches
-  var best = best_finalist(finalists, chances, parties.finals(seed), final_games)
-  if may_be_stuck(best.1) {
+  var best = pick(finalists, :lowest_cost, chances, parties.finals(seed), final_games)
+  if may_be_stuck(best.tally) {
     strong = with_strong_cards(dealt, chances, edit rng)
-    finalists = [best.0, strong]
+    finalists = [best.set, strong]
     finalists.append(play_rounds(strong, rescue_uneven_cost, chances, seed, effort, edit rng))
-    best = best_finalist(finalists, chances, parties.finals(seed), final_games)
+    best = pick(finalists, :lowest_cost, chances, parties.finals(seed), final_games)
   }
 
   // A card with no chance can cost less than a tie, so swaps may leave one.
-  mended = simple.for_those_left_out(best.0, chances, edit rng)
-  if mended != best.0 or is_uneven(best.1) {
+  mended = simple.for_those_left_out(best.set, chances, edit rng)
+  if mended != best.set or is_uneven(best.tally) {
     best = try_simple_cards(mended, dealt, :middle, chances, seed, effort, final_games, edit rng)
   }
 
-  if is_won_too_early(best.1) {
-    best = try_simple_cards(best.0, dealt, :top, chances, seed, effort, final_games, edit rng)
+  if is_won_too_early(best.tally) {
+    best = try_simple_cards(best.set, dealt, :top, chances, seed, effort, final_games, edit rng)
   }
 
-  best.0
+  best.set
 }
 
 // Returns the result of a search from simple cards, or the earlier searches' set if that's better.
@@ -76,24 +76,24 @@ fn try_simple_cards(
   effort: Effort,
   final_games: GameCount,
   edit rng: Rng,
-) -> (CardSet, Tally) {
+) -> Finalist {
   proved require dealt.gift_count == chances.size, earlier.gift_count == chances.size
   proved require earlier.cards.size == dealt.cards.size
   proved require rules.leaves_nobody_out(earlier.cards, chances)
-  claim result.0.cards.size == dealt.cards.size, result.0.gift_count == chances.size
-  claim rules.leaves_nobody_out(result.0.cards, chances)
+  claim result.set.cards.size == dealt.cards.size, result.set.gift_count == chances.size
+  claim rules.leaves_nobody_out(result.set.cards, chances)
 
   // Simple cards are only worth a search if they're better already.
   simple_set = simple.for_everyone(dealt, row, chances, edit rng)
   var finalists: List<CardSet> = [earlier, simple_set]
-  better = fairest_finalist(finalists, chances, parties.finals(seed), final_games)
-  if better.0 == earlier { return better }
+  better = pick(finalists, :fairest, chances, parties.finals(seed), final_games)
+  if better.set == earlier { return better }
 
   for found in play_rounds(simple_set, rescue_uneven_cost, chances, seed, effort, edit rng) {
     finalists.push(simple.for_those_left_out(found, chances, edit rng))
   }
 
-  fairest_finalist(finalists, chances, parties.finals(seed), final_games)
+  pick(finalists, :fairest, chances, parties.finals(seed), final_games)
 }
 
 // When cards have many likely lines, blocking one hardly ever saves a game, since another wins it

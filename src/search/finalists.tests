@@ -7,13 +7,15 @@ test "the best finalist is kept, wherever it comes" {
   var good = dealt(24, 1), bad = dealt(24, 1), spoiled_card = Card.in_order()
   spoiled_card.place(23, 0)
   expect good.replace(0, Card.in_order()) and bad.replace(0, spoiled_card)
-  expect best_finalist(each([good, bad], [bad, good]), chances, parties.finals(1), 32).0 == good
+  expect pick(each([good, bad], [bad, good]), :lowest_cost, chances, parties.finals(1), 32).set
+    == good
 }
 
 test "uneven cards are better than ones that hardly ever win" {
   uneven = Tally { ..Tally.new(2), endings: [0, 100, 0, 0], prizes: [90.0, 10.0] }
   weak = Tally { ..Tally.new(2), endings: [0, 2, 0, 98], prizes: [1.0, 1.0] }
-  expect best_total([uneven, weak]) == 0 and best_total([weak, uneven]) == 1
+  expect best_total([uneven, weak], :lowest_cost) == 0
+  expect best_total([weak, uneven], :lowest_cost) == 1
 }
 
 // A tally of 10,000 games, which are all won early or all won late, by cards with these shares.
@@ -29,10 +31,10 @@ fn shared_out(shares: [Int], won: Int, is_early: Bool, ties: Int = 0) -> Tally {
 test "early wins are a price to pay for one guest's chance, but draws and lost games aren't" {
   even = List.filled(40, 1)
   one_left_out = shared_out([0] + even[1..], 10_000, false)
-  expect fairest_total([one_left_out, shared_out(even, 10_000, true)]) == 1
-  expect fairest_total([one_left_out, shared_out(even, 9600, true)]) == 1
-  expect fairest_total([one_left_out, shared_out(even, 9599, false)]) == 0
-  expect fairest_total([one_left_out, shared_out(even, 10_000, false, ties: 10_000)]) == 0
+  expect best_total([one_left_out, shared_out(even, 10_000, true)], :fairest) == 1
+  expect best_total([one_left_out, shared_out(even, 9600, true)], :fairest) == 1
+  expect best_total([one_left_out, shared_out(even, 9599, false)], :fairest) == 0
+  expect best_total([one_left_out, shared_out(even, 10_000, false, ties: 10_000)], :fairest) == 0
 }
 
 test "chances aren't called uneven when there were too few games to tell" {
