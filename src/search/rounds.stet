@@ -33,7 +33,7 @@ const practice_memory = 1 << 29
 const final_rounds = 12
 
 // Returns the sets from the last rounds.
-pub fn play_rounds(
+pub fn play(
   take set: CardSet,
   first_cost: F64,
   chances: [Chance],
@@ -104,14 +104,19 @@ fn swap_squares(
   }
 }
 
+// Returns how many practice games the last round really has.
+pub fn last_games(effort: Effort, gift_count: GiftCount, guests: Size) -> Int {
+  batch_size * batch_count(effort.games, 1.0, bytes_per_batch(gift_count, guests))
+}
+
 // The cards for a seed depend on this estimate, so it stays the same even if the layout changes.
-pub fn bytes_per_batch(gift_count: GiftCount, guests: Size) -> Int {
+fn bytes_per_batch(gift_count: GiftCount, guests: Size) -> Int {
   2 * batch_size * (gift_count + 2 * guests)
 }
 
 // Most of the growth comes in the last few rounds, where the chances are evened out.
-pub fn batch_count(last_games: GameCount, progress: F64, batch_bytes: Int) -> Int {
-  wanted = F64(last_games) * between(first_share_of_games, 1.0, progress.powi(3)) / F64(batch_size)
+fn batch_count(asked_for: GameCount, progress: F64, batch_bytes: Int) -> Int {
+  wanted = F64(asked_for) * between(first_share_of_games, 1.0, progress.powi(3)) / F64(batch_size)
   wanted.ceil().to_int_clamped(1, practice_memory / batch_bytes)
 }
 

@@ -62,7 +62,7 @@ pub fn for_those_left_out(take set: CardSet, chances: [Chance], edit rng: Rng) -
   claim result.cards.size == (old set).cards.size, result.gift_count == chances.size
   claim rules.leaves_nobody_out(result.cards, chances)
 
-  if chances.count(chance => chance > 0) < LikelyRow.middle.size { return set }
+  if not leaves_someone_out(set, chances) { return set }
   pool = Pool.of(:middle, chances)
   for guest in 0..set.cards.size {
     // The new card always has a line, so this only repeats if another guest has that very card.
@@ -72,6 +72,15 @@ pub fn for_those_left_out(take set: CardSet, chances: [Chance], edit rng: Rng) -
   }
 
   set
+}
+
+// True if some card can't win, though enough gifts can come to fill a line.
+pub fn leaves_someone_out(set: CardSet, chances: [Chance]) -> Bool {
+  proved require set.gift_count == chances.size
+  claim result == not rules.leaves_nobody_out(set.cards, chances)
+
+  chances.count(chance => chance > 0) >= LikelyRow.middle.size
+    and set.cards.any(card => not has_possible_line(card, chances))
 }
 
 fn has_possible_line(card: Card, chances: [Chance]) -> Bool {

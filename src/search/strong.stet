@@ -9,7 +9,7 @@ const center_lines_first: [Slot; slot_count] = [
 ]
 
 // Gives every guest a card that has just the likeliest gifts.
-pub fn with_strong_cards(take set: CardSet, chances: [Chance], edit rng: Rng) -> CardSet {
+pub fn for_everyone(take set: CardSet, chances: [Chance], edit rng: Rng) -> CardSet {
   proved require set.gift_count == chances.size
   claim result.cards.size == (old set).cards.size, result.gift_count == chances.size
 

@@ -10,7 +10,7 @@ import ../search { dealt, few_likely, improve }
 import ../search/costs { Judge, set_cost }
 import ../search/rounds { Effort, between }
 import ../search/simple
-import ../search/strong { with_strong_cards }
+import ../search/strong
 import ../specs/plain
 
 // The plain version of a round, which plays whole games for each card that it tries.
@@ -64,9 +64,9 @@ fn plain_improve(start: CardSet, chances: [Chance], seed: Int, rounds: Size) -> 
   var best =
     plain_best([start] + plain_rounds(set, 0.3, chances, seed, rounds, edit rng), chances, seed)
   if 20 * plain_finals(best, chances, seed).count(:no_winner) > 128 {
-    strong = with_strong_cards(start, chances, edit rng)
-    later = plain_rounds(strong, 2.0, chances, seed, rounds, edit rng)
-    best = plain_best([best, strong] + later, chances, seed)
+    strong_set = strong.for_everyone(start, chances, edit rng)
+    later = plain_rounds(strong_set, 2.0, chances, seed, rounds, edit rng)
+    best = plain_best([best, strong_set] + later, chances, seed)
   }
 
   mended = simple.for_those_left_out(best, chances, edit rng)
