@@ -25,6 +25,23 @@ pub inline fn square_of(slot: Slot) -> Int {
   if slot < free_square { slot } else { slot + 1 }
 }
 
+// The lines of a card, in the order that they're announced. The center is no slot, so the lines
+// through it have only four.
+pub table Line   | label: Str                | slots: [Slot] {
+  row_1          | "row 1"                   | [0, 1, 2, 3, 4]
+  row_2          | "row 2"                   | [5, 6, 7, 8, 9]
+  row_3          | "row 3"                   | [10, 11, 12, 13]
+  row_4          | "row 4"                   | [14, 15, 16, 17, 18]
+  row_5          | "row 5"                   | [19, 20, 21, 22, 23]
+  column_1       | "column 1"                | [0, 5, 10, 14, 19]
+  column_2       | "column 2"                | [1, 6, 11, 15, 20]
+  column_3       | "column 3"                | [2, 7, 16, 21]
+  column_4       | "column 4"                | [3, 8, 12, 17, 22]
+  column_5       | "column 5"                | [4, 9, 13, 18, 23]
+  from_top_left  | "diagonal from top left"  | [0, 6, 17, 23]
+  from_top_right | "diagonal from top right" | [4, 8, 15, 19]
+}
+
 pub type Card { pub readonly gifts: [Gift; slot_count] }
   // No card repeats a gift.
   claim every a in 0..slot_count {

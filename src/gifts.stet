@@ -1,6 +1,6 @@
 // Reads the host's list, which has a line such as `Diapers, 95%` for each gift.
 import unicode
-import ./cards { free_label, max_gifts, slot_count }
+import ./cards { Gift, free_label, max_gifts, slot_count }
 import ./naming
 
 // The chance that a gift is among the presents, in hundredths of a percent.
@@ -10,6 +10,13 @@ pub type Chance = Int where 0 <= it <= certain
 // Both lists are indexed by Gift.
 pub data GiftList { names: List<Text>, chances: List<Chance> }
   where names.size == chances.size and slot_count <= names.size <= max_gifts
+
+// Gifts with the same chance stay in the list's order.
+pub fn likeliest_first(chances: [Chance]) -> List<Gift> {
+  claim result.size == chances.size, every gift in result { gift < chances.size }
+
+  List.filled_by(chances.size, gift => Gift(gift)).sorted_by(gift => -chances[gift])
+}
 
 pub table Problem | message: Str {
   not_utf8        | "the line isn't UTF-8"

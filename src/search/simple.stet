@@ -1,18 +1,20 @@
 // Simple cards, which have one row of likely gifts, and long shots everywhere else. With one line
 // each, they win about equally often.
 import random { Rng }
-import ../cards { Card, CardSet, Gift, Slot, slot_count }
+import ../cards { Card, CardSet, Gift, Line, Slot, slot_count }
 import ../gifts { Chance }
-import ../lanes { all_lanes, no_lanes }
-import ../marks
 import ../specs/rules
 
 // Where the likely gifts go. The middle row needs just four, so it's completed more often, and the
 // top row needs five, so it's completed later. The other slots are filled from the least likely
 // gift up, and the first `shuffled` of those gifts vary from card to card.
+//
+// Beside the middle row, only the first five blockers matter, so all 20 other gifts can move. The
+// top row counts on both of its sets of blockers. So just those 10 gifts move, each within its set,
+// and no likelier gift can take a blocker's place.
 pub table LikelyRow | size: Size | slots: [Slot; slot_count] | shuffled: Size {
-  middle            | 4          | middle_row_first          | 20
-  top               | 5          | top_row_first             | 10
+  middle            | 4          | middle_row_first          | slot_count - 4
+  top               | 5          | top_row_first             | 2 * blocker_count
 }
 
 // Every other row, column and diagonal has one of this many slots.
@@ -87,13 +89,7 @@ fn has_possible_line(card: Card, chances: [Chance]) -> Bool {
   proved require card.is_from(chances.size)
   claim result == rules.can_win(card, chances)
 
-  // Every lane has the same party, with all the gifts that can come.
-  var marked = [no_lanes; slot_count]
-  for slot, gift in card.gifts {
-    if chances[gift] > 0 { marked[slot] = all_lanes }
-  }
-
-  marks.has_line(marked)[0] & 1 == 1
+  Line.all.any(line => line.slots.all(slot => chances[card.gifts[slot]] > 0))
 }
 
 // The gifts that lines are made of, and a card's worth of the least likely, from the least up.
@@ -107,7 +103,7 @@ spec fn are_from(gifts: [Gift], gift_count: Int) -> Bool {
 fn Pool.of(row: LikelyRow, chances: [Chance]) -> Pool {
   claim are_from(result.likely, chances.size), are_from(result.unlikely, chances.size)
 
-  ranked = List.filled_by(chances.size, gift => Gift(gift)).sorted_by(gift => -chances[gift])
+  ranked = gifts.likeliest_first(chances)
   Pool {
     row,
     likely: ranked.filter(gift => 4 * chances[gift] >= 3 * chances[ranked[row.size - 1]]),

@@ -1,5 +1,4 @@
 import random
-import ../live_game { Line }
 import ../specs/plain
 
 type SureGifts = Int where 4 <= it <= 19

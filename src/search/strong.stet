@@ -13,7 +13,7 @@ pub fn for_everyone(take set: CardSet, chances: [Chance], edit rng: Rng) -> Card
   proved require set.gift_count == chances.size
   claim result.cards.size == (old set).cards.size, result.gift_count == chances.size
 
-  ranked = List.filled_by(chances.size, gift => Gift(gift)).sorted_by(gift => -chances[gift])
+  ranked = gifts.likeliest_first(chances)
   for guest in 0..set.cards.size {
     _ = set.replace(guest, strong_card(ranked[..slot_count], chances, edit rng))
   }
