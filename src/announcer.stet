@@ -16,7 +16,7 @@ pub type Announcer {
 pub fn Announcer.new(saved: Shower) -> Announcer {
   var gifts_by_key = Map<Text, List<Gift>>()
   for gift, name in saved.gifts {
-    gifts_by_key.get_or_insert(naming.key(name), []).push(Gift(gift))
+    gifts_by_key.get_or_insert(naming.lookalike_key(name), []).push(Gift(gift))
   }
 
   Announcer {
@@ -36,7 +36,7 @@ pub fn Announcer.answer(edit self, line: [u8]) -> Text {
   // Gifts come first, since one may be named like "™#undo kit".
   if @gift_named(text) is some(gift) and can_call(text, @names[gift]) { return @open(gift) }
 
-  key = naming.key(text)
+  key = naming.lookalike_key(text)
   if key == "#undo" { return @undo() }
   if key.starts_with("#undo") {
     return "Line {@line_number} took nothing back: type #undo alone\n"
@@ -47,9 +47,9 @@ pub fn Announcer.answer(edit self, line: [u8]) -> Text {
 
 // Gifts only share a key in a game that an earlier release saved, and are then called as it did.
 fn Announcer.gift_named(self, text: Str) -> Gift? {
-  alike = try @gifts_by_key.get(naming.key(text))
+  alike = try @gifts_by_key.get(naming.lookalike_key(text))
   if alike.size == 1 { return alike[0] }
-  alike.first_where(gift => naming.strict_key(@names[gift]) == naming.strict_key(text))
+  alike.first_where(gift => naming.old_save_key(@names[gift]) == naming.old_save_key(text))
 }
 
 // A comment only calls a gift whose name is shown as one, and a plain #undo never does.

@@ -55,7 +55,7 @@ pub fn parse(input: [u8]) -> GiftList {
     if naming.is_skipped(text) { continue }
 
     (name, chance) = parse_line(text) catch problem { fail ListError.bad_line(line, problem) }
-    first_line = first_lines.get_or_insert(naming.key(name), line)
+    first_line = first_lines.get_or_insert(naming.lookalike_key(name), line)
     if first_line != line { fail ListError.repeated(line, first_line) }
     names.push(name)
     chances.push(chance)
@@ -72,9 +72,9 @@ fn parse_line(line: Str) -> (Text, Chance) {
   refuse_stray_chance(before, after)
 
   name = naming.tidy(naming.unquote(before))
-  key = naming.key(name)
+  key = naming.lookalike_key(name)
   if key.is_empty() { fail Problem.no_name }
-  if key == naming.key(free_label) { fail Problem.named_free }
+  if key == naming.lookalike_key(free_label) { fail Problem.named_free }
   (name, parse_chance(unicode.trim(after)) else fail Problem.bad_chance)
 }
 

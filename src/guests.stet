@@ -42,7 +42,7 @@ pub fn parse(input: [u8]) -> Guests {
     if not naming.is_printable(text) { fail NamesError.unprintable(line) }
 
     name = naming.tidy(naming.unquote(text))
-    key = naming.key(name)
+    key = naming.lookalike_key(name)
     if key.is_empty() { fail NamesError.no_name(line) }
     first_line = first_lines.get_or_insert(key, line)
     if first_line != line { fail NamesError.repeated(line, first_line) }

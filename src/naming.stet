@@ -34,16 +34,17 @@ pub fn unquote(listed: Str) -> Text {
   if has_lone_mark or is_skipped(trim_line(inside)) { listed } else { inside.replace(`""`, `"`) }
 }
 
-// Names that a guest would read as the same have the same key. An invisible name's is empty.
-pub fn key(name: Str) -> Text {
+// Names are compared by this key, in the lists, for --short and in a call. Those that a guest would
+// read as the same have the same key. An invisible name's is empty.
+pub fn lookalike_key(name: Str) -> Text {
   var typed = ""
   for c in name.chars {
     if c is not '®' | '™' | '©' { typed.push_char(on_keyboard(c)) }
   }
 
   // A name that's nothing but those signs can still be seen, so it keeps them.
-  without_signs = strict_key(typed)
-  if without_signs.is_empty() { strict_key(name) } else { without_signs }
+  without_signs = fold(typed)
+  if without_signs.is_empty() { fold(name) } else { without_signs }
 }
 
 fn on_keyboard(c: Char) -> Char {
@@ -55,9 +56,13 @@ fn on_keyboard(c: Char) -> Char {
   }
 }
 
-// A key in which all punctuation has to match. A game that an earlier release saved may have names
-// that only this tells apart, so it can't change.
-pub fn strict_key(name: Str) -> Text { unicode.name_key(unicode.words(visible(name)).join("")) }
+// Earlier releases compared names by this key, in which all punctuation has to match. It's only for
+// the games that they saved, which may have names that nothing else tells apart. So it can't
+// change.
+pub fn old_save_key(name: Str) -> Text { fold(name) }
+
+// Leaves out case, spacing, invisible characters and how an accent was typed.
+fn fold(name: Str) -> Text { unicode.name_key(unicode.words(visible(name)).join("")) }
 
 fn visible(name: Str) -> Text {
   var seen = ""

@@ -27,7 +27,7 @@ pub fn shorten(names: [Text]) -> List<Text> {
   }
 
   var shown = List<Text>(), shortened_to = Map<Text, List<Int>>()
-  var clashes: List<Text> = [naming.key(free_label)]
+  var clashes: List<Text> = [naming.lookalike_key(free_label)]
   for gift, name in names {
     invariant shown.size == gift and is_grouped(names, gift, shortened_to)
     invariant every done in 0..gift {
@@ -35,10 +35,10 @@ pub fn shorten(names: [Text]) -> List<Text> {
     }
 
     invariant finds_clashes(names, gift, shortened_to, clashes)
-      and clashes.has(naming.key(free_label))
+      and clashes.has(naming.lookalike_key(free_label))
 
     shown.push(without_note(name))
-    key = naming.key(shown[gift])
+    key = naming.lookalike_key(shown[gift])
     if shortened_to.has(key) { clashes.push(key) }
     shortened_to.get_or_insert(key, []).push(gift)
   }
@@ -52,7 +52,7 @@ pub fn shorten(names: [Text]) -> List<Text> {
         shown[gift] == without_note(name)
       } else {
         shown[gift] == name
-          and is_noted(naming.key(name), shortened_to, clashes)
+          and is_noted(naming.lookalike_key(name), shortened_to, clashes)
           and not stands_apart(names, gift)
       }
     }
@@ -65,14 +65,14 @@ pub fn shorten(names: [Text]) -> List<Text> {
       invariant every other in had_clashes { clashes.has(other) }
       invariant every other, name in names {
         if clashing[..at].has(other) {
-          shown[other] == name and clashes.has(naming.key(name))
+          shown[other] == name and clashes.has(naming.lookalike_key(name))
         } else {
           shown[other] == was_shown[other]
         }
       }
 
       shown[gift] = names[gift]
-      clashes.push(naming.key(names[gift]))
+      clashes.push(naming.lookalike_key(names[gift]))
     }
   }
 
@@ -84,7 +84,7 @@ pub fn shorten(names: [Text]) -> List<Text> {
 fn without_note(name: Str) -> Str {
   start = note_start(name) else return name
   rest = unicode.trim(name[..start])
-  if naming.key(rest).is_empty() { name } else { rest }
+  if naming.lookalike_key(rest).is_empty() { name } else { rest }
 }
 
 // If the name ends in a `)`, returns the position of the `(` that matches it.
@@ -101,17 +101,17 @@ fn note_start(name: Str) -> Size? {
   none
 }
 
-spec fn look_alike(a: Str, b: Str) -> Bool { naming.key(a) == naming.key(b) }
+spec fn look_alike(a: Str, b: Str) -> Bool { naming.lookalike_key(a) == naming.lookalike_key(b) }
 
-spec fn short_key(name: Str) -> Text { naming.key(without_note(name)) }
+spec fn short_key(name: Str) -> Text { naming.lookalike_key(without_note(name)) }
 
 // True if the gift's short form looks like neither the free square nor either form of another name.
 spec fn stands_apart(names: [Text], gift: Int) -> Bool {
   require 0 <= gift < names.size
 
   short = short_key(names[gift])
-  short != naming.key(free_label) and every other, name in names {
-    other == gift or (short != short_key(name) and short != naming.key(name))
+  short != naming.lookalike_key(free_label) and every other, name in names {
+    other == gift or (short != short_key(name) and short != naming.lookalike_key(name))
   }
 }
 
@@ -143,7 +143,7 @@ spec fn finds_clashes(
 ) -> Bool {
   require 0 <= count <= names.size
 
-  is_noted(naming.key(free_label), groups, clashes)
+  is_noted(naming.lookalike_key(free_label), groups, clashes)
     and (every a in 0..count {
       every b in 0..a {
         if short_key(names[a]) == short_key(names[b]) {

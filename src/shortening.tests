@@ -91,12 +91,12 @@ data Listed { stem: Stem, notes: [Bool?; 3] }
 
 // Returns the names that a host's list could have.
 fn accepted(lines: [Listed]) -> List<Text> {
-  var names = List<Text>(), keys = Set.of([naming.key(free_label)])
+  var names = List<Text>(), keys = Set.of([naming.lookalike_key(free_label)])
   for line in lines {
     notes =
       line.notes.filter_map(note => note.map(is_red => if is_red { "(red)" } else { "(big)" }))
     name = line.stem.text + notes.join(" ")
-    if keys.add(naming.key(name)) { names.push(name) }
+    if keys.add(naming.lookalike_key(name)) { names.push(name) }
   }
 
   names
@@ -104,7 +104,7 @@ fn accepted(lines: [Listed]) -> List<Text> {
 
 // Returns the gifts that could be mistaken for another, or for the free square.
 fn mistakable(shown: [Text]) -> List<Int> {
-  keys = shown.map(name => naming.key(name)) + [naming.key(free_label)]
+  keys = shown.map(name => naming.lookalike_key(name)) + [naming.lookalike_key(free_label)]
   List.filled_by(shown.size, gift => gift).filter(gift => keys.count(key => key == keys[gift]) > 1)
 }
 

@@ -36,15 +36,19 @@ pub fn decode(input: [u8]) -> Shower? {
   saved = try bytes.try_decode<Saved>(body)
   count = try GuestCount.of(saved.cards.size)
   if not saved.guests.is_empty() and saved.guests.size != count { return none }
-  if not are_distinct_names(saved.gifts) or not are_distinct_names(saved.guests) { return none }
+  if not are_valid_names(saved.gifts) or not are_valid_names(saved.guests) { return none }
 
   set = try CardSet.of(saved.cards, try GiftCount.of(saved.gifts.size))
   Shower { gifts: saved.gifts, guests: Guests { count, names: saved.guests }, set }
 }
 
-fn are_distinct_names(names: [Text]) -> Bool {
-  keys = Set.of(names.map(name => naming.strict_key(name)))
-  keys.size == names.size and not keys.has("") and names.all(name => naming.is_printable(name))
+// True if these names could have come from a list, in this release or an earlier one. That's why it
+// goes by the old key, since today's would refuse a game with both "Mom’s robe" and "Mom's robe".
+fn are_valid_names(names: [Text]) -> Bool {
+  keys = Set.of(names.map(name => naming.old_save_key(name)))
+  has_repeat = keys.size < names.size
+  has_blank = keys.has("")
+  not has_repeat and not has_blank and names.all(name => naming.is_printable(name))
 }
 
 // The game that's called is the one that was saved.
