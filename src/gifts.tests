@@ -57,8 +57,8 @@ test "two names are the same gift just if they have the same letters" (
 }
 
 test "a list has to fill a card" {
-  expect parse("") fails :too_few(0)
-  expect parse(numbered_gifts(23)) fails :too_few(23)
+  expect parse("") fails :too_few_gifts(0)
+  expect parse(numbered_gifts(23)) fails :too_few_gifts(23)
   expect parse(numbered_gifts(24)).names.size == 24
 }
 
@@ -104,15 +104,15 @@ table Break      | text: Str {
   tab            | "\t"
 }
 
-table Name | text: Str {
-  plain    | "Bibs"
-  number   | "Diapers size 1"
-  comma    | "Socks, tiny"
-  percent  | "Blanket, 100% cotton"
+table SampleName | text: Str {
+  plain          | "Bibs"
+  number         | "Diapers size 1"
+  comma          | "Socks, tiny"
+  percent        | "Blanket, 100% cotton"
 }
 
 test "a list is read as the host meant it, or else refused" (
-  name: Name,
+  name: SampleName,
   first: Chance,
   second: Chance,
 ) {
@@ -133,7 +133,7 @@ test "a name may start with # and a digit" {
   list = parse_with("#1 Dad mug, 20%\n# 1 Mom mug, 20%\n#Crib, 5%")
   expect list.names[..2] == ["#1 Dad mug", "Gift 1"] and list.chances[0] == 2000
   expect parse_with("#1 on our list") fails :bad_line(1, :no_comma)
-  expect parse("# 1 Dad mug, 20%\n#Crib, 5%\n{numbered_gifts(23)}") fails :too_few(23)
+  expect parse("# 1 Dad mug, 20%\n#Crib, 5%\n{numbered_gifts(23)}") fails :too_few_gifts(23)
 }
 
 test "a line that starts with # is a gift just if a digit from 0 to 9 comes next" (other: Char) {

@@ -12,10 +12,10 @@ test "a list may have comments, blank lines and loose spacing" {
 }
 
 test "a bad name is refused, with its line" {
-  expect parse("Jo\n\nAnn\u{1b}[2J") fails :unprintable(3)
-  expect parse("Jo\rAnn") fails :unprintable(1)
-  expect parse("# Ours\n\u{200b}") fails :no_name(2)
-  expect parse(['J', '\n', 0xff]) fails :not_utf8(2)
+  expect parse("Jo\n\nAnn\u{1b}[2J") fails :bad_line(3, :unprintable)
+  expect parse("Jo\rAnn") fails :bad_line(1, :unprintable)
+  expect parse("# Ours\n\u{200b}") fails :bad_line(2, :no_name)
+  expect parse(['J', '\n', 0xff]) fails :bad_line(2, :not_utf8)
 }
 
 test "a guest can't be listed twice, however they're typed" {
@@ -23,7 +23,9 @@ test "a guest can't be listed twice, however they're typed" {
   expect parse("Zoë Lee\nBo\n\n{again}") fails :repeated(4, 1)
 }
 
-test "there has to be a guest" { expect parse(each("", "\n", "# Nobody yet\n")) fails :nobody }
+test "there has to be a guest" {
+  expect parse(each("", "\n", "# Nobody yet\n")) fails :no_guests
+}
 
 test "a line is skipped, read or refused just as it is in the gift list" (other: Char) {
   others = numbered_gifts(24)

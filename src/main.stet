@@ -132,7 +132,7 @@ fn deal(options: Options) -> u8 {
 
   invited = if options.names is some(file) {
     names = io.reader(file.path()).read_all() catch e { return report_error(2, "{e}") }
-    guests.parse(names) catch e { return report_error(1, "{file.text()}: {e.message()}") }
+    guests.parse(names) catch e { return report_error(1, "{file.text()}: {e.message(:guest)}") }
   } else {
     Guests { count: options.guests else panic("a run that deals has names or a number") }
   }
@@ -141,7 +141,7 @@ fn deal(options: Options) -> u8 {
     return report_error(2, "{e}")
   }
 
-  listed = gifts.parse(input) catch e { return report_error(1, e.message()) }
+  listed = gifts.parse(input) catch e { return report_error(1, e.message(:gift)) }
   list = if options.short {
     GiftList { ..listed, names: shortening.shorten(listed.names) }
   } else {

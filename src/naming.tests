@@ -133,8 +133,8 @@ fn readings(lines: [JoinedLine]) -> List<Text> {
   with_chances = texts.map(text => if text.chars.any(c => c < '~') { "{text}, 5%" } else { text })
   var game = saved_game(["Bibs", "#1 Dad mug"])
   var answers: List<Text> = [
-    gift_names(with_chances.join("\n")).join("\n") catch e { e.message() },
-    guests.parse(texts.join("\n")).names.join("\n") catch e { e.message() },
+    gift_names(with_chances.join("\n")).join("\n") catch e { e.message(:gift) },
+    guests.parse(texts.join("\n")).names.join("\n") catch e { e.message(:guest) },
   ]
 
   for text in texts { answers.push(game.answer(text)) }
