@@ -1,6 +1,7 @@
 // The folder that --save makes and --call reads.
 import file_details
 import io
+import ./messages
 import ./page
 import ./shower { Shower }
 
@@ -53,9 +54,7 @@ fn fill(dir: Path, saved: Shower) {
 // the failure that led here, and this only adds to that if something is left.
 pub fn discard(dir: Path) {
   io.remove("{dir}/{game_file}") catch _ {}  // It's tried again with the rest.
-  io.remove_tree(dir) catch e {
-    io.print_error("gift-bingo: remove the unfinished folder: {e}")
-  }
+  io.remove_tree(dir) catch e { messages.tell("remove the unfinished folder: {e}") }
 }
 
 // Returns none if the game is damaged.

@@ -7,20 +7,20 @@ import cli
 import cores
 import file_details
 import io
-import system
 import ./announcer { Announcer }
 import ./cards { CardSet, GuestCount }
 import ./folder { AlreadyExists }
 import ./gifts { GiftList }
 import ./guests { Guests }
+import ./messages { Stop, program_name }
 import ./odds { GameCount }
 import ./parties
 import ./report { Report, Warning }
-import ./specs/rules
 import ./search
 import ./search/rounds { Effort }
 import ./shortening
 import ./shower { Shower }
+import ./specs/rules
 
 // Chooses baby shower bingo cards. FILE, or standard input, has a line such as "Diapers, 95%" for
 // each of at least 24 gifts, with the chance that it's among the presents.
@@ -58,6 +58,70 @@ fn has_option_besides_call() -> Bool {
   false
 }
 
+fn run(options: Options) {
+  dir = options.call else return prepare_game(options)
+  call_game(dir.path(), options.file?.path())
+}
+
+// The run before the party, which prints the cards and may save them.
+fn prepare_game(options: Options) {
+  // Only the names depend on --short, and without it they're the listed ones.
+  claim before make_cards(shown, _, _) {
+    any gifts.parse(_) returned parsed {
+      shown.chances == parsed.chances
+        and shown.names
+          == if options.short { shortening.shorten(parsed.names) } else { parsed.names }
+    }
+  }
+
+  // The cards that are saved are the printed ones, with the same names.
+  claim before folder.save(_, saved) {
+    any report.write(chosen, _, list, owners, _, _) returned _ {
+      saved.set == chosen and saved.gifts == list.names and saved.guests == owners
+    }
+  }
+
+  // Only a save writes files, and a folder is only ever removed by the run that made it.
+  claim never uses files except [files.read, folder.save, folder.discard]
+  claim before folder.discard(removed) { file_details.make_folder(path: removed) returned _ }
+
+  if options.save is some(dir) { refuse_if_taken(dir) }
+  invited = read_guests(options)
+  list = read_gifts(options)
+  output = make_cards(list, invited, options)
+  if options.save is some(dir) {
+    save_and_print(dir, Shower { gifts: list.names, guests: invited, set: output.set }, output.text)
+  } else {
+    print(output.text)
+  }
+
+  warn(output.warnings)
+}
+
+// This spares the host a search. It's the save itself that makes sure, and reports other faults.
+fn refuse_if_taken(dir: cli.File) {
+  if io.exists(dir.path()) catch _ { false } { fail already_exists(dir) }
+}
+
+fn read_guests(options: Options) -> Guests {
+  file = options.names
+    else return Guests { count: options.guests else panic("there are names or a number") }
+
+  names = io.reader(file.path()).read_all() catch e { fail unreadable(e) }
+  guests.parse(names) catch e { fail Stop(:bad_list, "{file.text()}: {e.message(:guest)}") }
+}
+
+// Returns the gifts under the names that they're shown by.
+fn read_gifts(options: Options) -> GiftList {
+  input = io.reader_or_stdin(options.file?.path()).read_all() catch e { fail unreadable(e) }
+  listed = gifts.parse(input) catch e { fail Stop(:bad_list, e.message(:gift)) }
+  if options.short {
+    GiftList { ..listed, names: shortening.shorten(listed.names) }
+  } else {
+    listed
+  }
+}
+
 fn make_cards(list: GiftList, invited: Guests, options: Options) -> Report {
   // The cards that are printed are the search's, one for each guest, and not the random ones.
   claim any search.improve(start, chances, _, _) returned found {
@@ -87,106 +151,54 @@ fn make_cards(list: GiftList, invited: Guests, options: Options) -> Report {
   report.write(chosen, dealt, list, invited, options.seed, options.games)
 }
 
-fn report_error(exit_code: u8, message: Str) -> u8 {
-  io.report(exit_code, "gift-bingo: {system.unquoted_line(message)}")
-}
+// A printout that fails takes the save back, so that the same command can be run again.
+fn save_and_print(dir: cli.File, saved: Shower, printout: Str) {
+  folder.save(dir.path(), saved) catch e {
+    fail match e {
+      AlreadyExists(_) => already_exists(dir)
+      io.Error(reason) => Stop(:failed_write, "the cards weren't saved: {reason}")
+    }
+  }
 
-// The text is written before this returns, so that a typed line gets its answer at once.
-fn print(text: Str) { io.with_stdout(add => add(text)) }
-
-fn report_lost_output(e: io.Error) -> u8 { report_error(3, "the output is incomplete: {e}") }
-
-fn refuse_existing(dir: cli.File) -> u8 {
-  report_error(2, "{dir.text()} already exists, and its cards may have been sent")
+  print(printout) catch e {
+    folder.discard(dir.path())
+    fail e
+  }
 }
 
 fn warn(warnings: [Warning]) {
-  for warning in warnings { io.print_error("gift-bingo: warning: {warning.message}") }
+  for warning in warnings { messages.tell("warning: {warning.message}") }
 }
 
-fn deal(options: Options) -> u8 {
-  // Only the names depend on --short, and without it they're the listed ones.
-  claim before make_cards(shown, _, _) {
-    any gifts.parse(_) returned parsed {
-      shown.chances == parsed.chances
-        and shown.names
-          == if options.short { shortening.shorten(parsed.names) } else { parsed.names }
-    }
-  }
-
-  // The cards that are saved are the printed ones, with the same names.
-  claim before folder.save(_, saved) {
-    any report.write(chosen, _, list, owners, _, _) returned _ {
-      saved.set == chosen and saved.gifts == list.names and saved.guests == owners
-    }
-  }
-
-  // Only a save writes files, and a folder is only ever removed by the run that made it.
-  claim never uses files except [files.read, folder.save, folder.discard]
-  claim before folder.discard(removed) { file_details.make_folder(path: removed) returned _ }
-
-  // This spares the host a search. It's the save itself that makes sure, and reports other faults.
-  if options.save is some(dir) and (io.exists(dir.path()) catch _ { false }) {
-    return refuse_existing(dir)
-  }
-
-  invited = if options.names is some(file) {
-    names = io.reader(file.path()).read_all() catch e { return report_error(2, "{e}") }
-    guests.parse(names) catch e { return report_error(1, "{file.text()}: {e.message(:guest)}") }
-  } else {
-    Guests { count: options.guests else panic("a run that deals has names or a number") }
-  }
-
-  input = io.reader_or_stdin(options.file?.path()).read_all() catch e {
-    return report_error(2, "{e}")
-  }
-
-  listed = gifts.parse(input) catch e { return report_error(1, e.message(:gift)) }
-  list = if options.short {
-    GiftList { ..listed, names: shortening.shorten(listed.names) }
-  } else {
-    listed
-  }
-
-  output = make_cards(list, invited, options)
-  if options.save is some(dir) {
-    folder.save(dir.path(), Shower {
-      gifts: list.names,
-      guests: invited,
-      set: output.set,
-    }) catch e {
-      return match e {
-        AlreadyExists(_) => refuse_existing(dir)
-        io.Error(reason) => report_error(3, "the cards weren't saved: {reason}")
-      }
-    }
-  }
-
-  print(output.text) catch e {
-    if options.save is some(dir) { folder.discard(dir.path()) }
-    return report_lost_output(e)
-  }
-
-  warn(output.warnings)
-  0
-}
-
-fn call_game(dir: Path, presents: Path?) -> u8 {
+// The run on the day, which answers each present as it's typed.
+fn call_game(dir: Path, presents: Path?) {
   // Calling changes no file.
   claim never uses files except [files.read]
 
-  loaded = folder.load(dir) catch e { return report_error(2, "there's no game to call: {e}") }
-  saved = loaded else return report_error(2, "the game that's saved in {dir} is damaged")
-  var input = io.reader_or_stdin(presents) catch e { return report_error(2, "{e}") }
-  var game = Announcer.new(saved)
+  loaded = folder.load(dir) catch e { fail Stop(:unusable_path, "there's no game to call: {e}") }
+  saved = loaded else fail Stop(:unusable_path, "the game that's saved in {dir} is damaged")
+  var input = io.reader_or_stdin(presents) catch e { fail unreadable(e) }
+  var announcer = Announcer.new(saved)
   loop {
-    next = input.read_line() catch e { return report_error(2, "{e}") }
+    next = input.read_line() catch e { fail unreadable(e) }
     line = next else break
-    print(game.answer(line)) catch e { return report_lost_output(e) }
+    print(announcer.answer(line))
   }
 
-  print(game.last_line()) catch e { return report_lost_output(e) }
-  0
+  print(announcer.last_line())
+}
+
+// The text is written before this returns, so that a typed line gets its answer at once.
+fn print(text: Str) {
+  io.with_stdout(add => add(text)) catch e {
+    fail Stop(:failed_write, "the output is incomplete: {e}")
+  }
+}
+
+fn unreadable(e: io.Error) -> Stop { Stop(:unusable_path, "{e}") }
+
+fn already_exists(dir: cli.File) -> Stop {
+  Stop(:unusable_path, "{dir.text()} already exists, and its cards may have been sent")
 }
 
 fn main() -> u8 {
@@ -199,11 +211,11 @@ fn main() -> u8 {
     any make_cards(_, _, _) returned made { given == made.warnings }
   }
 
-  options = cli.read<Options>("gift-bingo") catch e { return cli.report(e) }
-  dir = options.call else return deal(options)
-  if has_option_besides_call() {
-    return cli.report(cli.invalid("gift-bingo", "--call takes no other option"))
+  options = cli.read<Options>(program_name) catch e { return cli.report(e) }
+  if options.call is not none and has_option_besides_call() {
+    return cli.report(cli.invalid(program_name, "--call takes no other option"))
   }
 
-  call_game(dir.path(), options.file?.path())
+  run(options) catch stop { return stop.report() }
+  0
 }
