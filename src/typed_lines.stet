@@ -23,15 +23,16 @@ pub type GiftIndex {
 
 pub fn GiftIndex.new(take names: List<Text>) -> GiftIndex {
   var by_key = Map<Text, Gift>(), old_lookalikes = Map<Text, Map<Text, Gift>>()
-  gifts = List.filled_by(names.size, gift => Gift(gift))
-  for key, alike in gifts.group_by(gift => naming.lookalike_key(names[gift])) {
-    if alike is [gift] {
-      by_key[key] = gift
-    } else {
-      old_lookalikes[key] = Map.of(alike, gift => (naming.old_save_key(names[gift]), gift))
-    }
+  for at, name in names {
+    (gift, key) = (Gift(at), naming.lookalike_key(name))
+    first = by_key.get_or_insert(key, gift)
+    if first == gift { continue }
+
+    edit alike = old_lookalikes.get_or_insert(key, Map())
+    for one in [first, gift] { alike[naming.old_save_key(names[one])] = one }
   }
 
+  for key, _ in old_lookalikes { _ = by_key.swap_remove(key) }
   GiftIndex { names, by_key, old_lookalikes }
 }
 
