@@ -62,7 +62,8 @@ There are none.
   comma, which takes a comma, semicolon or tab before the number. That goes by the line as it's
   written, with any quotation marks, so `"Bottles, 4",50%` is allowed.
 - Besides the marks that README.md gives, case, spacing, invisible characters and how an accent was
-  typed don't count when names are compared. But `®`, `™` and `©` do in a name that has nothing else.
+  typed don't count when names are compared. But `®`, `™` and `©` do count in a name that has
+  nothing else.
 - A gift can't have a name that counts as the same as `* FREE *`, though "Free" is allowed. A guest
   can.
 - Byte-order marks are ignored at the very start of any line of gifts, guests or presents.

@@ -1,0 +1,4 @@
+# Who's coming
+Grandma Jo
+Zoë O'Neil
+Ann Lee

@@ -1,0 +1,9 @@
+diapers
+bibs
+sox
+socks
+Diapers
+crib
+#undo
+stuffed animal
+board books
