@@ -300,3 +300,36 @@ Indexes and sums that the compiler couldn't prove safe are checked as the progra
 random number that picks a likely gift, which has to be under the chances' total. The proof that a
 card's gifts are on the list relies on that check. A figure that's read back for a warning has to be
 from 0% to 100%.
+
+## Finding your way in the code
+
+Read three files in src/ first. main.stet has the steps of a run, cards.stet has the cards and the
+rules that they keep, and search.stet has the plan for choosing them. Then go to the job that you
+need. Each row is in the order that it's best read in.
+
+| Job | Modules in src/ |
+|-|-|
+| Reading the lists | lists, gifts, guests, naming, shortening |
+| Choosing the cards | search/rounds, search/costs, search/finalists, search/strong, search/simple, weights |
+| Telling the host | report, printed_card, messages |
+| Saving a game | folder, shower, page |
+| Calling a game | announcer, typed_lines, live_game |
+| Drawing random parties | parties, blocks, lane_parties |
+| Playing whole games | odds, games, marks, lanes |
+| Scoring trial swaps | trials, leads, variants |
+
+The last three rows are the low-level code. Each SIMD lane there is one bit wide and plays one
+party, so a card's bitmask is the same bit of 24 vectors. The comment at the top of each file says
+how it works.
+
+These folders are only for claims and tests:
+
+| Folder | What's there |
+|-|-|
+| src/specs/ | What the claims compare the code with. rules.stet has the rules of bingo, and plain.stet is the plain version of a game |
+| src/proofs/ | The lemmas behind the claims |
+| src/tests/ | Tests that span several modules, and the helpers that tests share. A module's own tests are beside it |
+| test/ and slow/ | Scripts that run the built program |
+
+The specs, the plain versions in the tests and the Python replays look like copies of the code that
+they check. Keep them apart from it, since one slip would otherwise change both.
