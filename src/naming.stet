@@ -57,11 +57,11 @@ fn on_keyboard(c: Char) -> Char {
 }
 
 // Earlier releases compared names by this key, in which all punctuation has to match. It's only for
-// the games that they saved, which may have names that nothing else tells apart. So it can't
-// change.
+// the games that they saved, which may have names that nothing else tells apart.
 pub fn old_save_key(name: Str) -> Text { fold(name) }
 
-// Leaves out case, spacing, invisible characters and how an accent was typed.
+// Leaves out case, spacing, invisible characters and how an accent was typed. Old saves depend on
+// just what this returns, so a new rule for comparing names goes in lookalike_key.
 fn fold(name: Str) -> Text { unicode.name_key(unicode.words(visible(name)).join("")) }
 
 fn visible(name: Str) -> Text {
